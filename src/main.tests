@@ -1,0 +1,85 @@
+// These tests run the real main on a simulated network and clock, with the sample tables.
+import json
+import server/scenarios { checkpoint, run_command, send_sigterm, start, write_bytes, write_file }
+import ./protocol { Reply, Word }
+import ./samples
+
+with scenarios
+
+fn with_tables(scenario: fn()) {
+  scenarios.run(main, autostart: false, () => {
+    for (name, bytes) in samples.files { write_file("tables/{name}", bytes) }
+    scenario()
+  })
+}
+
+fn with_server(scenario: fn()) {
+  with_tables(() => {
+    start(["--listen", "127.0.0.1:8090", "--tables", "tables"])
+    scenario()
+  })
+}
+
+// Sends text on the named connection, which stays open, and returns what arrives within a second.
+fn send(connection: Str, text: Str) -> Text {
+  write_bytes(connection, text, 1s).bytes().utf8_lossy()
+}
+
+fn tap(id: Int, word: Str) -> Text {
+  json.object().put("type", "tap").put("id", id).put("word", word).finish() + "\n"
+}
+
+// Shortens each reply to its id and its gist, as in "1 gath=cath", "1 done 3" or "1 busy".
+fn gist(replies: Str) -> List<Text> {
+  replies.lines().map(line => match (json.decode<Reply>(line) catch e { panic("{e}") }) {
+    :word(word) => "{word.id} {word.written}={word.readings.map(reading => reading.form).join("|")}"
+    :done(done) => "{done.id} done {done.words}"
+    :error(refusal) => if refusal.id is some(id) { "{id} {refusal.code}" } else { "{refusal.code}" }
+  })
+}
+
+test "a tapped word is answered with its entry" {
+  with_server(() => {
+    expect send("app", tap(7, "cath")).lines() == [
+      `{"type":"word","id":7,"written":"cath","readings":[{"form":"cath",`
+        + `"kinds":["noun","feminine","plural-od"],"meaning":"cat"}]}`,
+      `{"type":"done","id":7,"words":1}`,
+    ]
+  })
+}
+
+test "a word may have several readings, or none" {
+  with_server(() => {
+    expect gist(send("app", tap(1, "yn") + tap(2, "xyz")))
+      == ["1 yn=yn|yn", "1 done 1", "2 xyz=", "2 done 1"]
+  })
+}
+
+test "a line that isn't a request closes the connection" {
+  with_server(() => {
+    bad = each("cath", `{"type":"tap","id":1}`, `{"type":"tap","id":1,"word":"ci","befor":"y"}`)
+    reply = write_bytes("app", "{bad}\n{tap(2, "ci")}", 1s)
+    expect gist(reply.bytes().utf8_lossy()) == ["bad_request"]
+    expect reply.is_closed()
+  })
+}
+
+test "a bad table stops the server from starting" {
+  with_tables(() => {
+    write_file("tables/dictionary.csv", "form,kinds,meaning\n,noun,cat\n")
+    result = run_command("--listen 127.0.0.1:8090 --tables tables")
+    expect result.exit_code == 1
+    expect result.stderr.contains("dictionary.csv, line 2: the form is blank")
+  })
+}
+
+test "a shutdown doesn't wait for an idle app" {
+  with_server(() => {
+    expect gist(send("app", tap(1, "ci"))) == ["1 ci=ci", "1 done 1"]
+    since = checkpoint()
+    send_sigterm()
+    expect since.exit_codes() == [0]
+    expect checkpoint().at - since.at < 1000
+    expect gist(send("app", "")) == ["shutting_down"]
+  })
+}

@@ -1,0 +1,23 @@
+// The messages that an app and the server send each other. Each is one line of JSON.
+import json { Json }
+
+pub const max_line_size = 256 << 10
+
+pub type Request = tap(Tap)
+pub Request is Json { tag = :member("type") }
+
+// The app chooses a request's `id`, and each reply to that request repeats it.
+pub data Tap { id: Int, word: Text }
+
+pub type Reply = word(Word) | done(Done) | error(Refusal)
+pub Reply is Json { tag = :member("type") }
+
+pub data Word { id: Int, written: Text, readings: List<Reading> }
+pub data Reading { form: Text, kinds: List<Text>, meaning: Text }
+pub data Done { id: Int, words: Int }
+
+// A refusal with no `id` is about the whole connection, which is then closed.
+pub data Refusal { id: Int? = none, code: Code, message: Text }
+pub type Code = bad_request | too_long | full | shutting_down
+
+pub fn Reply.line(self) -> Text { json.encode(self) + "\n" }

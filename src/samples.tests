@@ -1,0 +1,19 @@
+// The sample tables, for tests.
+import ./lexicon { Lexicon }
+import ./tables
+
+pub const files: [(Str, [u8])] = embed "../tables/"
+
+fn text_of(file: Str) -> Text {
+  (_, bytes) = files.first_where(((name, _)) => name == file) else panic("no sample {file}")
+  bytes.utf8_lossy()
+}
+
+pub fn lexicon() -> Lexicon {
+  tables.load(text_of) catch e { panic("{e}") }
+}
+
+// Loads the samples, with `text` in place of one file.
+pub fn load_with(file: Str, text: Str) -> Lexicon {
+  tables.load(name => if name == file { copy text } else { text_of(name) })
+}

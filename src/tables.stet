@@ -1,0 +1,57 @@
+// Reads the tutors' CSV files. A mistake in one is reported with its file and line.
+import csv
+import unicode
+import ./lexicon { Entry, Lexicon }
+
+pub data BadTable { file: Text, problem: Text }
+
+pub BadTable is Shown {
+  fn text(self) -> Text { "{@file}, {@problem}" }
+}
+
+// What's wrong with a row, before its file and line are added.
+data BadRow { problem: Text }
+
+data EntryRow is csv.Csv { form: Text, kinds: Text, meaning: Text }
+
+// `read` returns the text of the file with a given name.
+pub fn load<E>(read: fn(Str) -> Text fails E) -> Lexicon {
+  var lexicon = Lexicon.new()
+  for_each_row<EntryRow>("dictionary.csv", read("dictionary.csv"), row => {
+    lexicon.add_entry(Entry {
+      form: required("form", row.form),
+      kinds: list_of(row.kinds),
+      meaning: row.meaning,
+    })
+  })
+
+  lexicon
+}
+
+fn for_each_row<Row: csv.Csv + Owned>(file: Str, text: Str, use: fn(Row) fails BadRow) {
+  {
+    var reader = csv.named_reader(text, ',')
+    while reader.next() {
+      // Spreadsheets save an empty row as a line of commas.
+      if reader.row.all(cell => cell.is_blank()) { continue }
+      row = reader.decode<Row>(csv.RecordOptions { trim_cells: true })
+      use(row) catch BadRow { problem } {
+        fail BadTable { file, problem: "line {reader.line}: {problem}" }
+      }
+    }
+  } catch e {
+    match e {
+      BadTable(bad) => fail bad
+      csv.ParseError(why) => fail BadTable { file, problem: "{why}" }
+      csv.RecordError(why) => fail BadTable { file, problem: "{why}" }
+    }
+  }
+}
+
+fn required(column: Str, cell: Str) -> Text {
+  if cell.is_empty() { fail BadRow { problem: "the {column} is blank" } }
+  cell
+}
+
+// Splits a cell whose items have spaces between them.
+fn list_of(cell: Str) -> List<Text> { unicode.words(cell).map(item => copy item) }

@@ -1,0 +1,21 @@
+import ./samples
+
+fn problem(file: Str, text: Str) -> Text {
+  _ = samples.load_with(file, text) catch e { return "{e}" }
+  "none"
+}
+
+test "a dictionary is read as a spreadsheet saves it" {
+  text = "\u{feff}meaning,form,kinds,notes\r\n\"cat, puss\", cath ,noun  feminine,week 1\r\n,,,\r\n"
+  expect samples.load_with("dictionary.csv", text).look_up("cath")
+    == [Entry { form: "cath", kinds: ["noun", "feminine"], meaning: "cat, puss" }]
+}
+
+test "a mistake in the dictionary is reported with its line" {
+  expect problem("dictionary.csv", "form,kinds,meaning\nci,noun,dog\n,noun,cat\n")
+    == "dictionary.csv, line 3: the form is blank"
+  expect problem("dictionary.csv", "form,kinds,meaning\nci,noun\n")
+    == "dictionary.csv, a row has a different number of cells than the header, on line 2"
+  expect problem("dictionary.csv", "word,kinds,meaning\nci,noun,dog\n")
+    == "dictionary.csv, form: there's no column with this name (no field matches 'word'), on line 2"
+}
