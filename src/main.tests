@@ -38,11 +38,12 @@ fn gist(replies: Str) -> List<Text> {
   })
 }
 
-test "a tapped word is answered with its entry" {
+test "a tapped word is answered with its entry and an explanation" {
   with_server(() => {
-    expect send("app", tap(7, "cath")).lines() == [
-      `{"type":"word","id":7,"written":"cath","readings":[{"form":"cath",`
-        + `"kinds":["noun","feminine","plural-od"],"meaning":"cat"}]}`,
+    expect send("app", tap(7, "gath")).lines() == [
+      `{"type":"word","id":7,"written":"gath","readings":[{"form":"cath",`
+        + `"kinds":["noun","feminine","plural-od"],"meaning":"cat","steps":[`
+        + `{"change":"mutation","name":"soft","remove":"c","add":"g","gives":"gath"}]}]}`,
       `{"type":"done","id":7,"words":1}`,
     ]
   })

@@ -1,5 +1,6 @@
 // The messages that an app and the server send each other. Each is one line of JSON.
 import json { Json }
+import ./explanation { Step }
 
 pub const max_line_size = 256 << 10
 
@@ -13,7 +14,7 @@ pub type Reply = word(Word) | done(Done) | error(Refusal)
 pub Reply is Json { tag = :member("type") }
 
 pub data Word { id: Int, written: Text, readings: List<Reading> }
-pub data Reading { form: Text, kinds: List<Text>, meaning: Text }
+pub data Reading { form: Text, kinds: List<Text>, meaning: Text, steps: List<Step> }
 pub data Done { id: Int, words: Int }
 
 // A refusal with no `id` is about the whole connection, which is then closed.

@@ -1,7 +1,8 @@
 // Reads the tutors' CSV files. A mistake in one is reported with its file and line.
 import csv
 import unicode
-import ./lexicon { Entry, Lexicon }
+import ./alphabet { Alphabet }
+import ./lexicon { Entry, Lexicon, Mutation }
 
 pub data BadTable { file: Text, problem: Text }
 
@@ -12,11 +13,18 @@ pub BadTable is Shown {
 // What's wrong with a row, before its file and line are added.
 data BadRow { problem: Text }
 
+data LetterRow is csv.Csv { letter: Text }
 data EntryRow is csv.Csv { form: Text, kinds: Text, meaning: Text }
+data MutationRow is csv.Csv { mutation: Text, from: Text, to: Text }
 
 // `read` returns the text of the file with a given name.
 pub fn load<E>(read: fn(Str) -> Text fails E) -> Lexicon {
-  var lexicon = Lexicon.new()
+  var long_letters = List<Text>()
+  for_each_row<LetterRow>("letters.csv", read("letters.csv"), row => {
+    long_letters.push(required("letter", row.letter))
+  })
+
+  var lexicon = Lexicon.new(Alphabet { long_letters })
   for_each_row<EntryRow>("dictionary.csv", read("dictionary.csv"), row => {
     lexicon.add_entry(Entry {
       form: required("form", row.form),
@@ -25,7 +33,17 @@ pub fn load<E>(read: fn(Str) -> Text fails E) -> Lexicon {
     })
   })
 
+  for_each_row<MutationRow>("mutations.csv", read("mutations.csv"), row => {
+    lexicon.add_mutation(mutation_of(row))
+  })
+
   lexicon
+}
+
+fn mutation_of(row: MutationRow) -> Mutation {
+  from = required("letter to change", row.from)
+  if from == row.to { fail BadRow { problem: "the letter doesn't change" } }
+  Mutation { name: required("mutation", row.mutation), from, to: row.to }
 }
 
 fn for_each_row<Row: csv.Csv + Owned>(file: Str, text: Str, use: fn(Row) fails BadRow) {

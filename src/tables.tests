@@ -7,7 +7,7 @@ fn problem(file: Str, text: Str) -> Text {
 
 test "a dictionary is read as a spreadsheet saves it" {
   text = "\u{feff}meaning,form,kinds,notes\r\n\"cat, puss\", cath ,noun  feminine,week 1\r\n,,,\r\n"
-  expect samples.load_with("dictionary.csv", text).look_up("cath")
+  expect samples.load_with("dictionary.csv", text).trace("cath").map(reading => reading.entry)
     == [Entry { form: "cath", kinds: ["noun", "feminine"], meaning: "cat, puss" }]
 }
 
@@ -18,4 +18,11 @@ test "a mistake in the dictionary is reported with its line" {
     == "dictionary.csv, a row has a different number of cells than the header, on line 2"
   expect problem("dictionary.csv", "word,kinds,meaning\nci,noun,dog\n")
     == "dictionary.csv, form: there's no column with this name (no field matches 'word'), on line 2"
+}
+
+test "a mutation has to change a letter" {
+  expect problem("mutations.csv", "mutation,from,to\nsoft,,g\n")
+    == "mutations.csv, line 2: the letter to change is blank"
+  expect problem("mutations.csv", "mutation,from,to\nsoft,g,g\n")
+    == "mutations.csv, line 2: the letter doesn't change"
 }

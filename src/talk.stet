@@ -31,8 +31,10 @@ pub fn handle_connection(edit connection: listener.Connection, lexicon: Lexicon)
 }
 
 fn answer_tap(lexicon: Lexicon, tap: Tap) -> Text {
-  readings = lexicon.look_up(tap.word).map(entry => {
-    Reading { form: entry.form, kinds: entry.kinds, meaning: entry.meaning }
+  readings = lexicon.trace(tap.word).map(reading => {
+    entry = reading.entry
+    steps = reading.explain().steps
+    Reading { form: entry.form, kinds: entry.kinds, meaning: entry.meaning, steps }
   })
 
   Reply.word(Word { id: tap.id, written: tap.word, readings }).line()

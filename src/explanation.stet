@@ -1,0 +1,23 @@
+// The steps that lead from a dictionary form to a written word.
+import json { Json }
+
+// A mutation swaps the start of the word.
+pub type Change = mutation
+
+// `name` is the tutors' name for the change, and `gives` is the whole word after it.
+pub data Step is Json { change: Change, name: Text, remove: Text, add: Text, gives: Text }
+
+pub type Explanation {
+  pub readonly form: Text,
+  pub readonly steps: List<Step>,
+  pub readonly written: Text,
+}
+
+pub fn Explanation.new(form: Str) -> Explanation { Explanation { form, steps: [], written: form } }
+
+pub fn Explanation.mutate(edit self, name: Str, remove: Str, add: Str) {
+  rest = @written.strip_prefix(remove) else panic("the word starts with what a mutation removes")
+  gives = add + rest
+  @steps.push(Step { change: :mutation, name, remove, add, gives })
+  @written = gives
+}

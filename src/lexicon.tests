@@ -1,0 +1,33 @@
+import ./samples
+
+// Lists a word's readings, each as its form and the names of its steps.
+fn traced(lexicon: Lexicon, word: Str) -> Text {
+  lexicon.trace(word)
+    .map(reading => {
+      explanation = reading.explain()
+      ([explanation.form] + explanation.steps.map(step => step.name)).join(" + ")
+    })
+    .join("; ")
+}
+
+fn sample(word: Str) -> Text { traced(samples.lexicon(), word) }
+
+test sample {
+  "cath"   => "cath"
+  "gath"   => "cath + soft"
+  "nghath" => "cath + nasal"
+  "chath"  => "cath + aspirate"
+  "hafal"  => "afal + added-h"
+  "ardd"   => "gardd + soft"
+  "ddŵr"   => "dŵr + soft"
+  "fan"    => "fan; ban + soft; man + soft"
+  "lan"    => "glan + soft; llan + soft"
+  "raff"   => "rhaff + soft"
+  "ghwaer" => ""
+  "kath"   => ""
+  ""       => ""
+}
+
+test "ch is one letter only if the tables say so" {
+  expect traced(samples.load_with("letters.csv", "letter\nll\n"), "ghwaer") == "chwaer + soft"
+}

@@ -1,0 +1,9 @@
+letter
+ch
+dd
+ff
+ng
+ll
+ph
+rh
+th
