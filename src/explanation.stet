@@ -1,8 +1,8 @@
 // The steps that lead from a dictionary form to a written word.
 import json { Json }
 
-// A mutation swaps the start of the word.
-pub type Change = mutation
+// A mutation swaps the start of the word, and an ending swaps its end.
+pub type Change = mutation | ending
 
 // `name` is the tutors' name for the change, and `gives` is the whole word after it.
 pub data Step is Json { change: Change, name: Text, remove: Text, add: Text, gives: Text }
@@ -19,5 +19,12 @@ pub fn Explanation.mutate(edit self, name: Str, remove: Str, add: Str) {
   rest = @written.strip_prefix(remove) else panic("the word starts with what a mutation removes")
   gives = add + rest
   @steps.push(Step { change: :mutation, name, remove, add, gives })
+  @written = gives
+}
+
+pub fn Explanation.change_ending(edit self, name: Str, remove: Str, add: Str) {
+  stem = @written.strip_suffix(remove) else panic("the word ends with what an ending removes")
+  gives = stem + add
+  @steps.push(Step { change: :ending, name, remove, add, gives })
   @written = gives
 }

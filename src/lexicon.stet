@@ -8,13 +8,19 @@ pub data Entry { form: Text, kinds: List<Text>, meaning: Text }
 // One row of the table of changed first letters, such as soft, c, g.
 pub data Mutation { name: Text, from: Text, to: Text }
 
-// One way to read a word: an entry, and the rule that changed it.
-pub data Reading { entry: Entry, mutation: Mutation? }
+// One row of the table of endings. With no `kind`, it goes on any entry.
+pub data Ending { name: Text, kind: Text?, remove: Text, add: Text }
+
+// One way to read a word: an entry, which was given an ending and then mutated.
+pub data Reading { entry: Entry, ending: Ending?, mutation: Mutation? }
 
 pub type Lexicon {
   alphabet: Alphabet,
   entries: Map<Text, List<Entry>> = Map(),
-  mutations: List<Mutation?> = [none],  // Leaving the word alone is one of the choices.
+
+  // In both lists, leaving the word alone is one of the choices.
+  mutations: List<Mutation?> = [none],
+  endings: List<Ending?> = [none],
 }
 
 pub fn Lexicon.new(take alphabet: Alphabet) -> Lexicon { Lexicon { alphabet } }
@@ -25,13 +31,20 @@ pub fn Lexicon.add_entry(edit self, take entry: Entry) {
 
 pub fn Lexicon.add_mutation(edit self, take mutation: Mutation) { @mutations.push_unique(mutation) }
 
+pub fn Lexicon.add_ending(edit self, take ending: Ending) { @endings.push_unique(ending) }
+
 // Returns every reading of `word`.
 pub fn Lexicon.trace(self, word: Str) -> List<Reading> {
   var readings = List<Reading>()
   for mutation in @mutations {
-    form = @undo_mutation(word, mutation) else continue
-    entries = @entries.get(form) else continue
-    for entry in entries { readings.push(Reading { entry, mutation }) }
+    unmutated = @undo_mutation(word, mutation) else continue
+    for ending in @endings {
+      form = @undo_ending(unmutated, ending) else continue
+      entries = @entries.get(form) else continue
+      for entry in entries {
+        if entry.takes(ending) { readings.push(Reading { entry, ending, mutation }) }
+      }
+    }
   }
 
   readings
@@ -44,8 +57,23 @@ fn Lexicon.undo_mutation(self, word: Str, mutation: Mutation?) -> Text? {
   if @alphabet.can_cut(original, rule.from.size) { original } else { none }
 }
 
+// Returns the one text that `ending` would turn into `word`, if there is one.
+fn Lexicon.undo_ending(self, word: Str, ending: Ending?) -> Text? {
+  rule = ending else return word
+  stem = try word.strip_suffix(rule.add)
+  original = stem + rule.remove
+  if @alphabet.can_cut(original, stem.size) { original } else { none }
+}
+
+fn Entry.takes(self, ending: Ending?) -> Bool {
+  rule = ending else return true
+  kind = rule.kind else return true
+  @kinds.has(kind)
+}
+
 pub fn Reading.explain(self) -> Explanation {
   var explanation = Explanation.new(@entry.form)
+  if @ending is some(rule) { explanation.change_ending(rule.name, rule.remove, rule.add) }
   if @mutation is some(rule) { explanation.mutate(rule.name, rule.from, rule.to) }
   explanation
 }

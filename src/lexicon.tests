@@ -23,6 +23,14 @@ test sample {
   "fan"    => "fan; ban + soft; man + soft"
   "lan"    => "glan + soft; llan + soft"
   "raff"   => "rhaff + soft"
+  "cathod" => "cath + plural"
+  "gathod" => "cath + plural + soft"
+  "welodd" => "gweld + past, he or she + soft"
+  "mhlant" => "plentyn + plural + nasal"
+  "chŵn"   => "ci + plural + aspirate"
+  "aeth"   => "mynd + past, he or she"
+  "canwch" => "canu + future, you; canu + command"
+  "cathau" => ""
   "ghwaer" => ""
   "kath"   => ""
   ""       => ""
@@ -30,4 +38,10 @@ test sample {
 
 test "ch is one letter only if the tables say so" {
   expect traced(samples.load_with("letters.csv", "letter\nll\n"), "ghwaer") == "chwaer + soft"
+}
+
+test "an ending doesn't remove half of dd" {
+  lexicon = samples.load_with("endings.csv", "ending,kind,remove,add\nodd,,d,au\n")
+  expect traced(lexicon, "taau") == "tad + odd"
+  expect traced(lexicon, "bedau") == ""
 }

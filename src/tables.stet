@@ -2,7 +2,7 @@
 import csv
 import unicode
 import ./alphabet { Alphabet }
-import ./lexicon { Entry, Lexicon, Mutation }
+import ./lexicon { Ending, Entry, Lexicon, Mutation }
 
 pub data BadTable { file: Text, problem: Text }
 
@@ -16,6 +16,7 @@ data BadRow { problem: Text }
 data LetterRow is csv.Csv { letter: Text }
 data EntryRow is csv.Csv { form: Text, kinds: Text, meaning: Text }
 data MutationRow is csv.Csv { mutation: Text, from: Text, to: Text }
+data EndingRow is csv.Csv { ending: Text, kind: Text?, remove: Text, add: Text }
 
 // `read` returns the text of the file with a given name.
 pub fn load<E>(read: fn(Str) -> Text fails E) -> Lexicon {
@@ -35,6 +36,15 @@ pub fn load<E>(read: fn(Str) -> Text fails E) -> Lexicon {
 
   for_each_row<MutationRow>("mutations.csv", read("mutations.csv"), row => {
     lexicon.add_mutation(mutation_of(row))
+  })
+
+  for_each_row<EndingRow>("endings.csv", read("endings.csv"), row => {
+    lexicon.add_ending(Ending {
+      name: required("ending's name", row.ending),
+      kind: row.kind,
+      remove: row.remove,
+      add: row.add,
+    })
   })
 
   lexicon

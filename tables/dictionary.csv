@@ -11,15 +11,15 @@ blwydd,noun feminine,year of age
 bore,noun masculine plural-au,morning
 cael,verb irregular,"to get, to have"
 canu,verb,to sing
-car,noun masculine,car
+car,noun masculine irregular,car
 cath,noun feminine plural-od,cat
 chwaer,noun feminine,sister
-ci,noun masculine,dog
+ci,noun masculine irregular,dog
 Cymraeg,noun feminine,the Welsh language
 Cymru,noun place,Wales
 cysgu,verb,to sleep
 da,adjective,good
-darllen,verb,to read
+darllen,verb stem-whole,to read
 di-waith,adjective,unemployed
 diolch,noun masculine,thanks
 du,adjective,black
@@ -33,7 +33,7 @@ ffordd,noun feminine,"road, way"
 fy,pronoun,my
 gardd,noun feminine,garden
 glan,noun feminine,"bank, shore"
-gweld,verb,to see
+gweld,verb stem-d,to see
 hyn,pronoun,this
 i,preposition,"to, for"
 i,pronoun,"I, me"
@@ -53,7 +53,7 @@ mynd,verb irregular,to go
 o,preposition,"of, from"
 ôl,noun masculine,track
 pen,noun masculine,head
-plentyn,noun masculine,child
+plentyn,noun masculine irregular,child
 pryd,noun masculine,time
 'r,article,the
 rhaff,noun feminine plural-au,rope
