@@ -1,8 +1,9 @@
 // The steps that lead from a dictionary form to a written word.
 import json { Json }
 
-// A mutation swaps the start of the word, and an ending swaps its end.
-pub type Change = mutation | ending
+// A mutation swaps the start of the word, and an ending swaps its end. A change of spelling, such
+// as a capital letter, swaps the whole word.
+pub type Change = mutation | ending | spelling
 
 // `name` is the tutors' name for the change, and `gives` is the whole word after it.
 pub data Step is Json { change: Change, name: Text, remove: Text, add: Text, gives: Text }
@@ -27,4 +28,11 @@ pub fn Explanation.change_ending(edit self, name: Str, remove: Str, add: Str) {
   gives = stem + add
   @steps.push(Step { change: :ending, name, remove, add, gives })
   @written = gives
+}
+
+// Adds no step if the word is already spelled that way.
+pub fn Explanation.respell(edit self, name: Str, spelling: Str) {
+  if spelling == @written { return }
+  @steps.push(Step { change: :spelling, name, remove: @written, add: spelling, gives: spelling })
+  @written = spelling
 }

@@ -1,11 +1,13 @@
 // The tutors' dictionary and rules, and the search that traces a written word back through them.
 import ./alphabet { Alphabet }
 import ./explanation { Explanation }
+import ./spelling { plain }
 
 // `kinds` are the tutors' own labels, such as "noun" and "feminine".
 pub data Entry { form: Text, kinds: List<Text>, meaning: Text }
 
-// One row of the table of changed first letters, such as soft, c, g.
+// One row of the table of changed first letters, such as soft, c, g. The letters here and in an
+// Ending are in plain spelling.
 pub data Mutation { name: Text, from: Text, to: Text }
 
 // One row of the table of endings. With no `kind`, it goes on any entry.
@@ -16,7 +18,7 @@ pub data Reading { entry: Entry, ending: Ending?, mutation: Mutation? }
 
 pub type Lexicon {
   alphabet: Alphabet,
-  entries: Map<Text, List<Entry>> = Map(),
+  entries: Map<Text, List<Entry>> = Map(),  // by the plain spelling of their forms
 
   // In both lists, leaving the word alone is one of the choices.
   mutations: List<Mutation?> = [none],
@@ -26,7 +28,7 @@ pub type Lexicon {
 pub fn Lexicon.new(take alphabet: Alphabet) -> Lexicon { Lexicon { alphabet } }
 
 pub fn Lexicon.add_entry(edit self, take entry: Entry) {
-  @entries.get_or_insert(entry.form, []).push_unique(entry)
+  @entries.get_or_insert(plain(entry.form), []).push_unique(entry)
 }
 
 pub fn Lexicon.add_mutation(edit self, take mutation: Mutation) { @mutations.push_unique(mutation) }
@@ -35,9 +37,10 @@ pub fn Lexicon.add_ending(edit self, take ending: Ending) { @endings.push_unique
 
 // Returns every reading of `word`.
 pub fn Lexicon.trace(self, word: Str) -> List<Reading> {
+  key = plain(word)
   var readings = List<Reading>()
   for mutation in @mutations {
-    unmutated = @undo_mutation(word, mutation) else continue
+    unmutated = @undo_mutation(key, mutation) else continue
     for ending in @endings {
       form = @undo_ending(unmutated, ending) else continue
       entries = @entries.get(form) else continue
@@ -71,9 +74,15 @@ fn Entry.takes(self, ending: Ending?) -> Bool {
   @kinds.has(kind)
 }
 
-pub fn Reading.explain(self) -> Explanation {
+// `word` is the word that was traced to this reading.
+pub fn Reading.explain(self, word: Str) -> Explanation {
   var explanation = Explanation.new(@entry.form)
+  if @ending is not none or @mutation is not none {
+    explanation.respell("plain spelling", plain(@entry.form))
+  }
+
   if @ending is some(rule) { explanation.change_ending(rule.name, rule.remove, rule.add) }
   if @mutation is some(rule) { explanation.mutate(rule.name, rule.from, rule.to) }
+  explanation.respell("as written", word)
   explanation
 }

@@ -4,7 +4,7 @@ import ./samples
 fn traced(lexicon: Lexicon, word: Str) -> Text {
   lexicon.trace(word)
     .map(reading => {
-      explanation = reading.explain()
+      explanation = reading.explain(word)
       ([explanation.form] + explanation.steps.map(step => step.name)).join(" + ")
     })
     .join("; ")
@@ -13,27 +13,34 @@ fn traced(lexicon: Lexicon, word: Str) -> Text {
 fn sample(word: Str) -> Text { traced(samples.lexicon(), word) }
 
 test sample {
-  "cath"   => "cath"
-  "gath"   => "cath + soft"
-  "nghath" => "cath + nasal"
-  "chath"  => "cath + aspirate"
-  "hafal"  => "afal + added-h"
-  "ardd"   => "gardd + soft"
-  "ddŵr"   => "dŵr + soft"
-  "fan"    => "fan; ban + soft; man + soft"
-  "lan"    => "glan + soft; llan + soft"
-  "raff"   => "rhaff + soft"
-  "cathod" => "cath + plural"
-  "gathod" => "cath + plural + soft"
-  "welodd" => "gweld + past, he or she + soft"
-  "mhlant" => "plentyn + plural + nasal"
-  "chŵn"   => "ci + plural + aspirate"
-  "aeth"   => "mynd + past, he or she"
-  "canwch" => "canu + future, you; canu + command"
-  "cathau" => ""
-  "ghwaer" => ""
-  "kath"   => ""
-  ""       => ""
+  "cath"        => "cath"
+  "gath"        => "cath + soft"
+  "nghath"      => "cath + nasal"
+  "chath"       => "cath + aspirate"
+  "hafal"       => "afal + added-h"
+  "ardd"        => "gardd + soft"
+  "ddŵr"        => "dŵr + soft"
+  "fan"         => "fan; ban + soft; man + soft"
+  "lan"         => "glan + soft; llan + soft"
+  "raff"        => "rhaff + soft"
+  "cathod"      => "cath + plural"
+  "gathod"      => "cath + plural + soft"
+  "welodd"      => "gweld + past, he or she + soft"
+  "mhlant"      => "plentyn + plural + nasal"
+  "chŵn"        => "ci + plural + aspirate"
+  "aeth"        => "mynd + past, he or she"
+  "canwch"      => "canu + future, you; canu + command"
+  "Gath"        => "cath + soft + as written"
+  "LLAW"        => "llaw + as written"
+  "Cymru"       => "Cymru"
+  "Nghymru"     => "Cymru + plain spelling + nasal + as written"
+  "mai"         => "Mai + as written; mai"
+  "ddw\u{302}r" => "dŵr + soft + as written"
+  "dwr"         => ""
+  "cathau"      => ""
+  "ghwaer"      => ""
+  "kath"        => ""
+  ""            => ""
 }
 
 test "ch is one letter only if the tables say so" {
@@ -44,4 +51,9 @@ test "an ending doesn't remove half of dd" {
   lexicon = samples.load_with("endings.csv", "ending,kind,remove,add\nodd,,d,au\n")
   expect traced(lexicon, "taau") == "tad + odd"
   expect traced(lexicon, "bedau") == ""
+}
+
+test "a rule may be written in capitals" {
+  lexicon = samples.load_with("mutations.csv", "mutation,from,to\nsoft,Ll,L\n")
+  expect traced(lexicon, "law") == "llaw + soft"
 }

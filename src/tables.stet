@@ -3,6 +3,7 @@ import csv
 import unicode
 import ./alphabet { Alphabet }
 import ./lexicon { Ending, Entry, Lexicon, Mutation }
+import ./spelling { plain }
 
 pub data BadTable { file: Text, problem: Text }
 
@@ -22,7 +23,7 @@ data EndingRow is csv.Csv { ending: Text, kind: Text?, remove: Text, add: Text }
 pub fn load<E>(read: fn(Str) -> Text fails E) -> Lexicon {
   var long_letters = List<Text>()
   for_each_row<LetterRow>("letters.csv", read("letters.csv"), row => {
-    long_letters.push(required("letter", row.letter))
+    long_letters.push(required("letter", plain(row.letter)))
   })
 
   var lexicon = Lexicon.new(Alphabet { long_letters })
@@ -42,8 +43,8 @@ pub fn load<E>(read: fn(Str) -> Text fails E) -> Lexicon {
     lexicon.add_ending(Ending {
       name: required("ending's name", row.ending),
       kind: row.kind,
-      remove: row.remove,
-      add: row.add,
+      remove: plain(row.remove),
+      add: plain(row.add),
     })
   })
 
@@ -51,9 +52,10 @@ pub fn load<E>(read: fn(Str) -> Text fails E) -> Lexicon {
 }
 
 fn mutation_of(row: MutationRow) -> Mutation {
-  from = required("letter to change", row.from)
-  if from == row.to { fail BadRow { problem: "the letter doesn't change" } }
-  Mutation { name: required("mutation", row.mutation), from, to: row.to }
+  from = required("letter to change", plain(row.from))
+  to = plain(row.to)
+  if from == to { fail BadRow { problem: "the letter doesn't change" } }
+  Mutation { name: required("mutation", row.mutation), from, to }
 }
 
 fn for_each_row<Row: csv.Csv + Owned>(file: Str, text: Str, use: fn(Row) fails BadRow) {

@@ -23,6 +23,6 @@ test "a mistake in the dictionary is reported with its line" {
 test "a mutation has to change a letter" {
   expect problem("mutations.csv", "mutation,from,to\nsoft,,g\n")
     == "mutations.csv, line 2: the letter to change is blank"
-  expect problem("mutations.csv", "mutation,from,to\nsoft,g,g\n")
+  expect problem("mutations.csv", "mutation,from,to\nsoft,G,g\n")
     == "mutations.csv, line 2: the letter doesn't change"
 }

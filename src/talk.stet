@@ -33,7 +33,7 @@ pub fn handle_connection(edit connection: listener.Connection, lexicon: Lexicon)
 fn answer_tap(lexicon: Lexicon, tap: Tap) -> Text {
   readings = lexicon.trace(tap.word).map(reading => {
     entry = reading.entry
-    steps = reading.explain().steps
+    steps = reading.explain(tap.word).steps
     Reading { form: entry.form, kinds: entry.kinds, meaning: entry.meaning, steps }
   })
 

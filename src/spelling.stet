@@ -1,0 +1,39 @@
+// The differences of spelling that don't make a different word.
+import unicode
+
+// E-books put this inside a word, to show where a line may break.
+pub const soft_hyphen: Char = '\u{ad}'
+
+pub fn is_apostrophe(c: Char) -> Bool { c is '\'' | '\u{2019}' | '\u{2bc}' }
+
+pub fn is_hyphen(c: Char) -> Bool { c is '-' | '\u{2010}' | '\u{2011}' }
+
+// Returns the spelling by which a text is compared with the tables. It's in lower case, with one
+// kind of apostrophe, of hyphen and of space, and one way to encode an accent. The accents stay,
+// since "tân" isn't "tan".
+pub fn plain(text: Str) -> Text {
+  var out = ""
+  for c in text.chars {
+    if is_apostrophe(c) {
+      out.push('\'')
+    } else if is_hyphen(c) {
+      out.push('-')
+    } else if c.is_space() {
+      if not out.ends_with(" ") { out.push(' ') }
+    } else if c != soft_hyphen {
+      out.push_char(unicode.lower_char(c))
+    }
+  }
+
+  if out.is_ascii() { out } else { unicode.nfc(out) }
+}
+
+test plain {
+  "NGHYMRU"         => "nghymru"
+  "TŶ"              => "tŷ"
+  "DW\u{302}R"      => "dŵr"
+  "\u{2019}R"       => "'r"
+  "di\u{2011}waith" => "di-waith"
+  "cath\u{ad}od"    => "cathod"
+  "ar\u{a0}\r\n ôl" => "ar ôl"
+}
