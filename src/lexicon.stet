@@ -35,6 +35,8 @@ pub fn Lexicon.add_mutation(edit self, take mutation: Mutation) { @mutations.pus
 
 pub fn Lexicon.add_ending(edit self, take ending: Ending) { @endings.push_unique(ending) }
 
+pub fn Lexicon.lists(self, form: Str) -> Bool { @entries.has(plain(form)) }
+
 // Returns every reading of `word`.
 pub fn Lexicon.trace(self, word: Str) -> List<Reading> {
   key = plain(word)

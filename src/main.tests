@@ -56,6 +56,13 @@ test "a word may have several readings, or none" {
   })
 }
 
+test "what's tapped is split into words, without its punctuation" {
+  with_server(() => {
+    expect gist(send("app", tap(1, "“Mae’r") + tap(2, "'r") + tap(3, "?!")))
+      == ["1 Mae=mae", "1 ’r='r", "1 done 2", "2 'r='r", "2 done 1", "3 done 0"]
+  })
+}
+
 test "a line that isn't a request closes the connection" {
   with_server(() => {
     bad = each("cath", `{"type":"tap","id":1}`, `{"type":"tap","id":1,"word":"ci","befor":"y"}`)

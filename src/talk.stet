@@ -3,8 +3,9 @@ import json
 import net
 import tasks
 import server/listener
+import ./job { Job }
 import ./lexicon { Lexicon }
-import ./protocol { Done, Reading, Refusal, Reply, Request, Tap, Word, max_line_size }
+import ./protocol { Refusal, Reply, Request, Tap, max_line_size }
 
 pub const options: listener.Options = listener.Options {
   idle_timeout: 30m,  // A learner may spend a long time on one page.
@@ -25,20 +26,18 @@ pub fn handle_connection(edit connection: listener.Connection, lexicon: Lexicon)
     }
 
     match request {
-      :tap(tap) => connection.send(answer_tap(lexicon, tap))
+      :tap(tap) => answer_tap(edit connection, lexicon, tap)
     }
   }
 }
 
-fn answer_tap(lexicon: Lexicon, tap: Tap) -> Text {
-  readings = lexicon.trace(tap.word).map(reading => {
-    entry = reading.entry
-    steps = reading.explain(tap.word).steps
-    Reading { form: entry.form, kinds: entry.kinds, meaning: entry.meaning, steps }
-  })
-
-  Reply.word(Word { id: tap.id, written: tap.word, readings }).line()
-    + Reply.done(Done { id: tap.id, words: 1 }).line()
+fn answer_tap(edit connection: listener.Connection, lexicon: Lexicon, tap: Tap) {
+  var job = Job.for_tap(lexicon, tap)
+  loop {
+    reply = job.next_reply(lexicon)
+    connection.send(reply.line())
+    if reply is :done(_) { return }
+  }
 }
 
 // The listener calls this whenever a connection ends, unless handle_connection returned normally.

@@ -28,6 +28,8 @@ dy,pronoun,your
 dysgu,verb,"to learn, to teach"
 ei,pronoun,"his, her"
 ein,pronoun,our
+enw,noun masculine plural-au,name
+f',pronoun,my
 fan,noun feminine,van
 ffordd,noun feminine,"road, way"
 fy,pronoun,my

@@ -1,0 +1,72 @@
+// Splits a text into words.
+import unicode
+import ./spelling { is_apostrophe, is_hyphen, soft_hyphen }
+
+// Where a word is in its text, in bytes.
+pub data Span { start: Int, end: Int }
+
+pub type Passage { pub readonly text: Text, pub readonly words: List<Span> }
+
+// An apostrophe beside a word is part of it if only that spelling is in the dictionary, as with
+// the f' of "f'enw". Otherwise one between two words goes with the second, as in "mae'r", and any
+// other is a quotation mark.
+pub fn Passage.new(take text: Text, is_listed: fn(Str) -> Bool) -> Passage {
+  var words = List<Span>()
+  for bare in bare_words(text) {
+    var word = bare
+    spelling = text[bare.start..bare.end]
+    last_end = words.last()?.end else 0
+    if last_char(text[last_end..bare.start]) is some(c) and is_apostrophe(c) {
+      start = bare.start - c.utf8_size()
+      follows_word = start == last_end and not words.is_empty()
+      if follows_word or (is_listed(text[start..bare.end]) and not is_listed(spelling)) {
+        word.start = start
+      }
+    }
+
+    if first_char(text[bare.end..]) is some(c) and is_apostrophe(c) {
+      end = bare.end + c.utf8_size()
+      if is_listed(text[bare.start..end]) and not is_listed(spelling) { word.end = end }
+    }
+
+    words.push(word)
+  }
+
+  Passage { text, words }
+}
+
+// Finds the runs of letters and digits. A hyphen between two runs joins them, as in "di-waith".
+pub fn bare_words(text: Str) -> List<Span> {
+  var words = List<Span>(), next_letter_at = -1  // where a letter would continue the last word
+  for (at, c) in unicode.char_indices(text) {
+    end = at + c.utf8_size()
+    touches_word = words.last()?.end == at
+    if at == next_letter_at and is_letter_or_digit(c) or touches_word and clings(c) {
+      words[words.size - 1].end = end
+      next_letter_at = end
+    } else if is_letter_or_digit(c) {
+      words.push(Span { start: at, end })
+      next_letter_at = end
+    } else if touches_word and is_hyphen(c) {
+      next_letter_at = end
+    }
+  }
+
+  words
+}
+
+// Unicode counts one of the apostrophes as a letter.
+fn is_letter_or_digit(c: Char) -> Bool {
+  (unicode.is_letter(c) or unicode.is_digit(c)) and not is_apostrophe(c)
+}
+
+// Returns whether `c` belongs to the letter before it, as an accent does.
+fn clings(c: Char) -> Bool { c == soft_hyphen or unicode.category(c) is :nonspacing_mark }
+
+pub fn is_part_of_word(c: Char) -> Bool { is_letter_or_digit(c) or clings(c) }
+
+pub fn first_char(text: Str) -> Char? { text.chars.first() }
+
+pub fn last_char(text: Str) -> Char? { text.last_bytes(4).chars.last() }
+
+pub fn Passage.word(self, at: Int) -> Str { @text[@words[at].start..@words[at].end] }

@@ -1,0 +1,46 @@
+const dictionary = ["f'", "'ma", "'i", "i", "ola'"]
+
+fn split(text: Str) -> Text {
+  passage = Passage(text, form => dictionary.has(form))
+  List.filled_by(passage.words.size, at => copy passage.word(at)).join("|")
+}
+
+test split {
+  ""                           => ""
+  " ... "                      => ""
+  "Bore da, Siân!"             => "Bore|da|Siân"
+  "y 3ydd\r\ntŷ"               => "y|3ydd|tŷ"
+  "dw\u{302}r cath\u{ad}od"    => "dw\u{302}r|cath\u{ad}od"
+  "ci ❤\u{fe0f} cath"          => "ci|cath"
+  "di-waith - ci--cath- -da"   => "di-waith|ci|cath|da"
+  "mae'r a\u{2019}i o\u{2bc}n" => "mae|'r|a|\u{2019}i|o|\u{2bc}n"
+  "f'enw"                      => "f'|enw"
+  "'gath' 'i mewn'"            => "gath|i|mewn"
+  "fan 'ma, yr ola'."          => "fan|'ma|yr|ola'"
+}
+
+type Piece = letter | accent | apostrophe | hyphen | space | comma
+
+table spelled(piece: Piece) -> Str {
+  :letter     => "ŵ"
+  :accent     => "\u{302}"
+  :apostrophe => "\u{2019}"
+  :hyphen     => "-"
+  :space      => " "
+  :comma      => ","
+}
+
+test "words are in order, and no letter is left out of them" (pieces: List<Piece>, size: u8) {
+  text = pieces.map(piece => copy spelled(piece)).join("")
+  passage = Passage(text, form => form.size == size % 8)
+  var end = 0
+  for at, word in passage.words {
+    expect end <= word.start
+    expect not text[end..word.start].contains("ŵ")
+    expect passage.word(at).contains("ŵ")
+    expect not passage.word(at).contains(" ") and not passage.word(at).contains(",")
+    end = word.end
+  }
+
+  expect not text[end..].contains("ŵ")
+}
