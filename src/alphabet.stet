@@ -13,6 +13,10 @@ pub fn Alphabet.can_cut(self, word: Str, at: Int) -> Bool {
   end == at
 }
 
+pub fn Alphabet.begins_with(self, word: Str, letters: Str) -> Bool {
+  word.starts_with(letters) and @can_cut(word, letters.size)
+}
+
 // Any byte that doesn't begin a long letter counts as a letter here. That's harmless, since the
 // tables' text can only match whole characters.
 fn Alphabet.first_letter_size(self, text: [u8]) -> Int {

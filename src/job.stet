@@ -1,27 +1,35 @@
 // The work for one request, which is done a word at a time.
 import ./lexicon { Lexicon }
-import ./passage { Passage }
-import ./protocol { Done, Reading, Reply, Tap, Word }
+import ./passage { Passage, first_char, is_part_of_word, last_char }
+import ./protocol { Done, Reply, Tap, Word }
+import ./ranking { suggestions }
 
 // The words of the passage from `first` up to `end` are to be answered.
 pub type Job { id: Int, passage: Passage, first: Int, next: Int, end: Int }
 
 pub fn Job.for_tap(lexicon: Lexicon, tap: Tap) -> Job {
-  passage = Passage(tap.word, form => lexicon.lists(form))
-  Job { id: tap.id, first: 0, next: 0, end: passage.words.size, passage }
+  text = joined(tap.before, tap.word)
+  start = text.size - tap.word.size
+  passage = Passage(text, form => lexicon.lists(form))
+  first = passage.words.count(word => word.end <= start)
+  Job { id: tap.id, first, next: first, end: passage.words.size, passage }
+}
+
+// An app may send "ei" or "ei " before "gath", so this adds a space where words would run together.
+fn joined(left: Str, right: Str) -> Text {
+  needs_space = last_char(left) is some(a)
+    and is_part_of_word(a)
+    and first_char(right) is some(b)
+    and is_part_of_word(b)
+  if needs_space { "{left} {right}" } else { left + right }
 }
 
 // Returns the next of the request's replies. The last one is `done`.
 pub fn Job.next_reply(edit self, lexicon: Lexicon) -> Reply {
   if @next == @end { return :done(Done { id: @id, words: @end - @first }) }
   written = @passage.word(@next)
-  readings = lexicon.trace(written).map(reading => {
-    entry = reading.entry
-    steps = reading.explain(written).steps
-    Reading { form: entry.form, kinds: entry.kinds, meaning: entry.meaning, steps }
-  })
-
-  word = Word { id: @id, written, readings }
+  previous = @passage.previous_word(@next)
+  word = Word { id: @id, written, previous, readings: suggestions(lexicon, written, previous) }
   @next += 1
   :word(word)
 }

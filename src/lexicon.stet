@@ -10,15 +10,21 @@ pub data Entry { form: Text, kinds: List<Text>, meaning: Text }
 // Ending are in plain spelling.
 pub data Mutation { name: Text, from: Text, to: Text }
 
-// One row of the table of endings. With no `kind`, it goes on any entry.
-pub data Ending { name: Text, kind: Text?, remove: Text, add: Text }
+// One row of the table of endings. With no `kind`, it goes on any entry. `becomes` has the kinds
+// of the changed word, if they aren't the entry's.
+pub data Ending { name: Text, kind: Text?, remove: Text, add: Text, becomes: List<Text>? = none }
+
+// Says that some word calls for a mutation in the next, if that's of this kind and doesn't begin
+// with one of the letters in `except`.
+pub data Trigger { mutation: Text, kind: Text?, except: List<Text> }
 
 // One way to read a word: an entry, which was given an ending and then mutated.
 pub data Reading { entry: Entry, ending: Ending?, mutation: Mutation? }
 
 pub type Lexicon {
   alphabet: Alphabet,
-  entries: Map<Text, List<Entry>> = Map(),  // by the plain spelling of their forms
+  entries: Map<Text, List<Entry>> = Map(),     // by the plain spelling of their forms
+  triggers: Map<Text, List<Trigger>> = Map(),  // by the plain spelling of the word before
 
   // In both lists, leaving the word alone is one of the choices.
   mutations: List<Mutation?> = [none],
@@ -34,6 +40,14 @@ pub fn Lexicon.add_entry(edit self, take entry: Entry) {
 pub fn Lexicon.add_mutation(edit self, take mutation: Mutation) { @mutations.push_unique(mutation) }
 
 pub fn Lexicon.add_ending(edit self, take ending: Ending) { @endings.push_unique(ending) }
+
+pub fn Lexicon.add_trigger(edit self, word: Str, take trigger: Trigger) {
+  @triggers.get_or_insert(plain(word), []).push(trigger)
+}
+
+pub fn Lexicon.has_mutation(self, name: Str) -> Bool { @mutations.any(rule => rule?.name == name) }
+
+pub fn Lexicon.triggers_of(self, word: Str) -> [Trigger] { @triggers.get(plain(word)) else [] }
 
 pub fn Lexicon.lists(self, form: Str) -> Bool { @entries.has(plain(form)) }
 
@@ -74,6 +88,22 @@ fn Entry.takes(self, ending: Ending?) -> Bool {
   rule = ending else return true
   kind = rule.kind else return true
   @kinds.has(kind)
+}
+
+// Returns whether `trigger` would change the first letter of a reading that isn't yet mutated.
+pub fn Lexicon.would_mutate(self, trigger: Trigger, reading: Reading) -> Bool {
+  var inflected = Explanation.new(plain(reading.entry.form))
+  if reading.ending is some(rule) { inflected.change_ending(rule.name, rule.remove, rule.add) }
+  word = inflected.written
+  not trigger.except.any(letter => @alphabet.begins_with(word, letter)) and @mutations.any(each => {
+    each is some(rule) and rule.name == trigger.mutation and @alphabet.begins_with(word, rule.from)
+  })
+}
+
+// With no `kind`, any reading will do.
+pub fn Reading.is_of_kind(self, kind: Text?) -> Bool {
+  label = kind else return true
+  if @ending?.becomes is some(kinds) { kinds.has(label) } else { @entry.kinds.has(label) }
 }
 
 // `word` is the word that was traced to this reading.

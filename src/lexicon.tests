@@ -48,12 +48,13 @@ test "ch is one letter only if the tables say so" {
 }
 
 test "an ending doesn't remove half of dd" {
-  lexicon = samples.load_with("endings.csv", "ending,kind,remove,add\nodd,,d,au\n")
+  lexicon = samples.load_with("endings.csv", "ending,kind,remove,add,becomes\nodd,,d,au,\n")
   expect traced(lexicon, "taau") == "tad + odd"
   expect traced(lexicon, "bedau") == ""
 }
 
 test "a rule may be written in capitals" {
-  lexicon = samples.load_with("mutations.csv", "mutation,from,to\nsoft,Ll,L\n")
+  rows = "mutation,from,to\nsoft,Ll,L\nnasal,B,M\naspirate,C,Ch\nadded-h,A,Ha\n"
+  lexicon = samples.load_with("mutations.csv", rows)
   expect traced(lexicon, "law") == "llaw + soft"
 }

@@ -1,7 +1,7 @@
 // These tests run the real main on a simulated network and clock, with the sample tables.
 import json
 import server/scenarios { checkpoint, run_command, send_sigterm, start, write_bytes, write_file }
-import ./protocol { Reply, Word }
+import ./protocol { Reply, Request, Tap }
 import ./samples
 
 with scenarios
@@ -25,8 +25,8 @@ fn send(connection: Str, text: Str) -> Text {
   write_bytes(connection, text, 1s).bytes().utf8_lossy()
 }
 
-fn tap(id: Int, word: Str) -> Text {
-  json.object().put("type", "tap").put("id", id).put("word", word).finish() + "\n"
+fn tap(id: Int, word: Str, before: Str = "") -> Text {
+  json.encode(Request.tap(Tap { id, word, before })) + "\n"
 }
 
 // Shortens each reply to its id and its gist, as in "1 gath=cath", "1 done 3" or "1 busy".
@@ -40,9 +40,9 @@ fn gist(replies: Str) -> List<Text> {
 
 test "a tapped word is answered with its entry and an explanation" {
   with_server(() => {
-    expect send("app", tap(7, "gath")).lines() == [
-      `{"type":"word","id":7,"written":"gath","readings":[{"form":"cath",`
-        + `"kinds":["noun","feminine","plural-od"],"meaning":"cat","steps":[`
+    expect send("app", `{"type":"tap","id":7,"word":"gath","before":"ei"}` + "\n").lines() == [
+      `{"type":"word","id":7,"written":"gath","previous":"ei","readings":[{"form":"cath",`
+        + `"kinds":["noun","feminine","plural-od"],"meaning":"cat","fit":"expected","steps":[`
         + `{"change":"mutation","name":"soft","remove":"c","add":"g","gives":"gath"}]}]}`,
       `{"type":"done","id":7,"words":1}`,
     ]
@@ -60,6 +60,15 @@ test "what's tapped is split into words, without its punctuation" {
   with_server(() => {
     expect gist(send("app", tap(1, "“Mae’r") + tap(2, "'r") + tap(3, "?!")))
       == ["1 Mae=mae", "1 ’r='r", "1 done 2", "2 'r='r", "2 done 1", "3 done 0"]
+  })
+}
+
+test "the word before a tapped word ranks its readings" {
+  with_server(() => {
+    expect gist(send("app", tap(1, "fan", before: each("y", "Dyma'r ", "ar y\n"))))
+      == ["1 fan=ban|fan|man", "1 done 1"]
+    expect gist(send("app", tap(2, "fan", before: "Dyma'r. "))) == ["2 fan=fan|ban|man", "2 done 1"]
+    expect gist(send("app", tap(3, "'i", before: "a"))) == ["3 'i='i", "3 done 1"]
   })
 }
 

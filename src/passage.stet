@@ -70,3 +70,13 @@ pub fn first_char(text: Str) -> Char? { text.chars.first() }
 pub fn last_char(text: Str) -> Char? { text.last_bytes(4).chars.last() }
 
 pub fn Passage.word(self, at: Int) -> Str { @text[@words[at].start..@words[at].end] }
+
+// Returns the word that runs on into the one at `at`, if any does.
+pub fn Passage.previous_word(self, at: Int) -> Str? {
+  if at == 0 { return none }
+  gap = @text[@words[at - 1].end..@words[at].start]
+  runs_on = gap.count("\n") < 2 and gap.chars.all(c => c.is_space() or is_quotation_mark(c))
+  if runs_on { @word(at - 1) } else { none }
+}
+
+fn is_quotation_mark(c: Char) -> Bool { is_apostrophe(c) or c is '"' | '‘' | '“' | '”' | '«' | '»' }

@@ -44,3 +44,17 @@ test "words are in order, and no letter is left out of them" (pieces: List<Piece
 
   expect not text[end..].contains("ŵ")
 }
+
+fn before_last_word(text: Str) -> Text {
+  passage = Passage(text, _ => false)
+  passage.previous_word(passage.words.size - 1) else "nothing"
+}
+
+test before_last_word {
+  "gath"           => "nothing"
+  "ei\r\n  gath"   => "ei"
+  "a'i “gath”"     => "'i"
+  "ei. Gath"       => "nothing"
+  "ei, gath"       => "nothing"
+  "ei\r\n\r\nGath" => "nothing"
+}

@@ -8,14 +8,23 @@ pub type Request = tap(Tap)
 pub Request is Json { tag = :member("type") }
 
 // The app chooses a request's `id`, and each reply to that request repeats it.
-pub data Tap { id: Int, word: Text }
+// `before` is the text that leads up to the word.
+pub data Tap { id: Int, word: Text, before: Text = "" }
 
 pub type Reply = word(Word) | done(Done) | error(Refusal)
 pub Reply is Json { tag = :member("type") }
 
-pub data Word { id: Int, written: Text, readings: List<Reading> }
-pub data Reading { form: Text, kinds: List<Text>, meaning: Text, steps: List<Step> }
+pub data Word { id: Int, written: Text, previous: Text?, readings: List<Suggestion> }
 pub data Done { id: Int, words: Int }
+
+pub data Suggestion { form: Text, kinds: List<Text>, meaning: Text, fit: Fit, steps: List<Step> }
+
+// How a reading agrees with the word before it, from best to worst.
+pub type Fit =
+  | expected          // It has a mutation that the word before calls for.
+  | plain             // It has no mutation, and needs none.
+  | unexplained       // It has a mutation that the word before doesn't call for.
+  | mutation_missing  // It lacks the mutation that the word before calls for.
 
 // A refusal with no `id` is about the whole connection, which is then closed.
 pub data Refusal { id: Int? = none, code: Code, message: Text }

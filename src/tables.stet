@@ -2,7 +2,7 @@
 import csv
 import unicode
 import ./alphabet { Alphabet }
-import ./lexicon { Ending, Entry, Lexicon, Mutation }
+import ./lexicon { Ending, Entry, Lexicon, Mutation, Trigger }
 import ./spelling { plain }
 
 pub data BadTable { file: Text, problem: Text }
@@ -17,7 +17,8 @@ data BadRow { problem: Text }
 data LetterRow is csv.Csv { letter: Text }
 data EntryRow is csv.Csv { form: Text, kinds: Text, meaning: Text }
 data MutationRow is csv.Csv { mutation: Text, from: Text, to: Text }
-data EndingRow is csv.Csv { ending: Text, kind: Text?, remove: Text, add: Text }
+data EndingRow is csv.Csv { ending: Text, kind: Text?, remove: Text, add: Text, becomes: Text? }
+data TriggerRow is csv.Csv { word: Text, mutation: Text, kind: Text?, except: Text }
 
 // `read` returns the text of the file with a given name.
 pub fn load<E>(read: fn(Str) -> Text fails E) -> Lexicon {
@@ -45,7 +46,17 @@ pub fn load<E>(read: fn(Str) -> Text fails E) -> Lexicon {
       kind: row.kind,
       remove: plain(row.remove),
       add: plain(row.add),
+      becomes: row.becomes.map(kinds => list_of(kinds)),
     })
+  })
+
+  for_each_row<TriggerRow>("triggers.csv", read("triggers.csv"), row => {
+    if not lexicon.has_mutation(row.mutation) {
+      fail BadRow { problem: "mutations.csv has no mutation with this name" }
+    }
+
+    trigger = Trigger { mutation: row.mutation, kind: row.kind, except: list_of(plain(row.except)) }
+    lexicon.add_trigger(required("word", row.word), trigger)
   })
 
   lexicon

@@ -26,3 +26,8 @@ test "a mutation has to change a letter" {
   expect problem("mutations.csv", "mutation,from,to\nsoft,G,g\n")
     == "mutations.csv, line 2: the letter doesn't change"
 }
+
+test "a trigger has to name a mutation" {
+  expect problem("triggers.csv", "word,mutation,kind,except\ndy,sfot,,\n")
+    == "triggers.csv, line 2: mutations.csv has no mutation with this name"
+}

@@ -1,0 +1,42 @@
+import ./samples
+
+fn ranked(lexicon: Lexicon, previous: Str?, word: Str) -> Text {
+  suggestions(lexicon, word, previous).map(each => "{each.form} {each.fit}").join(", ")
+}
+
+fn sample(previous: Str?, word: Str) -> Text { ranked(samples.lexicon(), previous, word) }
+
+test sample {
+  none, "fan"    => "fan plain, ban unexplained, man unexplained"
+  "mae", "fan"   => "fan plain, ban unexplained, man unexplained"
+  "Dy", "fan"    => "ban expected, man expected, fan plain"
+  "y", "fan"     => "ban expected, fan plain, man unexplained"
+  "y", "lan"     => "glan expected, llan unexplained"
+  "y", "llan"    => "llan plain"
+  "y", "cath"    => "cath mutation_missing"
+  "y", "cathod"  => "cath plain"
+  "y", "gathod"  => "cath unexplained"
+  "dy", "gathod" => "cath expected"
+  "fy", "gath"   => "cath unexplained"
+  "fy", "nghath" => "cath expected"
+  "dy", "chwaer" => "chwaer plain"
+  "ei", "gardd"  => "gardd plain"
+  "dy", "gardd"  => "gardd mutation_missing"
+  "yn", "canu"   => "canu plain"
+  none, "mai"    => "mai plain, Mai plain"
+  none, "Mai"    => "Mai plain, mai plain"
+}
+
+test "a reading that lacks a required mutation comes last" {
+  lexicon = samples.load_with("dictionary.csv", "form,kinds,meaning\ngall,,can\ncall,,wise\n")
+  expect ranked(lexicon, "fy", "gall") == "call unexplained, gall mutation_missing"
+}
+
+test "the word before never hides a reading" {
+  lexicon = samples.lexicon()
+  word = each("fan", "lan", "canwch", "Mai", "i", "gathod")
+  alone = suggestions(lexicon, word, none)
+  after = suggestions(lexicon, word, each("y", "fy", "dy", "ei", "yn", "xyz", ""))
+  expect after.size == alone.size
+  expect alone.all(one => after.any(other => Suggestion { ..other, fit: one.fit } == one))
+}
