@@ -1,6 +1,7 @@
 // The work for one request, which is done a word at a time.
 import ./lexicon { Lexicon }
 import ./passage { Passage, first_char, is_part_of_word, last_char }
+import ./phrases { phrases_around }
 import ./protocol { Done, Reply, Tap, Word }
 import ./ranking { suggestions }
 
@@ -8,11 +9,11 @@ import ./ranking { suggestions }
 pub type Job { id: Int, passage: Passage, first: Int, next: Int, end: Int }
 
 pub fn Job.for_tap(lexicon: Lexicon, tap: Tap) -> Job {
-  text = joined(tap.before, tap.word)
-  start = text.size - tap.word.size
-  passage = Passage(text, form => lexicon.lists(form))
-  first = passage.words.count(word => word.end <= start)
-  Job { id: tap.id, first, next: first, end: passage.words.size, passage }
+  through_word = joined(tap.before, tap.word)
+  passage = Passage(joined(through_word, tap.after), form => lexicon.lists(form))
+  first = passage.words.count(word => word.end <= through_word.size - tap.word.size)
+  end = passage.words.count(word => word.start < through_word.size)
+  Job { id: tap.id, first, next: first, end, passage }
 }
 
 // An app may send "ei" or "ei " before "gath", so this adds a space where words would run together.
@@ -29,7 +30,14 @@ pub fn Job.next_reply(edit self, lexicon: Lexicon) -> Reply {
   if @next == @end { return :done(Done { id: @id, words: @end - @first }) }
   written = @passage.word(@next)
   previous = @passage.previous_word(@next)
-  word = Word { id: @id, written, previous, readings: suggestions(lexicon, written, previous) }
+  word = Word {
+    id: @id,
+    written,
+    previous,
+    readings: suggestions(lexicon, written, previous),
+    phrases: phrases_around(lexicon, @passage, @next),
+  }
+
   @next += 1
   :word(word)
 }

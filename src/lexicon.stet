@@ -1,6 +1,7 @@
 // The tutors' dictionary and rules, and the search that traces a written word back through them.
 import ./alphabet { Alphabet }
 import ./explanation { Explanation }
+import ./passage { bare_words }
 import ./spelling { plain }
 
 // `kinds` are the tutors' own labels, such as "noun" and "feminine".
@@ -29,12 +30,24 @@ pub type Lexicon {
   // In both lists, leaving the word alone is one of the choices.
   mutations: List<Mutation?> = [none],
   endings: List<Ending?> = [none],
+
+  // How many words the entries that have several have, by their first word.
+  phrase_sizes_by_opener: Map<Text, List<Int>> = Map(),
+  pub readonly longest_phrase: Size = 0,
 }
 
 pub fn Lexicon.new(take alphabet: Alphabet) -> Lexicon { Lexicon { alphabet } }
 
 pub fn Lexicon.add_entry(edit self, take entry: Entry) {
-  @entries.get_or_insert(plain(entry.form), []).push_unique(entry)
+  key = plain(entry.form)
+  @entries.get_or_insert(key, []).push_unique(entry)
+
+  words = bare_words(key)
+  if words.size > 1 {
+    opener = key[words[0].start..words[0].end]
+    @phrase_sizes_by_opener.get_or_insert(opener, []).push_unique(words.size)
+    @longest_phrase = max(@longest_phrase, words.size)
+  }
 }
 
 pub fn Lexicon.add_mutation(edit self, take mutation: Mutation) { @mutations.push_unique(mutation) }
@@ -50,6 +63,19 @@ pub fn Lexicon.has_mutation(self, name: Str) -> Bool { @mutations.any(rule => ru
 pub fn Lexicon.triggers_of(self, word: Str) -> [Trigger] { @triggers.get(plain(word)) else [] }
 
 pub fn Lexicon.lists(self, form: Str) -> Bool { @entries.has(plain(form)) }
+
+// Returns how many words a phrase that begins with `word` could have, in ascending order. This
+// relies on mutations and endings having only letters, so that they never add or remove a word.
+pub fn Lexicon.phrase_sizes(self, word: Str) -> List<Int> {
+  key = plain(word)
+  var sizes = List<Int>()
+  for mutation in @mutations {
+    opener = @undo_mutation(key.trim_chars("'"), mutation) else continue
+    for size in @phrase_sizes_by_opener.get(opener) else continue { sizes.push_unique(size) }
+  }
+
+  sizes.sorted()
+}
 
 // Returns every reading of `word`.
 pub fn Lexicon.trace(self, word: Str) -> List<Reading> {

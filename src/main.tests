@@ -43,7 +43,8 @@ test "a tapped word is answered with its entry and an explanation" {
     expect send("app", `{"type":"tap","id":7,"word":"gath","before":"ei"}` + "\n").lines() == [
       `{"type":"word","id":7,"written":"gath","previous":"ei","readings":[{"form":"cath",`
         + `"kinds":["noun","feminine","plural-od"],"meaning":"cat","fit":"expected","steps":[`
-        + `{"change":"mutation","name":"soft","remove":"c","add":"g","gives":"gath"}]}]}`,
+        + `{"change":"mutation","name":"soft","remove":"c","add":"g","gives":"gath"}]}],`
+        + `"phrases":[]}`,
       `{"type":"done","id":7,"words":1}`,
     ]
   })
@@ -69,6 +70,18 @@ test "the word before a tapped word ranks its readings" {
       == ["1 fan=ban|fan|man", "1 done 1"]
     expect gist(send("app", tap(2, "fan", before: "Dyma'r. "))) == ["2 fan=fan|ban|man", "2 done 1"]
     expect gist(send("app", tap(3, "'i", before: "a"))) == ["3 'i='i", "3 done 1"]
+  })
+}
+
+test "a tapped word comes with the phrase that it's part of" {
+  with_server(() => {
+    request = `{"type":"tap","id":1,"word":"mhen","before":"fy","after":"blwydd i"}`
+    expect send("app", request + "\n").contains(
+      `"phrases":[{"written":"mhen blwydd","words_before":0,"words_after":1,"readings":[`
+        + `{"form":"pen blwydd","kinds":["noun","masculine","plural-i"],"meaning":"birthday",`
+        + `"fit":"expected","steps":[`
+        + `{"change":"mutation","name":"nasal","remove":"p","add":"mh","gives":"mhen blwydd"}]}]}]`
+    )
   })
 }
 

@@ -74,9 +74,23 @@ pub fn Passage.word(self, at: Int) -> Str { @text[@words[at].start..@words[at].e
 // Returns the word that runs on into the one at `at`, if any does.
 pub fn Passage.previous_word(self, at: Int) -> Str? {
   if at == 0 { return none }
-  gap = @text[@words[at - 1].end..@words[at].start]
-  runs_on = gap.count("\n") < 2 and gap.chars.all(c => c.is_space() or is_quotation_mark(c))
+  gap = @gap_before(at)
+  runs_on = not ends_paragraph(gap) and gap.chars.all(c => c.is_space() or is_quotation_mark(c))
   if runs_on { @word(at - 1) } else { none }
 }
+
+// Returns the text from the word at `first` through the one at `last`, if it's in one paragraph.
+pub fn Passage.stretch(self, first: Int, last: Int) -> Str? {
+  for at in first + 1..=last {
+    if ends_paragraph(@gap_before(at)) { return none }
+  }
+
+  @text[@words[first].start..@words[last].end]
+}
+
+fn Passage.gap_before(self, at: Int) -> Str { @text[@words[at - 1].end..@words[at].start] }
+
+// One line break may only be where the line was wrapped.
+fn ends_paragraph(gap: Str) -> Bool { gap.count("\n") > 1 }
 
 fn is_quotation_mark(c: Char) -> Bool { is_apostrophe(c) or c is '"' | '‘' | '“' | '”' | '«' | '»' }

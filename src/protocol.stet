@@ -8,13 +8,23 @@ pub type Request = tap(Tap)
 pub Request is Json { tag = :member("type") }
 
 // The app chooses a request's `id`, and each reply to that request repeats it.
-// `before` is the text that leads up to the word.
-pub data Tap { id: Int, word: Text, before: Text = "" }
+// `before` and `after` are the text on either side of the word.
+pub data Tap { id: Int, word: Text, before: Text = "", after: Text = "" }
 
 pub type Reply = word(Word) | done(Done) | error(Refusal)
 pub Reply is Json { tag = :member("type") }
 
-pub data Word { id: Int, written: Text, previous: Text?, readings: List<Suggestion> }
+pub data Word {
+  id: Int,
+  written: Text,
+  previous: Text?,
+  readings: List<Suggestion>,
+  phrases: List<Phrase>,
+}
+
+// A listed phrase that a word is part of. The counts say where in the phrase that word is.
+pub data Phrase { written: Text, words_before: Int, words_after: Int, readings: List<Suggestion> }
+
 pub data Done { id: Int, words: Int }
 
 pub data Suggestion { form: Text, kinds: List<Text>, meaning: Text, fit: Fit, steps: List<Step> }

@@ -3,6 +3,7 @@ import csv
 import unicode
 import ./alphabet { Alphabet }
 import ./lexicon { Ending, Entry, Lexicon, Mutation, Trigger }
+import ./passage { bare_words, is_part_of_word }
 import ./spelling { plain }
 
 pub data BadTable { file: Text, problem: Text }
@@ -24,13 +25,13 @@ data TriggerRow is csv.Csv { word: Text, mutation: Text, kind: Text?, except: Te
 pub fn load<E>(read: fn(Str) -> Text fails E) -> Lexicon {
   var long_letters = List<Text>()
   for_each_row<LetterRow>("letters.csv", read("letters.csv"), row => {
-    long_letters.push(required("letter", plain(row.letter)))
+    long_letters.push(required("letter", letters_of(row.letter)))
   })
 
   var lexicon = Lexicon.new(Alphabet { long_letters })
   for_each_row<EntryRow>("dictionary.csv", read("dictionary.csv"), row => {
     lexicon.add_entry(Entry {
-      form: required("form", row.form),
+      form: form_of(row.form),
       kinds: list_of(row.kinds),
       meaning: row.meaning,
     })
@@ -44,8 +45,8 @@ pub fn load<E>(read: fn(Str) -> Text fails E) -> Lexicon {
     lexicon.add_ending(Ending {
       name: required("ending's name", row.ending),
       kind: row.kind,
-      remove: plain(row.remove),
-      add: plain(row.add),
+      remove: letters_of(row.remove),
+      add: letters_of(row.add),
       becomes: row.becomes.map(kinds => list_of(kinds)),
     })
   })
@@ -56,15 +57,15 @@ pub fn load<E>(read: fn(Str) -> Text fails E) -> Lexicon {
     }
 
     trigger = Trigger { mutation: row.mutation, kind: row.kind, except: list_of(plain(row.except)) }
-    lexicon.add_trigger(required("word", row.word), trigger)
+    lexicon.add_trigger(word_of(row.word), trigger)
   })
 
   lexicon
 }
 
 fn mutation_of(row: MutationRow) -> Mutation {
-  from = required("letter to change", plain(row.from))
-  to = plain(row.to)
+  from = required("letter to change", letters_of(row.from))
+  to = letters_of(row.to)
   if from == to { fail BadRow { problem: "the letter doesn't change" } }
   Mutation { name: required("mutation", row.mutation), from, to }
 }
@@ -87,6 +88,31 @@ fn for_each_row<Row: csv.Csv + Owned>(file: Str, text: Str, use: fn(Row) fails B
       csv.RecordError(why) => fail BadTable { file, problem: "{why}" }
     }
   }
+}
+
+// No word or phrase of a passage could match a form such as "-od" or "Sut wyt ti?".
+fn form_of(cell: Str) -> Text {
+  key = plain(required("form", cell))
+  bare = key.trim_chars("'")
+  words = bare_words(bare)
+  if words.first()?.start != 0 or words.last()?.end != bare.size {
+    fail BadRow { problem: "the form has to begin and end with a word" }
+  }
+
+  cell
+}
+
+fn word_of(cell: Str) -> Text {
+  if bare_words(cell).size != 1 { fail BadRow { problem: "a trigger has to be one word" } }
+  form_of(cell)
+}
+
+fn letters_of(cell: Str) -> Text {
+  if not cell.chars.all(is_part_of_word) {
+    fail BadRow { problem: "write only letters, with no hyphens, apostrophes or spaces" }
+  }
+
+  plain(cell)
 }
 
 fn required(column: Str, cell: Str) -> Text {

@@ -31,3 +31,13 @@ test "a trigger has to name a mutation" {
   expect problem("triggers.csv", "word,mutation,kind,except\ndy,sfot,,\n")
     == "triggers.csv, line 2: mutations.csv has no mutation with this name"
 }
+
+test "a row that could never match is refused" {
+  form = each("-od", "Sut wyt ti?", "'")
+  expect problem("dictionary.csv", "form,kinds,meaning\n{form},,\n")
+    == "dictionary.csv, line 2: the form has to begin and end with a word"
+  expect problem("endings.csv", "ending,kind,remove,add,becomes\nplural,,,-od,\n")
+    == "endings.csv, line 2: write only letters, with no hyphens, apostrophes or spaces"
+  expect problem("triggers.csv", "word,mutation,kind,except\ni'w,soft,,\n")
+    == "triggers.csv, line 2: a trigger has to be one word"
+}

@@ -66,3 +66,9 @@ yn,particle,(links a verb or a description)
 yn,preposition,in
 yng,preposition,in
 yr,article,the
+ar hyn o bryd,adverb,at the moment
+ar ôl,preposition,after
+bore da,greeting,good morning
+o bryd i'w gilydd,adverb,from time to time
+pen blwydd,noun masculine plural-i,birthday
+"wel, wel",greeting,"well, well"

@@ -1,6 +1,7 @@
 ending,kind,remove,add,becomes
 plural,plural-au,,au,noun plural
 plural,plural-od,,od,noun plural
+plural,plural-i,,i,noun plural
 plural,irregular,entyn,ant,noun plural
 plural,irregular,ar,eir,noun plural
 plural,irregular,ci,cŵn,noun plural

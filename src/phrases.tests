@@ -1,0 +1,78 @@
+import ./samples
+
+// Lists each word that's in a phrase, with the forms of its phrases.
+fn sample(text: Str) -> Text {
+  lexicon = samples.lexicon()
+  passage = Passage(text, form => lexicon.lists(form))
+  var found = List<Text>()
+  for at in 0..passage.words.size {
+    forms = phrases_around(lexicon, passage, at).map(phrase => phrase.readings[0].form)
+    if not forms.is_empty() { found.push("{passage.word(at)}={forms.join("+")}") }
+  }
+
+  found.join("; ")
+}
+
+test sample {
+  "Bore da, Mam"    => "Bore=bore da; da=bore da"
+  "ar\r\n  ôl"      => "ar=ar ôl; ôl=ar ôl"
+  "fy mhen blwydd"  => "mhen=pen blwydd; blwydd=pen blwydd"
+  "eu pen blwyddi"  => "pen=pen blwydd; blwyddi=pen blwydd"
+  "Wel, wel!"       => "Wel=wel, wel; wel=wel, wel"
+  "y bore. Da iawn" => ""
+  "bore\n\nda"      => ""
+  "ar hyn o"        => ""
+}
+
+test "phrases may overlap" {
+  expect sample("ar hyn o bryd i’w gilydd").split_text("; ").list() == [
+    "ar=ar hyn o bryd",
+    "hyn=ar hyn o bryd",
+    "o=ar hyn o bryd+o bryd i'w gilydd",
+    "bryd=ar hyn o bryd+o bryd i'w gilydd",
+    "i=o bryd i'w gilydd",
+    "’w=o bryd i'w gilydd",
+    "gilydd=o bryd i'w gilydd",
+  ]
+}
+
+type Piece = ci | gi | gi_od | ardd | gardd | comma | clitic
+
+table spelled(piece: Piece) -> Str {
+  :ci     => " ci"
+  :gi     => " Gi"
+  :gi_od  => " giod"
+  :ardd   => " ardd"
+  :gardd  => " gardd"
+  :comma  => ","
+  :clitic => "'r"
+}
+
+const overlapping_phrases = """
+  form,kinds,meaning
+  ci ci,,
+  gi ci,,
+  ci gi,plural-od,
+  "gardd, ci",,
+  ci'r ardd,,
+  gardd ci gi,plural-od,
+  'r ardd,,
+  """
+
+test "the index of phrases finds what trying every stretch of words does" (pieces: List<Piece>) {
+  lexicon = samples.load_with("dictionary.csv", overlapping_phrases)
+  passage = Passage(pieces.map(piece => copy spelled(piece)).join(""), form => lexicon.lists(form))
+  words = passage.words
+  for at in 0..words.size {
+    var expected = List<(Int, Int)>()
+    for first in max(at - 4, 0)..=at {
+      for last in max(at, first + 1)..min(at + 5, words.size) {
+        written = passage.text[words[first].start..words[last].end]
+        if not lexicon.trace(written).is_empty() { expected.push((at - first, last - at)) }
+      }
+    }
+
+    found = phrases_around(lexicon, passage, at)
+    expect found.map(phrase => (phrase.words_before, phrase.words_after)) == expected
+  }
+}
