@@ -1,7 +1,10 @@
 // These tests run the real main on a simulated network and clock, with the sample tables.
 import json
-import server/scenarios { checkpoint, run_command, send_sigterm, start, write_bytes, write_file }
-import ./protocol { Reply, Request, Tap }
+import tasks
+import server/scenarios {
+  checkpoint, run_command, send_sigterm, start, wait, write_bytes, write_bytes_until, write_file,
+}
+import ./protocol { Page, Reply, Request, Tap, max_line_size }
 import ./samples
 
 with scenarios
@@ -28,6 +31,8 @@ fn send(connection: Str, text: Str) -> Text {
 fn tap(id: Int, word: Str, before: Str = "") -> Text {
   json.encode(Request.tap(Tap { id, word, before })) + "\n"
 }
+
+fn page(id: Int, text: Str) -> Text { json.encode(Request.page(Page { id, text })) + "\n" }
 
 // Shortens each reply to its id and its gist, as in "1 gath=cath", "1 done 3" or "1 busy".
 fn gist(replies: Str) -> List<Text> {
@@ -82,6 +87,85 @@ test "a tapped word comes with the phrase that it's part of" {
         + `"fit":"expected","steps":[`
         + `{"change":"mutation","name":"nasal","remove":"p","add":"mh","gives":"mhen blwydd"}]}]}]`
     )
+  })
+}
+
+test "a page is answered a word at a time" {
+  with_server(() => {
+    replies = send("app", page(1, "Mae’r gath yn dy ardd.") + page(2, ""))
+    expect gist(replies) == [
+      "1 Mae=mae",
+      "1 ’r='r",
+      "1 gath=cath",
+      "1 yn=yn|yn",
+      "1 dy=dy",
+      "1 ardd=gardd",
+      "1 done 6",
+      "2 done 0",
+    ]
+    expect replies.contains(`"id":1,"start":8,"written":"gath","previous":"’r"`)
+  })
+}
+
+test "a tap is answered ahead of the pages that came with it" {
+  with_server(() => {
+    expect gist(send("app", page(1, "ci") + page(2, "cath") + tap(3, "gath")))
+      == ["3 gath=cath", "3 done 1", "1 ci=ci", "1 done 1", "2 cath=cath", "2 done 1"]
+  })
+}
+
+// The simulated network holds 64 KB, or some 400 of these words, for an app that isn't reading.
+test "a tap interrupts a page that's under way" {
+  with_server(() => {
+    begun = write_bytes_until("app", page(1, "ci ".repeat(2000)), 0s, _ => true)
+    wait(1s)
+    replies = gist(begun.bytes().utf8_lossy() + send("app", tap(2, "gath")))
+    expect replies.find("2 gath=cath") is some(at) and 0 < at < 1000
+    expect replies.count(reply => reply == "1 ci=ci") == 2000
+    expect replies.last() == "1 done 2000"
+  })
+}
+
+test "half of a request doesn't hold up a page" {
+  with_server(() => {
+    request = tap(2, "gath")
+    expect gist(send("app", page(1, "ci ".repeat(100)) + request[..9])).last() == "1 done 100"
+    expect gist(send("app", request[9..])) == ["2 gath=cath", "2 done 1"]
+  })
+}
+
+test "apps that read at once each get their own answers" {
+  with_server(() => {
+    words = ["ci", "cath", "tad"]
+    replies = simulate(only: [], () => tasks.map_index(3, i => {
+      gist(send("app-{i}", page(1, "{words[i]} ".repeat(40)) + tap(2, words[i])))
+    }))
+
+    for i, word in words {
+      expect replies[i].filter(reply => reply.starts_with("2")) == ["2 {word}={word}", "2 done 1"]
+      expect replies[i].filter(reply => reply.starts_with("1"))
+        == List.filled(40, "1 {word}={word}") + ["1 done 40"]
+    }
+  })
+}
+
+test "a page that there's no room for is refused, and a tap is still answered" {
+  with_server(() => {
+    _ = write_bytes_until("app", page(1, "ci ".repeat(1500)), 0s, _ => true)
+    rest = send("app", page(2, "").repeat(1024) + page(3, "") + tap(4, "ci"))
+    replies = gist(rest.cut('\n').1 else "")
+    expect replies.filter(reply => reply[0] > '2') == ["3 busy", "4 ci=ci", "4 done 1"]
+    expect replies.count(reply => reply == "2 done 0") == 1024
+  })
+}
+
+test "a line over the limit closes the connection" {
+  with_server(() => {
+    room = max_line_size + "\n".size - page(1, "").size
+    expect gist(send("app", page(1, " ".repeat(room)))) == ["1 done 0"]
+    reply = write_bytes("app", page(1, " ".repeat(room + 1)), 1s)
+    expect gist(reply.bytes().utf8_lossy()) == ["too_long"]
+    expect reply.is_closed()
   })
 }
 

@@ -4,18 +4,20 @@ import ./explanation { Step }
 
 pub const max_line_size = 256 << 10
 
-pub type Request = tap(Tap)
+pub type Request = tap(Tap) | page(Page)
 pub Request is Json { tag = :member("type") }
 
 // The app chooses a request's `id`, and each reply to that request repeats it.
 // `before` and `after` are the text on either side of the word.
 pub data Tap { id: Int, word: Text, before: Text = "", after: Text = "" }
+pub data Page { id: Int, text: Text }
 
 pub type Reply = word(Word) | done(Done) | error(Refusal)
 pub Reply is Json { tag = :member("type") }
 
 pub data Word {
   id: Int,
+  start: Int?,  // where the word is in its page, in bytes of UTF-8
   written: Text,
   previous: Text?,
   readings: List<Suggestion>,
@@ -38,6 +40,6 @@ pub type Fit =
 
 // A refusal with no `id` is about the whole connection, which is then closed.
 pub data Refusal { id: Int? = none, code: Code, message: Text }
-pub type Code = bad_request | too_long | full | shutting_down
+pub type Code = busy | bad_request | too_long | full | shutting_down
 
 pub fn Reply.line(self) -> Text { json.encode(self) + "\n" }
