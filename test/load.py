@@ -1,0 +1,197 @@
+#!/usr/bin/env python3
+"""Tries the built server on real sockets, with large tables, the largest requests and many apps.
+
+It starts in an empty folder, with the program's path in PROGRAM and a free port in PORT.
+"""
+import itertools
+import json
+import os
+import signal
+import socket
+import subprocess
+import time
+from concurrent.futures import ThreadPoolExecutor
+
+PORT = int(os.environ["PORT"])
+MAX_LINE = 256 << 10
+SYLLABLES = [c + v for c in ["c", "g", "t", "d", "ll", "m", "b", "rh", "p", "ch"] for v in "aeiouŵ"]
+FORMS = ["".join(parts) for parts in itertools.product(SYLLABLES, repeat=3)][::2]
+SOFT = {"c": "g", "g": "", "t": "d", "d": "dd", "ll": "l", "m": "f", "b": "f", "rh": "r", "p": "b"}
+PROSE = "Dy Gacacaod, a’i fadŵlle yn cacaca dadada. "
+
+
+def write_tables():
+    """Writes over 100,000 words, 5,000 phrases and 1,000 endings."""
+    endings = ["od"] + [a + b + "n" for a, b in itertools.product(SYLLABLES, repeat=2)][:999]
+    tables = {
+        "letters": ["letter", "ch", "dd", "ll", "rh"],
+        "dictionary": ["form,kinds,meaning", "cacaca dadada,,a phrase"]
+        + [f"{form},noun,a meaning" for form in FORMS]
+        + [f"yn {' '.join(FORMS[i:i + 1 + i % 7])},,a phrase" for i in range(1, 5001)],
+        "mutations": ["mutation,from,to"] + [f"soft,{old},{new}" for old, new in SOFT.items()],
+        "endings": ["ending,kind,remove,add,becomes"] + [f"plural,noun,,{e}," for e in endings],
+        "triggers": ["word,mutation,kind,except", "dy,soft,,", "'i,soft,,"],
+    }
+    for name, rows in tables.items():
+        with open(f"{name}.csv", "w", encoding="utf-8") as file:
+            file.write("\n".join(rows) + "\n")
+
+
+def encoded(request):
+    return json.dumps(request, ensure_ascii=False).encode() + b"\n"
+
+
+def page(id, text):
+    return {"type": "page", "id": id, "text": text}
+
+
+def tap(id):
+    return {"type": "tap", "id": id, "word": "gacaca", "before": "dy"}
+
+
+def largest(unit):
+    """Repeats `unit` until it fills a request."""
+    return unit * ((MAX_LINE - 64) // (len(encoded(unit)) - 3))
+
+
+class App:
+    def __init__(self):
+        self.socket = socket.socket()
+        self.socket.setsockopt(socket.SOL_SOCKET, socket.SO_RCVBUF, 64 << 10)
+        self.socket.settimeout(60)
+        self.socket.connect(("127.0.0.1", PORT))
+        self.lines = self.socket.makefile("rb")
+
+    def send(self, *requests):
+        self.socket.sendall(b"".join(map(encoded, requests)))
+
+    def replies_until_done(self, id):
+        while True:
+            reply = json.loads(self.lines.readline())
+            assert reply["type"] != "error", reply
+            if reply["type"] == "done" and reply["id"] == id:
+                return
+            yield reply
+
+
+def replay(reading):
+    """Applies an explanation as README.md tells an app to."""
+    word = reading["form"]
+    for step in reading["steps"]:
+        if step["change"] == "ending":
+            assert word.endswith(step["remove"])
+            word = word[:len(word) - len(step["remove"])] + step["add"]
+        else:
+            assert word.startswith(step["remove"])
+            word = step["add"] + word[len(step["remove"]):]
+        assert word == step["gives"]
+    return word
+
+
+def check_page(app, id, text):
+    """Reads a page's replies and checks each one. Returns how many words and readings it has."""
+    source, end, words, readings = text.encode(), 0, 0, 0
+    for word in app.replies_until_done(id):
+        assert word["id"] == id and word["start"] >= end
+        end = word["start"] + len(word["written"].encode())
+        assert source[word["start"]:end].decode() == word["written"]
+        for found in [word] + word["phrases"]:
+            assert all(replay(reading) == found["written"] for reading in found["readings"])
+        words += 1
+        readings += len(word["readings"])
+    return words, readings
+
+
+def largest_pages_are_answered_after_the_app_stops_sending():
+    app, text = App(), largest(PROSE)
+    app.send(page(1, text))
+    app.socket.shutdown(socket.SHUT_WR)
+    words, readings = check_page(app, 1, text)
+    assert words == 8 * text.count(PROSE) and readings > words / 4, (words, readings)
+    assert app.lines.readline() == b""
+
+
+def awkward_pages_are_answered():
+    for text, words in [
+        (largest("a'"), largest("a'").count("a")),
+        (largest("ll"), 1),
+        (largest("a-"), 1),
+        ("a" + largest("\u0302\u0323"), 1),
+        ("Cacaca" + largest("\u00ad"), 1),
+        ("cacaca" + largest("\t") + "dadada", 2),
+    ]:
+        app = App()
+        app.send(page(1, text))
+        assert check_page(app, 1, text)[0] == words
+
+
+def a_tap_overtakes_pages_that_the_app_has_not_read():
+    app = App()
+    app.send(*[page(id, largest(PROSE)) for id in range(16)])
+    time.sleep(0.5)
+    app.send(tap(99))
+    replies = list(app.replies_until_done(99))
+    assert replies[-1]["readings"][0]["form"] == "cacaca"
+
+    # Only what was already in this socket's buffers may come first.
+    ahead = sum(len(encoded(reply)) for reply in replies[:-1])
+    assert ahead < 400 << 10, ahead
+    print(f"  {ahead >> 10} KB came before the tap's answer")
+
+
+def a_tap_interrupts_pages_that_the_app_reads_quickly():
+    app = App()
+    app.send(*[page(id, largest(PROSE)) for id in range(16)])
+    app.lines.read(1 << 20)
+    app.send(tap(99))
+    app.socket.shutdown(socket.SHUT_WR)
+    ahead = b""
+    while b'"id":99' not in ahead and len(ahead) < 400 << 10:
+        ahead += app.lines.read(4096)
+    assert b'"id":99' in ahead
+
+
+def a_class_reads_at_once():
+    def read(id):
+        app, text = App(), PROSE * 50
+        app.send(page(id, text))
+        return check_page(app, id, text)
+
+    with ThreadPoolExecutor(100) as pool:
+        counts = set(pool.map(read, range(100)))
+    assert len(counts) == 1 and counts.pop()[0] == 400
+
+
+def a_shutdown_finishes_the_page_in_hand(server):
+    app, text = App(), PROSE * 500
+    app.send(page(1, text))
+    app.lines.peek()
+    server.send_signal(signal.SIGTERM)
+    assert check_page(app, 1, text)[0] == 4000
+    assert json.loads(app.lines.readline())["code"] == "shutting_down"
+    assert server.wait(10) == 0
+
+
+def main():
+    write_tables()
+    command = [os.environ["PROGRAM"], "--listen", f"127.0.0.1:{PORT}", "--tables", "."]
+    server = subprocess.Popen(command, stdout=subprocess.PIPE)
+    try:
+        assert server.stdout.readline().startswith(b"listening")
+        for check in [
+            largest_pages_are_answered_after_the_app_stops_sending,
+            awkward_pages_are_answered,
+            a_tap_overtakes_pages_that_the_app_has_not_read,
+            a_tap_interrupts_pages_that_the_app_reads_quickly,
+            a_class_reads_at_once,
+        ]:
+            began = time.monotonic()
+            check()
+            print(f"{check.__name__}: {time.monotonic() - began:.1f} s")
+        a_shutdown_finishes_the_page_in_hand(server)
+    finally:
+        server.kill()
+
+
+if __name__ == "__main__":
+    main()
