@@ -27,9 +27,9 @@ pub type Lexicon {
   entries: Map<Text, List<Entry>> = Map(),     // by the plain spelling of their forms
   triggers: Map<Text, List<Trigger>> = Map(),  // by the plain spelling of the word before
 
-  // In both lists, leaving the word alone is one of the choices.
-  mutations: List<Mutation?> = [none],
-  endings: List<Ending?> = [none],
+  mutations: List<Mutation?> = [none],       // Leaving the word alone is one of the choices.
+  endings: Map<Text, List<Ending>> = Map(),  // by what they add
+  longest_ending: Size = 0,
 
   // How many words the entries that have several have, by their first word.
   phrase_sizes_by_opener: Map<Text, List<Int>> = Map(),
@@ -52,7 +52,10 @@ pub fn Lexicon.add_entry(edit self, take entry: Entry) {
 
 pub fn Lexicon.add_mutation(edit self, take mutation: Mutation) { @mutations.push_unique(mutation) }
 
-pub fn Lexicon.add_ending(edit self, take ending: Ending) { @endings.push_unique(ending) }
+pub fn Lexicon.add_ending(edit self, take ending: Ending) {
+  @longest_ending = max(@longest_ending, ending.add.size)
+  @endings.get_or_insert(ending.add, []).push_unique(ending)
+}
 
 pub fn Lexicon.add_trigger(edit self, word: Str, take trigger: Trigger) {
   @triggers.get_or_insert(plain(word), []).push(trigger)
@@ -83,7 +86,7 @@ pub fn Lexicon.trace(self, word: Str) -> List<Reading> {
   var readings = List<Reading>()
   for mutation in @mutations {
     unmutated = @undo_mutation(key, mutation) else continue
-    for ending in @endings {
+    for ending in @possible_endings(unmutated) {
       form = @undo_ending(unmutated, ending) else continue
       entries = @entries.get(form) else continue
       for entry in entries {
@@ -93,6 +96,17 @@ pub fn Lexicon.trace(self, word: Str) -> List<Reading> {
   }
 
   readings
+}
+
+// Returns no ending at all, and then each one that `word` ends with, from the shortest.
+fn Lexicon.possible_endings(self, word: Str) -> List<Ending?> {
+  var found: List<Ending?> = [none]
+  for size in 0..=min(word.size, @longest_ending) {
+    suffix = word.slice(word.size - size, word.size) else continue
+    for ending in @endings.get(suffix) else continue { found.push(ending) }
+  }
+
+  found
 }
 
 // Returns the one text that `mutation` would turn into `word`, if there is one.
