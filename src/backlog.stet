@@ -7,6 +7,8 @@ pub const max_waiting_pages = 1024
 pub const max_waiting_bytes = 4 << 20
 
 pub type Backlog { current: Job? = none, waiting: Deque<Page> = Deque(), waiting_bytes: Int = 0 }
+  claim @waiting_bytes == @waiting.items().sum(page => page.text.size)
+  claim @waiting.size <= max_waiting_pages and @waiting_bytes <= max_waiting_bytes
 
 pub fn Backlog.new() -> Backlog { Backlog {} }
 

@@ -1,4 +1,5 @@
 // The work for one request, which is done a batch of words at a time.
+import ./explanation { reproduces }
 import ./lexicon { Lexicon }
 import ./passage { Passage, first_char, is_part_of_word, last_char }
 import ./phrases { phrases_around }
@@ -62,6 +63,12 @@ pub fn Job.next_batch(edit self, lexicon: Lexicon) -> Text {
 }
 
 fn Job.answer(self, lexicon: Lexicon, at: Int) -> Word {
+  claim result.written == @passage.word(at)
+  claim every shown in result.readings { reproduces(shown.form, shown.steps, result.written) }
+  claim every phrase in result.phrases {
+    every shown in phrase.readings { reproduces(shown.form, shown.steps, phrase.written) }
+  }
+
   written = @passage.word(at)
   previous = @passage.previous_word(at)
   Word {

@@ -1,6 +1,6 @@
 // The tutors' dictionary and rules, and the search that traces a written word back through them.
 import ./alphabet { Alphabet }
-import ./explanation { Explanation }
+import ./explanation { Explanation, Step }
 import ./passage { bare_words }
 import ./spelling { plain }
 
@@ -34,6 +34,51 @@ pub type Lexicon {
   // How many words the entries that have several have, by their first word.
   phrase_sizes_by_opener: Map<Text, List<Int>> = Map(),
   pub readonly longest_phrase: Size = 0,
+}
+  claim every key, entries in @entries {
+    every entry in entries { plain(entry.form) == key }
+  }
+  claim every add, endings in @endings {
+    add.size <= @longest_ending and every ending in endings { ending.add == add }
+  }
+
+// The tables allow `reading` as a way to get `key`. This works forward from the entry, as a tutor
+// would, where the search works backward from the word.
+pub spec fn Lexicon.allows(self, reading: Reading, key: [u8]) -> Bool {
+  @inflected(plain(reading.entry.form), reading.ending) is some(word)
+    and @inflects_to(reading, word)
+    and @mutations.has(reading.mutation)
+    and @mutated(word, reading.mutation) is some(written)
+    and written == key
+}
+
+spec fn Lexicon.inflects_to(self, reading: Reading, word: [u8]) -> Bool {
+  Reading { entry, ending, .. } = reading
+  if ending is some(rule) and rule.kind is some(kind) and not entry.kinds.has(kind) { return false }
+  @entries.get(plain(entry.form)) is some(entries)
+    and entries.has(entry)
+    and @has_ending(ending)
+    and @inflected(plain(entry.form), ending) is some(made)
+    and made == word
+}
+
+spec fn Lexicon.has_ending(self, ending: Ending?) -> Bool {
+  rule = ending else return true
+  @endings.get(rule.add) is some(endings) and endings.has(rule)
+}
+
+spec fn Lexicon.inflected(self, form: [u8], ending: Ending?) -> [u8]? {
+  rule = ending else return form
+  cut = form.size - rule.remove.size
+  if not (form.ends_with(rule.remove) and @alphabet.is_between_letters(form, cut)) { return none }
+  form[..cut] + rule.add
+}
+
+spec fn Lexicon.mutated(self, word: [u8], mutation: Mutation?) -> [u8]? {
+  rule = mutation else return word
+  cut = rule.from.size
+  if not (word.starts_with(rule.from) and @alphabet.is_between_letters(word, cut)) { return none }
+  rule.to + word[cut..]
 }
 
 pub fn Lexicon.new(take alphabet: Alphabet) -> Lexicon { Lexicon { alphabet } }
@@ -82,28 +127,103 @@ pub fn Lexicon.phrase_sizes(self, word: Str) -> List<Int> {
 
 // Returns every reading of `word`.
 pub fn Lexicon.trace(self, word: Str) -> List<Reading> {
+  claim every reading in result { @allows(reading, plain(word)) }
+  claim every reading: Reading {
+    if @allows(reading, plain(word)) { result.has(reading) }
+  }
+
   key = plain(word)
   var readings = List<Reading>()
-  for mutation in @mutations {
-    unmutated = @undo_mutation(key, mutation) else continue
-    for ending in @possible_endings(unmutated) {
-      form = @undo_ending(unmutated, ending) else continue
-      entries = @entries.get(form) else continue
-      for entry in entries {
-        if entry.takes(ending) { readings.push(Reading { entry, ending, mutation }) }
-      }
+  for at, mutation in @mutations {
+    invariant every reading in readings { @allows(reading, key) }
+    invariant every reading: Reading {
+      if @allows(reading, key) and @mutations[..at].has(reading.mutation) { readings.has(reading) }
     }
+
+    unmutated = @undo_mutation(key, mutation) else continue
+    readings.append(@trace_endings(unmutated, mutation))
   }
 
   readings
 }
 
+// Returns the readings of a word that `mutation` has been taken off.
+fn Lexicon.trace_endings(self, word: Str, mutation: Mutation?) -> List<Reading> {
+  claim every reading in result { reading.mutation == mutation and @inflects_to(reading, word) }
+  claim every reading: Reading {
+    if reading.mutation == mutation and @inflects_to(reading, word) { result.has(reading) }
+  }
+
+  endings = @possible_endings(word)
+  var readings = List<Reading>()
+  for at, ending in endings {
+    invariant every reading in readings {
+      reading.mutation == mutation and @inflects_to(reading, word)
+    }
+
+    invariant every reading: Reading {
+      if reading.mutation == mutation
+          and @inflects_to(reading, word)
+          and endings[..at].has(reading.ending) {
+        readings.has(reading)
+      }
+    }
+
+    readings.append(@trace_ending(word, ending, mutation))
+  }
+
+  readings
+}
+
+// Returns the readings of such a word that have this ending.
+fn Lexicon.trace_ending(self, word: Str, ending: Ending?, mutation: Mutation?) -> List<Reading> {
+  proved require @has_ending(ending)
+  claim every reading in result { reading.mutation == mutation and @inflects_to(reading, word) }
+  claim every reading: Reading {
+    if reading.mutation == mutation and reading.ending == ending and @inflects_to(reading, word) {
+      result.has(reading)
+    }
+  }
+
+  form = @undo_ending(word, ending) else return []
+  entries = @entries.get(form) else return []
+  entries.filter(entry => entry.takes(ending)).map(entry => Reading { entry, ending, mutation })
+}
+
 // Returns no ending at all, and then each one that `word` ends with, from the shortest.
 fn Lexicon.possible_endings(self, word: Str) -> List<Ending?> {
+  claim every ending in result { @has_ending(ending) }
+  claim result.has(none)
+  claim every ending: Ending {
+    if @has_ending(ending) and word.ends_with(ending.add) { result.has(ending) }
+  }
+
   var found: List<Ending?> = [none]
-  for size in 0..=min(word.size, @longest_ending) {
+  for size in 0..min(word.size, @longest_ending) + 1 {
+    invariant every ending: Ending {
+      if @has_ending(ending) and word.ends_with(ending.add) and ending.add.size < size {
+        found.has(ending)
+      }
+    }
+
+    // No ending begins in the middle of a character.
+    prove every ending: Ending {
+      if word.ends_with(ending.add) and ending.add.size == size {
+        word.is_boundary(word.size - size)
+      }
+    } by {
+      utf8_match(word, ending.add, word.size - size)
+    }
+
     suffix = word.slice(word.size - size, word.size) else continue
-    for ending in @endings.get(suffix) else continue { found.push(ending) }
+    endings = @endings.get(suffix) else continue
+    spec shorter = found
+    for at, ending in endings {
+      invariant every each in shorter { found.has(each) }
+      invariant every each in endings[..at] { found.has(each) }
+
+      found.push(ending)
+    }
   }
 
   found
@@ -111,6 +231,11 @@ fn Lexicon.possible_endings(self, word: Str) -> List<Ending?> {
 
 // Returns the one text that `mutation` would turn into `word`, if there is one.
 fn Lexicon.undo_mutation(self, word: Str, mutation: Mutation?) -> Text? {
+  claim if result is some(original) { @mutated(original, mutation) is some(made) and made == word }
+  claim every original: Text {
+    if @mutated(original, mutation) is some(made) and made == word { result == original }
+  }
+
   rule = mutation else return word
   original = rule.from + try word.strip_prefix(rule.to)
   if @alphabet.can_cut(original, rule.from.size) { original } else { none }
@@ -118,6 +243,11 @@ fn Lexicon.undo_mutation(self, word: Str, mutation: Mutation?) -> Text? {
 
 // Returns the one text that `ending` would turn into `word`, if there is one.
 fn Lexicon.undo_ending(self, word: Str, ending: Ending?) -> Text? {
+  claim if result is some(original) { @inflected(original, ending) is some(made) and made == word }
+  claim every original: Text {
+    if @inflected(original, ending) is some(made) and made == word { result == original }
+  }
+
   rule = ending else return word
   stem = try word.strip_suffix(rule.add)
   original = stem + rule.remove
@@ -146,15 +276,50 @@ pub fn Reading.is_of_kind(self, kind: Text?) -> Bool {
   if @ending?.becomes is some(kinds) { kinds.has(label) } else { @entry.kinds.has(label) }
 }
 
-// `word` is the word that was traced to this reading.
-pub fn Reading.explain(self, word: Str) -> Explanation {
-  var explanation = Explanation.new(@entry.form)
-  if @ending is not none or @mutation is not none {
-    explanation.respell("plain spelling", plain(@entry.form))
+pub fn Lexicon.explain(self, reading: Reading, word: Str) -> Explanation {
+  proved require @allows(reading, plain(word))
+  claim result.form == reading.entry.form and result.written == word
+  claim has_steps_for(result.steps, reading)
+
+  Reading { entry, ending, mutation } = reading
+  var explanation = Explanation.new(entry.form)
+  if ending is not none or mutation is not none {
+    explanation.respell("plain spelling", plain(entry.form))
   }
 
-  if @ending is some(rule) { explanation.change_ending(rule.name, rule.remove, rule.add) }
-  if @mutation is some(rule) { explanation.mutate(rule.name, rule.from, rule.to) }
+  if ending is some(rule) { explanation.change_ending(rule.name, rule.remove, rule.add) }
+  if mutation is some(rule) { explanation.mutate(rule.name, rule.from, rule.to) }
   explanation.respell("as written", word)
   explanation
+}
+
+// Apart from changes of spelling, the steps are just the reading's rules.
+pub spec fn has_steps_for(steps: [Step], reading: Reading) -> Bool {
+  rules = steps.filter(step => step.change is not :spelling)
+  var count = 0
+  if reading.ending is some(ending) {
+    step = rules.get(count) else return false
+    if step.change is not :ending
+        or step.name != ending.name
+        or step.remove != ending.remove
+        or step.add != ending.add {
+      return false
+    }
+
+    count += 1
+  }
+
+  if reading.mutation is some(mutation) {
+    step = rules.get(count) else return false
+    if step.change is not :mutation
+        or step.name != mutation.name
+        or step.remove != mutation.from
+        or step.add != mutation.to {
+      return false
+    }
+
+    count += 1
+  }
+
+  rules.size == count
 }

@@ -4,7 +4,7 @@ import ./samples
 fn traced(lexicon: Lexicon, word: Str) -> Text {
   lexicon.trace(word)
     .map(reading => {
-      explanation = reading.explain(word)
+      explanation = lexicon.explain(reading, word)
       ([explanation.form] + explanation.steps.map(step => step.name)).join(" + ")
     })
     .join("; ")

@@ -82,6 +82,6 @@ test "a word has just the readings that the model gives it" (tables: Tables, oth
     found = lexicon.trace(word)
     expect found.size == readings.size
     expect readings.all(reading => found.has(reading))
-    expect found.all(reading => reading.explain(word).written == word)
+    expect found.all(reading => lexicon.explain(reading, word).written == word)
   }
 }

@@ -1,5 +1,6 @@
 // Finds the listed phrases in a passage. A phrase is an entry of the dictionary that has several
 // words, so it can be mutated, given an ending and ranked just as a word can.
+import ./explanation { reproduces }
 import ./lexicon { Lexicon }
 import ./passage { Passage }
 import ./protocol { Phrase }
@@ -7,6 +8,10 @@ import ./ranking { suggestions }
 
 // Returns every phrase that the word at `at` is part of, ordered by where they start and end.
 pub fn phrases_around(lexicon: Lexicon, passage: Passage, at: Int) -> List<Phrase> {
+  claim every phrase in result {
+    every shown in phrase.readings { reproduces(shown.form, shown.steps, phrase.written) }
+  }
+
   var phrases = List<Phrase>()
   for first in max(at + 1 - lexicon.longest_phrase, 0)..=at {
     for size in lexicon.phrase_sizes(passage.word(first)) {

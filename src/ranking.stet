@@ -1,19 +1,50 @@
 // Puts a word's readings in order, by how well each fits the word before it.
-import ./lexicon { Lexicon, Reading, Trigger }
+import ./explanation { reproduces }
+import ./lexicon { Lexicon, Reading, Trigger, has_steps_for }
 import ./protocol { Fit, Suggestion }
+import ./spelling { plain }
 
 // Returns every reading of `word`, with the best fit first. Among those that fit equally well, the
 // shortest explanation comes first.
 pub fn suggestions(lexicon: Lexicon, word: Str, previous: Str?) -> List<Suggestion> {
+  claim every shown in result { reproduces(shown.form, shown.steps, word) }
+
+  // Neither of these depends on the word before.
+  claim every reading: Reading {
+    if lexicon.allows(reading, plain(word)) {
+      any shown in result { shows(shown, reading) }
+    }
+  }
+
+  claim every shown in result {
+    any reading: Reading {
+      lexicon.allows(reading, plain(word)) and shows(shown, reading)
+    }
+  }
+
+  claim every at in 1..result.size { Int(result[at - 1].fit) <= Int(result[at].fit) }
+
   triggers = if previous is some(before) { lexicon.triggers_of(before) } else { [] }
   lexicon.trace(word)
-    .map(reading => suggestion(reading, word, fit(lexicon, reading, triggers)))
+    .map(reading => suggestion(lexicon, reading, word, fit(lexicon, reading, triggers)))
     .sorted_by(each => (Int(each.fit), each.steps.size))
 }
 
-fn suggestion(reading: Reading, word: Str, fit: Fit) -> Suggestion {
+// The suggestion has the reading's entry, and a step for each of its rules.
+spec fn shows(shown: Suggestion, reading: Reading) -> Bool {
   entry = reading.entry
-  steps = reading.explain(word).steps
+  shown.form == entry.form
+    and shown.kinds == entry.kinds
+    and shown.meaning == entry.meaning
+    and has_steps_for(shown.steps, reading)
+}
+
+fn suggestion(lexicon: Lexicon, reading: Reading, word: Str, fit: Fit) -> Suggestion {
+  proved require lexicon.allows(reading, plain(word))
+  claim shows(result, reading) and reproduces(result.form, result.steps, word)
+
+  entry = reading.entry
+  steps = lexicon.explain(reading, word).steps
   Suggestion { form: entry.form, kinds: entry.kinds, meaning: entry.meaning, fit, steps }
 }
 

@@ -37,6 +37,9 @@ pub fn handle_connection(edit connection: Connection, lexicon: Lexicon) {
 }
 
 fn serve_requests(edit connection: Connection, lexicon: Lexicon, edit pages: Backlog) {
+  // Each batch of a page comes after a look that found no request waiting.
+  claim before continue_page(_, _, _) { last has_request(_) returned false }
+
   loop {
     if pages.is_empty() {
       connection.mark_idle()  // A shutdown doesn't wait for a connection that has no work.
