@@ -11,7 +11,6 @@ pub fn Alphabet.can_cut(self, word: Str, at: Int) -> Bool {
 
   var end = 0
   while end < at {
-    invariant 0 <= end <= word.size
     invariant @is_between_letters(word, at) == @is_between_letters(word.bytes[end..], at - end)
 
     end += @first_letter_size(word.bytes[end..])
@@ -30,9 +29,7 @@ fn Alphabet.first_letter_size(self, text: [u8]) -> Int {
   claim result == longest_match(@long_letters, text)
 
   var size = 1
-  for at, letter in @long_letters {
-    invariant size == longest_match(@long_letters[..at], text)
-
+  for letter in @long_letters {
     if letter.size > size and text.starts_with(letter) { size = letter.size }
   }
 

@@ -157,10 +157,6 @@ fn Lexicon.trace_endings(self, word: Str, mutation: Mutation?) -> List<Reading> 
   endings = @possible_endings(word)
   var readings = List<Reading>()
   for at, ending in endings {
-    invariant every reading in readings {
-      reading.mutation == mutation and @inflects_to(reading, word)
-    }
-
     invariant every reading: Reading {
       if reading.mutation == mutation
           and @inflects_to(reading, word)
@@ -217,9 +213,7 @@ fn Lexicon.possible_endings(self, word: Str) -> List<Ending?> {
 
     suffix = word.slice(word.size - size, word.size) else continue
     endings = @endings.get(suffix) else continue
-    spec shorter = found
     for at, ending in endings {
-      invariant every each in shorter { found.has(each) }
       invariant every each in endings[..at] { found.has(each) }
 
       found.push(ending)
