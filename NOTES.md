@@ -1,8 +1,9 @@
 # Notes
 
 ## Open questions
-- **How do tutors hand over their tables?** The spec doesn't say. For now they are CSV files in one folder, which the server reads as it starts.
+- **How do tutors hand over their tables?** The spec doesn't say. For now they are CSV files in one folder, and a change takes a restart. The sample in tables/ hasn't been checked by a tutor.
 - **Who may connect?** The spec has no accounts, and the server keeps nothing about a learner. So anyone who can reach the port may ask, and can learn what the dictionary says.
+- **Should a tap also go ahead of other learners' pages?** For now it goes ahead of its own connection's, and connections take turns, a few dozen words at a time. While pages keep the server fully busy, a new connection waits in line to be let in, which can take seconds.
 
 ## Rules that must always hold
 1. If I apply an explanation's steps to its dictionary form, I get exactly the word that was written.
@@ -11,3 +12,19 @@
 4. The word before only changes the order of the readings. It never hides one.
 5. The word that I tap is answered before any more work is done on my pages.
 6. Every word of my page is answered once, in order, with the listed phrases that it's part of.
+
+## Other rules
+- Capitals, curly apostrophes, kinds of hyphen and space, soft hyphens and the encoding of an accent don't make a different word. A missing accent does, so "dwr" isn't read as "dŵr".
+- Letters are read from the left, longest first, wherever they are. So the ng of "Bangor" counts as one letter, which matters only to an ending that would remove "gor".
+- A word is a run of letters and digits. A hyphenated word is one word, and its parts aren't looked up.
+- An apostrophe is part of a word if the dictionary has only that spelling ("f'", "'ma"). Otherwise one between two words goes with the second ("mae" and "'r"), and any other is a quotation mark.
+- A tap on "mae'r" is answered as two words, and a tap on punctuation as none.
+- The word before counts across spaces, one line break and quotation marks. It doesn't across other punctuation, a blank line or the start of a page.
+- A trigger is matched as it's written, so tutors list "ddau" as well as "dau".
+- If a word has several triggers, a reading only has to agree with one.
+- Among readings that fit equally well, the one with the fewest steps comes first.
+- A phrase may be mutated at its start and take an ending at its end. Its punctuation has to match, and it doesn't cross a blank line or a page. Phrases may overlap, and their words still get their own readings.
+- A form has to begin and end with a word, and mutations and endings may have only letters.
+- Pages are answered in the order that they came. An app that closes its sending side still gets them, and so does one whose server is shutting down, for up to about 3 seconds.
+- A blank line, or a request with an unknown field, is a `bad_request`.
+- A connection is closed after 30 minutes with no request, or a minute of being stalled partway through a request or a reply.
