@@ -197,3 +197,13 @@ test "a shutdown doesn't wait for an idle app" {
     expect gist(send("app", "")) == ["shutting_down"]
   })
 }
+
+test "a learner may spend almost half an hour on a page" {
+  with_server(() => {
+    expect gist(send("app", page(1, "ci"))) == ["1 ci=ci", "1 done 1"]
+    wait(29m, jumps: 5)
+    expect not write_bytes("app", tap(2, "ci"), 1s).is_closed()
+    wait(33m, jumps: 5)
+    expect write_bytes("app", "", 1s).is_closed()
+  })
+}
