@@ -73,6 +73,8 @@ pub fn Passage.word(self, at: Int) -> Str { @text[@words[at].start..@words[at].e
 
 // Returns the word that runs on into the one at `at`, if any does.
 pub fn Passage.previous_word(self, at: Int) -> Str? {
+  require 0 <= at < @words.size
+
   if at == 0 { return none }
   gap = @gap_before(at)
   runs_on = not ends_paragraph(gap) and gap.chars.all(c => c.is_space() or is_quotation_mark(c))
