@@ -1,7 +1,7 @@
 // The work for one request, which is done a batch of words at a time.
 import ./explanation { reproduces }
 import ./lexicon { Lexicon }
-import ./passage { Passage, first_char, is_part_of_word, last_char }
+import ./passage { Passage, bare_words, first_char, is_part_of_word }
 import ./phrases { phrases_around }
 import ./protocol { Done, Page, Reply, Tap, Word }
 import ./ranking { suggestions }
@@ -36,10 +36,9 @@ pub fn Job.for_tap(lexicon: Lexicon, tap: Tap) -> Job {
 
 // An app may send "ei" or "ei " before "gath", so this adds a space where words would run together.
 fn joined(left: Str, right: Str) -> Text {
-  needs_space = last_char(left) is some(a)
-    and is_part_of_word(a)
-    and first_char(right) is some(b)
-    and is_part_of_word(b)
+  needs_space = first_char(right) is some(c)
+    and is_part_of_word(c)
+    and bare_words(left).last()?.end == left.size
   if needs_space { "{left} {right}" } else { left + right }
 }
 

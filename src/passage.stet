@@ -67,7 +67,7 @@ pub fn is_part_of_word(c: Char) -> Bool { is_letter_or_digit(c) or clings(c) }
 
 pub fn first_char(text: Str) -> Char? { text.chars.first() }
 
-pub fn last_char(text: Str) -> Char? { text.last_bytes(4).chars.last() }
+fn last_char(text: Str) -> Char? { text.last_bytes(4).chars.last() }
 
 pub fn Passage.word(self, at: Int) -> Str { @text[@words[at].start..@words[at].end] }
 

@@ -1,0 +1,29 @@
+import json
+import ./drawn { Pieces }
+
+// Does the whole job, and returns its `word` replies.
+fn answers(lexicon: Lexicon, take job: Job) -> List<Word> {
+  var lines = ""
+  while not job.is_done { lines.add(job.next_batch(lexicon)) }
+  lines.lines().filter_map(line => {
+    reply = json.decode<Reply>(line) catch e { panic("{e}") }
+    if reply is :word(word) { copy word } else { none }
+  })
+}
+
+fn expect_taps_to_match_page(lexicon: Lexicon, text: Str) {
+  for word in answers(lexicon, Job.for_page(lexicon, Page { id: 1, text })) {
+    start = word.start else panic("a page's word has a start")
+    (before, after) = (text[..start], text[start + word.written.size..])
+    tap = Tap { id: 2, word: word.written, before, after }
+    expect answers(lexicon, Job.for_tap(lexicon, tap)) == [Word { ..word, id: 2, start: none }]
+  }
+}
+
+test "a tap with the text on either side is answered as that word of the page is" (pieces: Pieces) {
+  expect_taps_to_match_page(drawn.lexicon(), drawn.text_of(pieces))
+}
+
+test "a tap gains no space after a mark that belongs to no word" {
+  expect_taps_to_match_page(drawn.lexicon(), "ci \u{ad}gardd")
+}
