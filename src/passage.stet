@@ -47,7 +47,7 @@ pub fn bare_words(text: Str) -> List<Span> {
     } else if is_letter_or_digit(c) {
       words.push(Span { start: at, end })
       next_letter_at = end
-    } else if touches_word and is_hyphen(c) {
+    } else if touches_word and is_hyphen(c) or at == next_letter_at and c == soft_hyphen {
       next_letter_at = end
     }
   }
@@ -93,6 +93,14 @@ pub fn Passage.stretch(self, first: Int, last: Int) -> Str? {
 fn Passage.gap_before(self, at: Int) -> Str { @text[@words[at - 1].end..@words[at].start] }
 
 // One line break may only be where the line was wrapped.
-fn ends_paragraph(gap: Str) -> Bool { gap.count("\n") > 1 }
+fn ends_paragraph(gap: Str) -> Bool {
+  gap.size > 1 and gap.char_list().sum(line_breaks) - gap.count("\r\n") > 1
+}
+
+table line_breaks(c: Char) -> Int {
+  '\n' or '\r' or '\u{85}' or '\u{2028}' => 1
+  '\u{2029}'                             => 2  // Unicode's separator of paragraphs
+  else                                   => 0
+}
 
 fn is_quotation_mark(c: Char) -> Bool { is_apostrophe(c) or c is '"' | '‘' | '“' | '”' | '«' | '»' }

@@ -13,6 +13,7 @@ test split {
   "dw\u{302}r cath\u{ad}od"    => "dw\u{302}r|cath\u{ad}od"
   "ci ❤\u{fe0f} cath"          => "ci|cath"
   "di-waith - ci--cath- -da"   => "di-waith|ci|cath|da"
+  "di-\u{ad}waith ci-\u{ad}"   => "di-\u{ad}waith|ci"
   "mae'r a\u{2019}i o\u{2bc}n" => "mae|'r|a|\u{2019}i|o|\u{2bc}n"
   "f'enw"                      => "f'|enw"
   "'gath' 'i mewn'"            => "gath|i|mewn"
@@ -57,4 +58,9 @@ test before_last_word {
   "ei. Gath"       => "nothing"
   "ei, gath"       => "nothing"
   "ei\r\n\r\nGath" => "nothing"
+  "ei\n \nGath"    => "nothing"
+  "ei\r\rGath"     => "nothing"
+  "ei\u{2029}Gath" => "nothing"
+  "ei\u{2028}gath" => "ei"
+  "ei\rgath"       => "ei"
 }

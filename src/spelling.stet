@@ -20,6 +20,8 @@ pub fn plain(text: Str) -> Text {
       out.push('-')
     } else if c.is_space() {
       if not out.ends_with(" ") { out.push(' ') }
+    } else if c == 'İ' {
+      out.add("i\u{307}")  // lower_char would drop its dot.
     } else if c != soft_hyphen {
       out.push_char(unicode.lower_char(c))
     }
@@ -36,4 +38,17 @@ test plain {
   "di\u{2011}waith" => "di-waith"
   "cath\u{ad}od"    => "cathod"
   "ar\u{a0}\r\n ôl" => "ar ôl"
+}
+
+test "no character's case or encoding makes a different word, and no accent is lost" {
+  for code in 0..0x2200 {
+    c = Char.of(u32(code)) else panic("the surrogates come later")
+    key = plain("a{c}")
+    expect plain(key) == key
+    expect plain(unicode.nfd("a{c}")) == key
+    expect plain("A{c}") == key
+    if unicode.is_letter(c) and not is_apostrophe(c) {
+      expect unicode.nfd(key) == unicode.lower_simple(unicode.nfd("a{c}"))
+    }
+  }
 }
