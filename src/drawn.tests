@@ -42,6 +42,9 @@ const dictionary = """
   dy,pronoun,your
   f',pronoun,my
   'r,article,the
+  gardd',noun,
+  'ci,plural-od,
+  gr',noun,
   ci ci,plural-od,
   ci gardd,,
   "gardd, ci",,

@@ -22,13 +22,13 @@ pub type Job {
 }
 
 pub fn Job.for_page(lexicon: Lexicon, page: Page) -> Job {
-  passage = Passage(page.text, form => lexicon.lists(form))
+  passage = Passage(page.text, form => lexicon.familiarity(form))
   Job { id: page.id, is_page: true, first: 0, next: 0, end: passage.words.size, passage }
 }
 
 pub fn Job.for_tap(lexicon: Lexicon, tap: Tap) -> Job {
   through_word = joined(tap.before, tap.word)
-  passage = Passage(joined(through_word, tap.after), form => lexicon.lists(form))
+  passage = Passage(joined(through_word, tap.after), form => lexicon.familiarity(form))
   first = passage.words.count(word => word.end <= through_word.size - tap.word.size)
   end = passage.words.count(word => word.start < through_word.size)
   Job { id: tap.id, is_page: false, first, next: first, end, passage }

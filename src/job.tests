@@ -1,5 +1,6 @@
 import json
 import ./drawn { Pieces }
+import ./samples
 
 // Does the whole job, and returns its `word` replies.
 fn answers(lexicon: Lexicon, take job: Job) -> List<Word> {
@@ -26,4 +27,20 @@ test "a tap with the text on either side is answered as that word of the page is
 
 test "a tap gains no space after a mark that belongs to no word" {
   expect_taps_to_match_page(drawn.lexicon(), "ci \u{ad}gardd")
+}
+
+// Lists each word of a page, with the forms of its readings.
+fn elided(text: Str) -> Text {
+  rows = "form,kinds,meaning\ncynta',,\n'sgwennu,verb,\n'ma,,\nba,,\ngora',,\ngora,,\n"
+  lexicon = samples.load_with("dictionary.csv", rows)
+  answers(lexicon, Job.for_page(lexicon, Page { id: 1, text }))
+    .map(word => "{word.written}={word.readings.map(reading => reading.form).join("|")}")
+    .join(" ")
+}
+
+test elided {
+  "cynta' gynta’"       => "cynta'=cynta' gynta’=cynta'"
+  "'sgwennu 'sgwennodd" => "'sgwennu='sgwennu 'sgwennodd='sgwennu"
+  "'ma ma"              => "'ma='ma ma=ba"
+  "'gora' 'ora'"        => "gora=gora ora=gora"
 }

@@ -1,7 +1,7 @@
 // The tutors' dictionary and rules, and the search that traces a written word back through them.
 import ./alphabet { Alphabet }
 import ./explanation { Explanation, Step }
-import ./passage { bare_words }
+import ./passage { Familiarity, bare_words }
 import ./spelling { plain }
 
 // `kinds` are the tutors' own labels, such as "noun" and "feminine".
@@ -110,7 +110,10 @@ pub fn Lexicon.has_mutation(self, name: Str) -> Bool { @mutations.any(rule => ru
 
 pub fn Lexicon.triggers_of(self, word: Str) -> [Trigger] { @triggers.get(plain(word)) else [] }
 
-pub fn Lexicon.lists(self, form: Str) -> Bool { @entries.has(plain(form)) }
+pub fn Lexicon.familiarity(self, word: Str) -> Familiarity {
+  if @entries.has(plain(word)) { return :listed }
+  if @trace(word).is_empty() { :unknown } else { :traced }
+}
 
 // Returns how many words a phrase that begins with `word` could have, in ascending order. This
 // relies on mutations and endings having only letters, so that they never add or remove a word.

@@ -7,32 +7,49 @@ pub data Span { start: Int, end: Int }
 
 pub type Passage { pub readonly text: Text, pub readonly words: List<Span> }
 
-// An apostrophe beside a word is part of it if only that spelling is in the dictionary, as with
-// the f' of "f'enw". Otherwise one between two words goes with the second, as in "mae'r", and any
-// other is a quotation mark.
-pub fn Passage.new(take text: Text, is_listed: fn(Str) -> Bool) -> Passage {
+// How well the tables know a spelling, from least to most. A `traced` one has a reading, though
+// only by way of a mutation or an ending.
+pub type Familiarity = unknown | traced | listed
+
+// An apostrophe beside a word is part of it if the tables know that spelling better, as with the f'
+// of "f'enw". Otherwise one between two words goes with the second, as in "mae'r", and any other is
+// a quotation mark.
+pub fn Passage.new(take text: Text, familiarity: fn(Str) -> Familiarity) -> Passage {
   var words = List<Span>()
   for bare in bare_words(text) {
-    var word = bare
-    spelling = text[bare.start..bare.end]
     last_end = words.last()?.end else 0
-    if last_char(text[last_end..bare.start]) is some(c) and is_apostrophe(c) {
-      start = bare.start - c.utf8_size()
-      follows_word = start == last_end and not words.is_empty()
-      if follows_word or (is_listed(text[start..bare.end]) and not is_listed(spelling)) {
-        word.start = start
-      }
+    wide = Span {
+      start: bare.start - apostrophe_size(last_char(text[last_end..bare.start])),
+      end: bare.end + apostrophe_size(first_char(text[bare.end..])),
     }
 
-    if first_char(text[bare.end..]) is some(c) and is_apostrophe(c) {
-      end = bare.end + c.utf8_size()
-      if is_listed(text[bare.start..end]) and not is_listed(spelling) { word.end = end }
+    follows_word = wide.start == last_end and not words.is_empty()
+    narrow = Span { start: if follows_word { wide.start } else { bare.start }, end: bare.end }
+    var word = narrow
+    for span in widenings(narrow, wide) {
+      known = familiarity(text[span.start..span.end])
+      if known is not :unknown and Int(known) > Int(familiarity(text[word.start..word.end])) {
+        word = span
+      }
     }
 
     words.push(word)
   }
 
   Passage { text, words }
+}
+
+// Returns the other spans that take each of their edges from `narrow` or from `wide`.
+fn widenings(narrow: Span, wide: Span) -> List<Span> {
+  var spans = List<Span>()
+  if wide.end != narrow.end { spans.push(Span { ..narrow, end: wide.end }) }
+  if wide.start != narrow.start { spans.push(Span { ..narrow, start: wide.start }) }
+  if spans.size == 2 { spans.push(wide) }
+  spans
+}
+
+fn apostrophe_size(beside: Char?) -> Int {
+  if beside is some(c) and is_apostrophe(c) { c.utf8_size() } else { 0 }
 }
 
 // Finds the runs of letters and digits. A hyphen between two runs joins them, as in "di-waith".

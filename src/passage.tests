@@ -1,7 +1,7 @@
-const dictionary = ["f'", "'ma", "'i", "i", "ola'"]
+const dictionary = ["f'", "'ma", "'i", "i", "ola'", "'na'", "'r", "r'"]
 
 fn split(text: Str) -> Text {
-  passage = Passage(text, form => dictionary.has(form))
+  passage = Passage(text, form => if dictionary.has(form) { :listed } else { :unknown })
   List.filled_by(passage.words.size, at => copy passage.word(at)).join("|")
 }
 
@@ -18,6 +18,8 @@ test split {
   "f'enw"                      => "f'|enw"
   "'gath' 'i mewn'"            => "gath|i|mewn"
   "fan 'ma, yr ola'."          => "fan|'ma|yr|ola'"
+  "'na' 'ma' 'ola'"            => "'na'|'ma|ola'"
+  "'mae'r' ci"                 => "mae|'r|ci"
 }
 
 type Piece = letter | accent | apostrophe | hyphen | space | comma
@@ -33,7 +35,7 @@ table spelled(piece: Piece) -> Str {
 
 test "words are in order, and no letter is left out of them" (pieces: List<Piece>, size: u8) {
   text = pieces.map(piece => copy spelled(piece)).join("")
-  passage = Passage(text, form => form.size == size % 8)
+  passage = Passage(text, form => if form.size == size % 8 { :listed } else { :unknown })
   var end = 0
   for at, word in passage.words {
     expect end <= word.start
@@ -47,7 +49,7 @@ test "words are in order, and no letter is left out of them" (pieces: List<Piece
 }
 
 fn before_last_word(text: Str) -> Text {
-  passage = Passage(text, _ => false)
+  passage = Passage(text, _ => :unknown)
   passage.previous_word(passage.words.size - 1) else "nothing"
 }
 

@@ -3,7 +3,7 @@ import ./samples
 // Lists each word that's in a phrase, with the forms of its phrases.
 fn sample(text: Str) -> Text {
   lexicon = samples.lexicon()
-  passage = Passage(text, form => lexicon.lists(form))
+  passage = Passage(text, form => lexicon.familiarity(form))
   var found = List<Text>()
   for at in 0..passage.words.size {
     forms = phrases_around(lexicon, passage, at).map(phrase => phrase.readings[0].form)
@@ -61,7 +61,8 @@ const overlapping_phrases = """
 
 test "the index of phrases finds what trying every stretch of words does" (pieces: List<Piece>) {
   lexicon = samples.load_with("dictionary.csv", overlapping_phrases)
-  passage = Passage(pieces.map(piece => copy spelled(piece)).join(""), form => lexicon.lists(form))
+  passage =
+    Passage(pieces.map(piece => copy spelled(piece)).join(""), form => lexicon.familiarity(form))
   words = passage.words
   for at in 0..words.size {
     var expected = List<(Int, Int)>()
