@@ -23,7 +23,7 @@
 - A trigger is matched as it's written, so tutors list "ddau" as well as "dau".
 - If a word has several triggers, a reading only has to agree with one.
 - Among readings that fit equally well, the one with the fewest steps comes first.
-- A phrase may be mutated at its start and take an ending at its end. Its punctuation has to match, and it doesn't cross a blank line or a page. Phrases may overlap, and their words still get their own readings.
+- A phrase may be mutated at its start and take an ending at its end. Its punctuation has to match, including an apostrophe at either end ("o'r gora'"), and it doesn't cross a blank line or a page. Phrases may overlap, and their words still get their own readings.
 - A form has to begin and end with a word, and mutations and endings may have only letters.
 - Pages are answered in the order that they came. An app that closes its sending side still gets them, and so does one whose server is shutting down, for up to about 3 seconds.
 - A blank line, or a request with an unknown field, is a `bad_request`.

@@ -18,11 +18,8 @@ pub fn Passage.new(take text: Text, familiarity: fn(Str) -> Familiarity) -> Pass
   var words = List<Span>()
   for bare in bare_words(text) {
     last_end = words.last()?.end else 0
-    wide = Span {
-      start: bare.start - apostrophe_size(last_char(text[last_end..bare.start])),
-      end: bare.end + apostrophe_size(first_char(text[bare.end..])),
-    }
-
+    var wide = with_apostrophes(text, bare)
+    if wide.start < last_end { wide.start = bare.start }  // The word before has that one.
     follows_word = wide.start == last_end and not words.is_empty()
     narrow = Span { start: if follows_word { wide.start } else { bare.start }, end: bare.end }
     var word = narrow
@@ -46,6 +43,14 @@ fn widenings(narrow: Span, wide: Span) -> List<Span> {
   if wide.start != narrow.start { spans.push(Span { ..narrow, start: wide.start }) }
   if spans.size == 2 { spans.push(wide) }
   spans
+}
+
+// Takes in the apostrophe on each side of `span`, if there is one.
+fn with_apostrophes(text: Str, span: Span) -> Span {
+  Span {
+    start: span.start - apostrophe_size(last_char(text[..span.start])),
+    end: span.end + apostrophe_size(first_char(text[span.end..])),
+  }
 }
 
 fn apostrophe_size(beside: Char?) -> Int {
@@ -98,13 +103,15 @@ pub fn Passage.previous_word(self, at: Int) -> Str? {
   if runs_on { @word(at - 1) } else { none }
 }
 
-// Returns the text from the word at `first` through the one at `last`, if it's in one paragraph.
-pub fn Passage.stretch(self, first: Int, last: Int) -> Str? {
+// Returns where a phrase could be that runs from the word at `first` through the one at `last`, if
+// they're in one paragraph. An apostrophe on either side may be part of it, as in "o'r gora'".
+pub fn Passage.stretches(self, first: Int, last: Int) -> List<Span> {
   for at in first + 1..=last {
-    if ends_paragraph(@gap_before(at)) { return none }
+    if ends_paragraph(@gap_before(at)) { return [] }
   }
 
-  @text[@words[first].start..@words[last].end]
+  narrow = Span { start: @words[first].start, end: @words[last].end }
+  [narrow] + widenings(narrow, with_apostrophes(@text, narrow))
 }
 
 fn Passage.gap_before(self, at: Int) -> Str { @text[@words[at - 1].end..@words[at].start] }

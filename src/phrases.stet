@@ -17,10 +17,12 @@ pub fn phrases_around(lexicon: Lexicon, passage: Passage, at: Int) -> List<Phras
     for size in lexicon.phrase_sizes(passage.word(first)) {
       last = first + size - 1
       if last < at or last >= passage.words.size { continue }
-      written = passage.stretch(first, last) else continue
-      readings = suggestions(lexicon, written, passage.previous_word(first))
-      if readings.is_empty() { continue }
-      phrases.push(Phrase { written, words_before: at - first, words_after: last - at, readings })
+      for span in passage.stretches(first, last) {
+        written = passage.text[span.start..span.end]
+        readings = suggestions(lexicon, written, passage.previous_word(first))
+        if readings.is_empty() { continue }
+        phrases.push(Phrase { written, words_before: at - first, words_after: last - at, readings })
+      }
     }
   }
 

@@ -1,8 +1,7 @@
 import ./samples
 
 // Lists each word that's in a phrase, with the forms of its phrases.
-fn sample(text: Str) -> Text {
-  lexicon = samples.lexicon()
+fn found_in(lexicon: Lexicon, text: Str) -> Text {
   passage = Passage(text, form => lexicon.familiarity(form))
   var found = List<Text>()
   for at in 0..passage.words.size {
@@ -13,6 +12,8 @@ fn sample(text: Str) -> Text {
   found.join("; ")
 }
 
+fn sample(text: Str) -> Text { found_in(samples.lexicon(), text) }
+
 test sample {
   "Bore da, Mam"    => "Bore=bore da; da=bore da"
   "ar\r\n  ôl"      => "ar=ar ôl; ôl=ar ôl"
@@ -22,6 +23,19 @@ test sample {
   "y bore. Da iawn" => ""
   "bore\n\nda"      => ""
   "ar hyn o"        => ""
+}
+
+fn elided(text: Str) -> Text {
+  rows = "form,kinds,meaning\n'na fo,,\ntro cynta',,\n'run fa',,\nbore da,,\n"
+  found_in(samples.load_with("dictionary.csv", rows), text)
+}
+
+test elided {
+  "Wel, ’na fo"      => "na='na fo; fo='na fo"
+  "y dro cynta'."    => "dro=tro cynta'; cynta=tro cynta'"
+  "'run fa'"         => "run='run fa'; fa='run fa'"
+  "'bore da'"        => "bore=bore da; da=bore da"
+  "na fo, tro cynta" => ""
 }
 
 test "phrases may overlap" {
