@@ -15,9 +15,18 @@ pub data Mutation { name: Text, from: Text, to: Text }
 // of the changed word, if they aren't the entry's.
 pub data Ending { name: Text, kind: Text?, remove: Text, add: Text, becomes: List<Text>? = none }
 
-// Says that some word calls for a mutation in the next, if that's of this kind and doesn't begin
+// Says that `word` calls for a mutation in the next, if that's of this kind and doesn't begin
 // with one of the letters in `except`.
-pub data Trigger { mutation: Text, kind: Text?, except: List<Text> }
+pub data Trigger { word: Text, mutation: Text, kind: Text?, except: List<Text> }
+
+// All that the tutors have supplied, as plain lists.
+pub data Tables {
+  alphabet: Alphabet,
+  entries: List<Entry>,
+  mutations: List<Mutation>,
+  endings: List<Ending>,
+  triggers: List<Trigger>,
+}
 
 // One way to read a word: an entry, which was given an ending and then mutated.
 pub data Reading { entry: Entry, ending: Ending?, mutation: Mutation? }
@@ -55,16 +64,24 @@ pub spec fn Lexicon.allows(self, reading: Reading, key: [u8]) -> Bool {
 spec fn Lexicon.inflects_to(self, reading: Reading, word: [u8]) -> Bool {
   Reading { entry, ending, .. } = reading
   if ending is some(rule) and rule.kind is some(kind) and not entry.kinds.has(kind) { return false }
-  @entries.get(plain(entry.form)) is some(entries)
-    and entries.has(entry)
+  @has_entry(entry)
     and @has_ending(ending)
     and @inflected(plain(entry.form), ending) is some(made)
     and made == word
 }
 
+spec fn Lexicon.has_entry(self, entry: Entry) -> Bool {
+  @entries.get(plain(entry.form)) is some(entries) and entries.has(entry)
+}
+
 spec fn Lexicon.has_ending(self, ending: Ending?) -> Bool {
   rule = ending else return true
   @endings.get(rule.add) is some(endings) and endings.has(rule)
+}
+
+// The word whose plain spelling is `key` has this trigger.
+pub spec fn Lexicon.has_trigger(self, key: Str, trigger: Trigger) -> Bool {
+  @triggers.get(key) is some(triggers) and triggers.has(trigger)
 }
 
 spec fn Lexicon.inflected(self, form: [u8], ending: Ending?) -> [u8]? {
@@ -81,9 +98,65 @@ spec fn Lexicon.mutated(self, word: [u8], mutation: Mutation?) -> [u8]? {
   rule.to + word[cut..]
 }
 
-pub fn Lexicon.new(take alphabet: Alphabet) -> Lexicon { Lexicon { alphabet } }
+// A Lexicon never changes once it's made, so "the tables" of every other claim are these.
+pub fn Lexicon.new(tables: Tables) -> Lexicon {
+  // It has every row, and no others.
+  claim result.alphabet == tables.alphabet
+  claim every entry: Entry { result.has_entry(entry) == tables.entries.has(entry) }
+  claim every ending: Ending { result.has_ending(ending) == tables.endings.has(ending) }
+  claim result.mutations.has(none)
+  claim every mutation: Mutation {
+    result.mutations.has(mutation) == tables.mutations.has(mutation)
+  }
 
-pub fn Lexicon.add_entry(edit self, take entry: Entry) {
+  claim every key: Text {
+    every trigger: Trigger {
+      result.has_trigger(key, trigger)
+        == (tables.triggers.has(trigger) and plain(trigger.word) == key)
+    }
+  }
+
+  var lexicon = Lexicon { alphabet: tables.alphabet }
+  for at, entry in tables.entries {
+    invariant every each: Entry { lexicon.has_entry(each) == tables.entries[..at].has(each) }
+
+    lexicon.add_entry(entry)
+  }
+
+  for at, mutation in tables.mutations {
+    invariant lexicon.mutations.has(none)
+    invariant every each: Mutation {
+      lexicon.mutations.has(each) == tables.mutations[..at].has(each)
+    }
+
+    lexicon.add_mutation(mutation)
+  }
+
+  for at, ending in tables.endings {
+    invariant every each: Ending { lexicon.has_ending(each) == tables.endings[..at].has(each) }
+
+    lexicon.add_ending(ending)
+  }
+
+  for at, trigger in tables.triggers {
+    invariant every key: Text {
+      every each: Trigger {
+        lexicon.has_trigger(key, each)
+          == (tables.triggers[..at].has(each) and plain(each.word) == key)
+      }
+    }
+
+    lexicon.add_trigger(trigger)
+  }
+
+  lexicon
+}
+
+fn Lexicon.add_entry(edit self, take entry: Entry) {
+  claim every each: Entry {
+    @has_entry(each) == (each == old entry or (old self).has_entry(each))
+  }
+
   key = plain(entry.form)
   @entries.get_or_insert(key, []).push_unique(entry)
 
@@ -95,18 +168,33 @@ pub fn Lexicon.add_entry(edit self, take entry: Entry) {
   }
 }
 
-pub fn Lexicon.add_mutation(edit self, take mutation: Mutation) { @mutations.push_unique(mutation) }
+fn Lexicon.add_mutation(edit self, take mutation: Mutation) {
+  claim every each: Mutation? {
+    @mutations.has(each) == (each == old mutation or (old @mutations).has(each))
+  }
 
-pub fn Lexicon.add_ending(edit self, take ending: Ending) {
+  @mutations.push_unique(mutation)
+}
+
+fn Lexicon.add_ending(edit self, take ending: Ending) {
+  claim every each: Ending {
+    @has_ending(each) == (each == old ending or (old self).has_ending(each))
+  }
+
   @longest_ending = max(@longest_ending, ending.add.size)
   @endings.get_or_insert(ending.add, []).push_unique(ending)
 }
 
-pub fn Lexicon.add_trigger(edit self, word: Str, take trigger: Trigger) {
-  @triggers.get_or_insert(plain(word), []).push(trigger)
-}
+fn Lexicon.add_trigger(edit self, trigger: Trigger) {
+  claim every key: Text {
+    every each: Trigger {
+      @has_trigger(key, each)
+        == (each == trigger and key == plain(trigger.word) or (old self).has_trigger(key, each))
+    }
+  }
 
-pub fn Lexicon.has_mutation(self, name: Str) -> Bool { @mutations.any(rule => rule?.name == name) }
+  @triggers.get_or_insert(plain(trigger.word), []).push(trigger)
+}
 
 pub fn Lexicon.triggers_of(self, word: Str) -> [Trigger] { @triggers.get(plain(word)) else [] }
 

@@ -2,13 +2,13 @@
 // every word out as a list of letters. The tables are drawn from so few characters that their rows
 // often overlap.
 import ./alphabet { Alphabet }
-import ./lexicon { Ending, Entry, Lexicon, Mutation, Reading }
+import ./lexicon { Ending, Entry, Lexicon, Mutation, Reading, Tables }
 
 type Character = a | l | h
 type Spelling = List<Character> where it.size <= 2
 type Kind = noun | verb
 
-data Tables {
+data DrawnTables {
   long_letters: List<(Character, Character)> where it.size <= 3,
   entries: List<(Character, Spelling, Kind)> where it.size <= 6,
   mutations: List<(Character, Spelling, Spelling)> where it.size <= 5,
@@ -44,28 +44,32 @@ fn written_as(reading: Reading, long_letters: [Text]) -> Text? {
 
 fn cuts_in(letters: [Text]) -> List<Int> { List.filled_by(letters.size + 1, at => at) }
 
-test "a word has just the readings that the model gives it" (tables: Tables, other: Spelling) {
+test "a word has just the readings that the model gives it" (tables: DrawnTables, other: Spelling) {
   long_letters = tables.long_letters.map(((first, second)) => spelled([first, second]))
-  var lexicon = Lexicon.new(Alphabet { long_letters })
   var entries = List<Entry>(), mutations: List<Mutation?> = [none], endings: List<Ending?> = [none]
   for at, (first, rest, kind) in tables.entries {
     entry = Entry { form: first.name + spelled(rest), kinds: [kind.name], meaning: "{at}" }
-    lexicon.add_entry(entry)
     entries.push(entry)
   }
 
   for at, (first, rest, to) in tables.mutations {
     mutation = Mutation { name: "{at}", from: first.name + spelled(rest), to: spelled(to) }
-    lexicon.add_mutation(mutation)
     mutations.push(mutation)
   }
 
   for at, (kind, remove, add) in tables.endings {
     label: Text? = kind.map(each => copy each.name)
     ending = Ending { name: "{at}", kind: label, remove: spelled(remove), add: spelled(add) }
-    lexicon.add_ending(ending)
     endings.push(ending)
   }
+
+  lexicon = Lexicon(Tables {
+    alphabet: Alphabet { long_letters },
+    entries,
+    mutations: mutations.filter_map(each => each),
+    endings: endings.filter_map(each => each),
+    triggers: [],
+  })
 
   var expected = Map<Text, List<Reading>>()
   expected[spelled(other)] = []

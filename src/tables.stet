@@ -2,7 +2,7 @@
 import csv
 import unicode
 import ./alphabet { Alphabet }
-import ./lexicon { Ending, Entry, Lexicon, Mutation, Trigger }
+import ./lexicon { Ending, Entry, Lexicon, Mutation, Tables, Trigger }
 import ./passage { bare_words, is_part_of_word }
 import ./spelling { plain }
 
@@ -23,44 +23,21 @@ data TriggerRow is csv.Csv { word: Text, mutation: Text, kind: Text?, except: Te
 
 // `read` returns the text of the file with a given name.
 pub fn load<E>(read: fn(Str) -> Text fails E) -> Lexicon {
-  var long_letters = List<Text>()
-  for_each_row<LetterRow>("letters.csv", read("letters.csv"), row => {
-    long_letters.push(required("letter", letters_of(row.letter)))
+  long_letters = map_rows<LetterRow, Text>("letters.csv", read("letters.csv"), letter_of)
+  entries = map_rows<EntryRow, Entry>("dictionary.csv", read("dictionary.csv"), entry_of)
+  mutations = map_rows<MutationRow, Mutation>("mutations.csv", read("mutations.csv"), mutation_of)
+  endings = map_rows<EndingRow, Ending>("endings.csv", read("endings.csv"), ending_of)
+  triggers = map_rows<TriggerRow, Trigger>("triggers.csv", read("triggers.csv"), row => {
+    trigger_of(row, mutations)
   })
 
-  var lexicon = Lexicon.new(Alphabet { long_letters })
-  for_each_row<EntryRow>("dictionary.csv", read("dictionary.csv"), row => {
-    lexicon.add_entry(Entry {
-      form: form_of(row.form),
-      kinds: list_of(row.kinds),
-      meaning: row.meaning,
-    })
-  })
+  Lexicon(Tables { alphabet: Alphabet { long_letters }, entries, mutations, endings, triggers })
+}
 
-  for_each_row<MutationRow>("mutations.csv", read("mutations.csv"), row => {
-    lexicon.add_mutation(mutation_of(row))
-  })
+fn letter_of(row: LetterRow) -> Text { required("letter", letters_of(row.letter)) }
 
-  for_each_row<EndingRow>("endings.csv", read("endings.csv"), row => {
-    lexicon.add_ending(Ending {
-      name: required("ending's name", row.ending),
-      kind: row.kind,
-      remove: letters_of(row.remove),
-      add: letters_of(row.add),
-      becomes: row.becomes.map(kinds => list_of(kinds)),
-    })
-  })
-
-  for_each_row<TriggerRow>("triggers.csv", read("triggers.csv"), row => {
-    if not lexicon.has_mutation(row.mutation) {
-      fail BadRow { problem: "mutations.csv has no mutation with this name" }
-    }
-
-    trigger = Trigger { mutation: row.mutation, kind: row.kind, except: list_of(plain(row.except)) }
-    lexicon.add_trigger(word_of(row.word), trigger)
-  })
-
-  lexicon
+fn entry_of(row: EntryRow) -> Entry {
+  Entry { form: form_of(row.form), kinds: list_of(row.kinds), meaning: row.meaning }
 }
 
 fn mutation_of(row: MutationRow) -> Mutation {
@@ -70,17 +47,42 @@ fn mutation_of(row: MutationRow) -> Mutation {
   Mutation { name: required("mutation", row.mutation), from, to }
 }
 
-fn for_each_row<Row: csv.Csv + Owned>(file: Str, text: Str, use: fn(Row) fails BadRow) {
+fn ending_of(row: EndingRow) -> Ending {
+  Ending {
+    name: required("ending's name", row.ending),
+    kind: row.kind,
+    remove: letters_of(row.remove),
+    add: letters_of(row.add),
+    becomes: row.becomes.map(kinds => list_of(kinds)),
+  }
+}
+
+fn trigger_of(row: TriggerRow, mutations: [Mutation]) -> Trigger {
+  if not mutations.any(mutation => mutation.name == row.mutation) {
+    fail BadRow { problem: "mutations.csv has no mutation with this name" }
+  }
+
+  except = list_of(plain(row.except))
+  Trigger { word: word_of(row.word), mutation: row.mutation, kind: row.kind, except }
+}
+
+fn map_rows<Row: csv.Csv + Owned, T: Owned>(
+  file: Str,
+  text: Str,
+  convert: fn(Row) -> T fails BadRow,
+) -> List<T> {
   {
-    var reader = csv.named_reader(text, ',')
+    var reader = csv.named_reader(text, ','), items = List<T>()
     while reader.next() {
       // Spreadsheets save an empty row as a line of commas.
       if reader.row.all(cell => cell.is_blank()) { continue }
       row = reader.decode<Row>(csv.RecordOptions { trim_cells: true })
-      use(row) catch BadRow { problem } {
+      items.push(convert(row) catch BadRow { problem } {
         fail BadTable { file, problem: "line {reader.line}: {problem}" }
-      }
+      })
     }
+
+    items
   } catch e {
     match e {
       BadTable(bad) => fail bad
