@@ -21,26 +21,93 @@ data MutationRow is csv.Csv { mutation: Text, from: Text, to: Text }
 data EndingRow is csv.Csv { ending: Text, kind: Text?, remove: Text, add: Text, becomes: Text? }
 data TriggerRow is csv.Csv { word: Text, mutation: Text, kind: Text?, except: Text }
 
-// `read` returns the text of the file with a given name.
-pub fn load<E>(read: fn(Str) -> Text fails E) -> Lexicon {
-  long_letters = map_rows<LetterRow, Text>("letters.csv", read("letters.csv"), letter_of)
-  entries = map_rows<EntryRow, Entry>("dictionary.csv", read("dictionary.csv"), entry_of)
-  mutations = map_rows<MutationRow, Mutation>("mutations.csv", read("mutations.csv"), mutation_of)
-  endings = map_rows<EndingRow, Ending>("endings.csv", read("endings.csv"), ending_of)
-  triggers = map_rows<TriggerRow, Trigger>("triggers.csv", read("triggers.csv"), row => {
-    trigger_of(row, mutations)
-  })
+// A file's rows, each with the line that it's on.
+data Sheet<Row> { file: Text, rows: List<(Int, Row)> }
 
-  Lexicon(Tables { alphabet: Alphabet { long_letters }, entries, mutations, endings, triggers })
+data Sheets {
+  letters: Sheet<LetterRow>,
+  dictionary: Sheet<EntryRow>,
+  mutations: Sheet<MutationRow>,
+  endings: Sheet<EndingRow>,
+  triggers: Sheet<TriggerRow>,
 }
 
-fn letter_of(row: LetterRow) -> Text { required("letter", letters_of(row.letter)) }
+// `read` returns the text of the file with a given name.
+pub fn load<E>(read: fn(Str) -> Text fails E) -> Lexicon {
+  Lexicon(tables_of(Sheets {
+    letters: sheet_of<LetterRow>("letters.csv", read("letters.csv")),
+    dictionary: sheet_of<EntryRow>("dictionary.csv", read("dictionary.csv")),
+    mutations: sheet_of<MutationRow>("mutations.csv", read("mutations.csv")),
+    endings: sheet_of<EndingRow>("endings.csv", read("endings.csv")),
+    triggers: sheet_of<TriggerRow>("triggers.csv", read("triggers.csv")),
+  }))
+}
+
+fn tables_of(sheets: Sheets) -> Tables {
+  // No row is lost, and none is made up.
+  claim if succeeds {
+    result.alphabet.long_letters.size == sheets.letters.rows.size
+      and result.entries.size == sheets.dictionary.rows.size
+      and result.mutations.size == sheets.mutations.rows.size
+      and result.endings.size == sheets.endings.rows.size
+      and result.triggers.size == sheets.triggers.rows.size
+  }
+
+  claim if succeeds {
+    every at, (_, row) in sheets.letters.rows { result.alphabet.long_letters[at] == letter_of(row) }
+      and every at, (_, row) in sheets.dictionary.rows { result.entries[at] == entry_of(row) }
+      and every at, (_, row) in sheets.mutations.rows { result.mutations[at] == mutation_of(row) }
+      and every at, (_, row) in sheets.endings.rows { result.endings[at] == ending_of(row) }
+      and every at, (_, row) in sheets.triggers.rows {
+        result.triggers[at] == trigger_of(row, result.mutations)
+      }
+  }
+
+  long_letters = sheets.letters.map(letter_of)
+  entries = sheets.dictionary.map(entry_of)
+  mutations = sheets.mutations.map(mutation_of)
+  endings = sheets.endings.map(ending_of)
+  triggers = sheets.triggers.map(row => trigger_of(row, mutations))
+  Tables { alphabet: Alphabet { long_letters }, entries, mutations, endings, triggers }
+}
+
+fn Sheet.map<Row, T: Owned + Equal>(self, convert: fn(Row) -> T fails BadRow) -> List<T> {
+  claim if succeeds {
+    result.size == @rows.size and every at, (_, row) in @rows { result[at] == convert(row) }
+  }
+
+  var items = List<T>()
+  for (line, row) in @rows {
+    items.push(convert(row) catch BadRow { problem } {
+      fail BadTable { file: @file, problem: "line {line}: {problem}" }
+    })
+  }
+
+  items
+}
+
+// These keep a row's cells as the tutors wrote them, except that letters get their plain spelling
+// and a list is split at its spaces.
+
+fn letter_of(row: LetterRow) -> Text {
+  claim if succeeds { result == plain(row.letter) }
+
+  required("letter", letters_of(row.letter))
+}
 
 fn entry_of(row: EntryRow) -> Entry {
+  claim if succeeds {
+    result.form == row.form and result.kinds == list_of(row.kinds) and result.meaning == row.meaning
+  }
+
   Entry { form: form_of(row.form), kinds: list_of(row.kinds), meaning: row.meaning }
 }
 
 fn mutation_of(row: MutationRow) -> Mutation {
+  claim if succeeds {
+    result.name == row.mutation and result.from == plain(row.from) and result.to == plain(row.to)
+  }
+
   from = required("letter to change", letters_of(row.from))
   to = letters_of(row.to)
   if from == to { fail BadRow { problem: "the letter doesn't change" } }
@@ -48,6 +115,18 @@ fn mutation_of(row: MutationRow) -> Mutation {
 }
 
 fn ending_of(row: EndingRow) -> Ending {
+  claim if succeeds {
+    result.name == row.ending
+      and result.kind == row.kind
+      and result.remove == plain(row.remove)
+      and result.add == plain(row.add)
+      and if row.becomes is some(kinds) {
+        result.becomes == list_of(kinds)
+      } else {
+        result.becomes is none
+      }
+  }
+
   Ending {
     name: required("ending's name", row.ending),
     kind: row.kind,
@@ -58,6 +137,13 @@ fn ending_of(row: EndingRow) -> Ending {
 }
 
 fn trigger_of(row: TriggerRow, mutations: [Mutation]) -> Trigger {
+  claim if succeeds {
+    result.word == row.word
+      and result.mutation == row.mutation
+      and result.kind == row.kind
+      and result.except == list_of(plain(row.except))
+  }
+
   if not mutations.any(mutation => mutation.name == row.mutation) {
     fail BadRow { problem: "mutations.csv has no mutation with this name" }
   }
@@ -66,29 +152,18 @@ fn trigger_of(row: TriggerRow, mutations: [Mutation]) -> Trigger {
   Trigger { word: word_of(row.word), mutation: row.mutation, kind: row.kind, except }
 }
 
-fn map_rows<Row: csv.Csv + Owned, T: Owned>(
-  file: Str,
-  text: Str,
-  convert: fn(Row) -> T fails BadRow,
-) -> List<T> {
+fn sheet_of<Row: csv.Csv + Owned>(file: Str, text: Str) -> Sheet<Row> {
   {
-    var reader = csv.named_reader(text, ','), items = List<T>()
+    var reader = csv.named_reader(text, ','), rows = List<(Int, Row)>()
     while reader.next() {
       // Spreadsheets save an empty row as a line of commas.
       if reader.row.all(cell => cell.is_blank()) { continue }
-      row = reader.decode<Row>(csv.RecordOptions { trim_cells: true })
-      items.push(convert(row) catch BadRow { problem } {
-        fail BadTable { file, problem: "line {reader.line}: {problem}" }
-      })
+      rows.push((reader.line, reader.decode<Row>(csv.RecordOptions { trim_cells: true })))
     }
 
-    items
+    Sheet { file, rows }
   } catch e {
-    match e {
-      BadTable(bad) => fail bad
-      csv.ParseError(why) => fail BadTable { file, problem: "{why}" }
-      csv.RecordError(why) => fail BadTable { file, problem: "{why}" }
-    }
+    fail BadTable { file, problem: "{e}" }
   }
 }
 
