@@ -196,7 +196,11 @@ fn Lexicon.add_trigger(edit self, trigger: Trigger) {
   @triggers.get_or_insert(plain(trigger.word), []).push(trigger)
 }
 
-pub fn Lexicon.triggers_of(self, word: Str) -> [Trigger] { @triggers.get(plain(word)) else [] }
+pub fn Lexicon.triggers_of(self, word: Str) -> [Trigger] {
+  claim every trigger: Trigger { result.has(trigger) == @has_trigger(plain(word), trigger) }
+
+  @triggers.get(plain(word)) else []
+}
 
 pub fn Lexicon.familiarity(self, word: Str) -> Familiarity {
   if @entries.has(plain(word)) { return :listed }
@@ -345,8 +349,28 @@ fn Entry.takes(self, ending: Ending?) -> Bool {
   @kinds.has(kind)
 }
 
+// The trigger's mutation has a row that applies to the reading's word once it has its ending, and
+// that word doesn't begin with one of the trigger's exceptions.
+pub spec fn Lexicon.calls_for_change(self, trigger: Trigger, reading: Reading) -> Bool {
+  word = @inflected(plain(reading.entry.form), reading.ending) else return false
+  is_excepted = any letter in trigger.except {
+    word.starts_with(letter) and @alphabet.is_between_letters(word, letter.size)
+  }
+
+  not is_excepted and any row in @mutations {
+    row is some(rule) and rule.name == trigger.mutation and @mutated(word, row) is not none
+  }
+}
+
+// The reading's ending, if it has one, can be put on its entry's form.
+pub spec fn Lexicon.can_inflect(self, reading: Reading) -> Bool {
+  @inflected(plain(reading.entry.form), reading.ending) is not none
+}
+
 // Returns whether `trigger` would change the first letter of a reading that isn't yet mutated.
 pub fn Lexicon.would_mutate(self, trigger: Trigger, reading: Reading) -> Bool {
+  claim if @can_inflect(reading) { result == @calls_for_change(trigger, reading) }
+
   var inflected = Explanation.new(plain(reading.entry.form))
   if reading.ending is some(rule) { inflected.change_ending(rule.name, rule.remove, rule.add) }
   word = inflected.written

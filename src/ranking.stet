@@ -4,30 +4,105 @@ import ./lexicon { Lexicon, Reading, Trigger, has_steps_for }
 import ./protocol { Fit, Suggestion }
 import ./spelling { plain }
 
-// Returns every reading of `word`, with the best fit first. Among those that fit equally well, the
-// shortest explanation comes first.
+// `list` has every reading of `word` and no others, each with its explanation and its fit.
+pub spec fn are_readings(list: [Suggestion], lexicon: Lexicon, word: Str, previous: Str?) -> Bool {
+  opaque
+
+  explains = every shown in list { reproduces(shown.form, shown.steps, word) }
+
+  // Which readings there are doesn't depend on the word before.
+  has_all = every reading: Reading {
+    if lexicon.allows(reading, plain(word)) {
+      any shown in list {
+        shows(shown, reading) and shown.fit == fit_of(lexicon, reading, previous)
+      }
+    }
+  }
+
+  has_only = every shown in list {
+    any reading: Reading {
+      lexicon.allows(reading, plain(word))
+        and shows(shown, reading)
+        and shown.fit == fit_of(lexicon, reading, previous)
+    }
+  }
+
+  explains
+    and has_all
+    and has_only
+    and every at in 1..list.size { may_precede(list[at - 1], list[at]) }
+}
+
+// The best fit comes first, and among those that fit equally well, the shortest explanation.
+spec fn may_precede(a: Suggestion, b: Suggestion) -> Bool {
+  Int(a.fit) < Int(b.fit) or (a.fit == b.fit and a.steps.size <= b.steps.size)
+}
+
+// This is README.md's table of fits.
+spec fn fit_of(lexicon: Lexicon, reading: Reading, previous: Str?) -> Fit {
+  opaque
+
+  if reading.mutation is some(mutation) {
+    is_called_for = any trigger: Trigger {
+      concerns(lexicon, trigger, reading, previous)
+        and trigger.mutation == mutation.name
+        and lexicon.calls_for_change(trigger, reading)
+    }
+
+    return if is_called_for { :expected } else { :unexplained }
+  }
+
+  has_trigger = any trigger: Trigger { concerns(lexicon, trigger, reading, previous) }
+  is_excused = any trigger: Trigger {
+    concerns(lexicon, trigger, reading, previous) and not lexicon.calls_for_change(trigger, reading)
+  }
+
+  if has_trigger and not is_excused { :mutation_missing } else { :plain }
+}
+
+// The word before has this trigger, and it's for words of the reading's kind.
+spec fn concerns(lexicon: Lexicon, trigger: Trigger, reading: Reading, previous: Str?) -> Bool {
+  word = previous else return false
+  if not lexicon.has_trigger(plain(word), trigger) { return false }
+  kind = trigger.kind else return true
+  if reading.ending is some(ending) and ending.becomes is some(kinds) { return kinds.has(kind) }
+  reading.entry.kinds.has(kind)
+}
+
 pub fn suggestions(lexicon: Lexicon, word: Str, previous: Str?) -> List<Suggestion> {
+  claim are_readings(result, lexicon, word, previous)
   claim every shown in result { reproduces(shown.form, shown.steps, word) }
 
-  // Neither of these depends on the word before.
-  claim every reading: Reading {
-    if lexicon.allows(reading, plain(word)) {
-      any shown in result { shows(shown, reading) }
+  readings = lexicon.trace(word)
+  var list = List<Suggestion>()
+  for at, reading in readings {
+    invariant list.size == at
+    invariant every i in 0..at {
+      shows(list[i], readings[i])
+        and list[i].fit == fit_of(lexicon, readings[i], previous)
+        and reproduces(list[i].form, list[i].steps, word)
+    }
+
+    list.push(suggestion(lexicon, reading, word, fit(lexicon, reading, previous)))
+  }
+
+  spec unsorted = list
+  list.sort_by(each => (Int(each.fit), each.steps.size))
+  prove every shown in unsorted { list.has(shown) }
+  prove every shown in list { unsorted.has(shown) }
+  prove every reading in readings {
+    any shown in list {
+      shows(shown, reading) and shown.fit == fit_of(lexicon, reading, previous)
     }
   }
 
-  claim every shown in result {
-    any reading: Reading {
-      lexicon.allows(reading, plain(word)) and shows(shown, reading)
+  prove every shown in list {
+    any reading in readings {
+      shows(shown, reading) and shown.fit == fit_of(lexicon, reading, previous)
     }
   }
 
-  claim every at in 1..result.size { Int(result[at - 1].fit) <= Int(result[at].fit) }
-
-  triggers = if previous is some(before) { lexicon.triggers_of(before) } else { [] }
-  lexicon.trace(word)
-    .map(reading => suggestion(lexicon, reading, word, fit(lexicon, reading, triggers)))
-    .sorted_by(each => (Int(each.fit), each.steps.size))
+  list
 }
 
 // The suggestion has the reading's entry, and a step for each of its rules.
@@ -41,7 +116,7 @@ spec fn shows(shown: Suggestion, reading: Reading) -> Bool {
 
 fn suggestion(lexicon: Lexicon, reading: Reading, word: Str, fit: Fit) -> Suggestion {
   proved require lexicon.allows(reading, plain(word))
-  claim shows(result, reading) and reproduces(result.form, result.steps, word)
+  claim shows(result, reading) and reproduces(result.form, result.steps, word) and result.fit == fit
 
   entry = reading.entry
   steps = lexicon.explain(reading, word).steps
@@ -50,7 +125,11 @@ fn suggestion(lexicon: Lexicon, reading: Reading, word: Str, fit: Fit) -> Sugges
 
 // Each trigger is one thing that the word before may be doing, so it's enough to agree with one.
 // "Ei gardd" is fine, since "ei" may call for the aspirate mutation, which leaves a g alone.
-fn fit(lexicon: Lexicon, reading: Reading, triggers: [Trigger]) -> Fit {
+fn fit(lexicon: Lexicon, reading: Reading, previous: Str?) -> Fit {
+  proved require lexicon.can_inflect(reading)
+  claim result == fit_of(lexicon, reading, previous)
+
+  triggers = if previous is some(before) { lexicon.triggers_of(before) } else { [] }
   relevant = triggers.filter(trigger => reading.is_of_kind(trigger.kind))
   if reading.mutation is some(mutation) {
     is_called_for = relevant.any(trigger => {
