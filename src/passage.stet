@@ -6,6 +6,29 @@ import ./spelling { is_apostrophe, is_hyphen, soft_hyphen }
 pub data Span { start: Int, end: Int }
 
 pub type Passage { pub readonly text: Text, pub readonly words: List<Span> }
+  // The words are in order, and none overlaps the next.
+  claim every word in @words { 0 <= word.start < word.end <= @text.size }
+  claim every at in 1..@words.size { @words[at - 1].end <= @words[at].start }
+
+// Each letter or digit that starts before `end` is inside one of `words`.
+pub spec fn covers_letters(words: [Span], text: Str, end: Int) -> Bool {
+  every at in 0..end {
+    if has_letter_at(text, at) {
+      any word in words { word.start <= at < word.end }
+    }
+  }
+}
+
+spec fn has_letter_at(text: Str, at: Int) -> Bool {
+  0 <= at < text.size and text.bytes.decode_char(at) is some((c, _)) and is_letter_or_digit(c)
+}
+
+// A character starts at `at` that can't be inside a word, such as a space or a comma.
+spec fn has_separator_at(text: Str, at: Int) -> Bool {
+  0 <= at < text.size
+    and text.bytes.decode_char(at) is some((c, _))
+    and not (is_part_of_word(c) or is_hyphen(c))
+}
 
 // How well the tables know a spelling, from least to most. A `traced` one has a reading, though
 // only by way of a mutation or an ending.
@@ -15,8 +38,22 @@ pub type Familiarity = unknown | traced | listed
 // of "f'enw". Otherwise one between two words goes with the second, as in "mae'r", and any other is
 // a quotation mark.
 pub fn Passage.new(take text: Text, familiarity: fn(Str) -> Familiarity) -> Passage {
+  claim result.text == old text
+  claim covers_letters(result.words, result.text, result.text.size)
+
+  // Each word is one run of letters, and at most the bytes of an apostrophe on either side.
+  claim result.words.size == bare_words(old text).size
+  claim every at, bare in bare_words(old text) { is_around(result.words[at], bare) }
+
+  runs = bare_words(text)
   var words = List<Span>()
-  for bare in bare_words(text) {
+  for at, bare in runs {
+    invariant words.size == at
+    invariant every i in 0..at { is_around(words[i], runs[i]) }
+    invariant every word in words { 0 <= word.start < word.end <= text.size }
+    invariant every i in 1..at { words[i - 1].end <= words[i].start }
+    invariant if 0 < at < runs.size { words[at - 1].end <= runs[at].start }
+
     last_end = words.last()?.end else 0
     var wide = with_apostrophes(text, bare)
     if wide.start < last_end { wide.start = bare.start }  // The word before has that one.
@@ -24,6 +61,8 @@ pub fn Passage.new(take text: Text, familiarity: fn(Str) -> Familiarity) -> Pass
     narrow = Span { start: if follows_word { wide.start } else { bare.start }, end: bare.end }
     var word = narrow
     for span in widenings(narrow, wide) {
+      invariant wide.start <= word.start <= bare.start and bare.end <= word.end <= wide.end
+
       known = familiarity(text[span.start..span.end])
       if known is not :unknown and Int(known) > Int(familiarity(text[word.start..word.end])) {
         word = span
@@ -36,8 +75,19 @@ pub fn Passage.new(take text: Text, familiarity: fn(Str) -> Familiarity) -> Pass
   Passage { text, words }
 }
 
+spec fn is_around(word: Span, bare: Span) -> Bool {
+  0 <= bare.start - word.start <= 3 and 0 <= word.end - bare.end <= 3
+}
+
 // Returns the other spans that take each of their edges from `narrow` or from `wide`.
 fn widenings(narrow: Span, wide: Span) -> List<Span> {
+  claim every span: Span {
+    result.has(span)
+      == (span != narrow
+        and (span.start == narrow.start or span.start == wide.start)
+        and (span.end == narrow.end or span.end == wide.end))
+  }
+
   var spans = List<Span>()
   if wide.end != narrow.end { spans.push(Span { ..narrow, end: wide.end }) }
   if wide.start != narrow.start { spans.push(Span { ..narrow, start: wide.start }) }
@@ -47,21 +97,51 @@ fn widenings(narrow: Span, wide: Span) -> List<Span> {
 
 // Takes in the apostrophe on each side of `span`, if there is one.
 fn with_apostrophes(text: Str, span: Span) -> Span {
-  Span {
-    start: span.start - apostrophe_size(last_char(text[..span.start])),
-    end: span.end + apostrophe_size(first_char(text[span.end..])),
+  claim is_around(result, span)
+  claim if 0 <= span.end <= text.size {
+    result.end <= text.size and every at in span.end..result.end { not has_letter_at(text, at) }
   }
-}
 
-fn apostrophe_size(beside: Char?) -> Int {
-  if beside is some(c) and is_apostrophe(c) { c.utf8_size() } else { 0 }
+  var wide = span
+  if last_char(text[..span.start]) is some(c) and is_apostrophe(c) { wide.start -= c.utf8_size() }
+  if text.bytes.decode_char(span.end) is some((c, size)) and is_apostrophe(c) { wide.end += size }
+  wide
 }
 
 // Finds the runs of letters and digits. A hyphen between two runs joins them, as in "di-waith".
 pub fn bare_words(text: Str) -> List<Span> {
+  claim covers_letters(result, text, text.size)
+  claim every word in result {
+    0 <= word.start < word.end <= text.size
+      and has_letter_at(text, word.start)
+      and every at in word.start..word.end { not has_separator_at(text, at) }
+  }
+
+  // Something comes between each two, so a run is never cut in half.
+  claim every at in 1..result.size { result[at - 1].end < result[at].start }
+
   var words = List<Span>(), next_letter_at = -1  // where a letter would continue the last word
-  for (at, c) in unicode.char_indices(text) {
-    end = at + c.utf8_size()
+  var at = 0
+  while at < text.size {
+    invariant 0 <= at <= text.size and next_letter_at <= at
+    invariant covers_letters(words, text, at)
+    invariant every word in words {
+      0 <= word.start < word.end <= at
+        and has_letter_at(text, word.start)
+        and every i in word.start..word.end { not has_separator_at(text, i) }
+    }
+
+    invariant every i in 1..words.size { words[i - 1].end < words[i].start }
+    invariant if words.last() is some(last) {
+      last.end <= next_letter_at
+        and every i in last.end..next_letter_at { not has_separator_at(text, i) }
+    } else {
+      next_letter_at == -1
+    }
+
+    (c, size) = text.bytes.decode_char(at) else panic("a text is valid UTF-8")
+    end = at + size
+    prove every i in at + 1..end { text.bytes.decode_char(i) is none }
     touches_word = words.last()?.end == at
     if at == next_letter_at and is_letter_or_digit(c) or touches_word and clings(c) {
       words[words.size - 1].end = end
@@ -72,6 +152,8 @@ pub fn bare_words(text: Str) -> List<Span> {
     } else if touches_word and is_hyphen(c) or at == next_letter_at and c == soft_hyphen {
       next_letter_at = end
     }
+
+    at = end
   }
 
   words
@@ -96,6 +178,8 @@ pub fn Passage.word(self, at: Int) -> Str { @text[@words[at].start..@words[at].e
 // Returns the word that runs on into the one at `at`, if any does.
 pub fn Passage.previous_word(self, at: Int) -> Str? {
   require 0 <= at < @words.size
+  claim if result is some(word) { at > 0 and word == @word(at - 1) }
+  claim if at > 0 and @gap_before(at) == " " { result is not none }
 
   if at == 0 { return none }
   gap = @gap_before(at)
