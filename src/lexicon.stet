@@ -19,6 +19,18 @@ pub data Ending { name: Text, kind: Text?, remove: Text, add: Text, becomes: Lis
 // with one of the letters in `except`.
 pub data Trigger { word: Text, mutation: Text, kind: Text?, except: List<Text> }
 
+// The first word of a phrase, without its apostrophes, and how many words it has.
+data Outline { opener: Text, size: Int }
+
+// Returns none if `key` has only one word.
+fn outline_of(key: Str) -> Outline? {
+  claim if result is some(outline) { outline.size > 1 }
+
+  words = bare_words(key)
+  if words.size <= 1 { return none }
+  Outline { opener: key[words[0].start..words[0].end], size: words.size }
+}
+
 // All that the tutors have supplied, as plain lists.
 pub data Tables {
   alphabet: Alphabet,
@@ -49,6 +61,16 @@ pub type Lexicon {
   }
   claim every add, endings in @endings {
     add.size <= @longest_ending and every ending in endings { ending.add == add }
+  }
+  claim every key, _ in @entries {
+    if outline_of(key) is some(outline) {
+      outline.size <= @longest_phrase
+        and @phrase_sizes_by_opener.get(outline.opener) is some(sizes)
+        and sizes.has(outline.size)
+    }
+  }
+  claim every _, sizes in @phrase_sizes_by_opener {
+    every size in sizes { size > 1 }
   }
 
 // The tables allow `reading` as a way to get `key`. This works forward from the entry, as a tutor
@@ -158,14 +180,12 @@ fn Lexicon.add_entry(edit self, take entry: Entry) {
   }
 
   key = plain(entry.form)
-  @entries.get_or_insert(key, []).push_unique(entry)
-
-  words = bare_words(key)
-  if words.size > 1 {
-    opener = key[words[0].start..words[0].end]
-    @phrase_sizes_by_opener.get_or_insert(opener, []).push_unique(words.size)
-    @longest_phrase = max(@longest_phrase, words.size)
+  if outline_of(key) is some(outline) {
+    @phrase_sizes_by_opener.get_or_insert(outline.opener, []).push_unique(outline.size)
+    @longest_phrase = max(@longest_phrase, outline.size)
   }
+
+  @entries.get_or_insert(key, []).push_unique(entry)
 }
 
 fn Lexicon.add_mutation(edit self, take mutation: Mutation) {
@@ -207,17 +227,48 @@ pub fn Lexicon.familiarity(self, word: Str) -> Familiarity {
   if @trace(word).is_empty() { :unknown } else { :traced }
 }
 
-// Returns how many words a phrase that begins with `word` could have, in ascending order. This
-// relies on mutations and endings having only letters, so that they never add or remove a word.
+// The reading's entry is a phrase of `size` words, and its mutation turns the first into `word`.
+// Mutations and endings have only letters, so that's true of a phrase that has the reading, unless
+// a rule has removed a whole word or put an ending after an apostrophe.
+pub spec fn Lexicon.opens_phrase(self, word: Str, size: Int, reading: Reading) -> Bool {
+  @has_entry(reading.entry)
+    and @mutations.has(reading.mutation)
+    and outline_of(plain(reading.entry.form)) is some(outline)
+    and outline.size == size
+    and @mutated(outline.opener, reading.mutation) is some(opener)
+    and opener == opener_key(word)
+}
+
+fn opener_key(word: Str) -> Text { plain(word).trim_chars("'") }
+
+// Returns how many words a phrase that begins with `word` could have, in ascending order.
 pub fn Lexicon.phrase_sizes(self, word: Str) -> List<Int> {
-  key = plain(word)
-  var sizes = List<Int>()
-  for mutation in @mutations {
-    opener = @undo_mutation(key.trim_chars("'"), mutation) else continue
-    for size in @phrase_sizes_by_opener.get(opener) else continue { sizes.push_unique(size) }
+  claim every size in result { size > 1 }
+  claim every size: Int {
+    every reading: Reading {
+      if @opens_phrase(word, size, reading) { result.has(size) }
+    }
   }
 
-  sizes.sorted()
+  key = opener_key(word)
+  var sizes = List<Int>()
+  for at, mutation in @mutations {
+    invariant every size in sizes { size > 1 }
+    invariant every size: Int {
+      every reading: Reading {
+        if @opens_phrase(word, size, reading) and @mutations[..at].has(reading.mutation) {
+          sizes.has(size)
+        }
+      }
+    }
+
+    opener = @undo_mutation(key, mutation) else continue
+    sizes.extend(@phrase_sizes_by_opener.get(opener) else continue)
+  }
+
+  var sorted = sizes.sorted()
+  sorted.dedup()
+  sorted
 }
 
 // Returns every reading of `word`.

@@ -173,7 +173,9 @@ pub fn first_char(text: Str) -> Char? { text.chars.first() }
 
 fn last_char(text: Str) -> Char? { text.last_bytes(4).chars.last() }
 
-pub fn Passage.word(self, at: Int) -> Str { @text[@words[at].start..@words[at].end] }
+pub fn Passage.word(self, at: Int) -> Str { @text_at(@words[at]) }
+
+pub fn Passage.text_at(self, span: Span) -> Str { @text[span.start..span.end] }
 
 // Returns the word that runs on into the one at `at`, if any does.
 pub fn Passage.previous_word(self, at: Int) -> Str? {
@@ -187,10 +189,21 @@ pub fn Passage.previous_word(self, at: Int) -> Str? {
   if runs_on { @word(at - 1) } else { none }
 }
 
-// Returns where a phrase could be that runs from the word at `first` through the one at `last`, if
-// they're in one paragraph. An apostrophe on either side may be part of it, as in "o'r gora'".
+// A phrase could be at `span`, which runs from the word at `first` through the one at `last` in one
+// paragraph. An apostrophe on either side may be part of it, as in "o'r gora'".
+pub spec fn Passage.is_stretch(self, span: Span, first: Int, last: Int) -> Bool {
+  if not 0 <= first < last < @words.size { return false }
+  wide = with_apostrophes(@text, Span { start: @words[first].start, end: @words[last].end })
+  (span.start == @words[first].start or span.start == wide.start)
+    and (span.end == @words[last].end or span.end == wide.end)
+    and every at in first + 1..last + 1 { not ends_paragraph(@gap_before(at)) }
+}
+
 pub fn Passage.stretches(self, first: Int, last: Int) -> List<Span> {
-  for at in first + 1..=last {
+  require 0 <= first < last < @words.size
+  claim every span: Span { result.has(span) == @is_stretch(span, first, last) }
+
+  for at in first + 1..last + 1 {
     if ends_paragraph(@gap_before(at)) { return [] }
   }
 
