@@ -1,7 +1,7 @@
 // The pages that one connection has yet to finish. They're answered in the order that they came.
 import ./job { Job }
 import ./lexicon { Lexicon }
-import ./protocol { Page }
+import ./protocol { Batch, Page }
 
 pub const max_waiting_pages = 1024
 pub const max_waiting_bytes = 4 << 20
@@ -24,7 +24,7 @@ pub fn Backlog.add(edit self, take page: Page) -> Bool {
 }
 
 // Returns the next few replies to the oldest page, or none if there's no page.
-pub fn Backlog.next_batch(edit self, lexicon: Lexicon) -> Text? {
+pub fn Backlog.next_batch(edit self, lexicon: Lexicon) -> Batch? {
   if @current is none {
     page = try @waiting.pop_front()
     @waiting_bytes -= page.text.size

@@ -19,11 +19,14 @@ test "each word of each page is answered once, in order" (steps: List<Step>) {
         expected.push("{id} done {words}")
         expect backlog.add(Page { id, text })
       }
-      :work => sent.add(backlog.next_batch(lexicon) else "")
+      :work => sent.add(backlog.next_batch(lexicon)?.text else "")
     }
   }
 
-  while not backlog.is_empty() { sent.add(backlog.next_batch(lexicon) else panic("no batch")) }
+  while not backlog.is_empty() {
+    sent.add(backlog.next_batch(lexicon)?.text else panic("no batch"))
+  }
+
   expect expected == sent.lines().map(line => match json.decode<Reply>(line) {
     :word(word) => "{word.id} {word.start else -1} {word.written}"
     :done(done) => "{done.id} done {done.words}"

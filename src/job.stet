@@ -1,10 +1,9 @@
 // The work for one request, which is done a batch of words at a time.
-import ./explanation { reproduces }
 import ./lexicon { Lexicon }
-import ./passage { Passage, bare_words, first_char, is_part_of_word }
-import ./phrases { phrases_around }
-import ./protocol { Done, Page, Reply, Tap, Word }
-import ./ranking { suggestions }
+import ./passage { Passage, bare_words, covers_letters, first_char, is_part_of_word }
+import ./phrases { are_phrases, phrases_around }
+import ./protocol { Batch, Done, Page, Reply, Tap, Word }
+import ./ranking { are_readings, suggestions }
 
 // A tap may have to wait for one batch of a page, so a batch ends when it reaches either of these.
 const batch_words = 32
@@ -20,13 +19,70 @@ pub type Job {
   end: Int,
   pub readonly is_done: Bool = false,
 }
+  claim 0 <= @first <= @next <= @end <= @passage.words.size
+
+// Nothing has been answered yet, and every word of the page will be.
+pub spec fn Job.begins_page(self, page: Page) -> Bool {
+  @id == page.id
+    and @is_page
+    and @passage.text == page.text
+    and covers_letters(@passage.words, page.text, page.text.size)
+    and @first == 0
+    and @next == 0
+    and @end == @passage.words.size
+    and not @is_done
+}
+
+// `batch` answers this job's next words, once each and in order, and `after` is what's left to do.
+// If they're the last, `done` follows them.
+pub spec fn Job.goes_on(self, lexicon: Lexicon, batch: Batch, after: Job) -> Bool {
+  opaque
+
+  words = after.next - @next
+  identical(after, Job { ..self, next: after.next, is_done: after.next == @end })
+    and (0 < words or after.is_done)
+    and 0 <= words <= batch_words
+    and batch.replies.size == words + Int(after.is_done)
+    and every at in 0..words {
+      batch.replies[at] is :word(word)
+        and is_answer(word, lexicon, @id, @is_page, @passage, @next + at)
+    }
+    and if after.is_done {
+      batch.replies[words] is :done(done) and done.id == @id and done.words == @end - @first
+    }
+}
+
+// `word` is the whole reply for the word at `at`.
+spec fn is_answer(
+  word: Word,
+  lexicon: Lexicon,
+  id: Int,
+  is_page: Bool,
+  passage: Passage,
+  at: Int,
+) -> Bool {
+  opaque
+
+  0 <= at < passage.words.size
+    and word.id == id
+    and (if is_page { word.start == passage.words[at].start } else { word.start is none })
+    and word.written == passage.word(at)
+    and word.previous == passage.previous_word(at)
+    and are_readings(word.readings, lexicon, passage.word(at), passage.previous_word(at))
+    and are_phrases(word.phrases, lexicon, passage, at)
+}
 
 pub fn Job.for_page(lexicon: Lexicon, page: Page) -> Job {
+  claim result.begins_page(page)
+
   passage = Passage(page.text, form => lexicon.familiarity(form))
   Job { id: page.id, is_page: true, first: 0, next: 0, end: passage.words.size, passage }
 }
 
 pub fn Job.for_tap(lexicon: Lexicon, tap: Tap) -> Job {
+  claim result.id == tap.id and not result.is_page
+  claim result.next == result.first and not result.is_done
+
   through_word = joined(tap.before, tap.word)
   passage = Passage(joined(through_word, tap.after), form => lexicon.familiarity(form))
   first = passage.words.count(word => word.end <= through_word.size - tap.word.size)
@@ -42,31 +98,34 @@ fn joined(left: Str, right: Str) -> Text {
   if needs_space { "{left} {right}" } else { left + right }
 }
 
-// Returns the lines of the next few replies. The last batch ends with `done`.
-pub fn Job.next_batch(edit self, lexicon: Lexicon) -> Text {
+// Returns the next few replies. The last batch ends with `done`.
+pub fn Job.next_batch(edit self, lexicon: Lexicon) -> Batch {
   require not @is_done
+  claim (old self).goes_on(lexicon, result, self)
 
-  var lines = ""
+  var batch = Batch(), at = @next
   stop = min(@next + batch_words, @end)
-  while @next < stop and lines.size < batch_bytes {
-    lines.add(Reply.word(@answer(lexicon, @next)).line())
-    @next += 1
+  while at < stop and batch.text.size < batch_bytes {
+    invariant @next <= at <= stop and batch.replies.size == at - @next
+    invariant at > @next or batch.text.size == 0
+    invariant every i in 0..at - @next {
+      batch.replies[i] is :word(word)
+        and is_answer(word, lexicon, @id, @is_page, @passage, @next + i)
+    }
+
+    batch.add(:word(@answer(lexicon, at)))
+    at += 1
   }
 
+  @next = at
   @is_done = @next == @end
-  if @is_done {
-    lines.add(Reply.done(Done { id: @id, words: @end - @first }).line())
-  }
-
-  lines
+  if @is_done { batch.add(:done(Done { id: @id, words: @end - @first })) }
+  batch
 }
 
 fn Job.answer(self, lexicon: Lexicon, at: Int) -> Word {
-  claim result.written == @passage.word(at)
-  claim every shown in result.readings { reproduces(shown.form, shown.steps, result.written) }
-  claim every phrase in result.phrases {
-    every shown in phrase.readings { reproduces(shown.form, shown.steps, phrase.written) }
-  }
+  require 0 <= at < @passage.words.size
+  claim is_answer(result, lexicon, @id, @is_page, @passage, at)
 
   written = @passage.word(at)
   previous = @passage.previous_word(at)

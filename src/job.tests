@@ -5,7 +5,7 @@ import ./samples
 // Does the whole job, and returns its `word` replies.
 fn answers(lexicon: Lexicon, take job: Job) -> List<Word> {
   var lines = ""
-  while not job.is_done { lines.add(job.next_batch(lexicon)) }
+  while not job.is_done { lines.add(job.next_batch(lexicon).text) }
   lines.lines().filter_map(line => {
     reply = json.decode<Reply>(line) catch e { panic("{e}") }
     if reply is :word(word) { copy word } else { none }

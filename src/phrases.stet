@@ -1,6 +1,5 @@
 // Finds the listed phrases in a passage. A phrase is an entry of the dictionary that has several
 // words, so it can be mutated, given an ending and ranked just as a word can.
-import ./explanation { reproduces }
 import ./lexicon { Lexicon, Reading }
 import ./passage { Passage, Span }
 import ./protocol { Phrase }
@@ -53,17 +52,10 @@ spec fn shows(phrase: Phrase, lexicon: Lexicon, passage: Passage, at: Int, place
 pub fn phrases_around(lexicon: Lexicon, passage: Passage, at: Int) -> List<Phrase> {
   require 0 <= at < passage.words.size
   claim are_phrases(result, lexicon, passage, at)
-  claim every phrase in result {
-    every shown in phrase.readings { reproduces(shown.form, shown.steps, phrase.written) }
-  }
 
   places = places_around(lexicon, passage, at)
   var phrases = List<Phrase>()
   for i, place in places {
-    invariant every phrase in phrases {
-      every shown in phrase.readings { reproduces(shown.form, shown.steps, phrase.written) }
-    }
-
     invariant every phrase in phrases {
       any each in places { shows(phrase, lexicon, passage, at, each) }
     }

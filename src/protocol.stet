@@ -42,4 +42,31 @@ pub type Fit =
 pub data Refusal { id: Int? = none, code: Code, message: Text }
 pub type Code = busy | bad_request | too_long | full | shutting_down
 
-pub fn Reply.line(self) -> Text { json.encode(self) + "\n" }
+// Replies that are sent together. Claims speak of `replies`, and `text` is what the app gets.
+pub type Batch {
+  pub readonly text: Text = "",
+  pub readonly replies: ProofOnly<List<Reply>> = proof_only([]),
+  lines: ProofOnly<List<List<u8>>> = proof_only([]),
+}
+  // The text has a line of JSON for each reply, in order, and nothing else.
+  claim @text == @lines.flat_map(line => line + ['\n'])
+  claim @lines.size == @replies.size
+    and every at, reply in @replies { json.spells(@lines[at], reply) }
+
+pub fn Batch.new() -> Batch { Batch {} }
+
+pub fn Batch.add(edit self, reply: Reply) {
+  claim @replies == old @replies + [reply]
+
+  line = json.encode(reply)
+  @text.add(line)
+  @text.push('\n')
+  @replies = proof_only(@replies + [reply])
+  @lines = proof_only(@lines + [line.bytes])
+}
+
+pub fn Refusal.batch(self) -> Batch {
+  var batch = Batch()
+  batch.add(:error(self))
+  batch
+}

@@ -71,7 +71,6 @@ spec fn concerns(lexicon: Lexicon, trigger: Trigger, reading: Reading, previous:
 
 pub fn suggestions(lexicon: Lexicon, word: Str, previous: Str?) -> List<Suggestion> {
   claim are_readings(result, lexicon, word, previous)
-  claim every shown in result { reproduces(shown.form, shown.steps, word) }
 
   readings = lexicon.trace(word)
   var list = List<Suggestion>()

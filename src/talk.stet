@@ -9,7 +9,7 @@ import server/listener { Connection }
 import ./backlog { Backlog, max_waiting_bytes }
 import ./job { Job }
 import ./lexicon { Lexicon }
-import ./protocol { Refusal, Reply, Request, max_line_size }
+import ./protocol { Batch, Refusal, Request, max_line_size }
 
 // The system would otherwise queue megabytes of a page for a slow app, ahead of a tap's answer.
 const max_unsent_bytes = 8 << 10
@@ -87,14 +87,12 @@ fn continue_page(edit connection: Connection, lexicon: Lexicon, edit pages: Back
   send(edit connection, pages.next_batch(lexicon) else panic("a page is waiting"))
 }
 
-fn refuse(edit connection: Connection, refusal: Refusal) {
-  send(edit connection, Reply.error(refusal).line())
-}
+fn refuse(edit connection: Connection, refusal: Refusal) { send(edit connection, refusal.batch()) }
 
 // Goes on reading while it sends, since an app may send all of its pages before it reads. Then it
 // gives the other connections a turn, so that their taps don't wait for this one's page.
-fn send(edit connection: Connection, lines: Str) {
-  connection.send_while_reading(lines, max_waiting_bytes)
+fn send(edit connection: Connection, batch: Batch) {
+  connection.send_while_reading(batch.text, max_waiting_bytes)
   if tasks.sleep(0s) is not :woke { fail listener.EndReason.aborted }
 }
 
@@ -107,5 +105,5 @@ pub fn send_goodbye(socket: net.Conn, reason: listener.EndReason) {
     :idle | :stopped(_) | :closed | :aborted => return
   }
 
-  _ = Net.write(socket, Reply.error(refusal).line())
+  _ = Net.write(socket, refusal.batch().text)
 }
