@@ -9,6 +9,7 @@ pub const max_waiting_bytes = 4 << 20
 pub type Backlog { current: Job? = none, waiting: Deque<Page> = Deque(), waiting_bytes: Int = 0 }
   claim @waiting_bytes == @waiting.items().sum(page => page.text.size)
   claim @waiting.size <= max_waiting_pages and @waiting_bytes <= max_waiting_bytes
+  claim if @current is some(job) { not job.is_done }
 
 pub fn Backlog.new() -> Backlog { Backlog {} }
 
@@ -16,6 +17,13 @@ pub fn Backlog.is_empty(self) -> Bool { @current is none and @waiting.is_empty()
 
 // Returns false if there's no room for the page.
 pub fn Backlog.add(edit self, take page: Page) -> Bool {
+  // A page is only refused at a limit. Otherwise it goes last, and the others are left alone.
+  claim result
+    == ((old @waiting).size < max_waiting_pages
+      and old @waiting_bytes + (old page).text.size <= max_waiting_bytes)
+  claim @waiting.items() == (old @waiting).items() + if result { [old page] } else { [] }
+  claim identical(@current, old @current)
+
   bytes = @waiting_bytes + page.text.size
   if @waiting.size >= max_waiting_pages or bytes > max_waiting_bytes { return false }
   @waiting_bytes = bytes
@@ -23,13 +31,36 @@ pub fn Backlog.add(edit self, take page: Page) -> Bool {
   true
 }
 
-// Returns the next few replies to the oldest page, or none if there's no page.
-pub fn Backlog.next_batch(edit self, lexicon: Lexicon) -> Batch? {
-  if @current is none {
-    page = try @waiting.pop_front()
-    @waiting_bytes -= page.text.size
-    @current = Job.for_page(lexicon, page)
-  }
+// Returns the next few replies to the oldest page.
+pub fn Backlog.next_batch(edit self, lexicon: Lexicon) -> Batch {
+  require not @is_empty()
+
+  // A page is finished before the next is started.
+  claim @waiting.items() == (old @waiting).items()[Int((old @current) is none)..]
+  claim Backlog.start_page.calls.size == Int((old @current) is none)
+  claim Backlog.continue_page.calls.size == 1
+  claim any Backlog.continue_page(_, _) returned batch { batch.text == result.text }
+
+  if @current is none { @start_page(lexicon) }
+  @continue_page(lexicon)
+}
+
+fn Backlog.start_page(edit self, lexicon: Lexicon) {
+  proved require @current is none
+
+  // It's the one that has waited longest.
+  claim @current is some(job) and job.begins_page((old @waiting).items()[0])
+  claim @waiting.items() == (old @waiting).items()[1..]
+
+  page = @waiting.pop_front() else panic("a page is waiting")
+  @waiting_bytes -= page.text.size
+  @current = Job.for_page(lexicon, page)
+}
+
+fn Backlog.continue_page(edit self, lexicon: Lexicon) -> Batch {
+  // The page is only dropped once its `done` has been returned.
+  claim (old @current) is some(job) and job.goes_on(lexicon, result, @current else job.finished())
+  claim @waiting.items() == (old @waiting).items()
 
   edit job = @current else panic("a page has been started")
   batch = job.next_batch(lexicon)

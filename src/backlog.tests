@@ -19,13 +19,11 @@ test "each word of each page is answered once, in order" (steps: List<Step>) {
         expected.push("{id} done {words}")
         expect backlog.add(Page { id, text })
       }
-      :work => sent.add(backlog.next_batch(lexicon)?.text else "")
+      :work => if not backlog.is_empty() { sent.add(backlog.next_batch(lexicon).text) }
     }
   }
 
-  while not backlog.is_empty() {
-    sent.add(backlog.next_batch(lexicon)?.text else panic("no batch"))
-  }
+  while not backlog.is_empty() { sent.add(backlog.next_batch(lexicon).text) }
 
   expect expected == sent.lines().map(line => match json.decode<Reply>(line) {
     :word(word) => "{word.id} {word.start else -1} {word.written}"

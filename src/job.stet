@@ -1,6 +1,6 @@
 // The work for one request, which is done a batch of words at a time.
 import ./lexicon { Lexicon }
-import ./passage { Passage, bare_words, covers_letters, first_char, is_part_of_word }
+import ./passage { Passage, Span, bare_words, covers_letters, first_char, is_part_of_word }
 import ./phrases { are_phrases, phrases_around }
 import ./protocol { Batch, Done, Page, Reply, Tap, Word }
 import ./ranking { are_readings, suggestions }
@@ -52,6 +52,8 @@ pub spec fn Job.goes_on(self, lexicon: Lexicon, batch: Batch, after: Job) -> Boo
     }
 }
 
+pub spec fn Job.finished(self) -> Job { Job { ..self, next: @end, is_done: true } }
+
 // `word` is the whole reply for the word at `at`.
 spec fn is_answer(
   word: Word,
@@ -79,19 +81,42 @@ pub fn Job.for_page(lexicon: Lexicon, page: Page) -> Job {
   Job { id: page.id, is_page: true, first: 0, next: 0, end: passage.words.size, passage }
 }
 
+// Nothing has been answered yet, and just the words that the tap touches will be. They're read
+// between the text on either side, from which a space may part them.
+pub spec fn Job.begins_tap(self, tap: Tap) -> Bool {
+  text = @passage.text.bytes
+  @id == tap.id
+    and not @is_page
+    and @next == @first
+    and not @is_done
+    and covers_letters(@passage.words, @passage.text, text.size)
+    and any start in tap.before.size..tap.before.size + 2 {
+      end = start + tap.word.size
+      end <= text.size
+        and (text[..start] == tap.before or text[..start] == tap.before + " ")
+        and text[start..end] == tap.word
+        and (text[end..] == tap.after or text[end..] == " " + tap.after)
+        and every at, word in @passage.words {
+          (@first <= at < @end) == (start < word.end and word.start < end)
+        }
+    }
+}
+
 pub fn Job.for_tap(lexicon: Lexicon, tap: Tap) -> Job {
-  claim result.id == tap.id and not result.is_page
-  claim result.next == result.first and not result.is_done
+  claim result.begins_tap(tap)
 
   through_word = joined(tap.before, tap.word)
   passage = Passage(joined(through_word, tap.after), form => lexicon.familiarity(form))
-  first = passage.words.count(word => word.end <= through_word.size - tap.word.size)
-  end = passage.words.count(word => word.start < through_word.size)
+  tapped = Span { start: through_word.size - tap.word.size, end: through_word.size }
+  prove passage.text.bytes[..tapped.end] == through_word
+  (first, end) = passage.words_touching(tapped)
   Job { id: tap.id, is_page: false, first, next: first, end, passage }
 }
 
 // An app may send "ei" or "ei " before "gath", so this adds a space where words would run together.
 fn joined(left: Str, right: Str) -> Text {
+  claim result == left + right or result == left + " " + right
+
   needs_space = first_char(right) is some(c)
     and is_part_of_word(c)
     and bare_words(left).last()?.end == left.size

@@ -177,6 +177,23 @@ pub fn Passage.word(self, at: Int) -> Str { @text_at(@words[at]) }
 
 pub fn Passage.text_at(self, span: Span) -> Str { @text[span.start..span.end] }
 
+// Returns the position of the first word that overlaps `span`, and the one after the last.
+pub fn Passage.words_touching(self, span: Span) -> (Int, Int) {
+  require span.start <= span.end
+  claim 0 <= result.0 <= result.1 <= @words.size
+  claim every at, word in @words {
+    (result.0 <= at < result.1) == (span.start < word.end and word.start < span.end)
+  }
+
+  prove every j in 0..@words.size {
+    every i in 0..j { @words[i].end <= @words[j].start }
+  }
+
+  first = @words.find_where(word => span.start < word.end) else @words.size
+  end = @words.find_where(word => span.end <= word.start) else @words.size
+  (first, end)
+}
+
 // Returns the word that runs on into the one at `at`, if any does.
 pub fn Passage.previous_word(self, at: Int) -> Str? {
   require 0 <= at < @words.size

@@ -84,7 +84,7 @@ fn has_request(edit connection: Connection) -> Bool {
 }
 
 fn continue_page(edit connection: Connection, lexicon: Lexicon, edit pages: Backlog) {
-  send(edit connection, pages.next_batch(lexicon) else panic("a page is waiting"))
+  send(edit connection, pages.next_batch(lexicon))
 }
 
 fn refuse(edit connection: Connection, refusal: Refusal) { send(edit connection, refusal.batch()) }
