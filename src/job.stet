@@ -11,7 +11,7 @@ const batch_bytes = 8 << 10
 
 // The words of the passage from `first` up to `end` are to be answered.
 pub type Job {
-  id: Int,
+  pub readonly id: Int,
   is_page: Bool,
   passage: Passage,
   first: Int,

@@ -126,6 +126,25 @@ test "a tap interrupts a page that's under way" {
   })
 }
 
+// The app stops reading once it has sent its taps, so only the 64 KB that the network then holds,
+// and the batch that was being sent, may come before their answers.
+test "a tap of several batches is finished before a page goes on" {
+  with_server(() => {
+    var early = ""
+    for request in [page(1, "ci ".repeat(1000)), tap(2, "gath ".repeat(100)) + tap(3, "ci")] {
+      early += write_bytes_until("app", request, 0s, _ => true).bytes().utf8_lossy()
+      wait(1s)
+    }
+
+    received = early + send("app", "")
+    expect received.find_bytes(`"id":2`) is some(at) and at < early.size + (64 << 10) + (8 << 10)
+    replies = gist(received)
+    first = replies.find("2 gath=cath") else panic("the tap is answered")
+    expect replies[first..first + 104].join(", ")
+      == "2 gath=cath, ".repeat(100) + "2 done 100, 3 ci=ci, 3 done 1, 1 ci=ci"
+  })
+}
+
 test "half of a request doesn't hold up a page" {
   with_server(() => {
     request = tap(2, "gath")
