@@ -4,9 +4,9 @@
 import ./alphabet { Alphabet }
 import ./lexicon { Ending, Entry, Lexicon, Mutation, Reading, Tables }
 
-type Character = a | l | h
-type Spelling = List<Character> where it.size <= 2
-type Kind = noun | verb
+pub type Character = a | l | h
+pub type Spelling = List<Character> where it.size <= 2
+pub type Kind = noun | verb
 
 data DrawnTables {
   long_letters: List<(Character, Character)> where it.size <= 3,
@@ -15,16 +15,16 @@ data DrawnTables {
   endings: List<(Kind?, Spelling, Spelling)> where it.size <= 5,
 }
 
-fn spelled(characters: [Character]) -> Text { characters.map(each => copy each.name).join("") }
+pub fn spelled(characters: [Character]) -> Text { characters.map(each => copy each.name).join("") }
 
-fn letters_of(word: Str, long_letters: [Text]) -> List<Text> {
+pub fn letters_of(word: Str, long_letters: [Text]) -> List<Text> {
   if word.is_empty() { return [] }
   size = if long_letters.has(word.first_bytes(2)) { 2 } else { 1 }
   [copy word[..size]] + letters_of(word[size..], long_letters)
 }
 
 // Returns the word that a reading's rules make of its entry, if they apply to it.
-fn written_as(reading: Reading, long_letters: [Text]) -> Text? {
+pub fn written_as(reading: Reading, long_letters: [Text]) -> Text? {
   var word = reading.entry.form
   if reading.ending is some(ending) {
     if ending.kind is some(kind) and not reading.entry.kinds.has(kind) { return none }
