@@ -9,6 +9,7 @@ pub table Letters | text: Str {
   gardd           | "gardd"
   ardd            | "ardd"
   dy              | "dy"
+  dan             | "dân"
   f               | "f"
   r               | "r"
 }
@@ -45,6 +46,8 @@ const dictionary = """
   gardd',noun,
   'ci,plural-od,
   gr',noun,
+  tân,noun masculine,fire
+  tân ci,,
   ci ci,plural-od,
   ci gardd,,
   "gardd, ci",,

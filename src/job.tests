@@ -29,6 +29,38 @@ test "a tap gains no space after a mark that belongs to no word" {
   expect_taps_to_match_page(drawn.lexicon(), "ci \u{ad}gardd")
 }
 
+table Respelling | from: Str | to: Str {
+  capitals       | "g"       | "G"
+  accent         | "â"       | "A\u{302}"
+  apostrophe     | "'"       | "\u{2bc}"
+  hyphen         | "-"       | "\u{2011}\u{ad}"
+  soft_hyphen    | "i"       | "i\u{ad}"
+  space          | " "       | "\u{a0}\t"
+  line_break     | "\n"      | "\r\n"
+}
+
+// Leaves out how the page spells its words, and where they are.
+fn findings(text: Str) -> List<Text> {
+  lexicon = drawn.lexicon()
+  answers(lexicon, Job.for_page(lexicon, Page { id: 1, text })).map(word => {
+    found = word.readings + word.phrases.flat_map(phrase => phrase.readings)
+    found.map(each => "{each.form} {each.fit}").sorted().join("; ")
+  })
+}
+
+test "other spellings of a page have the same readings, fits and phrases" (
+  pieces: Pieces,
+  respellings: List<Respelling>,
+) {
+  text = drawn.text_of(pieces)
+  var respelled = copy text
+  for each in Respelling.all {
+    if respellings.has(each) { respelled = respelled.replace(each.from, each.to) }
+  }
+
+  expect findings(respelled) == findings(text)
+}
+
 // Lists each word of a page, with the forms of its readings.
 fn elided(text: Str) -> Text {
   rows = "form,kinds,meaning\ncynta',,\n'sgwennu,verb,\n'ma,,\nba,,\ngora',,\ngora,,\n"
