@@ -73,6 +73,11 @@ const overlapping_phrases = """
   'r ardd,,
   """
 
+test "a page may begin with a phrase's apostrophe" {
+  lexicon = samples.load_with("dictionary.csv", overlapping_phrases)
+  expect found_in(lexicon, "'r ardd") == "r='r ardd; ardd='r ardd"
+}
+
 test "the index of phrases finds what trying every stretch of words does" (pieces: List<Piece>) {
   lexicon = samples.load_with("dictionary.csv", overlapping_phrases)
   passage =
@@ -84,6 +89,10 @@ test "the index of phrases finds what trying every stretch of words does" (piece
       for last in max(at, first + 1)..min(at + 5, words.size) {
         written = passage.text[words[first].start..words[last].end]
         if not lexicon.trace(written).is_empty() { expected.push((at - first, last - at)) }
+        is_quoted = passage.text[..words[first].start].ends_with("'")
+        if is_quoted and not lexicon.trace("'" + written).is_empty() {
+          expected.push((at - first, last - at))
+        }
       }
     }
 
