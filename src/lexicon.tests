@@ -58,3 +58,12 @@ test "a rule may be written in capitals" {
   lexicon = samples.load_with("mutations.csv", rows)
   expect traced(lexicon, "law") == "llaw + soft"
 }
+
+test "a row that's repeated gives one reading" {
+  (file, header, row) = each(
+    ("dictionary.csv", "form,kinds,meaning\n", "cath,plural-od,cat\n"),
+    ("endings.csv", "ending,kind,remove,add,becomes\n", "plural,,,od,\n"),
+    ("mutations.csv", "mutation,from,to\nnasal,b,m\naspirate,c,ch\nadded-h,a,ha\n", "soft,c,g\n"),
+  )
+  expect traced(samples.load_with(file, header + row + row), "gathod") == "cath + plural + soft"
+}

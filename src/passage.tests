@@ -66,3 +66,8 @@ test before_last_word {
   "ei\u{2028}gath" => "ei"
   "ei\rgath"       => "ei"
 }
+
+test "the word before counts across each kind of quotation mark" {
+  mark = each("\"", "'", "‘", "’", "“", "”", "«", "»")
+  expect before_last_word("ei {mark}gath") == "ei"
+}

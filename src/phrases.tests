@@ -50,6 +50,11 @@ test "phrases may overlap" {
   ]
 }
 
+test "of phrases that begin together, the shortest comes first" {
+  lexicon = samples.load_with("dictionary.csv", "form,kinds,meaning\nar y we,,\nar y,,\n")
+  expect found_in(lexicon, "ar y we") == "ar=ar y+ar y we; y=ar y+ar y we; we=ar y we"
+}
+
 type Piece = ci | gi | gi_od | ardd | gardd | comma | clitic
 
 table spelled(piece: Piece) -> Str {

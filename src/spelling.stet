@@ -36,6 +36,7 @@ test plain {
   "DW\u{302}R"      => "dŵr"
   "\u{2019}R"       => "'r"
   "di\u{2011}waith" => "di-waith"
+  "di\u{2010}waith" => "di-waith"
   "cath\u{ad}od"    => "cathod"
   "ar\u{a0}\r\n ôl" => "ar ôl"
 }
