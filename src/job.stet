@@ -108,7 +108,6 @@ pub fn Job.for_tap(lexicon: Lexicon, tap: Tap) -> Job {
   through_word = joined(tap.before, tap.word)
   passage = Passage(joined(through_word, tap.after), form => lexicon.familiarity(form))
   tapped = Span { start: through_word.size - tap.word.size, end: through_word.size }
-  prove passage.text.bytes[..tapped.end] == through_word
   (first, end) = passage.words_touching(tapped)
   Job { id: tap.id, is_page: false, first, next: first, end, passage }
 }

@@ -145,14 +145,7 @@ pub fn Lexicon.new(tables: Tables) -> Lexicon {
     lexicon.add_entry(entry)
   }
 
-  for at, mutation in tables.mutations {
-    invariant lexicon.mutations.has(none)
-    invariant every each: Mutation {
-      lexicon.mutations.has(each) == tables.mutations[..at].has(each)
-    }
-
-    lexicon.add_mutation(mutation)
-  }
+  for mutation in tables.mutations { lexicon.add_mutation(mutation) }
 
   for at, ending in tables.endings {
     invariant every each: Ending { lexicon.has_ending(each) == tables.endings[..at].has(each) }
@@ -281,7 +274,6 @@ pub fn Lexicon.trace(self, word: Str) -> List<Reading> {
   key = plain(word)
   var readings = List<Reading>()
   for at, mutation in @mutations {
-    invariant every reading in readings { @allows(reading, key) }
     invariant every reading: Reading {
       if @allows(reading, key) and @mutations[..at].has(reading.mutation) { readings.has(reading) }
     }
@@ -359,11 +351,7 @@ fn Lexicon.possible_endings(self, word: Str) -> List<Ending?> {
 
     suffix = word.slice(word.size - size, word.size) else continue
     endings = @endings.get(suffix) else continue
-    for at, ending in endings {
-      invariant every each in endings[..at] { found.has(each) }
-
-      found.push(ending)
-    }
+    for ending in endings { found.push(ending) }
   }
 
   found

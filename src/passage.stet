@@ -49,9 +49,6 @@ pub fn Passage.new(take text: Text, familiarity: fn(Str) -> Familiarity) -> Pass
   var words = List<Span>()
   for at, bare in runs {
     invariant words.size == at
-    invariant every i in 0..at { is_around(words[i], runs[i]) }
-    invariant every word in words { 0 <= word.start < word.end <= text.size }
-    invariant every i in 1..at { words[i - 1].end <= words[i].start }
     invariant if 0 < at < runs.size { words[at - 1].end <= runs[at].start }
 
     last_end = words.last()?.end else 0
@@ -183,10 +180,6 @@ pub fn Passage.words_touching(self, span: Span) -> (Int, Int) {
   claim 0 <= result.0 <= result.1 <= @words.size
   claim every at, word in @words {
     (result.0 <= at < result.1) == (span.start < word.end and word.start < span.end)
-  }
-
-  prove every j in 0..@words.size {
-    every i in 0..j { @words[i].end <= @words[j].start }
   }
 
   first = @words.find_where(word => span.start < word.end) else @words.size

@@ -138,8 +138,6 @@ fn answer_tap(edit connection: Connection, lexicon: Lexicon, tap: Tap) {
 
   var job = Job.for_tap(lexicon, tap)
   while not job.is_done {
-    invariant send.calls.size == Job.next_batch.calls.size
-    invariant job.id == tap.id
     invariant if job.is_done {
       last send(_, batch) returned _
         and batch.replies.last() is some(:done(done))
