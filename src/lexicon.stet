@@ -401,6 +401,13 @@ pub spec fn Lexicon.calls_for_change(self, trigger: Trigger, reading: Reading) -
   }
 }
 
+// The tables have `rule`, and it applies to the reading's word once that has its ending.
+pub spec fn Lexicon.can_mutate(self, reading: Reading, rule: Mutation) -> Bool {
+  @mutations.has(rule)
+    and @inflected(plain(reading.entry.form), reading.ending) is some(word)
+    and @mutated(word, rule) is not none
+}
+
 // The reading's ending, if it has one, can be put on its entry's form.
 pub spec fn Lexicon.can_inflect(self, reading: Reading) -> Bool {
   @inflected(plain(reading.entry.form), reading.ending) is not none

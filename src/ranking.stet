@@ -1,6 +1,6 @@
 // Puts a word's readings in order, by how well each fits the word before it.
 import ./explanation { reproduces }
-import ./lexicon { Lexicon, Reading, Trigger, has_steps_for }
+import ./lexicon { Lexicon, Mutation, Reading, Trigger, has_steps_for }
 import ./protocol { Fit, Suggestion }
 import ./spelling { plain }
 
@@ -67,6 +67,16 @@ spec fn concerns(lexicon: Lexicon, trigger: Trigger, reading: Reading, previous:
   kind = trigger.kind else return true
   if reading.ending is some(ending) and ending.becomes is some(kinds) { return kinds.has(kind) }
   reading.entry.kinds.has(kind)
+}
+
+// A learner is only told that a mutation is missing if the tables offer a way to put it right.
+pub proof fn missing_mutation_can_be_supplied(lexicon: Lexicon, reading: Reading, previous: Str?) {
+  require fit_of(lexicon, reading, previous) is :mutation_missing
+  claim reading.mutation is none and previous is not none
+  claim any rule: Mutation {
+    lexicon.can_mutate(reading, rule)
+      and fit_of(lexicon, Reading { ..reading, mutation: rule }, previous) is :expected
+  }
 }
 
 pub fn suggestions(lexicon: Lexicon, word: Str, previous: Str?) -> List<Suggestion> {
