@@ -14,16 +14,17 @@
 6. Every word of my page is answered once, in order, with the listed phrases that it's part of.
 
 ## Other rules
-- Capitals, curly apostrophes, kinds of hyphen and space, soft hyphens and the encoding of an accent don't make a different word. A missing accent does, so "dwr" isn't read as "dŵr".
+- Capitals, curly apostrophes, kinds of hyphen and space, soft hyphens inside a word and the encoding of an accent don't make a different word. A missing accent does, so "dwr" isn't read as "dŵr".
 - Letters are read from the left, longest first, wherever they are. So the ng of "Bangor" counts as one letter, which matters only to an ending that would remove "gor".
 - A word is a run of letters and digits. A hyphenated word is one word, and its parts aren't looked up.
 - An apostrophe is part of a word if the dictionary has only that spelling ("f'", "'ma"), or if only that spelling has a reading ("gynta'", from "cynta'"). Otherwise one between two words goes with the second ("mae" and "'r"), and any other is a quotation mark.
 - A tap on "mae'r" is answered as two words, and a tap on punctuation as none.
-- The word before counts across spaces, one line break and quotation marks. It doesn't across other punctuation, a blank line or the start of a page.
+- The word before counts across spaces, one line break and quotation marks. It doesn't across other punctuation, a blank line or the start of a page. Any kind of line ending counts, and Unicode's paragraph separator is a blank line.
 - A trigger is matched as it's written, so tutors list "ddau" as well as "dau".
 - If a word has several triggers, a reading only has to agree with one.
 - Among readings that fit equally well, the one with the fewest steps comes first.
 - A phrase may be mutated at its start and take an ending at its end. Its punctuation has to match, including an apostrophe at either end ("o'r gora'"), and it doesn't cross a blank line or a page. Phrases may overlap, and their words still get their own readings.
+- A phrase is only looked for with as many words as its form has. So it may be missed if a rule removes one of its words altogether, or adds an ending after its final apostrophe.
 - A form has to begin and end with a word, and mutations and endings may have only letters.
 - Pages are answered in the order that they came. An app that closes its sending side still gets them, and so does one whose server is shutting down, for up to about 3 seconds.
 - A blank line, or a request with an unknown field, is a `bad_request`.

@@ -61,14 +61,22 @@ To apply a step, swap `remove` for `add`: at the start of the word if its `chang
 An error is `{"type":"error","code":…,"message":…}`. With the code `busy` it also has the `id` of a page that was refused, because 1,024 pages or 4 MiB of them would be waiting or the server is short of memory. Send that page again later. The other codes close the connection, and its unfinished pages are dropped: `bad_request`, `too_long` (a line of over 256 KiB), `full` and `shutting_down`.
 
 ## What's proved, and what's tested
-Proved, for any tables once they're loaded, and any request that's answered:
-- Applying a reading's steps to its dictionary form gives exactly the written word or phrase. Apart from changes of spelling, those steps are rows of the tables.
-- A word's readings include every one that the tables allow, and no others, whatever the word before is. They're sorted by `fit`.
-- A rule applies only to whole letters. So a rule for l never changes a word that begins with ll.
-- The pages that wait on a connection stay within their limits.
+The proofs hold for any tables that load and any request. They say what an answer is if there is one, and not that it comes or how soon: a panic or a limit would close that connection.
 
-The first two rely on one function to say which spellings are the same word, and that's only tested.
+| About | Proved | Where the proof stops, and tests take over |
+|-|-|-|
+| The tables | The server has every row that was read from the files, with the tutors' own cells, and no others. | Reading CSV into rows, splitting a list of kinds, and which rows are refused. |
+| Explanations | Applying a reading's steps to its dictionary form gives exactly the written word or phrase. Apart from changes of spelling, those steps are rows of the tables. | Which spellings are the same word. Every proof about readings relies on one function for that. |
+| Readings | Each `word` reply has every reading that the tables allow, and no others, whatever the word before is. | That none is shown twice. |
+| Letters | A rule applies only to whole letters. So a rule for l never changes a word that begins with ll. | |
+| Fits | Each reading has the `fit` that the triggers of the word before give it. They're sorted by that, and then by their number of steps. A mutation is only called missing if the tables have one that would be `expected`. | Which gaps the word before counts across, other than a single space. |
+| Words | A text's words are in order, and each letter or digit is in just one. A tap is about the words that it touches. | Which characters are letters, and which word a hyphen or an apostrophe goes with. That a tap with the text on either side gets the same answer as that word of a page. |
+| Phrases | A phrase that's shown is a stretch of the text around its word, with all and only its readings. A listed phrase is shown if the stretch has as many words as its form, and begins with the form's first word after the reading's mutation. | That a phrase which is there meets those two conditions. Where a paragraph ends, which apostrophes lie beside a phrase, and the order of phrases. |
+| Pages | A page that's read joins the line or is refused as `busy`, and the line stays within its limits. The oldest page goes first. Each batch answers its next words, once each and in order, and the last ends with `done`. Each batch is sent as one line of JSON for each reply. | Reading a request's JSON, the names in the replies' JSON, and finishing the pages of an app that has closed its sending side. |
+| Taps | While the app may still send, a batch of a page is only made once every tap that has been read has been sent its `done`, and a fresh look has found no whole request in the connection's buffer. | That the look brings in what has reached the socket, and how much of a page the system has already queued ahead of a tap. |
 
-Only tested: reading the CSV files, splitting text into words, finding the word before and the phrases, choosing each `fit`, writing the JSON, answering each word of a page once and in order, and answering taps ahead of pages. The search is also tested against a slow model.
+Each step has its own proof. The few lines that pass the files to the tables, and a request to its job, are only tested.
 
-test/load.py runs the built server with 108,000 words, 5,000 phrases and 1,000 endings. With those tables, the largest page of prose (45,000 words) took about 0.3 s. A connected app's tap typically took 0.05 ms on an idle server, and 13 ms while 100 other apps streamed the largest pages.
+src/tutor.tests draws tables and pages, and checks whole replies against a slow model of a tutor, from the CSV files to the JSON. src/job.tests draws text, and checks that tapping a word or respelling the page changes no answer. src/main.tests runs the server on a simulated network.
+
+test/load.py runs the built server with 108,000 words, 5,000 phrases and 1,000 endings. With those tables, the largest page of prose (45,000 words) took about 0.3 s. A page is split into words in one go, which holds up a tap for about 4 ms, or 45 ms if it's the largest page and has an apostrophe after every letter. A connected app's tap typically took 0.05 ms on an idle server, and 13 ms while 100 other apps streamed the largest pages.
