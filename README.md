@@ -72,7 +72,7 @@ The proofs hold for any tables that load and any request. They say what an answe
 | Fits | Each reading has the `fit` that the triggers of the word before give it. They're sorted by that, and then by their number of steps. A mutation is only called missing if the tables have one that would be `expected`. | Which gaps the word before counts across, other than a single space. |
 | Words | A text's words are in order, and each letter or digit is in just one. A tap is about the words that it touches. | Which characters are letters, and which word a hyphen or an apostrophe goes with. That a tap with the text on either side gets the same answer as that word of a page. |
 | Phrases | A phrase that's shown is a stretch of the text around its word, with all and only its readings. A listed phrase is shown if the stretch has as many words as its form, and begins with the form's first word after the reading's mutation. | That a phrase which is there meets those two conditions. Where a paragraph ends, which apostrophes lie beside a phrase, and the order of phrases. |
-| Pages | A page that's read joins the line or is refused as `busy`, and the line stays within its limits. The oldest page goes first. Each batch answers its next words, once each and in order, and the last ends with `done`. Each batch is sent as one line of JSON for each reply. | Reading a request's JSON, the names in the replies' JSON, and finishing the pages of an app that has closed its sending side. |
+| Pages | A page that's read joins the line or is refused as `busy`, and the line stays within its limits. The oldest page goes first. Each batch answers its next words, once each and in order, and the last ends with `done`. Each batch is sent as one line of JSON for each reply. | That a page isn't refused while there's room, reading a request's JSON, writing a refusal, the names in the replies' JSON, and finishing the pages of an app that has closed its sending side. |
 | Taps | While the app may still send, a batch of a page is only made once every tap that has been read has been sent its `done`, and a fresh look has found no whole request in the connection's buffer. | That the look brings in what has reached the socket, and how much of a page the system has already queued ahead of a tap. |
 
 Each step has its own proof. The few lines that pass the files to the tables, and a request to its job, are only tested.
