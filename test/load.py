@@ -14,6 +14,7 @@ from concurrent.futures import ThreadPoolExecutor
 
 PORT = int(os.environ["PORT"])
 MAX_LINE = 256 << 10
+MAX_WAIT = 1  # in seconds, which leaves room for a slow machine
 SYLLABLES = [c + v for c in ["c", "g", "t", "d", "ll", "m", "b", "rh", "p", "ch"] for v in "aeiouŵ"]
 FORMS = ["".join(parts) for parts in itertools.product(SYLLABLES, repeat=3)][::2]
 SOFT = {"c": "g", "g": "", "t": "d", "d": "dd", "ll": "l", "m": "f", "b": "f", "rh": "r", "p": "b"}
@@ -151,6 +152,33 @@ def a_tap_interrupts_pages_that_the_app_reads_quickly():
     assert b'"id":99' in ahead
 
 
+def longest_wait_for_a_tap(text):
+    """Taps over and over while another app's page is answered. Returns the time in seconds."""
+    reader, learner, longest = App(), App(), 0
+    reader.send(page(1, text))
+    reader.socket.shutdown(socket.SHUT_WR)
+    with ThreadPoolExecutor(1) as pool:
+        replies = pool.submit(reader.lines.read)
+        while not replies.done():
+            began = time.monotonic()
+            learner.send(tap(2))
+            assert len(list(learner.replies_until_done(2))) == 1
+            longest = max(longest, time.monotonic() - began)
+            time.sleep(0.005)
+    assert replies.result().rsplit(b"\n", 2)[-2].startswith(b'{"type":"done"')
+    return longest
+
+
+def among_phrases(filler):
+    """Puts `filler` where many of the listed phrases could run across it."""
+    return "'yn' " * 8 + filler + " 'od'" * 8
+
+
+def a_huge_word_does_not_hold_up_other_apps():
+    wait = longest_wait_for_a_tap(among_phrases("a" + "\u0302\u0323" * 65000))
+    assert wait < MAX_WAIT, wait
+
+
 def a_class_reads_at_once():
     def read(id):
         app, text = App(), PROSE * 50
@@ -183,6 +211,7 @@ def main():
             awkward_pages_are_answered,
             a_tap_overtakes_pages_that_the_app_has_not_read,
             a_tap_interrupts_pages_that_the_app_reads_quickly,
+            a_huge_word_does_not_hold_up_other_apps,
             a_class_reads_at_once,
         ]:
             began = time.monotonic()
