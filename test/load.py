@@ -23,14 +23,16 @@ PROSE = "Dy Gacacaod, a’i fadŵlle yn cacaca dadada. "
 
 def write_tables():
     """Writes over 100,000 words, 5,000 phrases and 1,000 endings."""
-    endings = ["od"] + [a + b + "n" for a, b in itertools.product(SYLLABLES, repeat=2)][:999]
+    endings = ["od"] + [a + b + "n" for a, b in itertools.product(SYLLABLES, repeat=2)][:939]
     tables = {
         "letters": ["letter", "ch", "dd", "ll", "rh"],
         "dictionary": ["form,kinds,meaning", "cacaca dadada,,a phrase"]
         + [f"{form},noun,a meaning" for form in FORMS]
         + [f"yn {' '.join(FORMS[i:i + 1 + i % 7])},,a phrase" for i in range(1, 5001)],
         "mutations": ["mutation,from,to"] + [f"soft,{old},{new}" for old, new in SOFT.items()],
-        "endings": ["ending,kind,remove,add,becomes"] + [f"plural,noun,,{e}," for e in endings],
+        "endings": ["ending,kind,remove,add,becomes"]
+        + [f"plural,noun,,{e}," for e in endings]
+        + [f"command,noun,{syllable},wch," for syllable in SYLLABLES],
         "triggers": ["word,mutation,kind,except", "dy,soft,,", "'i,soft,,"],
     }
     for name, rows in tables.items():
@@ -171,12 +173,25 @@ def longest_wait_for_a_tap(text):
 
 def among_phrases(filler):
     """Puts `filler` where many of the listed phrases could run across it."""
-    return "'yn' " * 8 + filler + " 'od'" * 8
+    return "'yn' " * 8 + filler + " 'wch'" * 8
 
 
 def a_huge_word_does_not_hold_up_other_apps():
     wait = longest_wait_for_a_tap(among_phrases("a" + "\u0302\u0323" * 65000))
     assert wait < MAX_WAIT, wait
+
+
+def no_run_of_characters_holds_up_other_apps():
+    """Tries each kind of character, in runs of each size, inside words and between them."""
+    units = ["l", "Ŵ", "7", "\u0302\u0323", "\u00ad", "a-", "a’", " ", "\u00a0", "“", ",", "\n"]
+    waits = {}
+    for unit, size, shape in itertools.product(units, [100, 400, 4000, 250000], ["{}", "'yn{}wch'"]):
+        run = unit * (size // (len(encoded(unit)) - 3))
+        text = among_phrases(shape.format(run)) * (2 if size < 10000 else 1)
+        waits[unit, size, shape] = longest_wait_for_a_tap(text)
+    worst = max(waits, key=waits.get)
+    print(f"  the longest wait was {waits[worst]:.2f} s, for {worst!a}")
+    assert waits[worst] < MAX_WAIT
 
 
 def a_class_reads_at_once():
@@ -212,6 +227,7 @@ def main():
             a_tap_overtakes_pages_that_the_app_has_not_read,
             a_tap_interrupts_pages_that_the_app_reads_quickly,
             a_huge_word_does_not_hold_up_other_apps,
+            no_run_of_characters_holds_up_other_apps,
             a_class_reads_at_once,
         ]:
             began = time.monotonic()
