@@ -51,13 +51,14 @@ pub type Lexicon {
   mutations: List<Mutation?> = [none],       // Leaving the word alone is one of the choices.
   endings: Map<Text, List<Ending>> = Map(),  // by what they add
   longest_ending: Size = 0,
+  longest_form: Size = 0,
 
   // How many words the entries that have several have, by their first word.
   phrase_sizes_by_opener: Map<Text, List<Int>> = Map(),
   pub readonly longest_phrase: Size = 0,
 }
   claim every key, entries in @entries {
-    every entry in entries { plain(entry.form) == key }
+    key.size <= @longest_form and every entry in entries { plain(entry.form) == key }
   }
   claim every add, endings in @endings {
     add.size <= @longest_ending and every ending in endings { ending.add == add }
@@ -178,6 +179,7 @@ fn Lexicon.add_entry(edit self, take entry: Entry) {
     @longest_phrase = max(@longest_phrase, outline.size)
   }
 
+  @longest_form = max(@longest_form, key.size)
   @entries.get_or_insert(key, []).push_unique(entry)
 }
 
@@ -291,6 +293,8 @@ fn Lexicon.trace_endings(self, word: Str, mutation: Mutation?) -> List<Reading> 
   claim every reading: Reading {
     if reading.mutation == mutation and @inflects_to(reading, word) { result.has(reading) }
   }
+
+  if word.size > @longest_form + @longest_ending { return [] }
 
   endings = @possible_endings(word)
   var readings = List<Reading>()

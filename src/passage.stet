@@ -1,6 +1,6 @@
 // Splits a text into words.
 import unicode
-import ./spelling { is_apostrophe, is_hyphen, soft_hyphen }
+import ./spelling { is_apostrophe, is_hyphen, max_text_size, soft_hyphen }
 
 // Where a word is in its text, in bytes.
 pub data Span { start: Int, end: Int }
@@ -225,6 +225,7 @@ fn Passage.gap_before(self, at: Int) -> Str { @text[@words[at - 1].end..@words[a
 
 // One line break may only be where the line was wrapped.
 fn ends_paragraph(gap: Str) -> Bool {
+  if gap.size > max_text_size { return true }
   gap.size > 1 and gap.char_list().sum(line_breaks) - gap.count("\r\n") > 1
 }
 

@@ -71,3 +71,8 @@ test "the word before counts across each kind of quotation mark" {
   mark = each("\"", "'", "‘", "’", "“", "”", "«", "»")
   expect before_last_word("ei {mark}gath") == "ei"
 }
+
+test "the word before counts across a gap of up to 512 bytes" {
+  expect before_last_word("ei{" ".repeat(512)}gath") == "ei"
+  expect before_last_word("ei{" ".repeat(513)}gath") == "nothing"
+}

@@ -38,6 +38,14 @@ test elided {
   "na fo, tro cynta" => ""
 }
 
+test "a long proverb is found in capitals, with its lines wrapped and indented" {
+  proverb =
+    "nid yw'r felin heno'n malu yn Nhrefin ym min y môr, trodd y merlyn olaf adre dan ei bwn"
+  lexicon = samples.load_with("dictionary.csv", "form,kinds,meaning\n\"{proverb}\",,\n")
+  text = proverb.upper_ascii().replace("'", "’").replace(" Y ", "\r\n{" ".repeat(80)}Y ")
+  expect found_in(lexicon, text).count(proverb) == 21
+}
+
 test "phrases may overlap" {
   expect sample("ar hyn o bryd i’w gilydd").split_text("; ").list() == [
     "ar=ar hyn o bryd",

@@ -4,14 +4,20 @@ import unicode
 // E-books put this inside a word, to show where a line may break.
 pub const soft_hyphen: Char = '\u{ad}'
 
+// No word, phrase or gap between words has this many bytes. A text is looked at once for each
+// phrase that it might be part of, so reading through a longer one would hold up everyone's taps.
+pub const max_text_size = 512
+
 pub fn is_apostrophe(c: Char) -> Bool { c is '\'' | '\u{2019}' | '\u{2bc}' }
 
 pub fn is_hyphen(c: Char) -> Bool { c is '-' | '\u{2010}' | '\u{2011}' }
 
 // Returns the spelling by which a text is compared with the tables. It's in lower case, with one
 // kind of apostrophe, of hyphen and of space, and one way to encode an accent. The accents stay,
-// since "tân" isn't "tan".
+// since "tân" isn't "tan". A text that's too long is compared just as it's written.
 pub fn plain(text: Str) -> Text {
+  if text.size > max_text_size { return text }
+
   var out = ""
   for c in text.chars {
     if is_apostrophe(c) {
@@ -52,4 +58,9 @@ test "no character's case or encoding makes a different word, and no accent is l
       expect unicode.nfd(key) == unicode.lower_simple(unicode.nfd("a{c}"))
     }
   }
+}
+
+test "a text of up to 512 bytes is respelled" {
+  expect plain("A".repeat(512)) == "a".repeat(512)
+  expect plain("A".repeat(513)) == "A".repeat(513)
 }
