@@ -194,6 +194,14 @@ def no_run_of_characters_holds_up_other_apps():
     assert waits[worst] < MAX_WAIT
 
 
+def no_tap_waits_for_much_of_a_page():
+    """The apostrophes make each word take several searches, and its ending makes those slow."""
+    began = time.monotonic()
+    wait = longest_wait_for_a_tap(largest("'fwch' "))
+    whole = time.monotonic() - began
+    assert wait < whole / 10, (wait, whole)
+
+
 def a_class_reads_at_once():
     def read(id):
         app, text = App(), PROSE * 50
@@ -228,6 +236,7 @@ def main():
             a_tap_interrupts_pages_that_the_app_reads_quickly,
             a_huge_word_does_not_hold_up_other_apps,
             no_run_of_characters_holds_up_other_apps,
+            no_tap_waits_for_much_of_a_page,
             a_class_reads_at_once,
         ]:
             began = time.monotonic()
