@@ -31,6 +31,9 @@ pub fn handle_connection(edit connection: Connection, lexicon: Lexicon) {
   claim never uses Connection.send_while_reading except [send]
   claim never uses Connection.send except [send]
 
+  // The tables are only searched a batch at a time, so a tap can come between any two.
+  claim never uses Lexicon.trace except [Job.next_batch]
+
   // A system that lacks this option still gives the right answers, though a tap's may come later.
   _ = Sockets.set_option(connection.socket, :unsent_limit, :number(max_unsent_bytes))
 
