@@ -41,11 +41,11 @@ pub fn Backlog.next_batch(edit self, lexicon: Lexicon) -> Batch {
   claim Backlog.continue_page.calls.size == 1
   claim any Backlog.continue_page(_, _) returned batch { batch.text == result.text }
 
-  if @current is none { @start_page(lexicon) }
+  if @current is none { @start_page() }
   @continue_page(lexicon)
 }
 
-fn Backlog.start_page(edit self, lexicon: Lexicon) {
+fn Backlog.start_page(edit self) {
   proved require @current is none
 
   // It's the one that has waited longest.
@@ -54,7 +54,7 @@ fn Backlog.start_page(edit self, lexicon: Lexicon) {
 
   page = @waiting.pop_front() else panic("a page is waiting")
   @waiting_bytes -= page.text.size
-  @current = Job.for_page(lexicon, page)
+  @current = Job.for_page(page)
 }
 
 fn Backlog.continue_page(edit self, lexicon: Lexicon) -> Batch {

@@ -4,6 +4,7 @@ import ./passage { Passage, Span, bare_words, covers_letters, first_char, is_par
 import ./phrases { are_phrases, phrases_around }
 import ./protocol { Batch, Done, Page, Reply, Tap, Word }
 import ./ranking { are_readings, suggestions }
+import ./words { previous_word, span_of }
 
 // A tap may have to wait for one batch of a page, so a batch ends when it reaches either of these.
 const batch_words = 32
@@ -65,19 +66,25 @@ spec fn is_answer(
 ) -> Bool {
   opaque
 
-  0 <= at < passage.words.size
-    and word.id == id
-    and (if is_page { word.start == passage.words[at].start } else { word.start is none })
-    and word.written == passage.word(at)
-    and word.previous == passage.previous_word(at)
-    and are_readings(word.readings, lexicon, passage.word(at), passage.previous_word(at))
+  if not 0 <= at < passage.words.size { return false }
+  span = span_of(lexicon, passage, at)
+  word.id == id
+    and (if is_page { word.start == span.start } else { word.start is none })
+    and word.written == passage.text_at(span)
+    and word.previous == previous_word(lexicon, passage, at)
+    and are_readings(
+      word.readings,
+      lexicon,
+      passage.text_at(span),
+      previous_word(lexicon, passage, at),
+    )
     and are_phrases(word.phrases, lexicon, passage, at)
 }
 
-pub fn Job.for_page(lexicon: Lexicon, page: Page) -> Job {
+pub fn Job.for_page(page: Page) -> Job {
   claim result.begins_page(page)
 
-  passage = Passage(page.text, form => lexicon.familiarity(form))
+  passage = Passage(page.text)
   Job { id: page.id, is_page: true, first: 0, next: 0, end: passage.words.size, passage }
 }
 
@@ -102,11 +109,11 @@ pub spec fn Job.begins_tap(self, tap: Tap) -> Bool {
     }
 }
 
-pub fn Job.for_tap(lexicon: Lexicon, tap: Tap) -> Job {
+pub fn Job.for_tap(tap: Tap) -> Job {
   claim result.begins_tap(tap)
 
   through_word = joined(tap.before, tap.word)
-  passage = Passage(joined(through_word, tap.after), form => lexicon.familiarity(form))
+  passage = Passage(joined(through_word, tap.after))
   tapped = Span { start: through_word.size - tap.word.size, end: through_word.size }
   (first, end) = passage.words_touching(tapped)
   Job { id: tap.id, is_page: false, first, next: first, end, passage }
@@ -151,11 +158,12 @@ fn Job.answer(self, lexicon: Lexicon, at: Int) -> Word {
   require 0 <= at < @passage.words.size
   claim is_answer(result, lexicon, @id, @is_page, @passage, at)
 
-  written = @passage.word(at)
-  previous = @passage.previous_word(at)
+  span = span_of(lexicon, @passage, at)
+  written = @passage.text_at(span)
+  previous = previous_word(lexicon, @passage, at)
   Word {
     id: @id,
-    start: if @is_page { @passage.words[at].start } else { none },
+    start: if @is_page { span.start } else { none },
     written,
     previous,
     readings: suggestions(lexicon, written, previous),

@@ -13,11 +13,11 @@ fn answers(lexicon: Lexicon, take job: Job) -> List<Word> {
 }
 
 fn expect_taps_to_match_page(lexicon: Lexicon, text: Str) {
-  for word in answers(lexicon, Job.for_page(lexicon, Page { id: 1, text })) {
+  for word in answers(lexicon, Job.for_page(Page { id: 1, text })) {
     start = word.start else panic("a page's word has a start")
     (before, after) = (text[..start], text[start + word.written.size..])
     tap = Tap { id: 2, word: word.written, before, after }
-    expect answers(lexicon, Job.for_tap(lexicon, tap)) == [Word { ..word, id: 2, start: none }]
+    expect answers(lexicon, Job.for_tap(tap)) == [Word { ..word, id: 2, start: none }]
   }
 }
 
@@ -42,7 +42,7 @@ table Respelling | from: Str | to: Str {
 // Leaves out how the page spells its words, and where they are.
 fn findings(text: Str) -> List<Text> {
   lexicon = drawn.lexicon()
-  answers(lexicon, Job.for_page(lexicon, Page { id: 1, text })).map(word => {
+  answers(lexicon, Job.for_page(Page { id: 1, text })).map(word => {
     found = word.readings + word.phrases.flat_map(phrase => phrase.readings)
     found.map(each => "{each.form} {each.fit}").sorted().join("; ")
   })
@@ -65,7 +65,7 @@ test "other spellings of a page have the same readings, fits and phrases" (
 fn elided(text: Str) -> Text {
   rows = "form,kinds,meaning\ncynta',,\n'sgwennu,verb,\n'ma,,\nba,,\ngora',,\ngora,,\n"
   lexicon = samples.load_with("dictionary.csv", rows)
-  answers(lexicon, Job.for_page(lexicon, Page { id: 1, text }))
+  answers(lexicon, Job.for_page(Page { id: 1, text }))
     .map(word => "{word.written}={word.readings.map(reading => reading.form).join("|")}")
     .join(" ")
 }

@@ -1,7 +1,7 @@
 // The tutors' dictionary and rules, and the search that traces a written word back through them.
 import ./alphabet { Alphabet }
 import ./explanation { Explanation, Step }
-import ./passage { Familiarity, bare_words }
+import ./passage { bare_words }
 import ./spelling { plain }
 
 // `kinds` are the tutors' own labels, such as "noun" and "feminine".
@@ -217,6 +217,10 @@ pub fn Lexicon.triggers_of(self, word: Str) -> [Trigger] {
   @triggers.get(plain(word)) else []
 }
 
+// How well the tables know a spelling, from least to most. A `traced` one has a reading, though
+// only by way of a mutation or an ending.
+pub type Familiarity = unknown | traced | listed
+
 pub fn Lexicon.familiarity(self, word: Str) -> Familiarity {
   if @entries.has(plain(word)) { return :listed }
   if @trace(word).is_empty() { :unknown } else { :traced }
@@ -231,10 +235,8 @@ pub spec fn Lexicon.opens_phrase(self, word: Str, size: Int, reading: Reading) -
     and outline_of(plain(reading.entry.form)) is some(outline)
     and outline.size == size
     and @mutated(outline.opener, reading.mutation) is some(opener)
-    and opener == opener_key(word)
+    and opener == plain(word)
 }
-
-fn opener_key(word: Str) -> Text { plain(word).trim_chars("'") }
 
 // Returns how many words a phrase that begins with `word` could have, in ascending order.
 pub fn Lexicon.phrase_sizes(self, word: Str) -> List<Int> {
@@ -245,7 +247,7 @@ pub fn Lexicon.phrase_sizes(self, word: Str) -> List<Int> {
     }
   }
 
-  key = opener_key(word)
+  key = plain(word)
   var sizes = List<Int>()
   for at, mutation in @mutations {
     invariant every size in sizes { size > 1 }

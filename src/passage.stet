@@ -5,9 +5,12 @@ import ./spelling { is_apostrophe, is_hyphen, max_text_size, soft_hyphen }
 // Where a word is in its text, in bytes.
 pub data Span { start: Int, end: Int }
 
+// `words` leaves out the apostrophes beside them, which words.stet decides about.
 pub type Passage { pub readonly text: Text, pub readonly words: List<Span> }
   // The words are in order, and none overlaps the next.
-  claim every word in @words { 0 <= word.start < word.end <= @text.size }
+  claim every word in @words {
+    0 <= word.start < word.end <= @text.size and has_letter_at(@text, word.start)
+  }
   claim every at in 1..@words.size { @words[at - 1].end <= @words[at].start }
 
 // Each letter or digit that starts before `end` is inside one of `words`.
@@ -30,54 +33,35 @@ spec fn has_separator_at(text: Str, at: Int) -> Bool {
     and not (is_part_of_word(c) or is_hyphen(c))
 }
 
-// How well the tables know a spelling, from least to most. A `traced` one has a reading, though
-// only by way of a mutation or an ending.
-pub type Familiarity = unknown | traced | listed
-
-// An apostrophe beside a word is part of it if the tables know that spelling better, as with the f'
-// of "f'enw". Otherwise one between two words goes with the second, as in "mae'r", and any other is
-// a quotation mark.
-pub fn Passage.new(take text: Text, familiarity: fn(Str) -> Familiarity) -> Passage {
-  claim result.text == old text
+pub fn Passage.new(take text: Text) -> Passage {
+  claim result.text == old text and result.words == bare_words(old text)
   claim covers_letters(result.words, result.text, result.text.size)
 
-  // Each word is one run of letters, and at most the bytes of an apostrophe on either side.
-  claim result.words.size == bare_words(old text).size
-  claim every at, bare in bare_words(old text) { is_around(result.words[at], bare) }
-
-  runs = bare_words(text)
-  var words = List<Span>()
-  for at, bare in runs {
-    invariant words.size == at
-    invariant if 0 < at < runs.size { words[at - 1].end <= runs[at].start }
-
-    last_end = words.last()?.end else 0
-    var wide = with_apostrophes(text, bare)
-    if wide.start < last_end { wide.start = bare.start }  // The word before has that one.
-    follows_word = wide.start == last_end and not words.is_empty()
-    narrow = Span { start: if follows_word { wide.start } else { bare.start }, end: bare.end }
-    var word = narrow
-    for span in widenings(narrow, wide) {
-      invariant wide.start <= word.start <= bare.start and bare.end <= word.end <= wide.end
-
-      known = familiarity(text[span.start..span.end])
-      if known is not :unknown and Int(known) > Int(familiarity(text[word.start..word.end])) {
-        word = span
-      }
-    }
-
-    words.push(word)
-  }
-
+  words = bare_words(text)
   Passage { text, words }
 }
 
-spec fn is_around(word: Span, bare: Span) -> Bool {
+// Returns the word at `at` with the apostrophe on each side, if there is one.
+pub fn Passage.widest(self, at: Int) -> Span {
+  require 0 <= at < @words.size
+  claim is_around(result, @words[at])
+  claim if at + 1 < @words.size { result.end <= @words[at + 1].start }
+
+  with_apostrophes(@text, @words[at])
+}
+
+// Returns whether just an apostrophe parts the word at `at` from the one before, as in "mae'r".
+pub fn Passage.shares_apostrophe(self, at: Int) -> Bool {
+  at > 0 and @widest(at).start < @widest(at - 1).end
+}
+
+// `word` is `bare`, and at most the bytes of an apostrophe on either side.
+pub spec fn is_around(word: Span, bare: Span) -> Bool {
   0 <= bare.start - word.start <= 3 and 0 <= word.end - bare.end <= 3
 }
 
 // Returns the other spans that take each of their edges from `narrow` or from `wide`.
-fn widenings(narrow: Span, wide: Span) -> List<Span> {
+pub fn widenings(narrow: Span, wide: Span) -> List<Span> {
   claim every span: Span {
     result.has(span)
       == (span != narrow
@@ -187,16 +171,11 @@ pub fn Passage.words_touching(self, span: Span) -> (Int, Int) {
   (first, end)
 }
 
-// Returns the word that runs on into the one at `at`, if any does.
-pub fn Passage.previous_word(self, at: Int) -> Str? {
-  require 0 <= at < @words.size
-  claim if result is some(word) { at > 0 and word == @word(at - 1) }
-  claim if at > 0 and @gap_before(at) == " " { result is not none }
-
-  if at == 0 { return none }
+// Returns whether a word comes before the one at `at`, and is close enough to rank its readings.
+pub fn Passage.runs_on_into(self, at: Int) -> Bool {
+  if at == 0 { return false }
   gap = @gap_before(at)
-  runs_on = not ends_paragraph(gap) and gap.chars.all(c => c.is_space() or is_quotation_mark(c))
-  if runs_on { @word(at - 1) } else { none }
+  not ends_paragraph(gap) and gap.chars.all(c => c.is_space() or is_quotation_mark(c))
 }
 
 // A phrase could be at `span`, which runs from the word at `first` through the one at `last` in one
@@ -221,7 +200,7 @@ pub fn Passage.stretches(self, first: Int, last: Int) -> List<Span> {
   [narrow] + widenings(narrow, with_apostrophes(@text, narrow))
 }
 
-fn Passage.gap_before(self, at: Int) -> Str { @text[@words[at - 1].end..@words[at].start] }
+pub fn Passage.gap_before(self, at: Int) -> Str { @text[@words[at - 1].end..@words[at].start] }
 
 // One line break may only be where the line was wrapped.
 fn ends_paragraph(gap: Str) -> Bool {

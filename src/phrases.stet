@@ -5,6 +5,7 @@ import ./passage { Passage, Span }
 import ./protocol { Phrase }
 import ./ranking { are_readings, suggestions }
 import ./spelling { plain }
+import ./words { previous_word }
 
 // Where a phrase is: its bytes, and the positions of its first and last words.
 data Place { span: Span, first: Int, last: Int }
@@ -45,7 +46,12 @@ spec fn shows(phrase: Phrase, lexicon: Lexicon, passage: Passage, at: Int, place
     and phrase.words_before == at - first
     and phrase.words_after == last - at
     and not phrase.readings.is_empty()
-    and are_readings(phrase.readings, lexicon, phrase.written, passage.previous_word(first))
+    and are_readings(
+      phrase.readings,
+      lexicon,
+      phrase.written,
+      previous_word(lexicon, passage, first),
+    )
 }
 
 // Returns every phrase that the word at `at` is part of, ordered by where they start and end.
@@ -68,8 +74,8 @@ pub fn phrases_around(lexicon: Lexicon, passage: Passage, at: Int) -> List<Phras
 
     Place { span, first, last } = place
     written = passage.text_at(span)
-    readings = suggestions(lexicon, written, passage.previous_word(first))
-    if readings.is_empty() { continue }
+    if lexicon.trace(written).is_empty() { continue }
+    readings = suggestions(lexicon, written, previous_word(lexicon, passage, first))
     phrases.push(Phrase { written, words_before: at - first, words_after: last - at, readings })
   }
 

@@ -1,12 +1,14 @@
 import ./samples
+import ./words { span_of }
 
 // Lists each word that's in a phrase, with the forms of its phrases.
 fn found_in(lexicon: Lexicon, text: Str) -> Text {
-  passage = Passage(text, form => lexicon.familiarity(form))
+  passage = Passage(text)
   var found = List<Text>()
   for at in 0..passage.words.size {
     forms = phrases_around(lexicon, passage, at).map(phrase => phrase.readings[0].form)
-    if not forms.is_empty() { found.push("{passage.word(at)}={forms.join("+")}") }
+    written = passage.text_at(span_of(lexicon, passage, at))
+    if not forms.is_empty() { found.push("{written}={forms.join("+")}") }
   }
 
   found.join("; ")
@@ -44,6 +46,13 @@ test "a long proverb is found in capitals, with its lines wrapped and indented" 
   lexicon = samples.load_with("dictionary.csv", "form,kinds,meaning\n\"{proverb}\",,\n")
   text = proverb.upper_ascii().replace("'", "’").replace(" Y ", "\r\n{" ".repeat(80)}Y ")
   expect found_in(lexicon, text).count(proverb) == 21
+}
+
+test "a phrase is found when its first or last word has taken an apostrophe" {
+  rows = "form,kinds,meaning\nenw da,,\ntro ola,,\nola',,\n"
+  lexicon = samples.load_with("dictionary.csv", rows)
+  expect found_in(lexicon, "d'enw da") == "'enw=enw da; da=enw da"
+  expect found_in(lexicon, "'y tro ola'") == "tro=tro ola; ola'=tro ola"
 }
 
 test "phrases may overlap" {
@@ -93,8 +102,7 @@ test "a page may begin with a phrase's apostrophe" {
 
 test "the index of phrases finds what trying every stretch of words does" (pieces: List<Piece>) {
   lexicon = samples.load_with("dictionary.csv", overlapping_phrases)
-  passage =
-    Passage(pieces.map(piece => copy spelled(piece)).join(""), form => lexicon.familiarity(form))
+  passage = Passage(pieces.map(piece => copy spelled(piece)).join(""))
   words = passage.words
   for at in 0..words.size {
     var expected = List<(Int, Int)>()

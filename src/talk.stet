@@ -125,7 +125,7 @@ fn read_request(edit connection: Connection) -> Request {
 }
 
 fn answer_tap(edit connection: Connection, lexicon: Lexicon, tap: Tap) {
-  claim before Job.for_tap(_, asked) { asked == tap }
+  claim before Job.for_tap(asked) { asked == tap }
 
   // Each batch is sent once, before the next is made, and the last ends with the tap's `done`.
   claim before Job.next_batch(_, _) { send.calls.size == Job.next_batch.calls.size }
@@ -139,7 +139,7 @@ fn answer_tap(edit connection: Connection, lexicon: Lexicon, tap: Tap) {
       and done.id == tap.id
   }
 
-  var job = Job.for_tap(lexicon, tap)
+  var job = Job.for_tap(tap)
   while not job.is_done {
     invariant if job.is_done {
       last send(_, batch) returned _

@@ -1,8 +1,16 @@
-const dictionary = ["f'", "'ma", "'i", "i", "ola'", "'na'", "'r", "r'"]
+import ./samples
+
+fn lexicon_of(forms: [Str]) -> Lexicon {
+  rows = forms.map(form => "{form},,\n").join("")
+  samples.load_with("dictionary.csv", "form,kinds,meaning\n{rows}")
+}
 
 fn split(text: Str) -> Text {
-  passage = Passage(text, form => if dictionary.has(form) { :listed } else { :unknown })
-  List.filled_by(passage.words.size, at => copy passage.word(at)).join("|")
+  lexicon = lexicon_of(["f'", "'ma", "'i", "i", "ola'", "'na'", "'r", "r'"])
+  passage = Passage(text)
+  List
+    .filled_by(passage.words.size, at => copy passage.text_at(span_of(lexicon, passage, at)))
+    .join("|")
 }
 
 test split {
@@ -33,15 +41,27 @@ table spelled(piece: Piece) -> Str {
   :comma      => ","
 }
 
-test "words are in order, and no letter is left out of them" (pieces: List<Piece>, size: u8) {
+table Edges | form: Str {
+  neither   | "ŵ"
+  first     | "'ŵ"
+  last      | "ŵ'"
+  both      | "'ŵ'"
+}
+
+test "words are in order, and no letter is left out of them" (
+  pieces: List<Piece>,
+  listed: List<Edges>,
+) {
   text = pieces.map(piece => copy spelled(piece)).join("")
-  passage = Passage(text, form => if form.size == size % 8 { :listed } else { :unknown })
+  lexicon = lexicon_of(listed.map(edges => edges.form))
+  passage = Passage(text)
   var end = 0
-  for at, word in passage.words {
+  for at in 0..passage.words.size {
+    word = span_of(lexicon, passage, at)
     expect end <= word.start
     expect not text[end..word.start].contains("ŵ")
-    expect passage.word(at).contains("ŵ")
-    expect not passage.word(at).contains(" ") and not passage.word(at).contains(",")
+    expect passage.text_at(word).contains("ŵ")
+    expect not passage.text_at(word).contains(" ") and not passage.text_at(word).contains(",")
     end = word.end
   }
 
@@ -49,8 +69,8 @@ test "words are in order, and no letter is left out of them" (pieces: List<Piece
 }
 
 fn before_last_word(text: Str) -> Text {
-  passage = Passage(text, _ => :unknown)
-  passage.previous_word(passage.words.size - 1) else "nothing"
+  passage = Passage(text)
+  previous_word(lexicon_of([]), passage, passage.words.size - 1) else "nothing"
 }
 
 test before_last_word {
