@@ -78,6 +78,19 @@ test "the word before a tapped word ranks its readings" {
   })
 }
 
+test "an apostrophe beside a tapped word hides none of its readings" {
+  with_server(() => {
+    (before, word, meaning) = each(
+      ("a", "'i", "his, her"),
+      ("wedi ", "'i", "his, her"),
+      ("", "'i", "his, her"),
+      ("d'", "enw", "name"),
+      ("ei", "'gath'", "cat"),
+    )
+    expect send("app", tap(1, word, before)).contains("\"meaning\":\"{meaning}\"")
+  })
+}
+
 test "a tapped word comes with the phrase that it's part of" {
   with_server(() => {
     request = `{"type":"tap","id":1,"word":"mhen","before":"fy","after":"blwydd i"}`
