@@ -1,9 +1,10 @@
 // The work for one request, which is done a batch of words at a time.
-import ./lexicon { Lexicon }
+import ./lexicon { Lexicon, Reading }
 import ./passage { Passage, Span, bare_words, covers_letters, first_char, is_part_of_word }
 import ./phrases { are_phrases, phrases_around }
 import ./protocol { Batch, Done, Page, Reply, Tap, Word }
 import ./ranking { are_readings, suggestions }
+import ./spelling { plain }
 import ./words { previous_word, span_of }
 
 // A tap may have to wait for one batch of a page, so a batch ends when it reaches either of these.
@@ -79,6 +80,19 @@ spec fn is_answer(
       previous_word(lexicon, passage, at),
     )
     and are_phrases(word.phrases, lexicon, passage, at)
+    and hides_no_spelling(word, lexicon, passage, at)
+}
+
+// Whichever apostrophes the writer meant as part of the word, it's shown if it has a reading.
+spec fn hides_no_spelling(word: Word, lexicon: Lexicon, passage: Passage, at: Int) -> Bool {
+  every span: Span {
+    every reading: Reading {
+      if passage.is_stretch(span, at, at)
+          and lexicon.allows(reading, plain(passage.text_at(span))) {
+        word.written == passage.text_at(span)
+      }
+    }
+  }
 }
 
 pub fn Job.for_page(page: Page) -> Job {

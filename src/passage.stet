@@ -178,10 +178,10 @@ pub fn Passage.runs_on_into(self, at: Int) -> Bool {
   not ends_paragraph(gap) and gap.chars.all(c => c.is_space() or is_quotation_mark(c))
 }
 
-// A phrase could be at `span`, which runs from the word at `first` through the one at `last` in one
-// paragraph. An apostrophe on either side may be part of it, as in "o'r gora'".
+// A word or a phrase could be at `span`, which runs from the word at `first` through that at `last`
+// in one paragraph. An apostrophe on either side may be part of it, as in "o'r gora'".
 pub spec fn Passage.is_stretch(self, span: Span, first: Int, last: Int) -> Bool {
-  if not 0 <= first < last < @words.size { return false }
+  if not 0 <= first <= last < @words.size { return false }
   wide = with_apostrophes(@text, Span { start: @words[first].start, end: @words[last].end })
   (span.start == @words[first].start or span.start == wide.start)
     and (span.end == @words[last].end or span.end == wide.end)
@@ -189,7 +189,7 @@ pub spec fn Passage.is_stretch(self, span: Span, first: Int, last: Int) -> Bool 
 }
 
 pub fn Passage.stretches(self, first: Int, last: Int) -> List<Span> {
-  require 0 <= first < last < @words.size
+  require 0 <= first <= last < @words.size
   claim every span: Span { result.has(span) == @is_stretch(span, first, last) }
 
   for at in first + 1..last + 1 {

@@ -29,7 +29,7 @@ spec fn has_phrase(lexicon: Lexicon, passage: Passage, place: Place) -> Bool {
   opaque
 
   Place { span, first, last } = place
-  passage.is_stretch(span, first, last) and any reading: Reading {
+  first < last and passage.is_stretch(span, first, last) and any reading: Reading {
     lexicon.allows(reading, plain(passage.text_at(span)))
       and lexicon.opens_phrase(passage.word(first), last - first + 1, reading)
   }
@@ -41,6 +41,7 @@ spec fn shows(phrase: Phrase, lexicon: Lexicon, passage: Passage, at: Int, place
 
   Place { span, first, last } = place
   first <= at <= last
+    and first < last
     and passage.is_stretch(span, first, last)
     and phrase.written == passage.text_at(span)
     and phrase.words_before == at - first
@@ -86,7 +87,9 @@ pub fn phrases_around(lexicon: Lexicon, passage: Passage, at: Int) -> List<Phras
 fn places_around(lexicon: Lexicon, passage: Passage, at: Int) -> List<Place> {
   require 0 <= at < passage.words.size
   claim every place in result {
-    place.first <= at <= place.last and passage.is_stretch(place.span, place.first, place.last)
+    place.first <= at <= place.last
+      and place.first < place.last
+      and passage.is_stretch(place.span, place.first, place.last)
   }
 
   claim every place: Place {
@@ -106,7 +109,9 @@ fn places_around(lexicon: Lexicon, passage: Passage, at: Int) -> List<Place> {
   var places = List<Place>()
   for first in max(at + 1 - lexicon.longest_phrase, 0)..at + 1 {
     invariant every place in places {
-      place.first <= at <= place.last and passage.is_stretch(place.span, place.first, place.last)
+      place.first <= at <= place.last
+        and place.first < place.last
+        and passage.is_stretch(place.span, place.first, place.last)
     }
 
     invariant every place: Place {
@@ -126,7 +131,9 @@ fn places_around(lexicon: Lexicon, passage: Passage, at: Int) -> List<Place> {
 
     for i, size in sizes {
       invariant every place in places {
-        place.first <= at <= place.last and passage.is_stretch(place.span, place.first, place.last)
+        place.first <= at <= place.last
+          and place.first < place.last
+          and passage.is_stretch(place.span, place.first, place.last)
       }
 
       invariant every place: Place {
