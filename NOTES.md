@@ -17,7 +17,7 @@
 - Capitals, curly apostrophes, kinds of hyphen and space, soft hyphens inside a word and the encoding of an accent don't make a different word. A missing accent does, so "dwr" isn't read as "dŵr".
 - Letters are read from the left, longest first, wherever they are. So the ng of "Bangor" counts as one letter, which matters only to an ending that would remove "gor".
 - A word is a run of letters and digits. A hyphenated word is one word, and its parts aren't looked up.
-- An apostrophe is part of a word if the dictionary has only that spelling ("f'", "'ma"), or if only that spelling has a reading ("gynta'", from "cynta'"). Otherwise one between two words goes with the second ("mae" and "'r"), and any other is a quotation mark.
+- An apostrophe is part of a word if the dictionary has only that spelling ("f'", "'ma"), or if only that spelling has a reading ("gynta'", from "cynta'"). Otherwise one between two words goes with the second ("mae" and "'r"), unless the tables know that word only without it ("enw" in "d'enw"), and any other is a quotation mark. That choice never hides a reading, since the other spellings are shown too.
 - A tap on "mae'r" is answered as two words, and a tap on punctuation as none.
 - The word before counts across spaces, one line break and quotation marks. It doesn't across other punctuation, a blank line or the start of a page. Any kind of line ending counts, and Unicode's paragraph separator is a blank line.
 - A trigger is matched as it's written, so tutors list "ddau" as well as "dau".

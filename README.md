@@ -16,7 +16,7 @@ That prints two lines, of which the first is wrapped here:
     {"type":"word","id":1,"written":"gath","previous":"ei","readings":[
       {"form":"cath","kinds":["noun","feminine","plural-od"],"meaning":"cat","fit":"expected",
        "steps":[{"change":"mutation","name":"soft","remove":"c","add":"g","gives":"gath"}]}],
-     "phrases":[]}
+     "other_spellings":[],"phrases":[]}
     {"type":"done","id":1,"words":1}
 
 ## The tutors' tables
@@ -45,6 +45,7 @@ A request gets a `word` reply for each of its words, in order, and then `done` w
 - `written`, the word just as it was sent, and for a page `start`, its offset in bytes of UTF-8.
 - `previous`, the word that ranked its readings, if there was one.
 - `readings`, best first, which is empty for an unknown word.
+- `other_spellings`, each with its own `written` and `readings`. An apostrophe beside a word may be part of it or a quotation mark, so `written` is the likeliest spelling, and these are the others that have readings. Show them too: the `i` of "wedi 'i" comes with `'i`.
 - `phrases`, each with its own `written` and `readings`, and how many of its words come before and after this one (`words_before` and `words_after`).
 
 A reading has its entry's `form`, `kinds` and `meaning`, its `steps`, and its `fit`. From best to worst, that's:

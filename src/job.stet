@@ -1,11 +1,10 @@
 // The work for one request, which is done a batch of words at a time.
-import ./lexicon { Lexicon, Reading }
+import ./lexicon { Lexicon }
 import ./passage { Passage, Span, bare_words, covers_letters, first_char, is_part_of_word }
 import ./phrases { are_phrases, phrases_around }
 import ./protocol { Batch, Done, Page, Reply, Tap, Word }
 import ./ranking { are_readings, suggestions }
-import ./spelling { plain }
-import ./words { previous_word, span_of }
+import ./words { are_other_spellings, other_spellings, previous_word, span_of }
 
 // A tap may have to wait for one batch of a page, so a batch ends when it reaches either of these.
 const batch_words = 32
@@ -80,19 +79,7 @@ spec fn is_answer(
       previous_word(lexicon, passage, at),
     )
     and are_phrases(word.phrases, lexicon, passage, at)
-    and hides_no_spelling(word, lexicon, passage, at)
-}
-
-// Whichever apostrophes the writer meant as part of the word, it's shown if it has a reading.
-spec fn hides_no_spelling(word: Word, lexicon: Lexicon, passage: Passage, at: Int) -> Bool {
-  every span: Span {
-    every reading: Reading {
-      if passage.is_stretch(span, at, at)
-          and lexicon.allows(reading, plain(passage.text_at(span))) {
-        word.written == passage.text_at(span)
-      }
-    }
-  }
+    and are_other_spellings(word.other_spellings, lexicon, passage, at, span)
 }
 
 pub fn Job.for_page(page: Page) -> Job {
@@ -181,6 +168,7 @@ fn Job.answer(self, lexicon: Lexicon, at: Int) -> Word {
     written,
     previous,
     readings: suggestions(lexicon, written, previous),
+    other_spellings: other_spellings(lexicon, @passage, at, span),
     phrases: phrases_around(lexicon, @passage, at),
   }
 }

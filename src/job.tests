@@ -43,7 +43,9 @@ table Respelling | from: Str | to: Str {
 fn findings(text: Str) -> List<Text> {
   lexicon = drawn.lexicon()
   answers(lexicon, Job.for_page(Page { id: 1, text })).map(word => {
-    found = word.readings + word.phrases.flat_map(phrase => phrase.readings)
+    found = word.readings
+      + word.other_spellings.flat_map(other => other.readings)
+      + word.phrases.flat_map(phrase => phrase.readings)
     found.map(each => "{each.form} {each.fit}").sorted().join("; ")
   })
 }

@@ -49,7 +49,7 @@ test "a tapped word is answered with its entry and an explanation" {
       `{"type":"word","id":7,"written":"gath","previous":"ei","readings":[{"form":"cath",`
         + `"kinds":["noun","feminine","plural-od"],"meaning":"cat","fit":"expected","steps":[`
         + `{"change":"mutation","name":"soft","remove":"c","add":"g","gives":"gath"}]}],`
-        + `"phrases":[]}`,
+        + `"other_spellings":[],"phrases":[]}`,
       `{"type":"done","id":7,"words":1}`,
     ]
   })

@@ -60,19 +60,19 @@ pub spec fn is_around(word: Span, bare: Span) -> Bool {
   0 <= bare.start - word.start <= 3 and 0 <= word.end - bare.end <= 3
 }
 
-// Returns the other spans that take each of their edges from `narrow` or from `wide`.
-pub fn widenings(narrow: Span, wide: Span) -> List<Span> {
+// Returns the spans besides `one` that take each of their edges from `one` or from `other`.
+pub fn other_edges(one: Span, other: Span) -> List<Span> {
   claim every span: Span {
     result.has(span)
-      == (span != narrow
-        and (span.start == narrow.start or span.start == wide.start)
-        and (span.end == narrow.end or span.end == wide.end))
+      == (span != one
+        and (span.start == one.start or span.start == other.start)
+        and (span.end == one.end or span.end == other.end))
   }
 
   var spans = List<Span>()
-  if wide.end != narrow.end { spans.push(Span { ..narrow, end: wide.end }) }
-  if wide.start != narrow.start { spans.push(Span { ..narrow, start: wide.start }) }
-  if spans.size == 2 { spans.push(wide) }
+  if other.end != one.end { spans.push(Span { ..one, end: other.end }) }
+  if other.start != one.start { spans.push(Span { ..one, start: other.start }) }
+  if spans.size == 2 { spans.push(other) }
   spans
 }
 
@@ -197,7 +197,7 @@ pub fn Passage.stretches(self, first: Int, last: Int) -> List<Span> {
   }
 
   narrow = Span { start: @words[first].start, end: @words[last].end }
-  [narrow] + widenings(narrow, with_apostrophes(@text, narrow))
+  [narrow] + other_edges(narrow, with_apostrophes(@text, narrow))
 }
 
 pub fn Passage.gap_before(self, at: Int) -> Str { @text[@words[at - 1].end..@words[at].start] }

@@ -21,8 +21,12 @@ pub data Word {
   written: Text,
   previous: Text?,
   readings: List<Suggestion>,
+  other_spellings: List<OtherSpelling>,
   phrases: List<Phrase>,
 }
+
+// The same word with or without an apostrophe that's beside it, if that has readings too.
+pub data OtherSpelling { written: Text, readings: List<Suggestion> }
 
 // A listed phrase that a word is part of. The counts say where in the phrase that word is.
 pub data Phrase { written: Text, words_before: Int, words_after: Int, readings: List<Suggestion> }

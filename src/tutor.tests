@@ -206,6 +206,11 @@ test "each word of a page has the readings, fits and phrases that a tutor would 
 
   starts = words.map(word => word.start else panic("a page's word has a start"))
   ends = List.filled_by(words.size, at => starts[at] + words[at].written.size)
+  bare = List.filled_by(words.size, at => {
+    written = words[at].written
+    (starts[at] + Int(written.starts_with("'")), ends[at] - Int(written.ends_with("'")))
+  })
+
   for at, word in words {
     expect text[starts[at]..ends[at]] == word.written
     runs_on = at > 0 and text[ends[at - 1]..starts[at]].trim_chars(ascii_set(" '")).is_empty()
@@ -215,7 +220,23 @@ test "each word of a page has the readings, fits and phrases that a tutor would 
       rows.expect_shown(phrase.readings, phrase.written, words[at - phrase.words_before].previous)
     }
 
-    // Whichever way the apostrophes were split, a word's own entry is found.
+    // Whichever apostrophes were meant, that spelling is shown once, with its readings.
+    var spellings = List<Text>()
+    for start in widened(text, bare[at].0, -1) {
+      for end in widened(text, bare[at].1, 1) {
+        written = text[start..end]
+        if written != word.written and not rows.readings(written).is_empty() {
+          spellings.push(written)
+        }
+      }
+    }
+
+    expect word.other_spellings.map(other => other.written).sorted() == spellings.sorted()
+    for other in word.other_spellings {
+      rows.expect_shown(other.readings, other.written, word.previous)
+    }
+
+    // A word that stands apart is taken in a spelling that has a reading, if it has one.
     for start in widened(text, starts[at], -1) {
       for end in widened(text, ends[at], 1) {
         is_free = (at == 0 or ends[at - 1] < starts[at] - 1) and not word.written.contains("'")
@@ -228,8 +249,8 @@ test "each word of a page has the readings, fits and phrases that a tutor would 
 
   for first in 0..words.size {
     for last in first + 1..min(first + 3, words.size) {
-      for start in widened(text, starts[first], -1) {
-        for end in widened(text, ends[last], 1) {
+      for start in widened(text, bare[first].0, -1) {
+        for end in widened(text, bare[last].1, 1) {
           written = text[start..end]
           if not rows.readings(written).any(reading => rows.keeps_words(reading)) { continue }
           for at in first..=last {

@@ -1,14 +1,17 @@
 // Decides which of the apostrophes beside a word are part of it. That takes searches of the tables,
 // so it's done for one word at a time, as that word is answered.
-import ./lexicon { Lexicon }
-import ./passage { Passage, Span, is_around, widenings }
+import ./lexicon { Lexicon, Reading }
+import ./passage { Passage, Span, is_around, other_edges }
+import ./protocol { OtherSpelling }
+import ./ranking { are_readings, suggestions }
+import ./spelling { plain }
 
 // Returns where the word at `at` is. An apostrophe beside it is part of it if the tables know that
 // spelling better, as with the f' of "f'enw". Otherwise one between two words goes with the second,
-// as in "mae'r", and any other is a quotation mark.
+// as in "mae'r", unless the tables know that word only without it. Any other is a quotation mark.
 pub fn span_of(lexicon: Lexicon, passage: Passage, at: Int) -> Span {
   require 0 <= at < passage.words.size
-  claim is_around(result, passage.words[at])
+  claim passage.is_stretch(result, at, at) and is_around(result, passage.words[at])
 
   span = best_span(lexicon, passage, at)
   is_taken = passage.shares_apostrophe(at) and span.start < best_span(lexicon, passage, at - 1).end
@@ -26,13 +29,17 @@ pub proof fn words_do_not_overlap(lexicon: Lexicon, passage: Passage, at: Int) {
 // Returns where the word would be if the one before left it every apostrophe.
 fn best_span(lexicon: Lexicon, passage: Passage, at: Int) -> Span {
   require 0 <= at < passage.words.size
-  claim passage.widest(at).start <= result.start <= passage.words[at].start
-  claim passage.words[at].end <= result.end <= passage.widest(at).end
+  claim passage.is_stretch(result, at, at)
 
   (bare, wide) = (passage.words[at], passage.widest(at))
-  var best = if passage.shares_apostrophe(at) { Span { ..bare, start: wide.start } } else { bare }
-  for span in widenings(best, wide) {
-    invariant wide.start <= best.start <= bare.start and bare.end <= best.end <= wide.end
+  var best = bare, other = copy wide
+  if passage.shares_apostrophe(at) {
+    best.start = wide.start
+    if not is_known(lexicon, passage.text_at(best)) { other.start = bare.start }
+  }
+
+  for span in other_edges(best, other) {
+    invariant passage.is_stretch(best, at, at)
 
     known = lexicon.familiarity(passage.text_at(span))
     if known is not :unknown and Int(known) > Int(lexicon.familiarity(passage.text_at(best))) {
@@ -41,6 +48,90 @@ fn best_span(lexicon: Lexicon, passage: Passage, at: Int) -> Span {
   }
 
   best
+}
+
+// A trigger counts even if it has no entry, since it ranks the next word's readings.
+fn is_known(lexicon: Lexicon, word: Str) -> Bool {
+  lexicon.familiarity(word) is not :unknown or not lexicon.triggers_of(word).is_empty()
+}
+
+// Whichever apostrophes the writer meant as part of the word at `at`, that spelling is at `chosen`,
+// or is in `list` with all of its readings, or has none. Nothing else is in `list`.
+pub spec fn are_other_spellings(
+  list: [OtherSpelling],
+  lexicon: Lexicon,
+  passage: Passage,
+  at: Int,
+  chosen: Span,
+) -> Bool {
+  opaque
+
+  has_only = every shown in list {
+    any span: Span {
+      passage.is_stretch(span, at, at)
+        and span != chosen
+        and shows(shown, lexicon, passage, at, span)
+    }
+  }
+
+  has_only and every span: Span {
+    if passage.is_stretch(span, at, at) and span != chosen and has_reading(lexicon, passage, span) {
+      any shown in list { shows(shown, lexicon, passage, at, span) }
+    }
+  }
+}
+
+spec fn has_reading(lexicon: Lexicon, passage: Passage, span: Span) -> Bool {
+  opaque
+
+  any reading: Reading { lexicon.allows(reading, plain(passage.text_at(span))) }
+}
+
+// `shown` has the text at `span` and all of its readings, of which there's at least one.
+spec fn shows(
+  shown: OtherSpelling,
+  lexicon: Lexicon,
+  passage: Passage,
+  at: Int,
+  span: Span,
+) -> Bool {
+  opaque
+
+  shown.written == passage.text_at(span)
+    and not shown.readings.is_empty()
+    and are_readings(shown.readings, lexicon, shown.written, previous_word(lexicon, passage, at))
+}
+
+// The choice of apostrophes is only a guess, so it mustn't hide a reading.
+pub fn other_spellings(
+  lexicon: Lexicon,
+  passage: Passage,
+  at: Int,
+  chosen: Span,
+) -> List<OtherSpelling> {
+  require 0 <= at < passage.words.size
+  claim are_other_spellings(result, lexicon, passage, at, chosen)
+
+  spans = passage.stretches(at, at)
+  var list = List<OtherSpelling>()
+  for i, span in spans {
+    invariant every shown in list {
+      any each in spans { each != chosen and shows(shown, lexicon, passage, at, each) }
+    }
+
+    invariant every each: Span {
+      if spans[..i].has(each) and each != chosen and has_reading(lexicon, passage, each) {
+        any shown in list { shows(shown, lexicon, passage, at, each) }
+      }
+    }
+
+    written = passage.text_at(span)
+    if span == chosen or lexicon.trace(written).is_empty() { continue }
+    readings = suggestions(lexicon, written, previous_word(lexicon, passage, at))
+    list.push(OtherSpelling { written, readings })
+  }
+
+  list
 }
 
 // Returns the word that runs on into the one at `at`, if any does.

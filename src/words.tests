@@ -6,7 +6,7 @@ fn lexicon_of(forms: [Str]) -> Lexicon {
 }
 
 fn split(text: Str) -> Text {
-  lexicon = lexicon_of(["f'", "'ma", "'i", "i", "ola'", "'na'", "'r", "r'"])
+  lexicon = lexicon_of(["f'", "'ma", "'i", "i", "ola'", "'na'", "'r", "r'", "enw"])
   passage = Passage(text)
   List
     .filled_by(passage.words.size, at => copy passage.text_at(span_of(lexicon, passage, at)))
@@ -23,6 +23,8 @@ test split {
   "di-waith - ci--cath- -da"   => "di-waith|ci|cath|da"
   "di-\u{ad}waith ci-\u{ad}"   => "di-\u{ad}waith|ci"
   "mae'r a\u{2019}i o\u{2bc}n" => "mae|'r|a|\u{2019}i|o|\u{2bc}n"
+  "d'enw ci'enw'"              => "d|enw|ci|enw"
+  "f'ola' i'w"                 => "f'|ola'|i|'w"
   "f'enw"                      => "f'|enw"
   "'gath' 'i mewn'"            => "gath|i|mewn"
   "fan 'ma, yr ola'."          => "fan|'ma|yr|ola'"
@@ -95,4 +97,8 @@ test "the word before counts across each kind of quotation mark" {
 test "the word before counts across a gap of up to 512 bytes" {
   expect before_last_word("ei{" ".repeat(512)}gath") == "ei"
   expect before_last_word("ei{" ".repeat(513)}gath") == "nothing"
+}
+
+test "a trigger that has no entry keeps its apostrophe" {
+  expect previous_word(lexicon_of(["i"]), Passage("a'i chath"), 2) == "'i"
 }

@@ -98,7 +98,7 @@ def check_page(app, id, text):
         assert word["id"] == id and word["start"] >= end
         end = word["start"] + len(word["written"].encode())
         assert source[word["start"]:end].decode() == word["written"]
-        for found in [word] + word["phrases"]:
+        for found in [word] + word["other_spellings"] + word["phrases"]:
             assert all(replay(reading) == found["written"] for reading in found["readings"])
         words += 1
         readings += len(word["readings"])
