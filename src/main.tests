@@ -91,6 +91,13 @@ test "an apostrophe beside a tapped word hides none of its readings" {
   })
 }
 
+test "an apostrophe may be curled either way" {
+  with_server(() => {
+    expect gist(send("app", page(1, "Mae‘r ‘gath’")))
+      == ["1 Mae=mae", "1 ‘r='r", "1 gath=cath", "1 done 3"]
+  })
+}
+
 test "a tapped word comes with the phrase that it's part of" {
   with_server(() => {
     request = `{"type":"tap","id":1,"word":"mhen","before":"fy","after":"blwydd i"}`
