@@ -33,6 +33,8 @@ table Respelling | from: Str | to: Str {
   capitals       | "g"       | "G"
   accent         | "â"       | "A\u{302}"
   apostrophe     | "'"       | "\u{2bc}"
+  opening_quote  | "'"       | "\u{2018}"
+  closing_quote  | "'"       | "\u{2019}"
   hyphen         | "-"       | "\u{2011}\u{ad}"
   soft_hyphen    | "i"       | "i\u{ad}"
   space          | " "       | "\u{a0}\t"
