@@ -14,7 +14,7 @@
 6. Every word of my page is answered once, in order, with the listed phrases that it's part of.
 
 ## Other rules
-- Capitals, curly apostrophes, kinds of hyphen and space, soft hyphens inside a word and the encoding of an accent don't make a different word. A missing accent does, so "dwr" isn't read as "dŵr".
+- Capitals, apostrophes curled either way, kinds of hyphen and space, soft hyphens inside a word and the encoding of an accent don't make a different word. A missing accent does, so "dwr" isn't read as "dŵr".
 - Letters are read from the left, longest first, wherever they are. So the ng of "Bangor" counts as one letter, which matters only to an ending that would remove "gor".
 - A word is a run of letters and digits. A hyphenated word is one word, and its parts aren't looked up.
 - An apostrophe is part of a word if the dictionary has only that spelling ("f'", "'ma"), or if only that spelling has a reading ("gynta'", from "cynta'"). Otherwise one between two words goes with the second ("mae" and "'r"), unless the tables know that word only without it ("enw" in "d'enw"), and any other is a quotation mark. That choice never hides a reading, since the other spellings are shown too.

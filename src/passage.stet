@@ -214,4 +214,4 @@ table line_breaks(c: Char) -> Int {
   else                                   => 0
 }
 
-fn is_quotation_mark(c: Char) -> Bool { is_apostrophe(c) or c is '"' | '‘' | '“' | '”' | '«' | '»' }
+fn is_quotation_mark(c: Char) -> Bool { is_apostrophe(c) or c is '"' | '“' | '”' | '«' | '»' }

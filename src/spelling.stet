@@ -8,7 +8,8 @@ pub const soft_hyphen: Char = '\u{ad}'
 // phrase that it might be part of, so reading through a longer one would hold up everyone's taps.
 pub const max_text_size = 512
 
-pub fn is_apostrophe(c: Char) -> Bool { c is '\'' | '\u{2019}' | '\u{2bc}' }
+// Word processors often curl an apostrophe the wrong way, as U+2018.
+pub fn is_apostrophe(c: Char) -> Bool { c is '\'' | '\u{2018}' | '\u{2019}' | '\u{2bc}' }
 
 pub fn is_hyphen(c: Char) -> Bool { c is '-' | '\u{2010}' | '\u{2011}' }
 
