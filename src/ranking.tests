@@ -40,3 +40,8 @@ test "the word before never hides a reading" {
   expect after.size == alone.size
   expect alone.all(one => after.any(other => Suggestion { ..other, fit: one.fit } == one))
 }
+
+test "an ending that's listed for two of an entry's kinds gives one reading" {
+  rows = "ending,kind,remove,add,becomes\nplural,feminine,,od,\nplural,plural-od,,od,\n"
+  expect ranked(samples.load_with("endings.csv", rows), none, "cathod") == "cath plain"
+}
