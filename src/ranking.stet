@@ -4,7 +4,7 @@ import ./lexicon { Lexicon, Mutation, Reading, Trigger, has_steps_for }
 import ./protocol { Fit, Suggestion }
 import ./spelling { plain }
 
-// `list` has every reading of `word` and no others, each with its explanation and its fit.
+// `list` has every reading of `word` once and no others, each with its explanation and its fit.
 pub spec fn are_readings(list: [Suggestion], lexicon: Lexicon, word: Str, previous: Str?) -> Bool {
   opaque
 
@@ -30,6 +30,7 @@ pub spec fn are_readings(list: [Suggestion], lexicon: Lexicon, word: Str, previo
   explains
     and has_all
     and has_only
+    and every shown in list { list.count(each => each == shown) == 1 }
     and every at in 1..list.size { may_precede(list[at - 1], list[at]) }
 }
 
