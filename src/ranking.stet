@@ -86,14 +86,22 @@ pub fn suggestions(lexicon: Lexicon, word: Str, previous: Str?) -> List<Suggesti
   readings = lexicon.trace(word)
   var list = List<Suggestion>()
   for at, reading in readings {
-    invariant list.size == at
-    invariant every i in 0..at {
-      shows(list[i], readings[i])
-        and list[i].fit == fit_of(lexicon, readings[i], previous)
-        and reproduces(list[i].form, list[i].steps, word)
+    invariant every shown in list {
+      list.count(each => each == shown) == 1
+        and reproduces(shown.form, shown.steps, word)
+        and any each in readings {
+          shows(shown, each) and shown.fit == fit_of(lexicon, each, previous)
+        }
     }
 
-    list.push(suggestion(lexicon, reading, word, fit(lexicon, reading, previous)))
+    invariant every i in 0..at {
+      any shown in list {
+        shows(shown, readings[i]) and shown.fit == fit_of(lexicon, readings[i], previous)
+      }
+    }
+
+    // Endings that differ only in their kinds look the same to a learner.
+    list.push_unique(suggestion(lexicon, reading, word, fit(lexicon, reading, previous)))
   }
 
   spec unsorted = list
