@@ -41,3 +41,15 @@ test "a row that could never match is refused" {
   expect problem("triggers.csv", "word,mutation,kind,except\ni'w,soft,,\n")
     == "triggers.csv, line 2: a trigger has to be one word"
 }
+
+test "exceptions with a comma between them are refused" {
+  expect problem("triggers.csv", "word,mutation,kind,except\ny,soft,feminine,\"ll, rh\"\n")
+    == "triggers.csv, line 2: write a list with spaces, and no commas or semicolons"
+}
+
+test "a rule with two kinds, which no entry could match, is refused" {
+  expect problem("endings.csv", "ending,kind,remove,add,becomes\nplural,noun feminine,,od,\n")
+    == "endings.csv, line 2: a row can have only one kind"
+  expect problem("triggers.csv", "word,mutation,kind,except\ny,soft,noun feminine,\n")
+    == "triggers.csv, line 2: a row can have only one kind"
+}
