@@ -53,3 +53,32 @@ test "a rule with two kinds, which no entry could match, is refused" {
   expect problem("triggers.csv", "word,mutation,kind,except\ny,soft,noun feminine,\n")
     == "triggers.csv, line 2: a row can have only one kind"
 }
+
+// Returns a file that has `cell` in one column.
+table file_with(column: Str, cell: Str) -> (Text, Text) {
+  "kinds"   | _ => ("dictionary.csv", "form,kinds,meaning\ncath,\"{cell}\",cat")
+  "kind"    | _ => ("endings.csv", "ending,kind,remove,add,becomes\nplural,\"{cell}\",,od,")
+  "becomes" | _ => ("endings.csv", "ending,kind,remove,add,becomes\nplural,,,od,\"{cell}\"")
+  "trigger" | _ => ("triggers.csv", "word,mutation,kind,except\ny,soft,\"{cell}\",")
+  "except"  | _ => ("triggers.csv", "word,mutation,kind,except\ny,soft,,\"{cell}\"")
+  _         | _ => ("mutations.csv", "mutation,from,to\nsoft,c,g\nnasal,b,m\naspirate,c,ch\nadded-h,a,ha\n\"{cell}\",t,d")
+}
+
+// Returns none if the cell is refused.
+fn lexicon_with(column: Str, cell: Str) -> Lexicon? {
+  (file, text) = file_with(column, cell)
+  samples.load_with(file, text) catch _ { return none }
+}
+
+test "no kind of space around a cell changes what it says" {
+  column = each("kinds", "kind", "becomes", "trigger", "except", "mutation")
+  (cell, space) = (each("", "ll"), each(" ", "\t", "\n", "\u{a0}"))
+  expect lexicon_with(column, space + cell + space) == lexicon_with(column, cell)
+}
+
+test "a list is read as its items, or else is refused" {
+  column = each("kinds", "becomes", "except")
+  tidy = lexicon_with(column, "ll rh") else panic("a tidy list is read")
+  found = lexicon_with(column, "ll{each(",", ", ", ";", " ; ", "\n", "\u{a0}")}rh")
+  expect found is none or found == tidy
+}
