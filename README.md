@@ -30,6 +30,8 @@ The folder has five CSV files in UTF-8, each with a header row. Other columns ar
 | endings.csv | `ending,kind,remove,add,becomes` | `plural,plural-od,,od,noun plural` adds od to entries of the kind `plural-od`, and the result counts as `noun plural` for triggers. A blank `kind` means any entry, and a blank `becomes` keeps its kinds. For an irregular form, remove the whole word. |
 | triggers.csv | `word,mutation,kind,except` | `y,soft,feminine,ll rh` means that y calls for the soft mutation in a feminine word, unless that begins with ll or rh. `kind` and `except` may be blank. |
 
+A list of kinds or letters has spaces between its items, and no commas or semicolons. The column `kind` takes just one.
+
 A reading is an entry with at most one ending, and then at most one mutation.
 
 ## The protocol

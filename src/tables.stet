@@ -18,8 +18,8 @@ data BadRow { problem: Text }
 data LetterRow is csv.Csv { letter: Text }
 data EntryRow is csv.Csv { form: Text, kinds: Text, meaning: Text }
 data MutationRow is csv.Csv { mutation: Text, from: Text, to: Text }
-data EndingRow is csv.Csv { ending: Text, kind: Text?, remove: Text, add: Text, becomes: Text? }
-data TriggerRow is csv.Csv { word: Text, mutation: Text, kind: Text?, except: Text }
+data EndingRow is csv.Csv { ending: Text, kind: Text, remove: Text, add: Text, becomes: Text }
+data TriggerRow is csv.Csv { word: Text, mutation: Text, kind: Text, except: Text }
 
 // A file's rows, each with the line that it's on.
 data Sheet<Row> { file: Text, rows: List<(Int, Row)> }
@@ -86,8 +86,8 @@ fn Sheet.map<Row, T: Owned + Equal>(self, convert: fn(Row) -> T fails BadRow) ->
   items
 }
 
-// These keep a row's cells as the tutors wrote them, except that letters get their plain spelling
-// and a list is split at its spaces.
+// These keep a row's cells as the tutors wrote them, except that letters get their plain spelling,
+// a list is split at its spaces, and a label loses those around it.
 
 fn letter_of(row: LetterRow) -> Text {
   claim if succeeds { result == plain(row.letter) }
@@ -100,56 +100,60 @@ fn entry_of(row: EntryRow) -> Entry {
     result.form == row.form and result.kinds == list_of(row.kinds) and result.meaning == row.meaning
   }
 
-  Entry { form: form_of(row.form), kinds: list_of(row.kinds), meaning: row.meaning }
+  Entry { form: form_of(row.form), kinds: checked_list(row.kinds), meaning: row.meaning }
 }
 
 fn mutation_of(row: MutationRow) -> Mutation {
   claim if succeeds {
-    result.name == row.mutation and result.from == plain(row.from) and result.to == plain(row.to)
+    result.name == unicode.trim(row.mutation)
+      and result.from == plain(row.from)
+      and result.to == plain(row.to)
   }
 
   from = required("letter to change", letters_of(row.from))
   to = letters_of(row.to)
   if from == to { fail BadRow { problem: "the letter doesn't change" } }
-  Mutation { name: required("mutation", row.mutation), from, to }
+  Mutation { name: required("mutation", unicode.trim(row.mutation)), from, to }
 }
 
 fn ending_of(row: EndingRow) -> Ending {
   claim if succeeds {
     result.name == row.ending
-      and result.kind == row.kind
+      and is_kind_in(result.kind, row.kind)
       and result.remove == plain(row.remove)
       and result.add == plain(row.add)
-      and if row.becomes is some(kinds) {
-        result.becomes == list_of(kinds)
-      } else {
+      and if list_of(row.becomes).is_empty() {
         result.becomes is none
+      } else {
+        result.becomes == list_of(row.becomes)
       }
   }
 
+  becomes = checked_list(row.becomes)
   Ending {
     name: required("ending's name", row.ending),
-    kind: row.kind,
+    kind: kind_of(row.kind),
     remove: letters_of(row.remove),
     add: letters_of(row.add),
-    becomes: row.becomes.map(kinds => list_of(kinds)),
+    becomes: if becomes.is_empty() { none } else { becomes },
   }
 }
 
 fn trigger_of(row: TriggerRow, mutations: [Mutation]) -> Trigger {
   claim if succeeds {
     result.word == row.word
-      and result.mutation == row.mutation
-      and result.kind == row.kind
+      and result.mutation == unicode.trim(row.mutation)
+      and is_kind_in(result.kind, row.kind)
       and result.except == list_of(plain(row.except))
   }
 
-  if not mutations.any(mutation => mutation.name == row.mutation) {
+  name = unicode.trim(row.mutation)
+  if not mutations.any(mutation => mutation.name == name) {
     fail BadRow { problem: "mutations.csv has no mutation with this name" }
   }
 
-  except = list_of(plain(row.except))
-  Trigger { word: word_of(row.word), mutation: row.mutation, kind: row.kind, except }
+  except = checked_list(plain(row.except))
+  Trigger { word: word_of(row.word), mutation: name, kind: kind_of(row.kind), except }
 }
 
 fn sheet_of<Row: csv.Csv + Owned>(file: Str, text: Str) -> Sheet<Row> {
@@ -195,6 +199,26 @@ fn letters_of(cell: Str) -> Text {
 fn required(column: Str, cell: Str) -> Text {
   if cell.is_empty() { fail BadRow { problem: "the {column} is blank" } }
   cell
+}
+
+// `kind` is all that the cell has, and is none just if that's blank.
+spec fn is_kind_in(kind: Text?, cell: Str) -> Bool {
+  list_of(cell).size <= 1 and kind == list_of(cell).first()
+}
+
+fn kind_of(cell: Str) -> Text? {
+  kinds = checked_list(cell)
+  if kinds.size > 1 { fail BadRow { problem: "a row can have only one kind" } }
+  kinds.first()
+}
+
+// A comma would become part of the item before it, which would then match nothing.
+fn checked_list(cell: Str) -> List<Text> {
+  if cell.has(',') or cell.has(';') {
+    fail BadRow { problem: "write a list with spaces, and no commas or semicolons" }
+  }
+
+  list_of(cell)
 }
 
 // Splits a cell whose items have spaces between them.
