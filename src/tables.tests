@@ -20,6 +20,17 @@ test "a mistake in the dictionary is reported with its line" {
     == "dictionary.csv, form: there's no column with this name (no field matches 'word'), on line 2"
 }
 
+test "a file needs its header, even if it has no other rows" {
+  for (file, bytes) in samples.files {
+    lines = bytes.utf8_lossy().lines().map(line => copy line)
+    for text in ["", "\n", lines[1]] {
+      expect problem(file, text) == "{file}, the first row has to name the columns: {lines[0]}"
+    }
+  }
+
+  expect problem("letters.csv", "notes, letter\n") == "none"
+}
+
 test "a mutation has to change a letter" {
   expect problem("mutations.csv", "mutation,from,to\nsoft,,g\n")
     == "mutations.csv, line 2: the letter to change is blank"
