@@ -157,18 +157,27 @@ fn trigger_of(row: TriggerRow, mutations: [Mutation]) -> Trigger {
 }
 
 fn sheet_of<Row: csv.Csv + Owned>(file: Str, text: Str) -> Sheet<Row> {
-  {
-    var reader = csv.named_reader(text, ','), rows = List<(Int, Row)>()
+  var rows = List<(Int, Row)>()
+  header = {
+    var reader = csv.named_reader(text, ',')
     while reader.next() {
       // Spreadsheets save an empty row as a line of commas.
       if reader.row.all(cell => cell.is_blank()) { continue }
       rows.push((reader.line, reader.decode<Row>(csv.RecordOptions { trim_cells: true })))
     }
 
-    Sheet { file, rows }
+    copy reader.names
   } catch e {
     fail BadTable { file, problem: "{e}" }
   }
+
+  // Decoding a row looks for its columns, but there may have been no row.
+  columns = csv.column_names<Row>()
+  if rows.is_empty() and not columns.all(column => header.any(name => name.trim() == column)) {
+    fail BadTable { file, problem: "the first row has to name the columns: {columns.join(",")}" }
+  }
+
+  Sheet { file, rows }
 }
 
 // No word or phrase of a passage could match a form such as "-od" or "Sut wyt ti?".
