@@ -4,6 +4,10 @@
 - **How do tutors hand over their tables?** The spec doesn't say. For now they are CSV files in one folder, and a change takes a restart. The sample in tables/ hasn't been checked by a tutor.
 - **Who may connect?** The spec has no accounts, and the server keeps nothing about a learner. So anyone who can reach the port may ask, and can learn what the dictionary says.
 - **Should a tap also go ahead of other learners' pages?** For now it goes ahead of its own connection's, and connections take turns, a few dozen words at a time. While pages keep the server fully busy, a new connection waits in line to be let in, which can take seconds.
+- **Should a rule be able to change how many words a form has?** A word or a phrase is only looked for with as many words as its form. So `cynta'` with the ending `af` isn't found in "cynta'af", and nor is a phrase once a rule has removed one of its words altogether. I know of no Welsh that needs this. The alternative is to try every nearby length too, which slows each page.
+- **How many learners should a small machine admit?** It admits about one for each MB of memory, but an app that queues all the pages it may holds about 10 MB. If many do, they're disconnected without a `busy`, while lighter apps carry on. The alternative is to allow for 10 MB each, and admit a tenth as many.
+- **Should a request that's nearly right close the connection?** For now `"before": null` is a `bad_request`, and so is text that an app has cut in the middle of an emoji, and the app's unfinished pages are dropped. The alternative is to refuse just that request.
+- **Should a kind that no entry has be refused?** For now it loads, since its entries may come later. So an ending or a trigger with a misspelled kind is silently never used.
 
 ## Rules that must always hold
 1. If I apply an explanation's steps to its dictionary form, I get exactly the word that was written.
@@ -19,12 +23,12 @@
 - A word is a run of letters and digits. A hyphenated word is one word, and its parts aren't looked up.
 - An apostrophe is part of a word if the dictionary has only that spelling ("f'", "'ma"), or if only that spelling has a reading ("gynta'", from "cynta'"). Otherwise one between two words goes with the second ("mae" and "'r"), unless the tables know that word only without it ("enw" in "d'enw"), and any other is a quotation mark. That choice never hides a reading, since the other spellings are shown too.
 - A tap on "mae'r" is answered as two words, and a tap on punctuation as none.
-- The word before counts across spaces, one line break and quotation marks. It doesn't across other punctuation, a blank line or the start of a page. Any kind of line ending counts, and Unicode's paragraph separator is a blank line.
+- The word before counts across spaces, one line break and quotation marks. It doesn't across other punctuation, a blank line or the start of a page. LF, CR, CR LF and Unicode's next line and line separator each end a line, and its paragraph separator is a blank line.
 - A trigger is matched as it's written, so tutors list "ddau" as well as "dau".
 - If a word has several triggers, a reading only has to agree with one.
-- Among readings that fit equally well, the one with the fewest steps comes first.
+- Among readings that fit equally well, the one with the fewest steps comes first. A change of capitals is a step.
 - A phrase may be mutated at its start and take an ending at its end. Its punctuation has to match, including an apostrophe at either end ("o'r gora'"), and it doesn't cross a blank line or a page. Phrases may overlap, and their words still get their own readings.
-- A phrase is only looked for with as many words as its form has. So it may be missed if a rule removes one of its words altogether, or adds an ending after its final apostrophe.
+- A word or a phrase of over 512 bytes matches only if it's written exactly as in the tables, and a gap of over 512 bytes counts as a blank line.
 - A form has to begin and end with a word, and mutations and endings may have only letters.
 - Pages are answered in the order that they came. An app that closes its sending side still gets them, and so does one whose server is shutting down, for up to about 3 seconds.
 - A blank line, or a request with an unknown field, is a `bad_request`.

@@ -35,7 +35,7 @@ A list of kinds or letters has spaces between its items, and no commas or semico
 A reading is an entry with at most one ending, and then at most one mutation.
 
 ## The protocol
-Each message is one line of JSON in UTF-8, ending in a newline. The app gives a request a whole number as its `id`, and needn't wait for the replies before it sends another.
+Each message is one line of JSON in UTF-8, ending in a newline. The app gives a request a whole number as its `id`, and needn't wait for the replies before it sends another. But an app that sends over 4 MiB ahead has to read as it goes, or each side waits for the other until the connection is closed.
 
 | Request | Asks about |
 |-|-|
@@ -61,25 +61,25 @@ A reading has its entry's `form`, `kinds` and `meaning`, its `steps`, and its `f
 
 To apply a step, swap `remove` for `add`: at the start of the word if its `change` is `mutation`, at the end for `ending`, and as the whole word for `spelling`, which covers differences such as capitals. `gives` is the result.
 
-An error is `{"type":"error","code":…,"message":…}`. With the code `busy` it also has the `id` of a page that was refused, because 1,024 pages or 4 MiB of them would be waiting or the server is short of memory. Send that page again later. The other codes close the connection, and its unfinished pages are dropped: `bad_request`, `too_long` (a line of over 256 KiB), `full` and `shutting_down`.
+An error is `{"type":"error","code":…,"message":…}`. With the code `busy` it also has the `id` of a page that was refused, because 1,024 pages or 4 MiB of them would be waiting, or the tables have left the server short of memory. Send that page again later. The other codes close the connection, and its unfinished pages are dropped: `bad_request`, `too_long` (a line of over 256 KiB), `full` and `shutting_down`.
 
 ## What's proved, and what's tested
 The proofs hold for any tables that load and any request. They say what an answer is if there is one, and not that it comes or how soon: a panic or a limit would close that connection.
 
 | About | Proved | Where the proof stops, and tests take over |
 |-|-|-|
-| The tables | The server has every row that was read from the files, with the tutors' own cells, and no others. | Reading CSV into rows, splitting a list of kinds, and which rows are refused. |
-| Explanations | Applying a reading's steps to its dictionary form gives exactly the written word or phrase. Apart from changes of spelling, those steps are rows of the tables. | Which spellings are the same word. Every proof about readings relies on one function for that. |
-| Readings | Each `word` reply has every reading that the tables allow, and no others, whatever the word before is. | That none is shown twice. |
+| The tables | The server has every row that was read from the files, with what the tutors wrote in its cells, and no others. | Reading CSV into rows, splitting a list of kinds, and which rows are refused. |
+| Explanations | Applying a reading's steps to its dictionary form gives exactly the written word or phrase. Apart from changes of spelling, those steps are rows of the tables. | Which spellings are the same word. Every proof about readings relies on one function for that, which leaves a text of over 512 bytes as it is. |
+| Readings | Each `word` reply has every reading that the tables allow, and no others, whatever the word before is. No list has the same one twice. If the word has readings with or without an apostrophe beside it, they're in the reply too. | Which apostrophes lie beside a word, and which spelling is the likeliest. |
 | Letters | A rule applies only to whole letters. So a rule for l never changes a word that begins with ll. | |
 | Fits | Each reading has the `fit` that the triggers of the word before give it. They're sorted by that, and then by their number of steps. A mutation is only called missing if the tables have one that would be `expected`. | Which gaps the word before counts across, other than a single space. |
-| Words | A text's words are in order, and each letter or digit is in just one. A tap is about the words that it touches. | Which characters are letters, and which word a hyphen or an apostrophe goes with. That a tap with the text on either side gets the same answer as that word of a page. |
+| Words | A text's words are in order and don't overlap, and each letter or digit is in just one. A tap is about the words that it touches, not counting their apostrophes. | Which characters are letters, and which word a hyphen or an apostrophe goes with. That a tap with the text on either side gets the same answer as that word of a page. |
 | Phrases | A phrase that's shown is a stretch of the text around its word, with all and only its readings. A listed phrase is shown if the stretch has as many words as its form, and begins with the form's first word after the reading's mutation. | That a phrase which is there meets those two conditions. Where a paragraph ends, which apostrophes lie beside a phrase, and the order of phrases. |
 | Pages | A page that's read joins the line or is refused as `busy`, and the line stays within its limits. The oldest page goes first. Each batch answers its next words, once each and in order, and the last ends with `done`. Each batch is sent as one line of JSON for each reply. | That a page isn't refused while there's room, reading a request's JSON, writing a refusal, the names in the replies' JSON, and finishing the pages of an app that has closed its sending side. |
-| Taps | While the app may still send, a batch of a page is only made once every tap that has been read has been sent its `done`, and a fresh look has found no whole request in the connection's buffer. | That the look brings in what has reached the socket, and how much of a page the system has already queued ahead of a tap. |
+| Taps | While the app may still send, a batch of a page is only made once every tap that has been read has been sent its `done`, and a fresh look has found no whole request in the connection's buffer. The search for readings only runs as part of a batch. | How long a batch takes, that the look brings in what has reached the socket, and how much of a page the system has already queued ahead of a tap. |
 
 Each step has its own proof. The few lines that pass the files to the tables, and a request to its job, are only tested.
 
-src/tutor.tests draws tables and pages, and checks whole replies against a slow model of a tutor, from the CSV files to the JSON. src/job.tests draws text, and checks that tapping a word or respelling the page changes no answer. src/main.tests runs the server on a simulated network.
+src/tutor.tests draws tables and pages, and checks whole replies against a slow model of a tutor, from the CSV files to the JSON. src/job.tests draws text, and checks that tapping a word changes no answer, and that respelling the page changes no reading or fit. src/main.tests runs the server on a simulated network.
 
-test/load.py runs the built server with 108,000 words, 5,000 phrases and 1,000 endings. With those tables, the largest page of prose (45,000 words) took about 0.3 s. A page is split into words in one go, which holds up a tap for about 4 ms, or 45 ms if it's the largest page and has an apostrophe after every letter. A connected app's tap typically took 0.05 ms on an idle server, and 13 ms while 100 other apps streamed the largest pages.
+test/load.py runs the built server with 108,000 words, 5,000 phrases and 1,000 endings. With those tables, the largest page of prose (45,000 words) took about 0.3 s. A page is split into words in one go, which holds up a tap for about 4 ms. The pages that load.py builds to be slow held one up for less than 0.1 s. A connected app's tap typically took 0.06 ms on an idle server, and 6 ms while 100 other apps streamed the largest pages.
