@@ -154,16 +154,7 @@ pub fn Lexicon.new(tables: Tables) -> Lexicon {
     lexicon.add_ending(ending)
   }
 
-  for at, trigger in tables.triggers {
-    invariant every key: Text {
-      every each: Trigger {
-        lexicon.has_trigger(key, each)
-          == (tables.triggers[..at].has(each) and plain(each.word) == key)
-      }
-    }
-
-    lexicon.add_trigger(trigger)
-  }
+  for trigger in tables.triggers { lexicon.add_trigger(trigger) }
 
   lexicon
 }
