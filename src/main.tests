@@ -34,12 +34,28 @@ fn tap(id: Int, word: Str, before: Str = "") -> Text {
 
 fn page(id: Int, text: Str) -> Text { json.encode(Request.page(Page { id, text })) + "\n" }
 
+fn long_page(id: Int) -> Text { page(id, "ci ".repeat(5000)) }
+
+// The gist of a long page's whole answer.
+fn long_answer(id: Int) -> List<Text> { List.filled(5000, "{id} ci=ci") + ["{id} done 5000"] }
+
 // Shortens each reply to its id and its gist, as in "1 gath=cath", "1 done 3" or "1 busy".
 fn gist(replies: Str) -> List<Text> {
   replies.lines().map(line => match (json.decode<Reply>(line) catch e { panic("{e}") }) {
     :word(word) => "{word.id} {word.written}={word.readings.map(reading => reading.form).join("|")}"
     :done(done) => "{done.id} done {done.words}"
     :error(refusal) => if refusal.id is some(id) { "{id} {refusal.code}" } else { "{refusal.code}" }
+  })
+}
+
+// Lists the readings in the replies, each with the word before, as in "ei: cath soft expected".
+fn fits(replies: Str) -> List<Text> {
+  replies.lines().flat_map(line => {
+    :word(word) = (json.decode<Reply>(line) catch e { panic("{e}") }) else return []
+    word.readings.map(reading => {
+      steps = reading.steps.map(step => step.name).join(" ")
+      "{word.previous else "none"}: {reading.form} {steps} {reading.fit}"
+    })
   })
 }
 
@@ -195,6 +211,16 @@ test "a page that there's no room for is refused, and a tap is still answered" {
     replies = gist(rest.cut('\n').1 else "")
     expect replies.filter(reply => reply[0] > '2') == ["3 busy", "4 ci=ci", "4 done 1"]
     expect replies.count(reply => reply == "2 done 0") == 1024
+  })
+}
+
+test "a tap with null on either side is answered, and so is the page before it" {
+  with_server(() => {
+    request = `{"type":"tap","id":2,"word":"gath","before":null,"after":null}`
+    replies = send("app", long_page(1) + request + "\n")
+    expect gist(replies).filter(reply => reply[0] != '1') == ["2 gath=cath", "2 done 1"]
+    expect fits(replies).has("none: cath soft unexplained")
+    expect gist(replies).filter(reply => reply[0] == '1') == long_answer(1)
   })
 }
 
