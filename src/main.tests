@@ -224,6 +224,34 @@ test "a tap with null on either side is answered, and so is the page before it" 
   })
 }
 
+// Returns each field's name, and its value as JSON.
+fn fields_of(request: Request) -> List<(Text, Text)> {
+  doc = json.parse(json.encode(request)) catch e { panic("{e}") }
+  fields = doc.root().entries() catch e { panic("{e}") }
+  fields.map(field => (copy field.name, field.value.json()))
+}
+
+fn line_of(fields: [(Text, Text)]) -> Text {
+  "\{" + fields.map(((name, value)) => "\"{name}\":{value}").join(",") + "}\n"
+}
+
+// The replies, without the wording of any error.
+fn outcome(replies: Str) -> List<Text> {
+  replies.lines().map(line => copy line.cut_text(`,"message":`).0)
+}
+
+test "null in any field of any request is the same as leaving it out" (
+  request: Request,
+  chosen: [u8; 2],
+) {
+  var nulled = fields_of(request)
+  for number in chosen { nulled[number % nulled.size].1 = "null" }
+  without = nulled.filter(((_, value)) => value != "null")
+  with_server(() => {
+    expect outcome(send("one", line_of(nulled))) == outcome(send("other", line_of(without)))
+  })
+}
+
 test "a line over the limit closes the connection" {
   with_server(() => {
     room = max_line_size + "\n".size - page(1, "").size
