@@ -40,7 +40,7 @@ Each message is one line of JSON in UTF-8, ending in a newline. The app gives a 
 | Request | Asks about |
 |-|-|
 | `{"type":"page","id":1,"text":"Mae'r gath yn cysgu."}` | Every word of the text. |
-| `{"type":"tap","id":2,"word":"mhen","before":"fy","after":"blwydd"}` | One word. `before` and `after` are optional, and have the text on either side, for ranking and phrases. |
+| `{"type":"tap","id":2,"word":"mhen","before":"fy","after":"blwydd"}` | One word. `before` and `after` have the text on either side, for ranking and phrases. Either may be left out or null, which is the same. |
 
 A request gets a `word` reply for each of its words, in order, and then `done` with their number. A tap's replies may come in the middle of a page's. A `word` has:
 

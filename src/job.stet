@@ -93,17 +93,19 @@ pub fn Job.for_page(page: Page) -> Job {
 // between the text on either side, from which a space may part them.
 pub spec fn Job.begins_tap(self, tap: Tap) -> Bool {
   text = @passage.text.bytes
+  before = tap.before else ""
+  after = tap.after else ""
   @id == tap.id
     and not @is_page
     and @next == @first
     and not @is_done
     and covers_letters(@passage.words, @passage.text, text.size)
-    and any start in tap.before.size..tap.before.size + 2 {
+    and any start in before.size..before.size + 2 {
       end = start + tap.word.size
       end <= text.size
-        and (text[..start] == tap.before or text[..start] == tap.before + " ")
+        and (text[..start] == before or text[..start] == before + " ")
         and text[start..end] == tap.word
-        and (text[end..] == tap.after or text[end..] == " " + tap.after)
+        and (text[end..] == after or text[end..] == " " + after)
         and every at, word in @passage.words {
           (@first <= at < @end) == (start < word.end and word.start < end)
         }
@@ -113,8 +115,8 @@ pub spec fn Job.begins_tap(self, tap: Tap) -> Bool {
 pub fn Job.for_tap(tap: Tap) -> Job {
   claim result.begins_tap(tap)
 
-  through_word = joined(tap.before, tap.word)
-  passage = Passage(joined(through_word, tap.after))
+  through_word = joined(tap.before else "", tap.word)
+  passage = Passage(joined(through_word, tap.after else ""))
   tapped = Span { start: through_word.size - tap.word.size, end: through_word.size }
   (first, end) = passage.words_touching(tapped)
   Job { id: tap.id, is_page: false, first, next: first, end, passage }

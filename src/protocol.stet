@@ -8,8 +8,8 @@ pub type Request = tap(Tap) | page(Page)
 pub Request is Json { tag = :member("type") }
 
 // The app chooses a request's `id`, and each reply to that request repeats it.
-// `before` and `after` are the text on either side of the word.
-pub data Tap { id: Int, word: Text, before: Text = "", after: Text = "" }
+// `before` and `after` are the text on either side of the word, and may be null or left out.
+pub data Tap { id: Int, word: Text, before: Text? = none, after: Text? = none }
 pub data Page { id: Int, text: Text }
 
 pub type Reply = word(Word) | done(Done) | error(Refusal)
