@@ -252,6 +252,24 @@ test "null in any field of any request is the same as leaving it out" (
   })
 }
 
+test "half of an emoji beside a tapped word counts as punctuation" {
+  with_server(() => {
+    request = `{"type":"tap","id":3,"word":"gath","before":"\ude00 ei","after":"fach \ud83d"}`
+    expect fits(send("app", request + "\n")) == ["ei: cath soft expected"]
+    expect fits(send("app", `{"type":"tap","id":3,"word":"gath","before":"ei \ud83d"}` + "\n"))
+      == ["none: cath soft unexplained"]
+  })
+}
+
+test "half of an emoji takes three bytes of a page, and a whole one takes four" {
+  with_server(() => {
+    (text, offset) = each((`\ude00 ci`, 4), (`\ud83d\ude00 ci`, 5))
+    replies = send("app", `{"type":"page","id":4,"text":"` + text + "\"}\n")
+    expect gist(replies) == ["4 ci=ci", "4 done 1"]
+    expect replies.contains("\"start\":{offset},")
+  })
+}
+
 test "a line over the limit closes the connection" {
   with_server(() => {
     room = max_line_size + "\n".size - page(1, "").size
