@@ -1,4 +1,5 @@
 // These tests run the real main on a simulated network and clock, with the sample tables.
+import arrays
 import json
 import tasks
 import server/scenarios {
@@ -267,6 +268,66 @@ test "half of an emoji takes three bytes of a page, and a whole one takes four" 
     replies = send("app", `{"type":"page","id":4,"text":"` + text + "\"}\n")
     expect gist(replies) == ["4 ci=ci", "4 done 1"]
     expect replies.contains("\"start\":{offset},")
+  })
+}
+
+// Pieces of a JSON string. A high half and then a low one make an emoji. `backslash` and
+// `no_escape` together only look like a half, and `comment` only looks like what some readers would
+// drop.
+table Piece | written: Str | meant: Str {
+  high      | `\ud83d`     | "\u{fffd}"
+  low       | `\uDE00`     | "\u{fffd}"
+  accent    | `\u00e2`     | "â"
+  backslash | `\\`         | `\`
+  quote     | `\"`         | `"`
+  no_escape | "ud83d"      | "ud83d"
+  comment   | "/*NaN,]*/"  | "/*NaN,]*/"
+  trigger   | " ei "       | " ei "
+  word      | "gath"       | "gath"
+}
+
+type Pieces = List<Piece> where it.size <= 8
+
+fn written(pieces: Pieces) -> Text {
+  "\"" + pieces.map(piece => copy piece.written).join("") + "\""
+}
+
+fn meant(pieces: [Piece]) -> Text {
+  match pieces {
+    [] => ""
+    [:high, :low, ..] => "😀" + meant(pieces[2..])
+    [first, ..] => first.meant + meant(pieces[1..])
+  }
+}
+
+// A page and a tap, which between them have each text that a request can have.
+fn requests_with(texts: [Text; 4]) -> List<Text> {
+  [text, word, before, after] = texts
+  [
+    line_of([("type", `"page"`), ("id", "1"), ("text", text)]),
+    line_of([("type", `"tap"`), ("id", "2"), ("word", word), ("before", before), ("after", after)]),
+  ]
+}
+
+test "in any text of a request, half of a surrogate pair is read as U+FFFD" (texts: [Pieces; 4]) {
+  cut = requests_with(arrays.map(texts, written))
+  whole = requests_with(arrays.map(texts, pieces => json.quote(meant(pieces))))
+  with_server(() => {
+    for at, request in cut {
+      replies = send("app", request)
+      expect replies.contains(`"type":"done"`)
+      expect replies == send("app", whole[at])
+    }
+  })
+}
+
+// The parser's lenient mode would take each of these.
+test "half of a surrogate pair doesn't excuse a line that isn't JSON" {
+  with_server(() => {
+    ending = each(",}", "/**/}", "}//", `,"before":NaN}`)
+    reply = write_bytes("app", `{"type":"tap","id":1,"word":"\ud83d"` + ending + "\n", 1s)
+    expect gist(reply.bytes().utf8_lossy()) == ["bad_request"]
+    expect reply.is_closed()
   })
 }
 
