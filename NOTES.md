@@ -6,7 +6,7 @@
 - **Should a tap also go ahead of other learners' pages?** For now it goes ahead of its own connection's, and connections take turns, a few dozen words at a time. While pages keep the server fully busy, a new connection waits in line to be let in, which can take seconds.
 - **Should a rule be able to change how many words a form has?** A word or a phrase is only looked for with as many words as its form. So `cynta'` with the ending `af` isn't found in "cynta'af", and nor is a phrase once a rule has removed one of its words altogether. I know of no Welsh that needs this. The alternative is to try every nearby length too, which slows each page.
 - **How many learners should a small machine admit?** It allows 1 MB of memory for each, but an app that queues all the pages it may holds about 10 MB. If many do, they're disconnected without a `busy`, while lighter apps carry on. The alternative is to allow for 10 MB each, and admit a tenth as many.
-- **Should a request that's nearly right close the connection?** For now text that an app has cut in the middle of an emoji is a `bad_request`, and the app's unfinished pages are dropped. The alternative is to refuse just that request.
+- **Should a request that's nearly right close the connection?** For now a misspelled field is a `bad_request`, and the app's unfinished pages are dropped. The alternative is to refuse just that request.
 - **Should a kind that no entry has be refused?** For now it loads, since its entries may come later. So an ending or a trigger with a misspelled kind is silently never used.
 
 ## Rules that must always hold

@@ -42,6 +42,8 @@ Each message is one line of JSON in UTF-8, ending in a newline. The app gives a 
 | `{"type":"page","id":1,"text":"Mae'r gath yn cysgu."}` | Every word of the text. |
 | `{"type":"tap","id":2,"word":"mhen","before":"fy","after":"blwydd"}` | One word. `before` and `after` have the text on either side, for ranking and phrases. Either may be left out or null, which is the same. |
 
+In any text of a request, an escape for half of a surrogate pair, such as a lone `\ud83d`, is read as U+FFFD. That isn't a letter, counts as punctuation, and takes three bytes in a page's offsets. So an app may cut its text in the middle of an emoji.
+
 A request gets a `word` reply for each of its words, in order, and then `done` with their number. A tap's replies may come in the middle of a page's. A `word` has:
 
 - `written`, the word just as it was sent, and for a page `start`, its offset in bytes of UTF-8.

@@ -12,6 +12,18 @@ pub Request is Json { tag = :member("type") }
 pub data Tap { id: Int, word: Text, before: Text? = none, after: Text? = none }
 pub data Page { id: Int, text: Text }
 
+// Takes all that's JSON, however it repeats or nests, and looks no deeper than a request's fields.
+const any_json = json.Options { allow_duplicates: true, max_depth: 1, keep_deeper_raw: true }
+
+// Half of a surrogate pair, as in a text that was cut inside an emoji, is read as U+FFFD.
+pub fn decode_request(line: [u8]) -> Request {
+  if not json.has_lone_surrogate(line) { return json.decode_strict<Request>(line) }
+
+  // make_strict would also mend a line that isn't JSON, such as one with a comment.
+  _ = json.parse_with(line, any_json)
+  json.decode_strict<Request>(json.make_strict(line, :null))
+}
+
 pub type Reply = word(Word) | done(Done) | error(Refusal)
 pub Reply is Json { tag = :member("type") }
 

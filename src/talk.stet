@@ -9,7 +9,7 @@ import server/listener { Connection }
 import ./backlog { Backlog, max_waiting_bytes }
 import ./job { Job }
 import ./lexicon { Lexicon }
-import ./protocol { Batch, Page, Refusal, Request, Tap, max_line_size }
+import ./protocol { Batch, Page, Refusal, Request, Tap, decode_request, max_line_size }
 
 // The system would otherwise queue megabytes of a page for a slow app, ahead of a tap's answer.
 const max_unsent_bytes = 8 << 10
@@ -121,7 +121,7 @@ fn has_request(edit connection: Connection) -> Bool {
 fn ends_line(input: [u8]) -> Bool { input.has('\n') or input.size > max_line_size + "\r".size }
 
 fn read_request(edit connection: Connection) -> Request {
-  json.decode_strict<Request>(connection.read_line(max_line_size))
+  decode_request(connection.read_line(max_line_size))
 }
 
 fn answer_tap(edit connection: Connection, lexicon: Lexicon, tap: Tap) {
