@@ -341,9 +341,54 @@ test "a line over the limit closes the connection" {
   })
 }
 
-test "a line that isn't a request closes the connection" {
+test "a bad request that has an id is refused alone" {
   with_server(() => {
-    bad = each("cath", `{"type":"tap","id":1}`, `{"type":"tap","id":1,"word":"ci","befor":"y"}`)
+    bad = [
+      `{"type":"tap","id":1,"word":"ci","befor":"y"}`,
+      `{"type":"tap","id":6}`,
+      `{"type":"ping","id":7}`,
+      `{"type":"page","id":8,"text":null}`,
+    ]
+    reply = write_bytes("app", long_page(1) + bad.join("\n") + "\n" + tap(9, "ci"), 1s)
+    replies = gist(reply.bytes().utf8_lossy())
+    expect replies.filter(each => each != "1 ci=ci" and each != "1 done 5000")
+      == ["1 bad_request", "6 bad_request", "7 bad_request", "8 bad_request", "9 ci=ci", "9 done 1"]
+    expect replies.filter(each => each[0] == '1' and each != "1 bad_request") == long_answer(1)
+    expect not reply.is_closed()
+  })
+}
+
+test "a page that's under way goes on after a bad request with its id" {
+  with_server(() => {
+    begun = write_bytes_until("app", long_page(1), 0s, _ => true)
+    wait(1s)
+    var replies = gist(begun.bytes().utf8_lossy() + send("app", `{"id":1}` + "\n"))
+    at = replies.find("1 bad_request") else 0
+    expect 0 < at < 1000
+    replies.remove(at)
+    expect replies == long_answer(1)
+  })
+}
+
+test "a bad line without just one whole number as its id closes the connection" {
+  with_server(() => {
+    bad = each(
+      "cath",
+      "",
+      "[1]",
+      `{"type":"tap","word":"ci"}`,
+      `{"type":"tap","id":"1","word":"ci"}`,
+      `{"type":"tap","id":1,"id":2,"word":"ci"}`,
+      `{"type":"tap","id":1,"\u0069d":1,"word":"ci"}`,
+      `{"type":"tap","id":null,"word":"ci"}`,
+      `{"type":"tap","id":1.0,"word":"ci"}`,
+      `{"type":"tap","id":9223372036854775808,"word":"ci"}`,
+      `{"type":"tap","id":1,"word":"ci"`,
+      `{"type":"tap","id":1,"word":"ci"} x`,
+      `{"type":"tap","id":1,"word":[[1,]]}`,
+      `{"tap":{"id":1}}`,
+      `[{"id":1}]`,
+    )
     reply = write_bytes("app", "{bad}\n{tap(2, "ci")}", 1s)
     expect gist(reply.bytes().utf8_lossy()) == ["bad_request"]
     expect reply.is_closed()
