@@ -370,6 +370,77 @@ test "a page that's under way goes on after a bad request with its id" {
   })
 }
 
+// The ways in which a request can be wrong, and still have its id.
+type Mistake =
+  | unknown_type
+  | missing_type
+  | missing_text
+  | unknown_field(Junk)
+  | wrong_type(field: u8, value: Junk)
+  | repeated(field: u8)
+
+// Values that no field can have.
+type Junk = number | list | other_ids | deep
+
+fn Junk.json(self) -> Text {
+  match self {
+    :number => "1e999"
+    :list => `["\ud83d"]`
+    :other_ids => `{"id":5,"id":6}`
+    :deep => "[".repeat(200) + "]".repeat(200)
+  }
+}
+
+// `first` chooses the field that's written first.
+fn spoiled(request: Request, mistake: Mistake, first: u8) -> Text {
+  var fields = fields_of(request).filter(((name, _)) => name != "id")
+  match mistake {
+    :unknown_type => fields[0].1 = `"ping"`
+    :missing_type => fields.remove(0)
+    :missing_text => fields.retain(((name, _)) => name != "word" and name != "text")
+    :unknown_field(value) => fields.push(("ID", value.json()))
+    :wrong_type(field, value) => fields[field % fields.size].1 = value.json()
+    :repeated(field) => fields.push(fields[field % fields.size])
+  }
+
+  fields.push(("id", "{id_of(request)}"))
+  cut = first % fields.size
+  line_of(fields[cut..] + fields[..cut])
+}
+
+fn id_of(request: Request) -> Int {
+  match request {
+    :tap(tap) => tap.id
+    :page(page) => page.id
+  }
+}
+
+type Attempts = List<(Request, Mistake?, u8)> where it.size <= 8
+
+test "each request with a mistake is refused once, and changes no other answer" (
+  attempts: Attempts,
+) {
+  var all = "", good = "", refusals = List<Text>()
+  for (request, mistake, first) in attempts {
+    line = json.encode(request) + "\n"
+    if mistake is some(wrong) {
+      all += spoiled(request, wrong, first)
+      refusals.push("{id_of(request)} bad_request")
+    }
+
+    all += line
+    good += line
+  }
+
+  with_server(() => {
+    replies = send("careless", all)
+    expect gist(replies).filter(reply => reply.ends_with("bad_request")) == refusals
+    expect replies.lines().filter(line => not line.starts_with(`{"type":"error"`))
+      == send("careful", good).lines()
+    expect gist(send("careless", tap(1, "ci"))) == ["1 ci=ci", "1 done 1"]
+  })
+}
+
 test "a bad line without just one whole number as its id closes the connection" {
   with_server(() => {
     bad = each(
