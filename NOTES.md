@@ -6,7 +6,6 @@
 - **Should a tap also go ahead of other learners' pages?** For now it goes ahead of its own connection's, and connections take turns, a few dozen words at a time. While pages keep the server fully busy, a new connection waits in line to be let in, which can take seconds.
 - **Should a rule be able to change how many words a form has?** A word or a phrase is only looked for with as many words as its form. So `cynta'` with the ending `af` isn't found in "cynta'af", and nor is a phrase once a rule has removed one of its words altogether. I know of no Welsh that needs this. The alternative is to try every nearby length too, which slows each page.
 - **How many learners should a small machine admit?** It allows 1 MB of memory for each, but an app that queues all the pages it may holds about 10 MB. If many do, they're disconnected without a `busy`, while lighter apps carry on. The alternative is to allow for 10 MB each, and admit a tenth as many.
-- **Should a request that's nearly right close the connection?** For now a misspelled field is a `bad_request`, and the app's unfinished pages are dropped. The alternative is to refuse just that request.
 - **Should a kind that no entry has be refused?** For now it loads, since its entries may come later. So an ending or a trigger with a misspelled kind is silently never used.
 
 ## Rules that must always hold
@@ -16,6 +15,7 @@
 4. The word before only changes the order of the readings. It never hides one.
 5. The word that I tap is answered before any more work is done on my pages.
 6. Every word of my page is answered once, in order, with the listed phrases that it's part of.
+7. A request that's refused with its `id` changes no answer to any other request.
 
 ## Other rules
 - Capitals, apostrophes curled either way, kinds of hyphen and space, soft hyphens inside a word and the encoding of an accent don't make a different word. A missing accent does, so "dwr" isn't read as "dŵr".
@@ -31,5 +31,6 @@
 - A word or a phrase of over 512 bytes matches only if it's written exactly as in the tables, and a gap of over 512 bytes counts as a blank line.
 - A form has to begin and end with a word, and mutations and endings may have only letters.
 - Pages are answered in the order that they came. An app that closes its sending side still gets them, and so does one whose server is shutting down, for up to about 3 seconds.
-- A blank line, or a request with an unknown field, is a `bad_request`.
+- A blank line is a `bad_request` that closes the connection. So is a line that isn't UTF-8, which includes half of a surrogate pair that's sent as bytes and not as an escape.
+- An `id` is read the same way in a bad request as in a good one. It has no point or exponent, and may be in quotes only if it's 2^53 or more away from zero.
 - A connection is closed after 30 minutes with no request, or a minute of being stalled partway through a request or a reply.

@@ -63,7 +63,12 @@ A reading has its entry's `form`, `kinds` and `meaning`, its `steps`, and its `f
 
 To apply a step, swap `remove` for `add`: at the start of the word if its `change` is `mutation`, at the end for `ending`, and as the whole word for `spelling`, which covers differences such as capitals. `gives` is the result.
 
-An error is `{"type":"error","code":…,"message":…}`. With the code `busy` it also has the `id` of a page that was refused, because 1,024 pages or 4 MiB of them would be waiting, or the tables have left the server short of memory. Send that page again later. The other codes close the connection, and its unfinished pages are dropped: `bad_request`, `too_long` (a line of over 256 KiB), `full` and `shutting_down`.
+An error is `{"type":"error","code":…,"message":…}`. If it also has an `id`, it refuses just that one request. The connection stays open and no other request is changed, even one with the same `id`.
+
+- `busy` refuses a page, because 1,024 pages or 4 MiB of them would be waiting, or the tables have left the server short of memory. Send that page again later.
+- `bad_request` with an `id` refuses a JSON object that has just one `id`, a whole number from -2^63 to 2^63 - 1, but isn't a request. Its `type` is unknown or missing, or a field is unknown, missing, repeated or of the wrong type.
+
+An error with no `id` closes the connection, and its unfinished pages are dropped. Its code is `bad_request` (any other bad line), `too_long` (a line of over 256 KiB), `full` or `shutting_down`.
 
 ## What's proved, and what's tested
 The proofs hold for any tables that load and any request. They say what an answer is if there is one, and not that it comes or how soon: a panic or a limit would close that connection.

@@ -15,13 +15,28 @@ pub data Page { id: Int, text: Text }
 // Takes all that's JSON, however it repeats or nests, and looks no deeper than a request's fields.
 const any_json = json.Options { allow_duplicates: true, max_depth: 1, keep_deeper_raw: true }
 
+// Fails with the Refusal to send, if the line isn't a request.
+pub fn request_in(line: [u8]) -> Request {
+  decode_request(line) catch e {
+    fail Refusal { id: id_in(line), code: :bad_request, message: "{e}" }
+  }
+}
+
 // Half of a surrogate pair, as in a text that was cut inside an emoji, is read as U+FFFD.
-pub fn decode_request(line: [u8]) -> Request {
+fn decode_request(line: [u8]) -> Request {
   if not json.has_lone_surrogate(line) { return json.decode_strict<Request>(line) }
 
   // make_strict would also mend a line that isn't JSON, such as one with a comment.
   _ = json.parse_with(line, any_json)
   json.decode_strict<Request>(json.make_strict(line, :null))
+}
+
+// Returns none unless the line is a JSON object with just one `id`, which a request could have.
+fn id_in(line: [u8]) -> Int? {
+  doc = json.parse_with(line, any_json) catch _ { return none }
+  :object(fields) = doc.root().value() else return none
+  [id] = fields.filter(field => field.name == "id") else return none
+  id.value.decode_strict<Int>() catch _ { none }
 }
 
 pub type Reply = word(Word) | done(Done) | error(Refusal)

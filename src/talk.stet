@@ -1,6 +1,5 @@
 // Handles one connection. A tap is answered as soon as it's read. A page is answered in small
 // batches, and only while there's no request to read.
-import json
 import net
 import sockets
 import tasks
@@ -9,7 +8,7 @@ import server/listener { Connection }
 import ./backlog { Backlog, max_waiting_bytes }
 import ./job { Job }
 import ./lexicon { Lexicon }
-import ./protocol { Batch, Page, Refusal, Request, Tap, decode_request, max_line_size }
+import ./protocol { Batch, Page, Refusal, Request, Tap, max_line_size, request_in }
 
 // The system would otherwise queue megabytes of a page for a slow app, ahead of a tap's answer.
 const max_unsent_bytes = 8 << 10
@@ -58,10 +57,13 @@ fn serve_requests(edit connection: Connection, lexicon: Lexicon, edit pages: Bac
     last read_request(_) returned request and request == :tap(tap)
   }
 
-  // No page that has been read is passed over.
+  // No line that has been read is passed over.
   claim before read_request(_) {
-    accept_page.calls.size + answer_tap.calls.size == read_request.calls.size
+    accept_page.calls.size + answer_tap.calls.size == requests_read() and has_refused_bad_lines()
   }
+
+  // It only gives up on the connection with a refusal that has no id.
+  claim if succeeds { last refuse(_, refusal) returned _ and refusal.id is none }
 
   claim before accept_page(_, _, page) {
     last read_request(_) returned request and request == :page(page)
@@ -70,7 +72,8 @@ fn serve_requests(edit connection: Connection, lexicon: Lexicon, edit pages: Bac
   loop {
     invariant continue_page.calls.size == empty_looks()
     invariant answer_tap.calls.size == taps_read() and answer_tap never failed
-    invariant accept_page.calls.size + answer_tap.calls.size == read_request.calls.size
+    invariant accept_page.calls.size + answer_tap.calls.size == requests_read()
+    invariant has_refused_bad_lines()
 
     if pages.is_empty() {
       connection.mark_idle()  // A shutdown doesn't wait for a connection that has no work.
@@ -79,9 +82,10 @@ fn serve_requests(edit connection: Connection, lexicon: Lexicon, edit pages: Bac
       continue
     }
 
-    // A bad line closes the connection, since the client may be speaking some other protocol.
-    request = read_request(edit connection) catch json.Error(e) {
-      return refuse(edit connection, Refusal { code: :bad_request, message: "{e}" })
+    request = read_request(edit connection) catch Refusal(refusal) {
+      refuse(edit connection, refusal)
+      if refusal.id is none { return }  // The client may be speaking some other protocol.
+      continue
     }
 
     match take request {
@@ -95,6 +99,12 @@ spec fn empty_looks() -> Int { has_request.calls.count(call => call.result == fa
 
 spec fn taps_read() -> Int {
   read_request.calls.count(call => call.result is some(:tap(_)))
+}
+
+spec fn requests_read() -> Int { read_request.calls.count(call => call.result is not none) }
+
+spec fn has_refused_bad_lines() -> Bool {
+  after read_request(_) failed Refusal(refusal) { refuse(refusal: refusal) returned _ }
 }
 
 // Returns whether reading a line would finish without waiting.
@@ -121,7 +131,7 @@ fn has_request(edit connection: Connection) -> Bool {
 fn ends_line(input: [u8]) -> Bool { input.has('\n') or input.size > max_line_size + "\r".size }
 
 fn read_request(edit connection: Connection) -> Request {
-  decode_request(connection.read_line(max_line_size))
+  request_in(connection.read_line(max_line_size))
 }
 
 fn answer_tap(edit connection: Connection, lexicon: Lexicon, tap: Tap) {
