@@ -3,7 +3,8 @@ import arrays
 import json
 import tasks
 import server/scenarios {
-  checkpoint, run_command, send_sigterm, start, wait, write_bytes, write_bytes_until, write_file,
+  checkpoint, read_file, run_command, send_sigterm, start, wait, write_bytes, write_bytes_until,
+  write_file,
 }
 import ./protocol { Page, Reply, Request, Tap, max_line_size }
 import ./samples
@@ -473,6 +474,36 @@ test "a bad table stops the server from starting" {
     expect result.exit_code == 1
     expect result.stderr.contains("dictionary.csv, line 2: the form is blank")
   })
+}
+
+// Starts the server, and returns what it has logged by the time that it listens.
+fn start_and_read_log() -> List<Text> {
+  since = checkpoint()
+  start(["--listen", "127.0.0.1:8090", "--tables", "tables"])
+  since.log_lines()
+}
+
+fn add_rows(file: Str, rows: Str) {
+  write_file(
+    "tables/{file}",
+    ((read_file("tables/{file}") else panic("no sample {file}")).bytes) + rows,
+  )
+}
+
+test "a row whose kind is misspelled gets a warning, and the server still starts" {
+  with_tables(() => {
+    add_rows("endings.csv", "plural,plural-ion,,ion,noun plural\n")
+    add_rows("triggers.csv", "y,soft,femenine,\nam,soft,plural,\n")
+    expect start_and_read_log() == [
+      "warning: endings.csv, line 20: no entry has the kind plural-ion",
+      "warning: triggers.csv, line 25: no entry has, and no ending gives, the kind femenine",
+    ]
+    expect fits(send("app", tap(1, "gath", before: "y"))) == ["y: cath soft expected"]
+  })
+}
+
+test "the sample tables get no warning" {
+  with_tables(() => { expect start_and_read_log() == [] })
 }
 
 test "a shutdown doesn't wait for an idle app" {
