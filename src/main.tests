@@ -506,6 +506,83 @@ test "the sample tables get no warning" {
   with_tables(() => { expect start_and_read_log() == [] })
 }
 
+// Matching tells all of these kinds apart.
+table Kind  | label: Str {
+  noun      | "noun"
+  capital   | "Noun"
+  longer    | "nouns"
+  accent    | "lluosôg"
+  combining | "lluoso\u{302}g"
+}
+
+type Kinds = List<Kind> where it.size <= 2
+
+// A Bool says whether an empty row comes first.
+data KindsUsed {
+  entries: List<Kinds> where it.size <= 2,
+  endings: List<(Kind?, Kinds, Bool)> where it.size <= 3,
+  triggers: List<(Kind?, Bool)> where it.size <= 3,
+}
+
+fn cell(kinds: [Kind]) -> Text { kinds.map(kind => copy kind.label).join(" ") }
+
+test "just the rows whose kind nothing has get a warning, which changes no answer" (
+  used: KindsUsed,
+) {
+  listed = used.entries.flat_map(kinds => copy kinds)
+  given = used.endings.flat_map(((_, becomes, _)) => copy becomes)
+
+  // Each row has its file, its text, and its kind if that's unknown.
+  var rows: List<(Text, Text, Kind?)> = [
+    ("dictionary.csv", "form,kinds,meaning", none),
+    ("endings.csv", "ending,kind,remove,add,becomes", none),
+    ("triggers.csv", "word,mutation,kind,except", none),
+  ]
+  for kinds in used.entries {
+    rows.push(("dictionary.csv", "cath,{cell(kinds)},cat", none))
+  }
+
+  for (kind, becomes, has_gap) in used.endings {
+    if has_gap { rows.push(("endings.csv", ",,,,", none)) }
+    unknown = if kind is some(each) and not listed.has(each) { kind } else { none }
+    rows.push(("endings.csv", "plural, {kind?.label else ""} ,,od,{cell(becomes)}", unknown))
+  }
+
+  for (kind, has_gap) in used.triggers {
+    if has_gap { rows.push(("triggers.csv", "", none)) }
+    unknown = if kind is some(each) and not (listed + given).has(each) { kind } else { none }
+    rows.push(("triggers.csv", "y,soft,{kind?.label else ""},", unknown))
+  }
+
+  with_tables(() => {
+    write_rows(rows)
+    var warnings = start_and_read_log()
+    for at, (file, _, unknown) in rows {
+      kind = unknown else continue
+      line = rows[..at].count(row => row.0 == file) + 1
+      expect warnings.first() is some(warning)
+        and warning.starts_with("warning: {file}, line {line}: ")
+        and warning.trim_suffix("\"").ends_with(kind.label)
+      warnings.remove(0)
+    }
+
+    expect warnings == []
+
+    // Those rows really are never used, and the others still are.
+    request = page(1, "y gath y cath y gathod y cathod")
+    answers = send("app", request)
+    write_rows(rows.filter(row => row.2 is none))
+    _ = start_and_read_log()
+    expect send("later", request) == answers
+  })
+}
+
+fn write_rows(rows: [(Text, Text, Kind?)]) {
+  for file, lines in rows.group_by(row => row.0) {
+    write_file("tables/{file}", lines.map(row => row.1 + "\n").join(""))
+  }
+}
+
 test "a shutdown doesn't wait for an idle app" {
   with_server(() => {
     expect gist(send("app", tap(1, "ci"))) == ["1 ci=ci", "1 done 1"]
