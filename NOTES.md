@@ -6,7 +6,6 @@
 - **Should a tap also go ahead of other learners' pages?** For now it goes ahead of its own connection's, and connections take turns, a few dozen words at a time. While pages keep the server fully busy, a new connection waits in line to be let in, which can take seconds.
 - **Should a rule be able to change how many words a form has?** A word or a phrase is only looked for with as many words as its form. So `cynta'` with the ending `af` isn't found in "cynta'af", and nor is a phrase once a rule has removed one of its words altogether. I know of no Welsh that needs this. The alternative is to try every nearby length too, which slows each page.
 - **How many learners should a small machine admit?** It allows 1 MB of memory for each, but an app that queues all the pages it may holds about 10 MB. If many do, they're disconnected without a `busy`, while lighter apps carry on. The alternative is to allow for 10 MB each, and admit a tenth as many.
-- **Should a kind that no entry has be refused?** For now it loads, since its entries may come later. So an ending or a trigger with a misspelled kind is silently never used.
 
 ## Rules that must always hold
 1. If I apply an explanation's steps to its dictionary form, I get exactly the word that was written.
@@ -16,6 +15,7 @@
 5. The word that I tap is answered before any more work is done on my pages.
 6. Every word of my page is answered once, in order, with the listed phrases that it's part of.
 7. A request that's refused with its `id` changes no answer to any other request.
+8. A warning changes no answer.
 
 ## Other rules
 - Capitals, apostrophes curled either way, kinds of hyphen and space, soft hyphens inside a word and the encoding of an accent don't make a different word. A missing accent does, so "dwr" isn't read as "dŵr".
@@ -30,6 +30,7 @@
 - A phrase may be mutated at its start and take an ending at its end. Its punctuation has to match, including an apostrophe at either end ("o'r gora'"), and it doesn't cross a blank line or a page. Phrases may overlap, and their words still get their own readings.
 - A word or a phrase of over 512 bytes matches only if it's written exactly as in the tables, and a gap of over 512 bytes counts as a blank line.
 - A form has to begin and end with a word, and mutations and endings may have only letters.
+- Tables that stop the server get no warnings. In a warning, a kind that isn't one short word of ASCII is put in quotes, and one of over 1,000 bytes is cut short.
 - Pages are answered in the order that they came. An app that closes its sending side still gets them, and so does one whose server is shutting down, for up to about 3 seconds.
 - A blank line is a `bad_request` that closes the connection. So is a line that isn't UTF-8, which includes half of a surrogate pair that's sent as bytes and not as an escape.
 - An `id` is read the same way in a bad request as in a good one. It has no point or exponent, and may be in quotes only if it's 2^53 or more away from zero.

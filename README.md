@@ -32,6 +32,13 @@ The folder has five CSV files in UTF-8, each with a header row. Other columns ar
 
 A list of kinds or letters has spaces between its items, and no commas or semicolons. The column `kind` takes just one.
 
+A row whose kind nothing has is never used, so it may be misspelled. The server still starts, since the entries may come later, but it first prints a line on standard error for each such row:
+
+    warning: endings.csv, line 20: no entry has the kind plural-ion
+    warning: triggers.csv, line 25: no entry has, and no ending gives, the kind femenine
+
+The endings come first and then the triggers, each in the order of its file. A trigger's kind may be in an entry or in any ending's `becomes`, and a blank kind gets no warning. Kinds are always compared exactly, so `Noun` isn't `noun`.
+
 A reading is an entry with at most one ending, and then at most one mutation.
 
 ## The protocol

@@ -32,15 +32,42 @@ data Sheets {
   triggers: Sheet<TriggerRow>,
 }
 
-// `read` returns the text of the file with a given name.
+// `read` returns the text of the file with a given name. Warnings go to the log.
 pub fn load<E>(read: fn(Str) -> Text fails E) -> Lexicon {
-  Lexicon(tables_of(Sheets {
+  sheets = Sheets {
     letters: sheet_of<LetterRow>("letters.csv", read("letters.csv")),
     dictionary: sheet_of<EntryRow>("dictionary.csv", read("dictionary.csv")),
     mutations: sheet_of<MutationRow>("mutations.csv", read("mutations.csv")),
     endings: sheet_of<EndingRow>("endings.csv", read("endings.csv")),
     triggers: sheet_of<TriggerRow>("triggers.csv", read("triggers.csv")),
-  }))
+  }
+
+  tables = tables_of(sheets)
+  warn_of_unknown_kinds(sheets, tables)
+  Lexicon(tables)
+}
+
+// Such a row is never used. It isn't refused, since its entries may come later.
+fn warn_of_unknown_kinds(sheets: Sheets, tables: Tables) {
+  var kinds = Set<Text>()
+  for entry in tables.entries { kinds.extend(entry.kinds) }
+  for at, ending in tables.endings {
+    if ending.kind is some(kind) and not kinds.has(kind) {
+      sheets.endings.warn(at, "no entry has the kind {kind}")
+    }
+  }
+
+  // A word takes just one ending, so only a trigger can match the kinds that an ending gives it.
+  for ending in tables.endings { kinds.extend(ending.becomes else continue) }
+  for at, trigger in tables.triggers {
+    if trigger.kind is some(kind) and not kinds.has(kind) {
+      sheets.triggers.warn(at, "no entry has, and no ending gives, the kind {kind}")
+    }
+  }
+}
+
+fn Sheet.warn<Row>(self, at: Int, problem: LogLine) {
+  Log.line("warning: {@file}, line {@rows[at].0}: {problem}")
 }
 
 fn tables_of(sheets: Sheets) -> Tables {
