@@ -13,7 +13,7 @@
 3. A letter that the tables write with two characters, such as ll, is never changed by halves.
 4. The word before only changes the order of the readings. It never hides one.
 5. The word that I tap is answered before any more work is done on my pages.
-6. Every word of my page is answered once, in order, with the listed phrases that it's part of.
+6. Every word of a page that was accepted is answered once, in order, with the listed phrases that it's part of, even if I've stopped sending.
 7. A request that's refused with its `id` changes no answer to any other request.
 8. A warning changes no answer.
 
@@ -31,7 +31,7 @@
 - A word or a phrase of over 512 bytes matches only if it's written exactly as in the tables, and a gap of over 512 bytes counts as a blank line.
 - A form has to begin and end with a word, and mutations and endings may have only letters.
 - Tables that stop the server get no warnings. In a warning, a kind that isn't one short word of ASCII is put in quotes, and one of over 1,000 bytes is cut short.
-- Pages are answered in the order that they came. An app that closes its sending side still gets them, and so does one whose server is shutting down, for up to about 3 seconds.
+- Pages are answered in the order that they came. An app whose server is shutting down still gets them, for up to about 3 seconds.
 - A blank line is a `bad_request` that closes the connection. So is a line that isn't UTF-8, which includes half of a surrogate pair that's sent as bytes and not as an escape.
 - An `id` is read the same way in a bad request as in a good one. It has no point or exponent, and may be in quotes only if it's 2^53 or more away from zero.
 - A connection is closed after 30 minutes with no request, or a minute of being stalled partway through a request or a reply.

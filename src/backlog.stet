@@ -15,6 +15,8 @@ pub fn Backlog.new() -> Backlog { Backlog {} }
 
 pub fn Backlog.is_empty(self) -> Bool { @current is none and @waiting.is_empty() }
 
+pub spec fn Backlog.unfinished(self) -> Int { Int(@current is not none) + @waiting.size }
+
 // Returns false if there's no room for the page.
 pub fn Backlog.add(edit self, take page: Page) -> Bool {
   // A page is only refused at a limit. Otherwise it goes last, and the others are left alone.
@@ -40,6 +42,9 @@ pub fn Backlog.next_batch(edit self, lexicon: Lexicon) -> Batch {
   claim Backlog.start_page.calls.size == Int((old @current) is none)
   claim Backlog.continue_page.calls.size == 1
   claim any Backlog.continue_page(_, _) returned batch { batch.text == result.text }
+
+  // A page only leaves with its `done`.
+  claim @unfinished() == (old self).unfinished() - Int(result.ends_with_done())
 
   if @current is none { @start_page() }
   @continue_page(lexicon)

@@ -191,6 +191,24 @@ test "half of a request doesn't hold up a page" {
   })
 }
 
+// Sends text in one write and closes the sending side. Returns all that comes before the end.
+fn send_and_stop(text: Str) -> Text {
+  socket = net.connect("127.0.0.1", 8090) catch e { panic("{e}") }
+  expect Net.write(socket, text) is :sent
+  Net.shutdown(socket)
+
+  var received = List<u8>()
+  while Net.read(socket, edit received, 1 << 20) is :ok(_) {}
+  received.utf8_lossy()
+}
+
+test "an app that closes its sending side still gets all of its pages" {
+  with_server(() => {
+    expect gist(send_and_stop(long_page(1) + long_page(2) + long_page(3)))
+      == long_answer(1) + long_answer(2) + long_answer(3)
+  })
+}
+
 test "apps that read at once each get their own answers" {
   with_server(() => {
     words = ["ci", "cath", "tad"]

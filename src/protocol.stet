@@ -86,6 +86,8 @@ pub type Batch {
 
 pub fn Batch.new() -> Batch { Batch {} }
 
+pub spec fn Batch.ends_with_done(self) -> Bool { @replies.last() is some(:done(_)) }
+
 pub fn Batch.add(edit self, reply: Reply) {
   claim @replies == old @replies + [reply]
 

@@ -33,13 +33,22 @@ pub fn handle_connection(edit connection: Connection, lexicon: Lexicon) {
   // The tables are only searched a batch at a time, so a tap can come between any two.
   claim never uses Lexicon.trace except [Job.next_batch]
 
+  // Unless a bad line closes the connection, it only returns once each page has had its `done`.
+  claim if succeeds {
+    serve_requests returned _ or (serve_requests failed :closed and pages_owed() == 0)
+  }
+
   // A system that lacks this option still gives the right answers, though a tap's may come later.
   _ = Sockets.set_option(connection.socket, :unsent_limit, :number(max_unsent_bytes))
 
   var pages = Backlog()
   serve_requests(edit connection, lexicon, edit pages) catch :closed {
     // The app may only have closed its sending side.
-    while not pages.is_empty() { continue_page(edit connection, lexicon, edit pages) }
+    while not pages.is_empty() {
+      invariant pages.unfinished() == pages_owed()
+
+      continue_page(edit connection, lexicon, edit pages)
+    }
   }
 }
 
@@ -65,6 +74,9 @@ fn serve_requests(edit connection: Connection, lexicon: Lexicon, edit pages: Bac
   // It only gives up on the connection with a refusal that has no id.
   claim if succeeds { last refuse(_, refusal) returned _ and refusal.id is none }
 
+  // However it ends, the backlog has lost no page but those that were finished.
+  claim pages.unfinished() == (old pages).unfinished() + pages_owed()
+
   claim before accept_page(_, _, page) {
     last read_request(_) returned request and request == :page(page)
   }
@@ -74,6 +86,7 @@ fn serve_requests(edit connection: Connection, lexicon: Lexicon, edit pages: Bac
     invariant answer_tap.calls.size == taps_read() and answer_tap never failed
     invariant accept_page.calls.size + answer_tap.calls.size == requests_read()
     invariant has_refused_bad_lines()
+    invariant pages.unfinished() == (old pages).unfinished() + pages_owed()
 
     if pages.is_empty() {
       connection.mark_idle()  // A shutdown doesn't wait for a connection that has no work.
@@ -93,6 +106,12 @@ fn serve_requests(edit connection: Connection, lexicon: Lexicon, edit pages: Bac
       :page(page) => accept_page(edit connection, edit pages, page)
     }
   }
+}
+
+// How many more pages have been accepted than finished.
+spec fn pages_owed() -> Int {
+  Backlog.add.calls.count(call => call.result == true)
+    - Backlog.next_batch.calls.count(call => call.result is some(batch) and batch.ends_with_done())
 }
 
 spec fn empty_looks() -> Int { has_request.calls.count(call => call.result == false) }
