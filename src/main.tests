@@ -234,6 +234,22 @@ test "a page that there's no room for is refused, and a tap is still answered" {
   })
 }
 
+fn expect_page_and_tap_to_be_answered(id: Int) {
+  with_server(() => {
+    for request in [page(id, "ci"), tap(id, "ci")] {
+      expect gist(send("app", request)) == ["{id} ci=ci", "{id} done 1"]
+    }
+  })
+}
+
+test "an id may be negative, or as large as a time in milliseconds" {
+  expect_page_and_tap_to_be_answered(each(1799325238000, -1, Int.min_value(), Int.max_value()))
+}
+
+test "an idle connection has room for a request with any id" (id: Int) {
+  expect_page_and_tap_to_be_answered(id)
+}
+
 test "a tap with null on either side is answered, and so is the page before it" {
   with_server(() => {
     request = `{"type":"tap","id":2,"word":"gath","before":null,"after":null}`

@@ -187,6 +187,12 @@ fn accept_page(edit connection: Connection, edit pages: Backlog, take page: Page
       or any refuse(_, refusal) returned _ { refusal.id == (old page).id and refusal.code is :busy }
   }
 
+  // It's only refused for want of memory, or of room in the backlog.
+  claim before refuse(_, _) {
+    config.has_memory_for_growth((old page).text.size) returned false
+      or Backlog.add(page: old page) returned false
+  }
+
   id = page.id
   if not (config.has_memory_for_growth(page.text.size) and pages.add(page)) {
     refuse(edit connection, Refusal { id, code: :busy, message: "too many pages are waiting" })
