@@ -15,6 +15,7 @@ from concurrent.futures import ThreadPoolExecutor
 PORT = int(os.environ["PORT"])
 MAX_LINE = 256 << 10
 MAX_WAIT = 1  # in seconds, which leaves room for a slow machine
+UNKNOWN_KINDS = 5000
 SYLLABLES = [c + v for c in ["c", "g", "t", "d", "ll", "m", "b", "rh", "p", "ch"] for v in "aeiouŵ"]
 FORMS = ["".join(parts) for parts in itertools.product(SYLLABLES, repeat=3)][::2]
 SOFT = {"c": "g", "g": "", "t": "d", "d": "dd", "ll": "l", "m": "f", "b": "f", "rh": "r", "p": "b"}
@@ -33,7 +34,8 @@ def write_tables():
         "endings": ["ending,kind,remove,add,becomes"]
         + [f"plural,noun,,{e}," for e in endings]
         + [f"command,noun,{syllable},wch," for syllable in SYLLABLES],
-        "triggers": ["word,mutation,kind,except", "dy,soft,,", "'i,soft,,"],
+        "triggers": ["word,mutation,kind,except", "dy,soft,,", "'i,soft,,"]
+        + [f"y,soft,unknown-{n}," for n in range(UNKNOWN_KINDS)],
     }
     for name, rows in tables.items():
         with open(f"{name}.csv", "w", encoding="utf-8") as file:
@@ -105,12 +107,22 @@ def check_page(app, id, text):
     return words, readings
 
 
+def each_warning_came_before_the_server_listened():
+    with open("log", encoding="utf-8") as log:
+        warnings = log.read().splitlines()
+    assert len(warnings) == UNKNOWN_KINDS, len(warnings)
+    for n, warning in enumerate(warnings):
+        assert warning.startswith(f"warning: triggers.csv, line {n + 4}: "), warning
+        assert warning.endswith(f" unknown-{n}"), warning
+
+
 def largest_pages_are_answered_after_the_app_stops_sending():
     app, text = App(), largest(PROSE)
-    app.send(page(1, text))
+    app.send(*[page(id, text) for id in range(3)])
     app.socket.shutdown(socket.SHUT_WR)
-    words, readings = check_page(app, 1, text)
-    assert words == 8 * text.count(PROSE) and readings > words / 4, (words, readings)
+    for id in range(3):
+        words, readings = check_page(app, id, text)
+        assert words == 8 * text.count(PROSE) and readings > words / 4, (words, readings)
     assert app.lines.readline() == b""
 
 
@@ -126,6 +138,30 @@ def awkward_pages_are_answered():
         app = App()
         app.send(page(1, text))
         assert check_page(app, 1, text)[0] == words
+
+
+def the_largest_page_of_half_emoji_is_answered():
+    app, count = App(), (MAX_LINE - 64) // len(r"\ude00ci")
+    app.socket.sendall(json.dumps(page(1, "\ude00ci" * count)).encode() + b"\n")
+    assert check_page(app, 1, "\ufffdci" * count)[0] == count
+
+
+def the_largest_bad_requests_are_refused_alone():
+    room = MAX_LINE - 64
+    for fields in [
+        '"word":' + "[" * (room // 2) + "]" * (room // 2),
+        '"word":[' + "0," * (room // 2) + "0]",
+        '"":0,' * (room // 5) + '"word":"ci"',
+        "".join(f'"{n:05}":0,' for n in range(room // 10)) + r'"word":"\ud83d"',
+        '"' + "ŵ" * (room // 2) + '":0',
+    ]:
+        app, began = App(), time.monotonic()
+        app.socket.sendall(f'{{"type":"tap",{fields},"id":1}}\n'.encode())
+        app.send(tap(2))
+        refusal = json.loads(app.lines.readline())
+        assert (refusal["code"], refusal["id"]) == ("bad_request", 1), refusal
+        assert len(list(app.replies_until_done(2))) == 1
+        assert time.monotonic() - began < MAX_WAIT
 
 
 def a_tap_overtakes_pages_that_the_app_has_not_read():
@@ -226,12 +262,16 @@ def a_shutdown_finishes_the_page_in_hand(server):
 def main():
     write_tables()
     command = [os.environ["PROGRAM"], "--listen", f"127.0.0.1:{PORT}", "--tables", "."]
-    server = subprocess.Popen(command, stdout=subprocess.PIPE)
+    with open("log", "wb") as log:
+        server = subprocess.Popen(command, stdout=subprocess.PIPE, stderr=log)
     try:
         assert server.stdout.readline().startswith(b"listening")
         for check in [
+            each_warning_came_before_the_server_listened,
             largest_pages_are_answered_after_the_app_stops_sending,
             awkward_pages_are_answered,
+            the_largest_page_of_half_emoji_is_answered,
+            the_largest_bad_requests_are_refused_alone,
             a_tap_overtakes_pages_that_the_app_has_not_read,
             a_tap_interrupts_pages_that_the_app_reads_quickly,
             a_huge_word_does_not_hold_up_other_apps,
