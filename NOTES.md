@@ -1,11 +1,7 @@
 # Notes
 
 ## Open questions
-- **How do tutors hand over their tables?** The spec doesn't say. For now they are CSV files in one folder, and a change takes a restart. The sample in tables/ hasn't been checked by a tutor.
-- **Who may connect?** The spec has no accounts, and the server keeps nothing about a learner. So anyone who can reach the port may ask, and can learn what the dictionary says.
-- **Should a tap also go ahead of other learners' pages?** For now it goes ahead of its own connection's, and connections take turns, a few dozen words at a time. While pages keep the server fully busy, a new connection waits in line to be let in, which can take seconds.
-- **Should a rule be able to change how many words a form has?** A word or a phrase is only looked for with as many words as its form. So `cynta'` with the ending `af` isn't found in "cynta'af", and nor is a phrase once a rule has removed one of its words altogether. I know of no Welsh that needs this. The alternative is to try every nearby length too, which slows each page.
-- **How many learners should a small machine admit?** It allows 1 MB of memory for each, but an app that queues all the pages it may holds about 10 MB. If many do, they're disconnected without a `busy`, while lighter apps carry on. The alternative is to allow for 10 MB each, and admit a tenth as many.
+None.
 
 ## Rules that must always hold
 1. If I apply an explanation's steps to its dictionary form, I get exactly the word that was written.
@@ -31,6 +27,7 @@
 - A word or a phrase of over 512 bytes matches only if it's written exactly as in the tables, and a gap of over 512 bytes counts as a blank line.
 - A form has to begin and end with a word, and mutations and endings may have only letters.
 - Tables that stop the server get no warnings. In a warning, a kind that isn't one short word of ASCII is put in quotes, and one of over 1,000 bytes is cut short.
+- A tap goes ahead of its own connection's pages, and connections take turns, a few dozen words at a time. While pages keep the server fully busy, a new connection waits in line to be let in, which can take seconds.
 - Pages are answered in the order that they came. An app whose server is shutting down still gets them, for up to about 3 seconds.
 - A blank line is a `bad_request` that closes the connection. So is a line that isn't UTF-8, which includes half of a surrogate pair that's sent as bytes and not as an escape.
 - An `id` is read the same way in a bad request as in a good one. It has no point or exponent, and may be in quotes only if it's 2^53 or more away from zero.

@@ -20,7 +20,7 @@ That prints two lines, of which the first is wrapped here:
     {"type":"done","id":1,"words":1}
 
 ## The tutors' tables
-The folder has five CSV files in UTF-8, each with a header row. Other columns are ignored. They're read at startup, and a bad row stops the server with its file and line. `tables/` is a small sample to start from.
+The folder has five CSV files in UTF-8, each with a header row. Other columns are ignored. They're read at startup, and a bad row stops the server with its file and line. `tables/` is a small sample to start from, which no tutor has checked.
 
 | File | Columns | A row says |
 |-|-|-|
@@ -77,23 +77,28 @@ An error is `{"type":"error","code":…,"message":…}`. If it also has an `id`,
 
 An error with no `id` closes the connection, and its unfinished pages are dropped. Its code is `bad_request` (any other bad line), `too_long` (a line of over 256 KiB), `full` or `shutting_down`.
 
+## Limits
+- A word or a phrase is only looked for with as many words as its form. So `cynta'` with the ending `af` isn't found in "cynta'af", and nor is a phrase once a rule has removed one of its words altogether.
+- The server allows 1 MB of memory for each connection, but an app that queues all the pages it may holds about 10 MB. When memory is short, apps that hold far more than their share may be disconnected without a `busy`, while lighter apps carry on.
+
 ## What's proved, and what's tested
 The proofs hold for any tables that load and any request. They say what an answer is if there is one, and not that it comes or how soon: a panic or a limit would close that connection.
 
 | About | Proved | Where the proof stops, and tests take over |
 |-|-|-|
-| The tables | The server has every row that was read from the files, with what the tutors wrote in its cells, and no others. | Reading CSV into rows, splitting a list of kinds, and which rows are refused. |
+| The tables | The server has every row that was read from the files, with what the tutors wrote in its cells, and no others. | Reading CSV into rows, splitting a list of kinds, which rows are refused, and the warnings. |
 | Explanations | Applying a reading's steps to its dictionary form gives exactly the written word or phrase. Apart from changes of spelling, those steps are rows of the tables. | Which spellings are the same word. Every proof about readings relies on one function for that, which leaves a text of over 512 bytes as it is. |
 | Readings | Each `word` reply has every reading that the tables allow, and no others, whatever the word before is. No list has the same one twice. If the word has readings with or without an apostrophe beside it, they're in the reply too. | Which apostrophes lie beside a word, and which spelling is the likeliest. |
 | Letters | A rule applies only to whole letters. So a rule for l never changes a word that begins with ll. | |
 | Fits | Each reading has the `fit` that the triggers of the word before give it. They're sorted by that, and then by their number of steps. A mutation is only called missing if the tables have one that would be `expected`. | Which gaps the word before counts across, other than a single space. |
 | Words | A text's words are in order and don't overlap, and each letter or digit is in just one. A tap is about the words that it touches, not counting their apostrophes. | Which characters are letters, and which word a hyphen or an apostrophe goes with. That a tap with the text on either side gets the same answer as that word of a page. |
 | Phrases | A phrase that's shown is a stretch of the text around its word, with all and only its readings. A listed phrase is shown if the stretch has as many words as its form, and begins with the form's first word after the reading's mutation. | That a phrase which is there meets those two conditions. Where a paragraph ends, which apostrophes lie beside a phrase, and the order of phrases. |
-| Pages | A page that's read joins the line or is refused as `busy`, and the line stays within its limits. The oldest page goes first. Each batch answers its next words, once each and in order, and the last ends with `done`. Each batch is sent as one line of JSON for each reply. | That a page isn't refused while there's room, reading a request's JSON, writing a refusal, the names in the replies' JSON, and finishing the pages of an app that has closed its sending side. |
+| Bad requests | A line that's found bad is refused before the next is read. The server only ends the connection over it if the refusal has no `id`. Until then, a page only leaves the line with its `done`. | Which lines are requests, what they say, including nulls and halves of surrogate pairs, and which `id` a refusal has. That the other replies are just as they would have been. |
+| Pages | A page that's read joins the line, or is refused as `busy` because the line or the server's memory has no room for it. The line stays within its limits. The oldest page goes first. Each batch answers its next words, once each and in order, and the last ends with `done`. Each batch is sent as one line of JSON for each reply. When the server has finished with an app that closed its sending side, it has made a `done` for each page that it accepted. | Writing a refusal, and the names in the replies' JSON. That the server notices an app closing its sending side, only after reading all that it sent, and then goes on to finish. |
 | Taps | While the app may still send, a batch of a page is only made once every tap that has been read has been sent its `done`, and a fresh look has found no whole request in the connection's buffer. The search for readings only runs as part of a batch. | How long a batch takes, that the look brings in what has reached the socket, and how much of a page the system has already queued ahead of a tap. |
 
 Each step has its own proof. The few lines that pass the files to the tables, and a request to its job, are only tested.
 
-src/tutor.tests draws tables and pages, and checks whole replies against a slow model of a tutor, from the CSV files to the JSON. src/job.tests draws text, and checks that tapping a word changes no answer, and that respelling the page changes no reading or fit. src/main.tests runs the server on a simulated network.
+src/tutor.tests draws tables and pages, and checks whole replies against a slow model of a tutor, from the CSV files to the JSON. src/job.tests draws text, and checks that tapping a word changes no answer, and that respelling the page changes no reading or fit. src/main.tests runs the server on a simulated network, with drawn nulls, escapes, mistakes in requests and kinds in the tables.
 
 test/load.py runs the built server with 108,000 words, 5,000 phrases and 1,000 endings. With those tables, the largest page of prose (45,000 words) took about 0.3 s. A page is split into words in one go, which holds up a tap for about 4 ms. The pages that load.py builds to be slow held one up for less than 0.1 s. A connected app's tap typically took 0.06 ms on an idle server, and 6 ms while 100 other apps streamed the largest pages.
