@@ -1,5 +1,4 @@
 // These tests run the real main on a simulated network and clock, with the sample tables.
-import arrays
 import json
 import tasks
 import server/scenarios {
@@ -336,8 +335,8 @@ fn meant(pieces: [Piece]) -> Text {
 }
 
 // A page and a tap, which between them have each text that a request can have.
-fn requests_with(texts: [Text; 4]) -> List<Text> {
-  [text, word, before, after] = texts
+fn requests_with(texts: [Text]) -> List<Text> {
+  [text, word, before, after] = texts else panic("there are four texts")
   [
     line_of([("type", `"page"`), ("id", "1"), ("text", text)]),
     line_of([("type", `"tap"`), ("id", "2"), ("word", word), ("before", before), ("after", after)]),
@@ -345,8 +344,8 @@ fn requests_with(texts: [Text; 4]) -> List<Text> {
 }
 
 test "in any text of a request, half of a surrogate pair is read as U+FFFD" (texts: [Pieces; 4]) {
-  cut = requests_with(arrays.map(texts, written))
-  whole = requests_with(arrays.map(texts, pieces => json.quote(meant(pieces))))
+  cut = requests_with(texts.map(written))
+  whole = requests_with(texts.map(pieces => json.quote(meant(pieces))))
   with_server(() => {
     for at, request in cut {
       replies = send("app", request)
