@@ -7,11 +7,13 @@ None.
 1. If I apply an explanation's steps to its dictionary form, I get exactly the word that was written.
 2. I'm shown every reading that the tutors' tables allow, and none that they don't.
 3. A letter that the tables write with two characters, such as ll, is never changed by halves.
-4. The word before only changes the order of the readings. It never hides one.
+4. The words before only change the fits, the reasons and the order of the readings. They never hide one.
 5. The word that I tap is answered before any more work is done on my pages.
 6. Every word of a page that was accepted is answered once, in order, with the listed phrases that it's part of, even if I've stopped sending.
 7. A request that's refused with its `id` changes no answer to any other request.
 8. A warning changes no answer.
+9. Every reason that I'm given is true: its word is at that place in my text, and the tables have it call for that mutation. A reading has a reason just when it's `expected` or `mutation_missing`.
+10. grammar.csv never adds or hides a reading. Without it, only the triggers give fits and reasons.
 
 ## Other rules
 - Capitals, apostrophes curled either way, kinds of hyphen and space, soft hyphens inside a word and the encoding of an accent don't make a different word. A missing accent does, so "dwr" isn't read as "dŵr".
@@ -22,10 +24,15 @@ None.
 - The word before counts across spaces, one line break and quotation marks. It doesn't across other punctuation, a blank line or the start of a page. LF, CR, CR LF and Unicode's next line and line separator each end a line, and its paragraph separator is a blank line.
 - A trigger is matched as it's written, so tutors list "ddau" as well as "dau".
 - If a word has several triggers, a reading only has to agree with one.
+- Endings that differ only in `kind` or `becomes` look the same to a learner. Their readings are shown as one if the triggers give them the same fit, whatever grammar.csv says. That one has the best of their fits, and the reasons of all that have that fit.
+- The phrases that count for a row of grammar.csv are those that the replies show. Punctuation inside one, as in "wel, wel", doesn't stop it being a source, and nor does an unknown last word. A phrase never counts as a single word between.
+- Reasons that are equally near come in no promised order.
 - Among readings that fit equally well, the one with the fewest steps comes first. A change of capitals is a step.
 - A phrase may be mutated at its start and take an ending at its end. Its punctuation has to match, including an apostrophe at either end ("o'r gora'"), and it doesn't cross a blank line or a page. Phrases may overlap, and their words still get their own readings.
 - A word or a phrase of over 512 bytes matches only if it's written exactly as in the tables, and a gap of over 512 bytes counts as a blank line.
 - A form has to begin and end with a word, and mutations and endings may have only letters.
+- Only a grammar.csv that isn't there is done without. One that's empty or can't be read stops the server. `always` is in lower case, so `Yes` is a bad row.
+- A row of grammar.csv gets one warning for each unknown kind, however often it has that kind, in the order `after`, `through`, `kind`.
 - Tables that stop the server get no warnings. In a warning, a kind that isn't one short word of ASCII is put in quotes, and one of over 1,000 bytes is cut short.
 - A tap goes ahead of its own connection's pages, and connections take turns, a few dozen words at a time. While pages keep the server fully busy, a new connection waits in line to be let in, which can take seconds.
 - Pages are answered in the order that they came. An app whose server is shutting down still gets them, for up to about 3 seconds.
