@@ -15,9 +15,12 @@ pub data Mutation { name: Text, from: Text, to: Text }
 // of the changed word, if they aren't the entry's.
 pub data Ending { name: Text, kind: Text?, remove: Text, add: Text, becomes: List<Text>? = none }
 
-// Says that `word` calls for a mutation in the next, if that's of this kind and doesn't begin
-// with one of the letters in `except`.
-pub data Trigger { word: Text, mutation: Text, kind: Text?, except: List<Text> }
+// A call for a mutation in a word, if that's of this kind and doesn't begin with one of the letters
+// in `except`.
+pub data Call { mutation: Text, kind: Text?, except: List<Text> }
+
+// Says that `word` makes this call on the next.
+pub data Trigger { word: Text, call: Call }
 
 // The first word of a phrase, without its apostrophes, and how many words it has.
 data Outline { opener: Text, size: Int }
@@ -385,16 +388,16 @@ fn Entry.takes(self, ending: Ending?) -> Bool {
   @kinds.has(kind)
 }
 
-// The trigger's mutation has a row that applies to the reading's word once it has its ending, and
-// that word doesn't begin with one of the trigger's exceptions.
-pub spec fn Lexicon.calls_for_change(self, trigger: Trigger, reading: Reading) -> Bool {
+// The call's mutation has a row that applies to the reading's word once it has its ending, and that
+// word doesn't begin with one of the call's exceptions.
+pub spec fn Lexicon.calls_for_change(self, call: Call, reading: Reading) -> Bool {
   word = @inflected(plain(reading.entry.form), reading.ending) else return false
-  is_excepted = any letter in trigger.except {
+  is_excepted = any letter in call.except {
     word.starts_with(letter) and @alphabet.is_between_letters(word, letter.size)
   }
 
   not is_excepted and any row in @mutations {
-    row is some(rule) and rule.name == trigger.mutation and @mutated(word, row) is not none
+    row is some(rule) and rule.name == call.mutation and @mutated(word, row) is not none
   }
 }
 
@@ -410,15 +413,15 @@ pub spec fn Lexicon.can_inflect(self, reading: Reading) -> Bool {
   @inflected(plain(reading.entry.form), reading.ending) is not none
 }
 
-// Returns whether `trigger` would change the first letter of a reading that isn't yet mutated.
-pub fn Lexicon.would_mutate(self, trigger: Trigger, reading: Reading) -> Bool {
-  claim if @can_inflect(reading) { result == @calls_for_change(trigger, reading) }
+// Returns whether `call` would change the first letter of a reading that isn't yet mutated.
+pub fn Lexicon.would_mutate(self, call: Call, reading: Reading) -> Bool {
+  claim if @can_inflect(reading) { result == @calls_for_change(call, reading) }
 
   var inflected = Explanation.new(plain(reading.entry.form))
   if reading.ending is some(rule) { inflected.change_ending(rule.name, rule.remove, rule.add) }
   word = inflected.written
-  not trigger.except.any(letter => @alphabet.begins_with(word, letter)) and @mutations.any(each => {
-    each is some(rule) and rule.name == trigger.mutation and @alphabet.begins_with(word, rule.from)
+  not call.except.any(letter => @alphabet.begins_with(word, letter)) and @mutations.any(each => {
+    each is some(rule) and rule.name == call.mutation and @alphabet.begins_with(word, rule.from)
   })
 }
 

@@ -46,8 +46,8 @@ spec fn fit_of(lexicon: Lexicon, reading: Reading, previous: Str?) -> Fit {
   if reading.mutation is some(mutation) {
     is_called_for = any trigger: Trigger {
       concerns(lexicon, trigger, reading, previous)
-        and trigger.mutation == mutation.name
-        and lexicon.calls_for_change(trigger, reading)
+        and trigger.call.mutation == mutation.name
+        and lexicon.calls_for_change(trigger.call, reading)
     }
 
     return if is_called_for { :expected } else { :unexplained }
@@ -55,7 +55,8 @@ spec fn fit_of(lexicon: Lexicon, reading: Reading, previous: Str?) -> Fit {
 
   has_trigger = any trigger: Trigger { concerns(lexicon, trigger, reading, previous) }
   is_excused = any trigger: Trigger {
-    concerns(lexicon, trigger, reading, previous) and not lexicon.calls_for_change(trigger, reading)
+    concerns(lexicon, trigger, reading, previous)
+      and not lexicon.calls_for_change(trigger.call, reading)
   }
 
   if has_trigger and not is_excused { :mutation_missing } else { :plain }
@@ -65,7 +66,7 @@ spec fn fit_of(lexicon: Lexicon, reading: Reading, previous: Str?) -> Fit {
 spec fn concerns(lexicon: Lexicon, trigger: Trigger, reading: Reading, previous: Str?) -> Bool {
   word = previous else return false
   if not lexicon.has_trigger(plain(word), trigger) { return false }
-  kind = trigger.kind else return true
+  kind = trigger.call.kind else return true
   if reading.ending is some(ending) and ending.becomes is some(kinds) { return kinds.has(kind) }
   reading.entry.kinds.has(kind)
 }
@@ -148,15 +149,15 @@ fn fit(lexicon: Lexicon, reading: Reading, previous: Str?) -> Fit {
   claim result == fit_of(lexicon, reading, previous)
 
   triggers = if previous is some(before) { lexicon.triggers_of(before) } else { [] }
-  relevant = triggers.filter(trigger => reading.is_of_kind(trigger.kind))
+  relevant = triggers.filter(trigger => reading.is_of_kind(trigger.call.kind))
   if reading.mutation is some(mutation) {
     is_called_for = relevant.any(trigger => {
-      trigger.mutation == mutation.name and lexicon.would_mutate(trigger, reading)
+      trigger.call.mutation == mutation.name and lexicon.would_mutate(trigger.call, reading)
     })
 
     return if is_called_for { :expected } else { :unexplained }
   }
 
-  is_required = relevant.all(trigger => lexicon.would_mutate(trigger, reading))
+  is_required = relevant.all(trigger => lexicon.would_mutate(trigger.call, reading))
   if is_required and not relevant.is_empty() { :mutation_missing } else { :plain }
 }

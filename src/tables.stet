@@ -2,7 +2,7 @@
 import csv
 import unicode
 import ./alphabet { Alphabet }
-import ./lexicon { Ending, Entry, Lexicon, Mutation, Tables, Trigger }
+import ./lexicon { Call, Ending, Entry, Lexicon, Mutation, Tables, Trigger }
 import ./passage { bare_words, is_part_of_word }
 import ./spelling { plain }
 
@@ -60,7 +60,7 @@ fn warn_of_unknown_kinds(sheets: Sheets, tables: Tables) {
   // A word takes just one ending, so only a trigger can match the kinds that an ending gives it.
   for ending in tables.endings { kinds.extend(ending.becomes else continue) }
   for at, trigger in tables.triggers {
-    if trigger.kind is some(kind) and not kinds.has(kind) {
+    if trigger.call.kind is some(kind) and not kinds.has(kind) {
       sheets.triggers.warn(at, "no entry has, and no ending gives, the kind {kind}")
     }
   }
@@ -168,19 +168,28 @@ fn ending_of(row: EndingRow) -> Ending {
 
 fn trigger_of(row: TriggerRow, mutations: [Mutation]) -> Trigger {
   claim if succeeds {
-    result.word == row.word
-      and result.mutation == unicode.trim(row.mutation)
-      and is_kind_in(result.kind, row.kind)
-      and result.except == list_of(plain(row.except))
+    result.word == row.word and is_call_in(result.call, row.mutation, row.kind, row.except)
   }
 
-  name = unicode.trim(row.mutation)
-  if not mutations.any(mutation => mutation.name == name) {
+  call = call_of(row.mutation, row.kind, row.except, mutations)
+  Trigger { word: word_of(row.word), call }
+}
+
+spec fn is_call_in(call: Call, mutation: Str, kind: Str, except: Str) -> Bool {
+  call.mutation == unicode.trim(mutation)
+    and is_kind_in(call.kind, kind)
+    and call.except == list_of(plain(except))
+}
+
+fn call_of(mutation: Str, kind: Str, except: Str, mutations: [Mutation]) -> Call {
+  claim if succeeds { is_call_in(result, mutation, kind, except) }
+
+  name = unicode.trim(mutation)
+  if not mutations.any(each => each.name == name) {
     fail BadRow { problem: "mutations.csv has no mutation with this name" }
   }
 
-  except = checked_list(plain(row.except))
-  Trigger { word: word_of(row.word), mutation: name, kind: kind_of(row.kind), except }
+  Call { mutation: name, except: checked_list(plain(except)), kind: kind_of(kind) }
 }
 
 fn sheet_of<Row: csv.Csv + Owned>(file: Str, text: Str) -> Sheet<Row> {

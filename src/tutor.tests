@@ -2,7 +2,7 @@
 // The tables are drawn, and the page is mostly made of words and phrases that they allow.
 import json
 import ./job { Job }
-import ./lexicon { Ending, Entry, Mutation, Reading, Trigger }
+import ./lexicon { Call, Ending, Entry, Mutation, Reading, Trigger }
 import ./model { Character, Kind, Spelling, letters_of, spelled, written_as }
 import ./protocol { Page, Reply, Suggestion, Word }
 import ./tables
@@ -71,12 +71,22 @@ fn rows_of(lesson: Lesson) -> Rows {
     }),
     triggers: lesson.triggers.map(((word, number, kind, except)) => Trigger {
       word: word.name,
-      mutation: mutations[number % mutations.size].name,
-      kind: kind?.name,
-      except: if except is some(letter) { [letter.name] } else { [] },
+      call: drawn_call(mutations, number, kind, except),
     }),
     mutations,
   }
+}
+
+fn drawn_call(mutations: [Mutation], number: u8, kind: Kind?, except: Character?) -> Call {
+  Call {
+    mutation: mutations[number % mutations.size].name,
+    kind: kind?.name,
+    except: if except is some(letter) { [letter.name] } else { [] },
+  }
+}
+
+fn cells_of(call: Call) -> Text {
+  "{call.mutation},{call.kind else ""},{call.except.join(" ")}"
 }
 
 fn Rows.csv(self, file: Str) -> Text {
@@ -90,9 +100,8 @@ fn Rows.csv(self, file: Str) -> Text {
     "endings.csv" => ["ending,kind,remove,add,becomes"] + @endings.map(row => {
       "{row.name},{row.kind else ""},{row.remove},{row.add},{(row.becomes else []).join(" ")}"
     })
-    else => ["word,mutation,kind,except"] + @triggers.map(row => {
-      "{row.word.upper_ascii()},{row.mutation},{row.kind else ""},{row.except.join(" ")}"
-    })
+    else => ["word,mutation,kind,except"]
+      + @triggers.map(row => { "{row.word.upper_ascii()},{cells_of(row.call)}" })
   }
 
   lines.join("\n")
@@ -139,10 +148,14 @@ fn Rows.fit(self, reading: Reading, previous: Str?) -> Text {
   var wishes = List<Text>()
   for trigger in @triggers {
     if trigger.word != (previous else "").lower_ascii() { continue }
-    if trigger.kind is some(kind) and not kinds.has(kind) { continue }
-    has_rule = @mutations.any(rule => rule.name == trigger.mutation and rule.from == letter)
+    if trigger.call.kind is some(kind) and not kinds.has(kind) { continue }
+    has_rule = @mutations.any(rule => rule.name == trigger.call.mutation and rule.from == letter)
     wishes.push(
-      if has_rule and not trigger.except.has(letter) { trigger.mutation } else { "nothing" }
+      if has_rule and not trigger.call.except.has(letter) {
+        trigger.call.mutation
+      } else {
+        "nothing"
+      }
     )
   }
 
