@@ -414,7 +414,7 @@ pub spec fn Lexicon.can_inflect(self, reading: Reading) -> Bool {
 }
 
 // Returns whether `call` would change the first letter of a reading that isn't yet mutated.
-pub fn Lexicon.would_mutate(self, call: Call, reading: Reading) -> Bool {
+fn Lexicon.would_mutate(self, call: Call, reading: Reading) -> Bool {
   claim if @can_inflect(reading) { result == @calls_for_change(call, reading) }
 
   var inflected = Explanation.new(plain(reading.entry.form))
@@ -423,6 +423,12 @@ pub fn Lexicon.would_mutate(self, call: Call, reading: Reading) -> Bool {
   not call.except.any(letter => @alphabet.begins_with(word, letter)) and @mutations.any(each => {
     each is some(rule) and rule.name == call.mutation and @alphabet.begins_with(word, rule.from)
   })
+}
+
+// Returns whether `call` asks for the reading's mutation, or would change a reading that has none.
+pub fn Lexicon.bears_on(self, call: Call, reading: Reading) -> Bool {
+  if reading.mutation is some(mutation) and mutation.name != call.mutation { return false }
+  reading.is_of_kind(call.kind) and @would_mutate(call, reading)
 }
 
 // With no `kind`, any reading will do.

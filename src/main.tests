@@ -64,7 +64,8 @@ test "a tapped word is answered with its entry and an explanation" {
   with_server(() => {
     expect send("app", `{"type":"tap","id":7,"word":"gath","before":"ei"}` + "\n").lines() == [
       `{"type":"word","id":7,"written":"gath","previous":"ei","readings":[{"form":"cath",`
-        + `"kinds":["noun","feminine","plural-od"],"meaning":"cat","fit":"expected","steps":[`
+        + `"kinds":["noun","feminine","plural-od"],"meaning":"cat","fit":"expected",`
+        + `"because":[{"word":"ei","between":0,"mutation":"soft"}],"steps":[`
         + `{"change":"mutation","name":"soft","remove":"c","add":"g","gives":"gath"}]}],`
         + `"other_spellings":[],"phrases":[]}`,
       `{"type":"done","id":7,"words":1}`,
@@ -121,7 +122,7 @@ test "a tapped word comes with the phrase that it's part of" {
     expect send("app", request + "\n").contains(
       `"phrases":[{"written":"mhen blwydd","words_before":0,"words_after":1,"readings":[`
         + `{"form":"pen blwydd","kinds":["noun","masculine","plural-i"],"meaning":"birthday",`
-        + `"fit":"expected","steps":[`
+        + `"fit":"expected","because":[{"word":"fy","between":0,"mutation":"nasal"}],"steps":[`
         + `{"change":"mutation","name":"nasal","remove":"p","add":"mh","gives":"mhen blwydd"}]}]}]`
     )
   })

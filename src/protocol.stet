@@ -60,14 +60,24 @@ pub data Phrase { written: Text, words_before: Int, words_after: Int, readings: 
 
 pub data Done { id: Int, words: Int }
 
-pub data Suggestion { form: Text, kinds: List<Text>, meaning: Text, fit: Fit, steps: List<Step> }
+pub data Suggestion {
+  form: Text,
+  kinds: List<Text>,
+  meaning: Text,
+  fit: Fit,
+  because: List<Reason>,
+  steps: List<Step>,
+}
 
-// How a reading agrees with the word before it, from best to worst.
+// How a reading agrees with the words before it, from best to worst.
 pub type Fit =
-  | expected          // It has a mutation that the word before calls for.
+  | expected          // It has a mutation that's called for.
   | plain             // It has no mutation, and needs none.
-  | unexplained       // It has a mutation that the word before doesn't call for.
-  | mutation_missing  // It lacks the mutation that the word before calls for.
+  | unexplained       // It has a mutation that isn't called for.
+  | mutation_missing  // It lacks a mutation that's called for.
+
+// An earlier word calls for a mutation, across `between` other words. A trigger's has no `rule`.
+pub data Reason { word: Text, between: Int, mutation: Text, rule: Text? = none }
 
 // A refusal with no `id` is about the whole connection, which is then closed.
 pub data Refusal { id: Int? = none, code: Code, message: Text }

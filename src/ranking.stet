@@ -1,7 +1,7 @@
 // Puts a word's readings in order, by how well each fits the word before it.
 import ./explanation { reproduces }
-import ./lexicon { Lexicon, Mutation, Reading, Trigger, has_steps_for }
-import ./protocol { Fit, Suggestion }
+import ./lexicon { Ending, Lexicon, Mutation, Reading, Trigger, has_steps_for }
+import ./protocol { Fit, Reason, Suggestion }
 import ./spelling { plain }
 
 // `list` has every reading of `word` once and no others, each with its explanation and its fit.
@@ -101,8 +101,9 @@ pub fn suggestions(lexicon: Lexicon, word: Str, previous: Str?) -> List<Suggesti
       }
     }
 
-    // Endings that differ only in their kinds look the same to a learner.
-    list.push_unique(suggestion(lexicon, reading, word, fit(lexicon, reading, previous)))
+    if readings[..at].any(other => are_twins(lexicon, other, reading, previous)) { continue }
+    because = shared_reasons(lexicon, readings, reading, previous)
+    list.push(suggestion(lexicon, reading, word, because))
   }
 
   spec unsorted = list
@@ -133,31 +134,65 @@ spec fn shows(shown: Suggestion, reading: Reading) -> Bool {
     and has_steps_for(shown.steps, reading)
 }
 
-fn suggestion(lexicon: Lexicon, reading: Reading, word: Str, fit: Fit) -> Suggestion {
+fn suggestion(
+  lexicon: Lexicon,
+  reading: Reading,
+  word: Str,
+  take because: List<Reason>,
+) -> Suggestion {
   proved require lexicon.allows(reading, plain(word))
-  claim shows(result, reading) and reproduces(result.form, result.steps, word) and result.fit == fit
+  claim shows(result, reading) and reproduces(result.form, result.steps, word)
 
   entry = reading.entry
+  fit = fit_with(reading.mutation is not none, not because.is_empty())
   steps = lexicon.explain(reading, word).steps
-  Suggestion { form: entry.form, kinds: entry.kinds, meaning: entry.meaning, fit, steps }
+  Suggestion { form: entry.form, kinds: entry.kinds, meaning: entry.meaning, fit, because, steps }
+}
+
+table fit_with(is_mutated: Bool, has_reason: Bool) -> Fit {
+  true  | true  => :expected
+  false | false => :plain
+  true  | false => :unexplained
+  false | true  => :mutation_missing
+}
+
+// Endings that differ only in their kinds look the same to a learner. So their readings are shown
+// as one, if the triggers give them the same fit.
+fn are_twins(lexicon: Lexicon, a: Reading, b: Reading, previous: Str?) -> Bool {
+  if a == b { return true }
+  a.entry == b.entry
+    and a.mutation == b.mutation
+    and look_alike(a.ending, b.ending)
+    and trigger_reasons(lexicon, a, previous).is_empty()
+      == trigger_reasons(lexicon, b, previous).is_empty()
+}
+
+fn look_alike(a: Ending?, b: Ending?) -> Bool {
+  a?.name == b?.name and a?.remove == b?.remove and a?.add == b?.add
+}
+
+// Returns the reasons of `reading` and of its twins among `readings`, once each.
+fn shared_reasons(
+  lexicon: Lexicon,
+  readings: [Reading],
+  reading: Reading,
+  previous: Str?,
+) -> List<Reason> {
+  var found = Set<Reason>()
+  for twin in readings {
+    if not are_twins(lexicon, twin, reading, previous) { continue }
+    found.extend(trigger_reasons(lexicon, twin, previous))
+  }
+
+  found.keys()
 }
 
 // Each trigger is one thing that the word before may be doing, so it's enough to agree with one.
 // "Ei gardd" is fine, since "ei" may call for the aspirate mutation, which leaves a g alone.
-fn fit(lexicon: Lexicon, reading: Reading, previous: Str?) -> Fit {
-  proved require lexicon.can_inflect(reading)
-  claim result == fit_of(lexicon, reading, previous)
-
-  triggers = if previous is some(before) { lexicon.triggers_of(before) } else { [] }
-  relevant = triggers.filter(trigger => reading.is_of_kind(trigger.call.kind))
-  if reading.mutation is some(mutation) {
-    is_called_for = relevant.any(trigger => {
-      trigger.call.mutation == mutation.name and lexicon.would_mutate(trigger.call, reading)
-    })
-
-    return if is_called_for { :expected } else { :unexplained }
-  }
-
-  is_required = relevant.all(trigger => lexicon.would_mutate(trigger.call, reading))
-  if is_required and not relevant.is_empty() { :mutation_missing } else { :plain }
+fn trigger_reasons(lexicon: Lexicon, reading: Reading, previous: Str?) -> List<Reason> {
+  word = previous else return []
+  relevant = lexicon.triggers_of(word).filter(trigger => reading.is_of_kind(trigger.call.kind))
+  calling = relevant.filter(trigger => lexicon.bears_on(trigger.call, reading))
+  if reading.mutation is none and calling.size < relevant.size { return [] }
+  calling.map(trigger => Reason { word, between: 0, mutation: trigger.call.mutation })
 }
