@@ -22,6 +22,11 @@ pub data Call { mutation: Text, kind: Text?, except: List<Text> }
 // Says that `word` makes this call on the next.
 pub data Trigger { word: Text, call: Call }
 
+// One row of the table of grammar. A word or a phrase that has all of the `after` kinds makes this
+// call on the next word, and across words of the kind `through`. Only a rule that `is_always` can
+// find a mutation missing.
+pub data Rule { name: Text, after: List<Text>, through: Text?, call: Call, is_always: Bool }
+
 // The first word of a phrase, without its apostrophes, and how many words it has.
 data Outline { opener: Text, size: Int }
 
@@ -41,6 +46,7 @@ pub data Tables {
   mutations: List<Mutation>,
   endings: List<Ending>,
   triggers: List<Trigger>,
+  rules: List<Rule>,
 }
 
 // One way to read a word: an entry, which was given an ending and then mutated.
@@ -50,6 +56,7 @@ pub type Lexicon {
   alphabet: Alphabet,
   entries: Map<Text, List<Entry>> = Map(),     // by the plain spelling of their forms
   triggers: Map<Text, List<Trigger>> = Map(),  // by the plain spelling of the word before
+  pub readonly rules: List<Rule>,
 
   mutations: List<Mutation?> = [none],       // Leaving the word alone is one of the choices.
   endings: Map<Text, List<Ending>> = Map(),  // by what they add
@@ -127,7 +134,7 @@ spec fn Lexicon.mutated(self, word: [u8], mutation: Mutation?) -> [u8]? {
 // A Lexicon never changes once it's made, so "the tables" of every other claim are these.
 pub fn Lexicon.new(tables: Tables) -> Lexicon {
   // It has every row, and no others.
-  claim result.alphabet == tables.alphabet
+  claim result.alphabet == tables.alphabet and result.rules == tables.rules
   claim every entry: Entry { result.has_entry(entry) == tables.entries.has(entry) }
   claim every ending: Ending { result.has_ending(ending) == tables.endings.has(ending) }
   claim result.mutations.has(none)
@@ -142,7 +149,7 @@ pub fn Lexicon.new(tables: Tables) -> Lexicon {
     }
   }
 
-  var lexicon = Lexicon { alphabet: tables.alphabet }
+  var lexicon = Lexicon { alphabet: tables.alphabet, rules: tables.rules }
   for at, entry in tables.entries {
     invariant every each: Entry { lexicon.has_entry(each) == tables.entries[..at].has(each) }
 

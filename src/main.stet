@@ -18,7 +18,10 @@ data Options is cli.Cli {
 // The exit code is 2 for a bad option, and 1 for any other failure.
 fn main() {
   Options { listen: address, tables: folder } = cli.read<Options>("welsh-reader")
-  lexicon = tables.load(file => io.read_text("{folder.path()}/{file}"))
+  lexicon = tables.load(
+    file => io.read_text("{folder.path()}/{file}"),
+    file => read_optional("{folder.path()}/{file}"),
+  )
   has_listened = listener.serve(
     address.host,
     address.port,
@@ -28,4 +31,8 @@ fn main() {
     talk.send_goodbye,
   )
   if not has_listened { tasks.quit(1) }
+}
+
+fn read_optional(path: Path) -> Text? {
+  io.read_text(path) catch io.Error { reason: :missing, .. } { return none }
 }

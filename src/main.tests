@@ -536,6 +536,60 @@ test "a row whose kind is misspelled gets a warning, and the server still starts
   })
 }
 
+test "each unknown kind in a row of grammar gets a warning, after those of the triggers" {
+  with_tables(() => {
+    add_rows("grammar.csv", "x,noun femenine,,soft,,,yes\nx,a plural b,c,soft,d,,no\n")
+    add_rows("grammar.csv", "\nx,e e,e,soft,e,,no\n")
+    add_rows("triggers.csv", "y,soft,f,\n")
+    unknown = "no entry has, and no ending gives, the kind"
+    expect start_and_read_log() == [
+      "warning: triggers.csv, line 25: {unknown} f",
+      "warning: grammar.csv, line 3: {unknown} femenine",
+      "warning: grammar.csv, line 4: {unknown} a",
+      "warning: grammar.csv, line 4: {unknown} b",
+      "warning: grammar.csv, line 4: {unknown} c",
+      "warning: grammar.csv, line 4: {unknown} d",
+      "warning: grammar.csv, line 6: {unknown} e",
+    ]
+  })
+}
+
+test "a bad row of grammar stops the server from starting" {
+  with_tables(() => {
+    row = each(
+      "x,,,soft,,,yes",
+      "x,noun,,sofft,,,yes",
+      "x,noun,noun adjective,soft,,,yes",
+      "x,noun,,soft,,,maybe",
+    )
+    add_rows("grammar.csv", row)
+    result = run_command("--listen 127.0.0.1:8090 --tables tables")
+    expect result.exit_code == 1
+    expect result.stderr.contains("grammar.csv, line 3: ")
+  })
+}
+
+test "a grammar.csv that can't be read isn't taken to be absent" {
+  with_tables(() => {
+    write_file("tables/grammar.csv", [0xff])
+    result = run_command("--listen 127.0.0.1:8090 --tables tables")
+    expect result.exit_code == 1
+    expect result.stderr.contains("grammar.csv")
+  })
+}
+
+test "with no grammar.csv, there's no warning, and only triggers call for mutations" {
+  scenarios.run(main, autostart: false, () => {
+    for (name, bytes) in samples.files {
+      if name != "grammar.csv" { write_file("tables/{name}", bytes) }
+    }
+
+    expect start_and_read_log() == []
+    expect fits(send("app", page(1, "y gath ddu"))).last() == "gath: du soft unexplained"
+    expect fits(send("app", page(2, "cath du"))).last() == "cath: du  plain"
+  })
+}
+
 test "the sample tables get no warning" {
   with_tables(() => { expect start_and_read_log() == [] })
 }
@@ -556,6 +610,7 @@ data KindsUsed {
   entries: List<Kinds> where it.size <= 2,
   endings: List<(Kind?, Kinds, Bool)> where it.size <= 3,
   triggers: List<(Kind?, Bool)> where it.size <= 3,
+  rules: Kinds,
 }
 
 fn cell(kinds: [Kind]) -> Text { kinds.map(kind => copy kind.label).join(" ") }
@@ -571,6 +626,7 @@ test "just the rows whose kind nothing has get a warning, which changes no answe
     ("dictionary.csv", "form,kinds,meaning", none),
     ("endings.csv", "ending,kind,remove,add,becomes", none),
     ("triggers.csv", "word,mutation,kind,except", none),
+    ("grammar.csv", "rule,after,through,mutation,kind,except,always", none),
   ]
   for kinds in used.entries {
     rows.push(("dictionary.csv", "cath,{cell(kinds)},cat", none))
@@ -588,6 +644,11 @@ test "just the rows whose kind nothing has get a warning, which changes no answe
     rows.push(("triggers.csv", "y,soft,{kind?.label else ""},", unknown))
   }
 
+  for kind in used.rules {
+    unknown: Kind? = if (listed + given).has(kind) { none } else { kind }
+    rows.push(("grammar.csv", "x,{kind.label},,soft,,,yes", unknown))
+  }
+
   with_tables(() => {
     write_rows(rows)
     var warnings = start_and_read_log()
@@ -603,7 +664,7 @@ test "just the rows whose kind nothing has get a warning, which changes no answe
     expect warnings == []
 
     // Those rows really are never used, and the others still are.
-    request = page(1, "y gath y cath y gathod y cathod")
+    request = page(1, "y gath y cath y gathod y cathod gath cath")
     answers = send("app", request)
     write_rows(rows.filter(row => row.2 is none))
     _ = start_and_read_log()

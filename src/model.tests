@@ -69,6 +69,7 @@ test "a word has just the readings that the model gives it" (tables: DrawnTables
     mutations: mutations.filter_map(each => each),
     endings: endings.filter_map(each => each),
     triggers: [],
+    rules: [],
   })
 
   var expected = Map<Text, List<Reading>>()

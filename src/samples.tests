@@ -9,11 +9,14 @@ fn text_of(file: Str) -> Text {
   bytes.utf8_lossy()
 }
 
+// Loads tables that have all six files.
+pub fn load(read: readonly fn(Str) -> Text) -> Lexicon { tables.load(read, file => read(file)) }
+
 pub fn lexicon() -> Lexicon {
-  tables.load(text_of) catch e { panic("{e}") }
+  load(text_of) catch e { panic("{e}") }
 }
 
 // Loads the samples, with `text` in place of one file.
 pub fn load_with(file: Str, text: Str) -> Lexicon {
-  tables.load(name => if name == file { copy text } else { text_of(name) })
+  load(name => if name == file { copy text } else { text_of(name) })
 }

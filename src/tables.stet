@@ -2,7 +2,7 @@
 import csv
 import unicode
 import ./alphabet { Alphabet }
-import ./lexicon { Call, Ending, Entry, Lexicon, Mutation, Tables, Trigger }
+import ./lexicon { Call, Ending, Entry, Lexicon, Mutation, Rule, Tables, Trigger }
 import ./passage { bare_words, is_part_of_word }
 import ./spelling { plain }
 
@@ -21,6 +21,16 @@ data MutationRow is csv.Csv { mutation: Text, from: Text, to: Text }
 data EndingRow is csv.Csv { ending: Text, kind: Text, remove: Text, add: Text, becomes: Text }
 data TriggerRow is csv.Csv { word: Text, mutation: Text, kind: Text, except: Text }
 
+data RuleRow is csv.Csv {
+  rule: Text,
+  after: Text,
+  through: Text,
+  mutation: Text,
+  kind: Text,
+  except: Text,
+  always: Text,
+}
+
 // A file's rows, each with the line that it's on.
 data Sheet<Row> { file: Text, rows: List<(Int, Row)> }
 
@@ -30,16 +40,19 @@ data Sheets {
   mutations: Sheet<MutationRow>,
   endings: Sheet<EndingRow>,
   triggers: Sheet<TriggerRow>,
+  grammar: Sheet<RuleRow>,
 }
 
-// `read` returns the text of the file with a given name. Warnings go to the log.
-pub fn load<E>(read: fn(Str) -> Text fails E) -> Lexicon {
+// `read` returns the text of the file with a given name, and `read_optional` returns none if
+// there's no such file. Warnings go to the log.
+pub fn load<E>(read: fn(Str) -> Text fails E, read_optional: fn(Str) -> Text? fails E) -> Lexicon {
   sheets = Sheets {
     letters: sheet_of<LetterRow>("letters.csv", read("letters.csv")),
     dictionary: sheet_of<EntryRow>("dictionary.csv", read("dictionary.csv")),
     mutations: sheet_of<MutationRow>("mutations.csv", read("mutations.csv")),
     endings: sheet_of<EndingRow>("endings.csv", read("endings.csv")),
     triggers: sheet_of<TriggerRow>("triggers.csv", read("triggers.csv")),
+    grammar: optional_sheet_of<RuleRow>("grammar.csv", read_optional("grammar.csv")),
   }
 
   tables = tables_of(sheets)
@@ -47,7 +60,7 @@ pub fn load<E>(read: fn(Str) -> Text fails E) -> Lexicon {
   Lexicon(tables)
 }
 
-// Such a row is never used. It isn't refused, since its entries may come later.
+// Such a kind matches nothing. Its row isn't refused, since its entries may come later.
 fn warn_of_unknown_kinds(sheets: Sheets, tables: Tables) {
   var kinds = Set<Text>()
   for entry in tables.entries { kinds.extend(entry.kinds) }
@@ -57,11 +70,20 @@ fn warn_of_unknown_kinds(sheets: Sheets, tables: Tables) {
     }
   }
 
-  // A word takes just one ending, so only a trigger can match the kinds that an ending gives it.
+  // A word takes just one ending, so no ending can match the kinds that another gives it.
   for ending in tables.endings { kinds.extend(ending.becomes else continue) }
   for at, trigger in tables.triggers {
     if trigger.call.kind is some(kind) and not kinds.has(kind) {
       sheets.triggers.warn(at, "no entry has, and no ending gives, the kind {kind}")
+    }
+  }
+
+  for at, rule in tables.rules {
+    var named = Set.of(rule.after)
+    if rule.through is some(kind) { named.add(kind) }
+    if rule.call.kind is some(kind) { named.add(kind) }
+    for kind in named.difference(kinds) {
+      sheets.grammar.warn(at, "no entry has, and no ending gives, the kind {kind}")
     }
   }
 }
@@ -78,6 +100,7 @@ fn tables_of(sheets: Sheets) -> Tables {
       and result.mutations.size == sheets.mutations.rows.size
       and result.endings.size == sheets.endings.rows.size
       and result.triggers.size == sheets.triggers.rows.size
+      and result.rules.size == sheets.grammar.rows.size
   }
 
   claim if succeeds {
@@ -88,6 +111,9 @@ fn tables_of(sheets: Sheets) -> Tables {
       and every at, (_, row) in sheets.triggers.rows {
         result.triggers[at] == trigger_of(row, result.mutations)
       }
+      and every at, (_, row) in sheets.grammar.rows {
+        result.rules[at] == rule_of(row, result.mutations)
+      }
   }
 
   long_letters = sheets.letters.map(letter_of)
@@ -95,7 +121,8 @@ fn tables_of(sheets: Sheets) -> Tables {
   mutations = sheets.mutations.map(mutation_of)
   endings = sheets.endings.map(ending_of)
   triggers = sheets.triggers.map(row => trigger_of(row, mutations))
-  Tables { alphabet: Alphabet { long_letters }, entries, mutations, endings, triggers }
+  rules = sheets.grammar.map(row => rule_of(row, mutations))
+  Tables { alphabet: Alphabet { long_letters }, entries, mutations, endings, triggers, rules }
 }
 
 fn Sheet.map<Row, T: Owned + Equal>(self, convert: fn(Row) -> T fails BadRow) -> List<T> {
@@ -175,6 +202,36 @@ fn trigger_of(row: TriggerRow, mutations: [Mutation]) -> Trigger {
   Trigger { word: word_of(row.word), call }
 }
 
+fn rule_of(row: RuleRow, mutations: [Mutation]) -> Rule {
+  claim if succeeds {
+    result.name == unicode.trim(row.rule)
+      and result.after == list_of(row.after)
+      and is_kind_in(result.through, row.through)
+      and is_call_in(result.call, row.mutation, row.kind, row.except)
+      and unicode.trim(row.always) == if result.is_always { "yes" } else { "no" }
+  }
+
+  name = required("rule's name", unicode.trim(row.rule))
+  after = checked_list(row.after)
+  if after.is_empty() {
+    fail BadRow { problem: "a rule has to come after at least one kind" }
+  }
+
+  Rule {
+    name,
+    after,
+    through: kind_of(row.through) catch BadRow { problem } {
+      fail BadRow { problem: "in the column through, {problem}" }
+    },
+    call: call_of(row.mutation, row.kind, row.except, mutations),
+    is_always: match unicode.trim(row.always) {
+      "yes" => true
+      "no" => false
+      else => fail BadRow { problem: "always has to be yes or no" }
+    },
+  }
+}
+
 spec fn is_call_in(call: Call, mutation: Str, kind: Str, except: Str) -> Bool {
   call.mutation == unicode.trim(mutation)
     and is_kind_in(call.kind, kind)
@@ -190,6 +247,10 @@ fn call_of(mutation: Str, kind: Str, except: Str, mutations: [Mutation]) -> Call
   }
 
   Call { mutation: name, except: checked_list(plain(except)), kind: kind_of(kind) }
+}
+
+fn optional_sheet_of<Row: csv.Csv + Owned>(file: Str, text: Str?) -> Sheet<Row> {
+  if text is some(found) { sheet_of<Row>(file, found) } else { Sheet { file, rows: [] } }
 }
 
 fn sheet_of<Row: csv.Csv + Owned>(file: Str, text: Str) -> Sheet<Row> {

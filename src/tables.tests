@@ -23,12 +23,17 @@ test "a mistake in the dictionary is reported with its line" {
 test "a file needs its header, even if it has no other rows" {
   for (file, bytes) in samples.files {
     lines = bytes.utf8_lossy().lines().map(line => copy line)
-    for text in ["", "\n", lines[1]] {
+    row = if file == "grammar.csv" { "x,noun,,soft,verb,ll,yes" } else { lines[1] }
+    for text in ["", "\n", row] {
       expect problem(file, text) == "{file}, the first row has to name the columns: {lines[0]}"
     }
   }
 
   expect problem("letters.csv", "notes, letter\n") == "none"
+
+  // The sample's row has the same cell twice, which is noticed first.
+  expect problem("grammar.csv", "feminine noun,noun feminine,adjective,soft,adjective,,yes")
+    == "grammar.csv, two columns have the same name, on line 1"
 }
 
 test "a mutation has to change a letter" {
@@ -92,4 +97,39 @@ test "a list is read as its items, or else is refused" {
   tidy = lexicon_with(column, "ll rh") else panic("a tidy list is read")
   found = lexicon_with(column, "ll{each(",", ", ", ";", " ; ", "\n", "\u{a0}")}rh")
   expect found is none or found == tidy
+}
+
+const grammar_header = "rule,after,through,mutation,kind,except,always\n"
+
+test "a row of grammar is read as it's written" {
+  space = each("", " ", "\u{a0}")
+  cells = ["a rule", "noun feminine", "adjective", "soft", "verb", "Ll rh", "no"]
+  row = cells.map(cell => space + cell + space).join(",")
+  expect samples.load_with("grammar.csv", grammar_header + row).rules == [
+    Rule {
+      name: "a rule",
+      after: ["noun", "feminine"],
+      through: "adjective",
+      call: Call { mutation: "soft", kind: "verb", except: ["ll", "rh"] },
+      is_always: false,
+    },
+  ]
+}
+
+fn grammar_problem(row: Str) -> Text {
+  copy problem("grammar.csv", grammar_header + row).trim_prefix("grammar.csv, line 2: ")
+}
+
+test grammar_problem {
+  "x,noun,,soft,,,yes"               => "none"
+  ",noun,,soft,,,yes"                => "the rule's name is blank"
+  "\u{a0},noun,,soft,,,yes"          => "the rule's name is blank"
+  "x,\u{a0},,soft,,,yes"             => "a rule has to come after at least one kind"
+  "x,noun;feminine,,soft,,,yes"      => "write a list with spaces, and no commas or semicolons"
+  "x,noun,noun adjective,soft,,,yes" => "in the column through, a row can have only one kind"
+  "x,noun,,,,,yes"                   => "mutations.csv has no mutation with this name"
+  "x,noun,,soft,noun verb,,yes"      => "a row can have only one kind"
+  "x,noun,,soft,,ll;rh,yes"          => "write a list with spaces, and no commas or semicolons"
+  "x,noun,,soft,,,"                  => "always has to be yes or no"
+  "x,noun,,soft,,,Yes"               => "always has to be yes or no"
 }

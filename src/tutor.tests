@@ -197,7 +197,7 @@ fn Rows.keeps_words(self, reading: Reading) -> Bool {
 }
 
 fn answers(rows: Rows, text: Str) -> List<Word> {
-  lexicon = tables.load(file => rows.csv(file)) catch e { panic("{e}") }
+  lexicon = tables.load(file => rows.csv(file), _ => none) catch e { panic("{e}") }
   var job = Job.for_page(Page { id: 1, text }), lines = ""
   while not job.is_done { lines += job.next_batch(lexicon).text }
   lines.lines().filter_map(line => {
