@@ -1,4 +1,5 @@
 // The work for one request, which is done a batch of words at a time.
+import ./context { context_of }
 import ./lexicon { Lexicon }
 import ./passage { Passage, Span, bare_words, covers_letters, first_char, is_part_of_word }
 import ./phrases { are_phrases, phrases_around }
@@ -68,18 +69,14 @@ spec fn is_answer(
 
   if not 0 <= at < passage.words.size { return false }
   span = span_of(lexicon, passage, at)
+  context = context_of(lexicon, passage, at)
   word.id == id
     and (if is_page { word.start == span.start } else { word.start is none })
     and word.written == passage.text_at(span)
     and word.previous == previous_word(lexicon, passage, at)
-    and are_readings(
-      word.readings,
-      lexicon,
-      passage.text_at(span),
-      previous_word(lexicon, passage, at),
-    )
+    and are_readings(word.readings, lexicon, passage.text_at(span), context)
     and are_phrases(word.phrases, lexicon, passage, at)
-    and are_other_spellings(word.other_spellings, lexicon, passage, at, span)
+    and are_other_spellings(word.other_spellings, lexicon, passage, at, span, context)
 }
 
 pub fn Job.for_page(page: Page) -> Job {
@@ -163,14 +160,14 @@ fn Job.answer(self, lexicon: Lexicon, at: Int) -> Word {
 
   span = span_of(lexicon, @passage, at)
   written = @passage.text_at(span)
-  previous = previous_word(lexicon, @passage, at)
+  context = context_of(lexicon, @passage, at)
   Word {
     id: @id,
     start: if @is_page { span.start } else { none },
     written,
-    previous,
-    readings: suggestions(lexicon, written, previous),
-    other_spellings: other_spellings(lexicon, @passage, at, span),
+    previous: context.previous,
+    readings: suggestions(lexicon, written, context),
+    other_spellings: other_spellings(lexicon, @passage, at, span, context),
     phrases: phrases_around(lexicon, @passage, at),
   }
 }

@@ -1,16 +1,6 @@
-import json
 import ./drawn { Pieces }
+import ./replies { answers }
 import ./samples
-
-// Does the whole job, and returns its `word` replies.
-fn answers(lexicon: Lexicon, take job: Job) -> List<Word> {
-  var lines = ""
-  while not job.is_done { lines.add(job.next_batch(lexicon).text) }
-  lines.lines().filter_map(line => {
-    reply = json.decode<Reply>(line) catch e { panic("{e}") }
-    if reply is :word(word) { copy word } else { none }
-  })
-}
 
 fn expect_taps_to_match_page(lexicon: Lexicon, text: Str) {
   for word in answers(lexicon, Job.for_page(Page { id: 1, text })) {

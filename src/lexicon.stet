@@ -444,6 +444,8 @@ pub fn Reading.is_of_kind(self, kind: Text?) -> Bool {
   if @ending?.becomes is some(kinds) { kinds.has(label) } else { @entry.kinds.has(label) }
 }
 
+pub fn Reading.has_kinds(self, kinds: [Text]) -> Bool { kinds.all(kind => @is_of_kind(kind)) }
+
 pub fn Lexicon.explain(self, reading: Reading, word: Str) -> Explanation {
   proved require @allows(reading, plain(word))
   claim result.form == reading.entry.form and result.written == word

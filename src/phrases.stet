@@ -1,14 +1,14 @@
 // Finds the listed phrases in a passage. A phrase is an entry of the dictionary that has several
 // words, so it can be mutated, given an ending and ranked just as a word can.
+import ./context { context_of }
 import ./lexicon { Lexicon, Reading }
 import ./passage { Passage, Span }
 import ./protocol { Phrase }
 import ./ranking { are_readings, suggestions }
 import ./spelling { plain }
-import ./words { previous_word }
 
 // Where a phrase is: its bytes, and the positions of its first and last words.
-data Place { span: Span, first: Int, last: Int }
+pub data Place { span: Span, first: Int, last: Int }
 
 // `list` has every listed phrase that the word at `at` is part of, and nothing else.
 pub spec fn are_phrases(list: [Phrase], lexicon: Lexicon, passage: Passage, at: Int) -> Bool {
@@ -47,12 +47,7 @@ spec fn shows(phrase: Phrase, lexicon: Lexicon, passage: Passage, at: Int, place
     and phrase.words_before == at - first
     and phrase.words_after == last - at
     and not phrase.readings.is_empty()
-    and are_readings(
-      phrase.readings,
-      lexicon,
-      phrase.written,
-      previous_word(lexicon, passage, first),
-    )
+    and are_readings(phrase.readings, lexicon, phrase.written, context_of(lexicon, passage, first))
 }
 
 // Returns every phrase that the word at `at` is part of, ordered by where they start and end.
@@ -76,7 +71,7 @@ pub fn phrases_around(lexicon: Lexicon, passage: Passage, at: Int) -> List<Phras
     Place { span, first, last } = place
     written = passage.text_at(span)
     if lexicon.trace(written).is_empty() { continue }
-    readings = suggestions(lexicon, written, previous_word(lexicon, passage, first))
+    readings = suggestions(lexicon, written, context_of(lexicon, passage, first))
     phrases.push(Phrase { written, words_before: at - first, words_after: last - at, readings })
   }
 
@@ -84,7 +79,7 @@ pub fn phrases_around(lexicon: Lexicon, passage: Passage, at: Int) -> List<Phras
 }
 
 // Returns the places that the lexicon's index of phrases doesn't rule out.
-fn places_around(lexicon: Lexicon, passage: Passage, at: Int) -> List<Place> {
+pub fn places_around(lexicon: Lexicon, passage: Passage, at: Int) -> List<Place> {
   require 0 <= at < passage.words.size
   claim every place in result {
     place.first <= at <= place.last

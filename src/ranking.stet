@@ -1,13 +1,20 @@
-// Puts a word's readings in order, by how well each fits the word before it.
+// Puts a word's readings in order, by how well each fits the words before it.
+import ./context { Context, Cue }
 import ./explanation { reproduces }
 import ./lexicon { Ending, Lexicon, Mutation, Reading, Trigger, has_steps_for }
 import ./protocol { Fit, Reason, Suggestion }
 import ./spelling { plain }
 
 // `list` has every reading of `word` once and no others, each with its explanation and its fit.
-pub spec fn are_readings(list: [Suggestion], lexicon: Lexicon, word: Str, previous: Str?) -> Bool {
+pub spec fn are_readings(
+  list: [Suggestion],
+  lexicon: Lexicon,
+  word: Str,
+  context: Context,
+) -> Bool {
   opaque
 
+  previous = context.previous
   explains = every shown in list { reproduces(shown.form, shown.steps, word) }
 
   // Which readings there are doesn't depend on the word before.
@@ -81,9 +88,10 @@ pub proof fn missing_mutation_can_be_supplied(lexicon: Lexicon, reading: Reading
   }
 }
 
-pub fn suggestions(lexicon: Lexicon, word: Str, previous: Str?) -> List<Suggestion> {
-  claim are_readings(result, lexicon, word, previous)
+pub fn suggestions(lexicon: Lexicon, word: Str, context: Context) -> List<Suggestion> {
+  claim are_readings(result, lexicon, word, context)
 
+  previous = context.previous
   readings = lexicon.trace(word)
   var list = List<Suggestion>()
   for at, reading in readings {
@@ -102,7 +110,7 @@ pub fn suggestions(lexicon: Lexicon, word: Str, previous: Str?) -> List<Suggesti
     }
 
     if readings[..at].any(other => are_twins(lexicon, other, reading, previous)) { continue }
-    because = shared_reasons(lexicon, readings, reading, previous)
+    because = shared_reasons(lexicon, readings, reading, context)
     list.push(suggestion(lexicon, reading, word, because))
   }
 
@@ -171,20 +179,32 @@ fn look_alike(a: Ending?, b: Ending?) -> Bool {
   a?.name == b?.name and a?.remove == b?.remove and a?.add == b?.add
 }
 
-// Returns the reasons of `reading` and of its twins among `readings`, once each.
+// Returns the reasons of `reading` and of its twins among `readings`, once each and nearest first.
 fn shared_reasons(
   lexicon: Lexicon,
   readings: [Reading],
   reading: Reading,
-  previous: Str?,
+  context: Context,
 ) -> List<Reason> {
   var found = Set<Reason>()
   for twin in readings {
-    if not are_twins(lexicon, twin, reading, previous) { continue }
-    found.extend(trigger_reasons(lexicon, twin, previous))
+    if not are_twins(lexicon, twin, reading, context.previous) { continue }
+    found.extend(reasons_for(lexicon, twin, context))
   }
 
-  found.keys()
+  found.keys().sorted_by(reason => reason.between)
+}
+
+fn reasons_for(lexicon: Lexicon, reading: Reading, context: Context) -> List<Reason> {
+  trigger_reasons(lexicon, reading, context.previous) + rule_reasons(lexicon, reading, context)
+}
+
+fn rule_reasons(lexicon: Lexicon, reading: Reading, context: Context) -> List<Reason> {
+  if reading.mutation is none { return [] }
+  context.cues.filter(cue => lexicon.bears_on(cue.rule.call, reading)).map(cue => {
+    Cue { rule, source, between } = cue
+    Reason { word: source, between, mutation: rule.call.mutation, rule: rule.name }
+  })
 }
 
 // Each trigger is one thing that the word before may be doing, so it's enough to agree with one.

@@ -1,7 +1,13 @@
 import ./samples
 
+fn context_after(previous: Str?) -> Context {
+  Context { previous: previous.map(word => copy word) }
+}
+
 fn ranked(lexicon: Lexicon, previous: Str?, word: Str) -> Text {
-  suggestions(lexicon, word, previous).map(each => "{each.form} {each.fit}").join(", ")
+  suggestions(lexicon, word, context_after(previous))
+    .map(each => "{each.form} {each.fit}")
+    .join(", ")
 }
 
 fn sample(previous: Str?, word: Str) -> Text { ranked(samples.lexicon(), previous, word) }
@@ -35,8 +41,8 @@ test "a reading that lacks a required mutation comes last" {
 test "the word before never hides a reading" {
   lexicon = samples.lexicon()
   word = each("fan", "lan", "canwch", "Mai", "i", "gathod")
-  alone = suggestions(lexicon, word, none)
-  after = suggestions(lexicon, word, each("y", "fy", "dy", "ei", "yn", "xyz", ""))
+  alone = suggestions(lexicon, word, context_after(none))
+  after = suggestions(lexicon, word, context_after(each("y", "fy", "dy", "ei", "yn", "xyz", "")))
   expect after.size == alone.size
   expect alone.all(
     one => after.any(other => Suggestion { ..other, fit: one.fit, because: [] } == one)
@@ -50,7 +56,7 @@ test "an ending that's listed for two of an entry's kinds gives one reading" {
 
 // Lists each reading's fit, with the mutations that its reasons name.
 fn called_for(lexicon: Lexicon, previous: Str, word: Str) -> Text {
-  suggestions(lexicon, word, previous)
+  suggestions(lexicon, word, context_after(previous))
     .map(each => "{each.fit}" + each.because.map(reason => " {reason.mutation}").join(""))
     .join(", ")
 }

@@ -20,3 +20,12 @@ pub fn lexicon() -> Lexicon {
 pub fn load_with(file: Str, text: Str) -> Lexicon {
   load(name => if name == file { copy text } else { text_of(name) })
 }
+
+// Loads the samples, with more rows at the end of some files.
+pub fn with_rows(added: [(Str, Str)]) -> Lexicon {
+  load(file => {
+    text_of(file) + added.filter(((name, _)) => name == file).map(((_, row)) => "{row}\n").join("")
+  }) catch e {
+    panic("{e}")
+  }
+}

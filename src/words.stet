@@ -1,5 +1,6 @@
 // Decides which of the apostrophes beside a word are part of it. That takes searches of the tables,
 // so it's done for one word at a time, as that word is answered.
+import ./context { Context }
 import ./lexicon { Lexicon, Reading }
 import ./passage { Passage, Span, is_around, other_edges }
 import ./protocol { OtherSpelling }
@@ -63,6 +64,7 @@ pub spec fn are_other_spellings(
   passage: Passage,
   at: Int,
   chosen: Span,
+  context: Context,
 ) -> Bool {
   opaque
 
@@ -70,13 +72,13 @@ pub spec fn are_other_spellings(
     any span: Span {
       passage.is_stretch(span, at, at)
         and span != chosen
-        and shows(shown, lexicon, passage, at, span)
+        and shows(shown, lexicon, passage, context, span)
     }
   }
 
   has_only and every span: Span {
     if passage.is_stretch(span, at, at) and span != chosen and has_reading(lexicon, passage, span) {
-      any shown in list { shows(shown, lexicon, passage, at, span) }
+      any shown in list { shows(shown, lexicon, passage, context, span) }
     }
   }
 }
@@ -92,14 +94,14 @@ spec fn shows(
   shown: OtherSpelling,
   lexicon: Lexicon,
   passage: Passage,
-  at: Int,
+  context: Context,
   span: Span,
 ) -> Bool {
   opaque
 
   shown.written == passage.text_at(span)
     and not shown.readings.is_empty()
-    and are_readings(shown.readings, lexicon, shown.written, previous_word(lexicon, passage, at))
+    and are_readings(shown.readings, lexicon, shown.written, context)
 }
 
 // The choice of apostrophes is only a guess, so it mustn't hide a reading.
@@ -108,26 +110,29 @@ pub fn other_spellings(
   passage: Passage,
   at: Int,
   chosen: Span,
+  context: Context,
 ) -> List<OtherSpelling> {
   require 0 <= at < passage.words.size
-  claim are_other_spellings(result, lexicon, passage, at, chosen)
+  claim are_other_spellings(result, lexicon, passage, at, chosen, context)
 
   spans = passage.stretches(at, at)
   var list = List<OtherSpelling>()
   for i, span in spans {
     invariant every shown in list {
-      any each in spans { each != chosen and shows(shown, lexicon, passage, at, each) }
+      any each in spans {
+        each != chosen and shows(shown, lexicon, passage, context, each)
+      }
     }
 
     invariant every each: Span {
       if spans[..i].has(each) and each != chosen and has_reading(lexicon, passage, each) {
-        any shown in list { shows(shown, lexicon, passage, at, each) }
+        any shown in list { shows(shown, lexicon, passage, context, each) }
       }
     }
 
     written = passage.text_at(span)
     if span == chosen or lexicon.trace(written).is_empty() { continue }
-    readings = suggestions(lexicon, written, previous_word(lexicon, passage, at))
+    readings = suggestions(lexicon, written, context)
     list.push(OtherSpelling { written, readings })
   }
 
