@@ -47,6 +47,13 @@ test sample {
   "cath ddu fach fawr dda lawn" => "unexplained"
   "fan fawr"                    => "expected, fan 0 soft (feminine noun)"
   "pen blwydd dda"              => "expected, blwydd 0 soft (feminine noun)"
+  "Cath du"                     => "mutation_missing, Cath 0 soft (feminine noun)"
+  "cathod du"                   => "plain"
+  "ci du"                       => "plain"
+  "cath ci"                     => "plain"
+  "cath, du"                    => "plain"
+  "cath ddu bach"               => "plain"
+  "fan mawr"                    => "plain"
   "dy cath"                     => "mutation_missing, dy 0 soft"
 }
 
@@ -67,6 +74,7 @@ fn with_phrases(text: Str) -> Text {
     ("dictionary.csv", "nos,noun feminine,night"),
     ("dictionary.csv", "nos da,greeting,good night"),
     ("dictionary.csv", "\"hip, hwrê\",noun feminine,cheer"),
+    ("dictionary.csv", "y nos,noun feminine,the night"),
     ("dictionary.csv", "du iawn,adjective,very black"),
   ])
   last_word(lexicon, text)
@@ -76,6 +84,13 @@ test with_phrases {
   "ystafell wely fawr"      => "expected, ystafell wely 0 soft (feminine noun)"
   "Ystafell  wely ddu fawr" => "expected, Ystafell  wely 1 soft (feminine noun)"
   "hip, hwrê fawr"          => "expected, hip, hwrê 0 soft (feminine noun)"
+  "ystafell wely mawr"      => "plain"
+  "pen blwydd da"           => "plain"
+  "nos da"                  => "plain"
+  "blwydd da"               => "mutation_missing, blwydd 0 soft (feminine noun)"
+  "nos du"                  => "mutation_missing, nos 0 soft (feminine noun)"
+  "hip, hwrê mawr"          => "mutation_missing, hip, hwrê 0 soft (feminine noun)"
+  "y nos du"                => "mutation_missing, nos 0 soft (feminine noun), y nos 0 soft (feminine noun)"
   "cath ddu iawn fawr"      => "unexplained"
 }
 
@@ -90,6 +105,7 @@ fn with_object(text: Str) -> Text { last_word(object_tables(), text) }
 
 test with_object {
   "gwelon gi"    => "expected, gwelon 0 soft (object)"
+  "gwelon ci"    => "plain"
   "gweld gi"     => "unexplained"
   "gwelon du gi" => "unexplained"
 }
@@ -113,6 +129,8 @@ fn with_triggers(text: Str) -> Text {
 
 test with_triggers {
   "cath ddu" => "expected, cath 0 soft, cath 0 soft (feminine noun)"
+  "cath du"  => "mutation_missing, cath 0 soft"
+  "mam du"   => "plain"
   "mam ddu"  => "expected, mam 0 soft (feminine noun)"
 }
 
@@ -129,4 +147,31 @@ test "each source of each rule is a reason, and the nearest come first" {
 test "a rule doesn't part readings that look the same" {
   lexicon = samples.with_rows([("endings.csv", "odd,,,x,noun\nodd,,,x,adjective")])
   expect last_word(lexicon, "cath ddux") == "expected, cath 0 soft (feminine noun)"
+  expect last_word(lexicon, "cath dux") == "plain"
+}
+
+test "a mutation isn't missing where it would change nothing" {
+  lexicon = samples.with_rows([
+    ("dictionary.csv", "hir,adjective,long"),
+    ("grammar.csv", "odd,masculine,,soft,,ll,yes"),
+  ])
+  expect last_word(lexicon, each("cath hir", "ci llawn")) == "plain"
+}
+
+test "a trigger for another kind doesn't excuse a missing mutation" {
+  expect last_word(samples.with_rows([("triggers.csv", "mam,aspirate,noun,")]), "mam du")
+    == "mutation_missing, mam 0 soft (feminine noun)"
+}
+
+test "a listed phrase excuses a missing mutation wherever in it the two words are" {
+  lexicon = samples.with_rows([("dictionary.csv", "y cath du hyn,,")])
+  expect verdicts(page(lexicon, "y cath du hyn")[2].readings) == "plain"
+  expect verdicts(page(lexicon, "y cath du ci")[2].readings)
+    == "mutation_missing, cath 0 soft (feminine noun)"
+}
+
+test "readings are sorted by the fits that the rules give them" {
+  lexicon = samples.with_rows([("dictionary.csv", "glas,adjective,blue\nclas,adjective,")])
+  expect page(lexicon, "cath glas")[1].readings.map(each => "{each.form} {each.fit}")
+    == ["clas expected", "glas mutation_missing"]
 }

@@ -73,6 +73,23 @@ test "a tapped word is answered with its entry and an explanation" {
   })
 }
 
+test "each mutation of a page comes with its reason" {
+  with_server(() => {
+    reasons = send("app", page(1, "y gath ddu fach. Cath du")).lines().filter_map(line => {
+      copy (try line.cut_text(`"because":`).1).cut_text(`,"steps"`).0
+    })
+
+    expect reasons == [
+      `[]`,
+      `[{"word":"y","between":0,"mutation":"soft"}]`,
+      `[{"word":"gath","between":0,"mutation":"soft","rule":"feminine noun"}]`,
+      `[{"word":"gath","between":1,"mutation":"soft","rule":"feminine noun"}]`,
+      `[]`,
+      `[{"word":"Cath","between":0,"mutation":"soft","rule":"feminine noun"}]`,
+    ]
+  })
+}
+
 test "a word may have several readings, or none" {
   with_server(() => {
     expect gist(send("app", tap(1, "yn") + tap(2, "xyz")))

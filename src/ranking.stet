@@ -180,6 +180,7 @@ fn look_alike(a: Ending?, b: Ending?) -> Bool {
 }
 
 // Returns the reasons of `reading` and of its twins among `readings`, once each and nearest first.
+// They share the best of their fits, so a mutation is only missing if each of them lacks it.
 fn shared_reasons(
   lexicon: Lexicon,
   readings: [Reading],
@@ -189,7 +190,9 @@ fn shared_reasons(
   var found = Set<Reason>()
   for twin in readings {
     if not are_twins(lexicon, twin, reading, context.previous) { continue }
-    found.extend(reasons_for(lexicon, twin, context))
+    reasons = reasons_for(lexicon, twin, context)
+    if reasons.is_empty() and reading.mutation is none { return [] }
+    found.extend(reasons)
   }
 
   found.keys().sorted_by(reason => reason.between)
@@ -199,10 +202,16 @@ fn reasons_for(lexicon: Lexicon, reading: Reading, context: Context) -> List<Rea
   trigger_reasons(lexicon, reading, context.previous) + rule_reasons(lexicon, reading, context)
 }
 
+// A rule only finds a mutation missing if it's binding, and no trigger has a say in the reading.
 fn rule_reasons(lexicon: Lexicon, reading: Reading, context: Context) -> List<Reason> {
-  if reading.mutation is none { return [] }
-  context.cues.filter(cue => lexicon.bears_on(cue.rule.call, reading)).map(cue => {
-    Cue { rule, source, between } = cue
+  var calling = context.cues.filter(cue => lexicon.bears_on(cue.rule.call, reading))
+  if reading.mutation is none and not calling.is_empty() {
+    if not triggers_for(lexicon, reading, context.previous).is_empty() { return [] }
+    calling.retain(cue => cue.is_binding)
+  }
+
+  calling.map(cue => {
+    Cue { rule, source, between, .. } = cue
     Reason { word: source, between, mutation: rule.call.mutation, rule: rule.name }
   })
 }
@@ -211,8 +220,13 @@ fn rule_reasons(lexicon: Lexicon, reading: Reading, context: Context) -> List<Re
 // "Ei gardd" is fine, since "ei" may call for the aspirate mutation, which leaves a g alone.
 fn trigger_reasons(lexicon: Lexicon, reading: Reading, previous: Str?) -> List<Reason> {
   word = previous else return []
-  relevant = lexicon.triggers_of(word).filter(trigger => reading.is_of_kind(trigger.call.kind))
+  relevant = triggers_for(lexicon, reading, word)
   calling = relevant.filter(trigger => lexicon.bears_on(trigger.call, reading))
   if reading.mutation is none and calling.size < relevant.size { return [] }
   calling.map(trigger => Reason { word, between: 0, mutation: trigger.call.mutation })
+}
+
+fn triggers_for(lexicon: Lexicon, reading: Reading, previous: Str?) -> List<Trigger> {
+  word = previous else return []
+  lexicon.triggers_of(word).filter(trigger => reading.is_of_kind(trigger.call.kind))
 }
