@@ -40,6 +40,7 @@ const dictionary = """
   ci,noun masculine plural-od,dog
   gardd,noun feminine,garden
   gardd-ci,noun,kennel
+  ci,adjective,
   dy,pronoun,your
   f',pronoun,my
   'r,article,the
@@ -49,10 +50,10 @@ const dictionary = """
   tân,noun masculine,fire
   tân ci,,
   ci ci,plural-od,
-  ci gardd,,
+  ci gardd,noun feminine,
   "gardd, ci",,
   ci'r ardd,,
-  'r ardd,,
+  'r ardd,noun feminine,
   gardd ci gi,plural-od,
   """
 

@@ -38,7 +38,10 @@ fn findings(text: Str) -> List<Text> {
     found = word.readings
       + word.other_spellings.flat_map(other => other.readings)
       + word.phrases.flat_map(phrase => phrase.readings)
-    found.map(each => "{each.form} {each.fit}").sorted().join("; ")
+    found
+      .map(each => "{each.form} {each.fit} {each.because.map(reason => reason.between)}")
+      .sorted()
+      .join("; ")
   })
 }
 

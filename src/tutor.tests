@@ -1,10 +1,10 @@
 // Checks whole replies against what a tutor would work out by hand, from the CSV files to the JSON.
 // The tables are drawn, and the page is mostly made of words and phrases that they allow.
-import json
 import ./job { Job }
-import ./lexicon { Call, Ending, Entry, Mutation, Reading, Trigger }
+import ./lexicon { Call, Ending, Entry, Mutation, Reading, Rule, Trigger }
 import ./model { Character, Kind, Spelling, letters_of, spelled, written_as }
-import ./protocol { Page, Reply, Suggestion, Word }
+import ./protocol { Page, Reason, Suggestion, Word }
+import ./replies
 import ./tables
 
 table Joint  | text: Str {
@@ -32,6 +32,7 @@ data Lesson {
   mutations: List<(Name, Character, Spelling)> where 2 <= it.size <= 4,
   endings: List<(Kind?, Character?, Spelling, Kind?)> where it.size <= 2,
   triggers: List<(Character, u8, Kind?, Character?)> where 2 <= it.size <= 6,
+  rules: List<(Kind, Kind?, u8, Kind?, Character?, Bool)> where it.size <= 3,
   page: List<(Character?, Choice)> where 2 <= it.size <= 6,  // A character is a word of its own.
 }
 
@@ -41,6 +42,7 @@ data Rows {
   mutations: List<Mutation>,
   endings: List<Ending>,
   triggers: List<Trigger>,
+  rules: List<Rule>,
 }
 
 fn form_of(form: Form) -> Text {
@@ -73,6 +75,13 @@ fn rows_of(lesson: Lesson) -> Rows {
       word: word.name,
       call: drawn_call(mutations, number, kind, except),
     }),
+    rules: lesson.rules.map(((after, through, number, kind, except, is_always)) => Rule {
+      name: "after {after}",
+      after: [after.name],
+      through: through?.name,
+      call: drawn_call(mutations, number, kind, except),
+      is_always,
+    }),
     mutations,
   }
 }
@@ -93,12 +102,16 @@ fn Rows.csv(self, file: Str) -> Text {
   lines: List<Text> = match file {
     "letters.csv" => ["letter"] + @long_letters.map(letter => letter.upper_ascii())
     "dictionary.csv" => ["form,kinds,meaning"] + @entries.map(row => {
-      "\"{row.form}\",{row.kinds[0]},\"{row.meaning.replace("\"", "\"\"")}\""
+      "\"{row.form}\",{row.kinds.join(" ")},\"{row.meaning.replace("\"", "\"\"")}\""
     })
     "mutations.csv" =>
       ["to,from,mutation"] + @mutations.map(row => "{row.to},{row.from},{row.name}")
     "endings.csv" => ["ending,kind,remove,add,becomes"] + @endings.map(row => {
       "{row.name},{row.kind else ""},{row.remove},{row.add},{(row.becomes else []).join(" ")}"
+    })
+    "grammar.csv" => ["rule,after,through,mutation,kind,except,always"] + @rules.map(row => {
+      always = if row.is_always { "yes" } else { "no" }
+      "{row.name},{row.after.join(" ")},{row.through else ""},{cells_of(row.call)},{always}"
     })
     else => ["word,mutation,kind,except"]
       + @triggers.map(row => { "{row.word.upper_ascii()},{cells_of(row.call)}" })
@@ -138,37 +151,87 @@ fn Rows.readings(self, written: Str) -> List<Reading> {
   readings
 }
 
-fn Rows.fit(self, reading: Reading, previous: Str?) -> Text {
+fn kinds_of(reading: Reading) -> List<Text> { reading.ending?.becomes else reading.entry.kinds }
+
+fn has_all(reading: Reading, kinds: [Text]) -> Bool {
+  kinds.all(kind => kinds_of(reading).has(kind))
+}
+
+// What a call asks of a reading, where "nothing" means that it leaves this letter alone. It's none
+// if the call is for another kind.
+fn Rows.wish(self, call: Call, reading: Reading) -> Text? {
+  if call.kind is some(kind) and not kinds_of(reading).has(kind) { return none }
   unmutated =
     written_as(Reading { ..reading, mutation: none }, @long_letters) else panic("it's allowed")
   letter = letters_of(unmutated, @long_letters).first() else ""
-  kinds = reading.ending?.becomes else reading.entry.kinds
-
-  // What each trigger asks for, where "nothing" means that it leaves this letter alone.
-  var wishes = List<Text>()
-  for trigger in @triggers {
-    if trigger.word != (previous else "").lower_ascii() { continue }
-    if trigger.call.kind is some(kind) and not kinds.has(kind) { continue }
-    has_rule = @mutations.any(rule => rule.name == trigger.call.mutation and rule.from == letter)
-    wishes.push(
-      if has_rule and not trigger.call.except.has(letter) {
-        trigger.call.mutation
-      } else {
-        "nothing"
-      }
-    )
-  }
-
-  if reading.mutation is some(rule) {
-    return if wishes.has(rule.name) { "expected" } else { "unexplained" }
-  }
-
-  if wishes.is_empty() or wishes.has("nothing") { "plain" } else { "mutation_missing" }
+  has_rule = @mutations.any(rule => rule.name == call.mutation and rule.from == letter)
+  if has_rule and not call.except.has(letter) { call.mutation } else { "nothing" }
 }
 
-fn Rows.expect_shown(self, shown: [Suggestion], written: Str, previous: Str?) {
+// The word at `at` and the phrases that end with it. The test checks `phrases` and `previous` too.
+fn ending_at(words: [Word], at: Int) -> List<Text> {
+  [copy words[at].written]
+    + words[at].phrases.filter(phrase => phrase.words_after == 0).map(phrase => phrase.written)
+}
+
+// Tries each rule with every earlier word and phrase.
+fn Rows.sources(self, words: [Word], at: Int) -> List<(Rule, Reason)> {
+  var found = List<(Rule, Reason)>()
+  for rule in @rules {
+    for last in 0..at {
+      middle = words[last + 1..at]
+      if middle.size > 3 or words[last + 1..at + 1].any(word => word.previous is none) { continue }
+      passes = middle.all(word => {
+        rule.through is some(kind) and @readings(word.written).any(each => has_all(each, [kind]))
+      })
+
+      for word in ending_at(words, last) {
+        if passes and @readings(word).any(each => has_all(each, rule.after)) {
+          mutation = rule.call.mutation
+          found.push((rule, Reason { word, between: middle.size, mutation, rule: rule.name }))
+        }
+      }
+    }
+  }
+
+  found
+}
+
+// Returns the fit and the reasons of a reading that begins with the word at `at`.
+fn Rows.verdict(self, reading: Reading, words: [Word], at: Int) -> (Text, List<Reason>) {
+  previous = words[at].previous else ""
+  wishes = @triggers
+    .filter(trigger => trigger.word == previous.lower_ascii())
+    .filter_map(trigger => @wish(trigger.call, reading))
+  by_triggers = wishes.map(mutation => Reason { word: previous, between: 0, mutation })
+  by_rules =
+    @sources(words, at).filter(((rule, _)) => { @wish(rule.call, reading) == rule.call.mutation })
+
+  if reading.mutation is some(mutation) {
+    reasons = (by_triggers + by_rules.map(each => each.1)).filter(
+      reason => reason.mutation == mutation.name
+    )
+    return (if reasons.is_empty() { "unexplained" } else { "expected" }, reasons)
+  }
+
+  if wishes.has("nothing") { return ("plain", []) }
+  if not wishes.is_empty() { return ("mutation_missing", by_triggers) }
+  if words[at].phrases.any(phrase => phrase.words_before > 0) { return ("plain", []) }
+  certain = by_rules.filter(((rule, reason)) => {
+    rule.is_always and reason.between == 0 and ending_at(words, at - 1)
+      .all(word => { @readings(word).all(each => has_all(each, rule.after)) })
+  })
+
+  (if certain.is_empty() { "plain" } else { "mutation_missing" }, certain.map(each => each.1))
+}
+
+fn listed(reasons: [Reason]) -> Text { reasons.map(reason => "{reason}").sorted().join(" ") }
+
+fn Rows.expect_shown(self, shown: [Suggestion], written: Str, words: [Word], at: Int) {
   expected = @readings(written).map(reading => {
-    var line = "{@fit(reading, previous)}: {reading.entry.form}, {reading.entry.meaning}"
+    (fit, reasons) = @verdict(reading, words, at)
+    var line =
+      "{fit} {listed(Set.of(reasons).keys())}: {reading.entry.form}, {reading.entry.meaning}"
     if reading.ending is some(rule) { line += " + {rule.name} {rule.remove}>{rule.add}" }
     if reading.mutation is some(rule) { line += " + {rule.name} {rule.from}>{rule.to}" }
     line
@@ -176,11 +239,12 @@ fn Rows.expect_shown(self, shown: [Suggestion], written: Str, previous: Str?) {
 
   found = shown.map(each => {
     rules = each.steps.filter(step => step.change is not :spelling)
-    "{each.fit}: {each.form}, {each.meaning}"
+    "{each.fit} {listed(each.because)}: {each.form}, {each.meaning}"
       + rules.map(step => " + {step.name} {step.remove}>{step.add}").join("")
   })
 
   expect found.sorted() == expected.sorted()
+  expect shown.all(each => each.because.map(reason => reason.between).is_sorted())
   ranks = ["expected", "plain", "unexplained", "mutation_missing"]
   expect shown.map(each => ranks.find(each.fit.name) else panic("a fit has a rank")).is_sorted()
 }
@@ -197,23 +261,18 @@ fn Rows.keeps_words(self, reading: Reading) -> Bool {
 }
 
 fn answers(rows: Rows, text: Str) -> List<Word> {
-  lexicon = tables.load(file => rows.csv(file), _ => none) catch e { panic("{e}") }
-  var job = Job.for_page(Page { id: 1, text }), lines = ""
-  while not job.is_done { lines += job.next_batch(lexicon).text }
-  lines.lines().filter_map(line => {
-    if (json.decode<Reply>(line) catch e { panic("{e}") }) is :word(word) {
-      copy word
-    } else {
-      none
-    }
-  })
+  lexicon = tables.load(file => rows.csv(file), file => rows.csv(file)) catch e { panic("{e}") }
+  replies.answers(lexicon, Job.for_page(Page { id: 1, text }))
 }
 
 test "each word of a page has the readings, fits and phrases that a tutor would give it" (
   lesson: Lesson,
 ) {
   rows = rows_of(lesson)
-  text = page_of(lesson, rows)
+  expect_tutor_to_agree(rows, page_of(lesson, rows))
+}
+
+fn expect_tutor_to_agree(rows: Rows, text: Str) {
   words = answers(rows, text)
   expect words.size == count_words(text.replace("\n", " "))
 
@@ -228,9 +287,9 @@ test "each word of a page has the readings, fits and phrases that a tutor would 
     expect text[starts[at]..ends[at]] == word.written
     runs_on = at > 0 and text[ends[at - 1]..starts[at]].trim_chars(ascii_set(" '")).is_empty()
     expect word.previous == if runs_on { words[at - 1].written } else { none }
-    rows.expect_shown(word.readings, word.written, word.previous)
+    rows.expect_shown(word.readings, word.written, words, at)
     for phrase in word.phrases {
-      rows.expect_shown(phrase.readings, phrase.written, words[at - phrase.words_before].previous)
+      rows.expect_shown(phrase.readings, phrase.written, words, at - phrase.words_before)
     }
 
     // Whichever apostrophes were meant, that spelling is shown once, with its readings.
@@ -246,7 +305,7 @@ test "each word of a page has the readings, fits and phrases that a tutor would 
 
     expect word.other_spellings.map(other => other.written).sorted() == spellings.sorted()
     for other in word.other_spellings {
-      rows.expect_shown(other.readings, other.written, word.previous)
+      rows.expect_shown(other.readings, other.written, words, at)
     }
 
     // A word that stands apart is taken in a spelling that has a reading, if it has one.
@@ -282,4 +341,99 @@ test "each word of a page has the readings, fits and phrases that a tutor would 
 // Returns an edge of a word, and where it would be if it took in an apostrophe in that direction.
 fn widened(text: Str, edge: Int, direction: Int) -> List<Int> {
   if text.get(min(edge, edge + direction)) == '\'' { [edge, edge + direction] } else { [edge] }
+}
+
+// Drawn tables seldom give a long run of words that have readings, so these are fixed but for their
+// rules. "Fan" has two genders, and the phrases overlap.
+table Vocabulary | text: Str {
+  cath           | "Cath"
+  fan            | "fan"
+  ci             | "ci"
+  du             | "du"
+  ddu            | "ddu"
+  fawr           | "fawr"
+  dduach         | "dduach"
+  mawrach        | "mawrach"
+}
+
+table Label | kinds: Str {
+  feminine  | "noun feminine"
+  noun      | "noun"
+  adjective | "adjective"
+}
+
+data Sentence {
+  rules: List<(Label, Bool, Bool, Bool)> where it.size <= 3,
+  words: List<(Vocabulary, u8)> where 4 <= it.size <= 10,
+}
+
+fn sentence_rows(sentence: Sentence) -> Rows {
+  entries = [
+    ("cath", "noun feminine"),
+    ("fan", "noun feminine"),
+    ("man", "noun"),
+    ("ci", "noun"),
+    ("du", "adjective"),
+    ("mawr", "adjective"),
+    ("ci du", "noun feminine"),
+    ("du cath", "noun"),
+    ("fan du", "adjective"),
+    ("ddu ci", "adjective"),
+  ]
+  Rows {
+    long_letters: ["dd", "ch", "th"],
+    entries: entries.map(((form, kinds)) => Entry { form, kinds: words_in(kinds), meaning: "" }),
+    mutations: [("d", "dd"), ("m", "f"), ("c", "g")].map(((from, to)) => {
+      Mutation { name: "soft", from, to }
+    }),
+    endings: [Ending { name: "more", kind: "adjective", remove: "", add: "ach" }],
+    triggers: [Trigger { word: "ci", call: Call { mutation: "soft", kind: none, except: ["m"] } }],
+    rules: sentence.rules.map(((after, is_narrow, is_for_any, is_optional)) => Rule {
+      name: after.name,
+      after: words_in(after.kinds),
+      through: if is_narrow { none } else { "adjective" },
+      call: Call {
+        mutation: "soft",
+        kind: if is_for_any { none } else { "adjective" },
+        except: [],
+      },
+      is_always: not is_optional,
+    }),
+  }
+}
+
+fn words_in(text: Str) -> List<Text> { text.words().map(word => copy word) }
+
+fn Sentence.text(self) -> Text {
+  @words.map(((word, gap)) => word.text + if gap % 16 == 5 { ", " } else { " " }).join("")
+}
+
+test "each word of a sentence has the reasons that a tutor would give it" (sentence: Sentence) {
+  expect_tutor_to_agree(sentence_rows(sentence), sentence.text())
+}
+
+// Leaves out the fits, the reasons and the order of the readings.
+fn unranked(words: [Word]) -> List<List<Text>> {
+  words.map(word => {
+    found = word.readings
+      + word.other_spellings.flat_map(other => other.readings)
+      + word.phrases.flat_map(phrase => phrase.readings)
+    found.map(each => "{Suggestion { ..each, fit: :plain, because: [] }}").sorted()
+  })
+}
+
+test "the rules never add or hide a reading, even among endings that look the same" (
+  sentence: Sentence,
+  twins: [Label; 2],
+  trigger: Label,
+) {
+  var rows = sentence_rows(sentence)
+  for label in twins {
+    rows.endings.push(Ending { ..rows.endings[0], becomes: words_in(label.kinds) })
+  }
+
+  call = Call { mutation: "soft", kind: trigger.name, except: [] }
+  rows.triggers.push(Trigger { word: "cath", call })
+  expect unranked(answers(rows, sentence.text()))
+    == unranked(answers(Rows { ..rows, rules: [] }, sentence.text()))
 }
