@@ -72,16 +72,20 @@ fn boundary_after(lexicon: Lexicon, passage: Passage, last: Int) -> Boundary {
 }
 
 fn Boundary.cues_of(self, rule: Rule, between: Int) -> List<Cue> {
-  is_binding = rule.is_always
-    and between == 0
-    and not @is_inside_phrase
-    and @terms.all(term => term.must_be(rule.after))
   var cues = List<Cue>()
   for term in @terms {
-    if term.may_be(rule.after) {
-      cues.push(Cue { rule, source: term.written, between, is_binding })
-    }
+    if not term.may_be(rule.after) { continue }
+    cues.push(Cue {
+      rule,
+      source: term.written,
+      between,
+      is_binding: between == 0 and @binds(rule),
+    })
   }
 
   cues
+}
+
+fn Boundary.binds(self, rule: Rule) -> Bool {
+  rule.is_always and not @is_inside_phrase and @terms.all(term => term.must_be(rule.after))
 }

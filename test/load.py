@@ -23,11 +23,11 @@ PROSE = "Dy Gacacaod, a’i fadŵlle yn cacaca dadada. "
 
 
 def write_tables():
-    """Writes over 100,000 words, 5,000 phrases and 1,000 endings."""
+    """Writes over 100,000 words, 5,000 phrases, 1,000 endings and 50 rules of grammar."""
     endings = ["od"] + [a + b + "n" for a, b in itertools.product(SYLLABLES, repeat=2)][:939]
     tables = {
         "letters": ["letter", "ch", "dd", "ll", "rh"],
-        "dictionary": ["form,kinds,meaning", "cacaca dadada,,a phrase"]
+        "dictionary": ["form,kinds,meaning", "cacaca dadada,rare,a phrase"]
         + [f"{form},noun,a meaning" for form in FORMS]
         + [f"yn {' '.join(FORMS[i:i + 1 + i % 7])},,a phrase" for i in range(1, 5001)],
         "mutations": ["mutation,from,to"] + [f"soft,{old},{new}" for old, new in SOFT.items()],
@@ -36,6 +36,8 @@ def write_tables():
         + [f"command,noun,{syllable},wch," for syllable in SYLLABLES],
         "triggers": ["word,mutation,kind,except", "dy,soft,,", "'i,soft,,"]
         + [f"y,soft,unknown-{n}," for n in range(UNKNOWN_KINDS)],
+        "grammar": ["rule,after,through,mutation,kind,except,always", "run,noun,noun,soft,,,yes"]
+        + [f"rule {n},noun rare,noun,soft,,,yes" for n in range(49)],
     }
     for name, rows in tables.items():
         with open(f"{name}.csv", "w", encoding="utf-8") as file:
@@ -102,6 +104,8 @@ def check_page(app, id, text):
         assert source[word["start"]:end].decode() == word["written"]
         for found in [word] + word["other_spellings"] + word["phrases"]:
             assert all(replay(reading) == found["written"] for reading in found["readings"])
+            for reading in found["readings"]:
+                assert bool(reading["because"]) == (reading["fit"] in ["expected", "mutation_missing"])
         words += 1
         readings += len(word["readings"])
     return words, readings
@@ -124,6 +128,21 @@ def largest_pages_are_answered_after_the_app_stops_sending():
         words, readings = check_page(app, id, text)
         assert words == 8 * text.count(PROSE) and readings > words / 4, (words, readings)
     assert app.lines.readline() == b""
+
+
+def the_largest_run_of_mutations_has_each_reason():
+    """Every word is a source for the four after it, on a page and before a tap."""
+    app, text = App(), largest("gacaca ")
+    reasons = [{"word": "gacaca", "between": n, "mutation": "soft", "rule": "run"} for n in range(4)]
+
+    def because(word):
+        return next(each["because"] for each in word["readings"] if each["steps"])
+
+    app.send(page(1, text))
+    found = [because(word) for word in app.replies_until_done(1)]
+    assert found == [reasons[:at] for at in range(text.count(" "))]
+    app.send({**tap(2), "before": text})
+    assert [because(word) for word in app.replies_until_done(2)] == [reasons]
 
 
 def awkward_pages_are_answered():
@@ -269,6 +288,7 @@ def main():
         for check in [
             each_warning_came_before_the_server_listened,
             largest_pages_are_answered_after_the_app_stops_sending,
+            the_largest_run_of_mutations_has_each_reason,
             awkward_pages_are_answered,
             the_largest_page_of_half_emoji_is_answered,
             the_largest_bad_requests_are_refused_alone,
