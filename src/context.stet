@@ -1,9 +1,13 @@
 // Finds what the text before a word asks of it: the word just before, whose triggers count, and
 // the earlier words and phrases that the rules of grammar apply to.
-import ./lexicon { Lexicon, Reading, Rule }
-import ./passage { Passage, Span }
-import ./phrases { places_around }
-import ./words { previous_word, span_of }
+import ./lexicon { Lexicon, Reading, Rule, Trigger }
+import ./passage { Passage }
+import ./phrases { Place, places_around }
+import ./protocol { Reason }
+import ./spelling { plain }
+import ./words { has_reading, previous_word, span_of }
+
+part lemmas/context
 
 const max_between = 3
 
@@ -13,19 +17,144 @@ pub data Cue { rule: Rule, source: Text, between: Int, is_binding: Bool }
 
 pub data Context { previous: Text? = none, cues: List<Cue> = [] }
 
-// A word or a phrase of the text.
-data Term { written: Text, readings: List<Reading> }
+// It has every cue for the word at `at` and no others, and any word before is the one in the text.
+pub spec fn Context.is_of(self, lexicon: Lexicon, passage: Passage, at: Int) -> Bool {
+  opaque
 
-fn Term.new(lexicon: Lexicon, written: Str) -> Term {
-  Term { written, readings: lexicon.trace(written) }
+  every cue: Cue { @cues.has(cue) == is_cue(cue, lexicon, passage, at) }
+    and if @previous is some(word) { is_written_at(word, passage, at - 1) }
 }
 
-fn Term.may_be(self, kinds: [Text]) -> Bool { @readings.any(reading => reading.has_kinds(kinds)) }
+// The tables have the cue's rule, and it reaches the word at `at` from the cue's source.
+pub spec fn is_cue(cue: Cue, lexicon: Lexicon, passage: Passage, at: Int) -> Bool {
+  opaque
 
-fn Term.must_be(self, kinds: [Text]) -> Bool { @readings.all(reading => reading.has_kinds(kinds)) }
+  last = at - cue.between - 1
+  0 <= cue.between <= 3
+    and 0 <= last
+    and at < passage.words.size
+    and lexicon.rules.has(cue.rule)
+    and every i in last + 1..at + 1 { passage.runs_on_into(i) }
+    and every i in last + 1..at { passes(cue.rule, lexicon, passage, i) }
+    and has_source_at(cue, lexicon, passage, last)
+}
+
+spec fn passes(rule: Rule, lexicon: Lexicon, passage: Passage, at: Int) -> Bool {
+  opaque
+
+  0 <= at < passage.words.size
+    and may_come_between(passage.text_at(span_of(lexicon, passage, at)), rule, lexicon)
+}
+
+spec fn has_source_at(cue: Cue, lexicon: Lexicon, passage: Passage, last: Int) -> Bool {
+  opaque
+
+  ends_at(cue.source, lexicon, passage, last)
+    and may_be_source(cue.source, cue.rule, lexicon)
+    and cue.is_binding == (cue.between == 0 and leaves_no_doubt(cue.rule, lexicon, passage, last))
+}
+
+spec fn leaves_no_doubt(rule: Rule, lexicon: Lexicon, passage: Passage, last: Int) -> Bool {
+  opaque
+
+  rule.is_always and not phrase_goes_on(lexicon, passage, last) and every written: Text {
+    if ends_at(written, lexicon, passage, last) { must_be_source(written, rule, lexicon) }
+  }
+}
+
+// `written` is the word at `last`, or is a stretch that ends with it and may be a listed phrase.
+spec fn ends_at(written: Str, lexicon: Lexicon, passage: Passage, last: Int) -> Bool {
+  opaque
+
+  if not (0 <= last < passage.words.size and is_written_at(written, passage, last)) { return false }
+  written == passage.text_at(span_of(lexicon, passage, last))
+    or any place in places_around(lexicon, passage, last) {
+      place.last == last and written == passage.text_at(place.span)
+    }
+}
+
+// A listed phrase has both the word at `last` and the next.
+spec fn phrase_goes_on(lexicon: Lexicon, passage: Passage, last: Int) -> Bool {
+  opaque
+
+  0 <= last < passage.words.size and any place in places_around(lexicon, passage, last) {
+    place.last > last and has_reading(lexicon, passage, place.span)
+  }
+}
+
+spec fn may_come_between(written: Str, rule: Rule, lexicon: Lexicon) -> Bool {
+  opaque
+
+  rule.through is some(kind) and any reading: Reading {
+    lexicon.allows(reading, plain(written)) and reading.kinds().has(kind)
+  }
+}
+
+spec fn may_be_source(written: Str, rule: Rule, lexicon: Lexicon) -> Bool {
+  opaque
+
+  any reading: Reading {
+    lexicon.allows(reading, plain(written)) and reading.is_all_of(rule.after)
+  }
+}
+
+spec fn must_be_source(written: Str, rule: Rule, lexicon: Lexicon) -> Bool {
+  opaque
+
+  every reading: Reading {
+    if lexicon.allows(reading, plain(written)) { reading.is_all_of(rule.after) }
+  }
+}
+
+pub spec fn cites(reason: Reason, cue: Cue) -> Bool {
+  reason.word == cue.source
+    and reason.between == cue.between
+    and reason.mutation == cue.rule.call.mutation
+    and reason.rule == cue.rule.name
+}
+
+// The reason's word ends just as far before the one at `at` as the reason says.
+pub spec fn is_in_text(reason: Reason, passage: Passage, at: Int) -> Bool {
+  0 <= reason.between <= 3 and is_written_at(reason.word, passage, at - reason.between - 1)
+}
+
+spec fn is_written_at(written: Str, passage: Passage, last: Int) -> Bool {
+  opaque
+
+  any place: Place {
+    place.last == last
+      and passage.is_stretch(place.span, place.first, last)
+      and written == passage.text_at(place.span)
+  }
+}
+
+// A trigger or a rule has the reason's word call for its mutation.
+pub spec fn is_in_tables(reason: Reason, lexicon: Lexicon) -> Bool {
+  if reason.rule is some(name) {
+    return any rule in lexicon.rules {
+      rule.name == name
+        and rule.call.mutation == reason.mutation
+        and may_be_source(reason.word, rule, lexicon)
+    }
+  }
+
+  reason.between == 0 and any trigger: Trigger {
+    lexicon.has_trigger(plain(reason.word), trigger) and trigger.call.mutation == reason.mutation
+  }
+}
 
 pub fn context_of(lexicon: Lexicon, passage: Passage, at: Int) -> Context {
   require 0 <= at < passage.words.size
+  claim result.is_of(lexicon, passage, at)
+  claim result.previous == previous_word(lexicon, passage, at)
+
+  if at > 0 {
+    proof place_is_in_text(passage, Place {
+      span: span_of(lexicon, passage, at - 1),
+      first: at - 1,
+      last: at - 1,
+    })
+  }
 
   Context { previous: previous_word(lexicon, passage, at), cues: cues_for(lexicon, passage, at) }
 }
@@ -33,25 +162,40 @@ pub fn context_of(lexicon: Lexicon, passage: Passage, at: Int) -> Context {
 // Walks back from the word at `at`, for as long as some rule could still reach it.
 fn cues_for(lexicon: Lexicon, passage: Passage, at: Int) -> List<Cue> {
   require 0 <= at < passage.words.size
+  claim every cue: Cue { result.has(cue) == is_cue(cue, lexicon, passage, at) }
 
   var cues = List<Cue>(), passed = List<Term>()
   for between in 0..min(at, max_between + 1) {
-    if not lexicon.rules.any(rule => reaches_across(rule, passed)) { break }
-    if not passage.runs_on_into(at - between) { break }
-    boundary = boundary_after(lexicon, passage, at - between - 1)
-    for rule in lexicon.rules {
-      if reaches_across(rule, passed) { cues.append(boundary.cues_of(rule, between)) }
+    invariant passed.size == between
+    invariant every i in at - between + 1..at + 1 { passage.runs_on_into(i) }
+    invariant every rule: Rule {
+      reaches_across(rule, passed)
+        == every i in at - between..at { passes(rule, lexicon, passage, i) }
     }
 
-    passed.push(boundary.terms[0])
+    invariant every cue: Cue {
+      cues.has(cue) == (cue.between < between and is_cue(cue, lexicon, passage, at))
+    }
+
+    if not lexicon.rules.any(rule => reaches_across(rule, passed)) { break }
+    if not passage.runs_on_into(at - between) { break }
+    last = at - between - 1
+    boundary = boundary_after(lexicon, passage, last)
+    proof finds_sources(boundary, lexicon, passage, last)
+    proof reaches_word(boundary, lexicon, passage, at, passed)
+    cues.append(boundary.cues(lexicon.rules, passed))
+    word = boundary.terms[0]
+    spec before = passed
+    passed.push(word)
+    prove every rule: Rule {
+      reaches_across(rule, passed) == (reaches_across(rule, before) and word.lets_through(rule))
+    }
   }
 
   cues
 }
 
-fn reaches_across(rule: Rule, words: [Term]) -> Bool {
-  words.all(word => rule.through is some(kind) and word.readings.any(each => each.is_of_kind(kind)))
-}
+fn reaches_across(rule: Rule, words: [Term]) -> Bool { words.all(word => word.lets_through(rule)) }
 
 // The gap after a word. `terms` has that word, and then each stretch that ends with it and may be a
 // listed phrase.
@@ -59,33 +203,112 @@ data Boundary { terms: List<Term>, is_inside_phrase: Bool }
 
 fn boundary_after(lexicon: Lexicon, passage: Passage, last: Int) -> Boundary {
   require 0 <= last < passage.words.size
+  claim result.is_after(lexicon, passage, last)
 
   places = places_around(lexicon, passage, last)
-  ending_here = places.filter(place => place.last == last).map(place => place.span)
-  spans: List<Span> = [span_of(lexicon, passage, last)] + ending_here
-  Boundary {
-    terms: spans.map(span => Term(lexicon, passage.text_at(span))),
-    is_inside_phrase: places.any(place => {
-      place.last > last and not lexicon.trace(passage.text_at(place.span)).is_empty()
-    }),
+  span = span_of(lexicon, passage, last)
+  proof place_is_in_text(passage, Place { span, first: last, last })
+  var terms: List<Term> = [Term(lexicon, passage.text_at(span))]
+  var is_inside_phrase = false
+  for done, place in places {
+    invariant terms.size > 0
+      and terms[0].written == passage.text_at(span_of(lexicon, passage, last))
+    invariant every term in terms {
+      term.is_traced(lexicon) and ends_at(term.written, lexicon, passage, last)
+    }
+
+    invariant every each in places[..done] {
+      if each.last == last {
+        any term in terms { term.written == passage.text_at(each.span) }
+      }
+    }
+
+    invariant is_inside_phrase == any each in places[..done] {
+      each.last > last and has_reading(lexicon, passage, each.span)
+    }
+
+    written = passage.text_at(place.span)
+    if place.last == last {
+      proof place_is_in_text(passage, place)
+      terms.push(Term(lexicon, written))
+    } else if not is_inside_phrase {
+      is_inside_phrase = not lexicon.trace(written).is_empty()
+    }
   }
+
+  Boundary { terms, is_inside_phrase }
+}
+
+// Returns the cues that start here, and reach across the words in `passed`.
+fn Boundary.cues(self, rules: [Rule], passed: [Term]) -> List<Cue> {
+  claim every cue: Cue {
+    result.has(cue)
+      == (rules.has(cue.rule)
+        and reaches_across(cue.rule, passed)
+        and cue.between == passed.size
+        and @gives(cue))
+  }
+
+  var cues = List<Cue>()
+  for done, rule in rules {
+    invariant every cue: Cue {
+      cues.has(cue)
+        == (rules[..done].has(cue.rule)
+          and reaches_across(cue.rule, passed)
+          and cue.between == passed.size
+          and @gives(cue))
+    }
+
+    if reaches_across(rule, passed) { cues.append(@cues_of(rule, passed.size)) }
+  }
+
+  cues
 }
 
 fn Boundary.cues_of(self, rule: Rule, between: Int) -> List<Cue> {
+  claim every cue: Cue {
+    result.has(cue) == (cue.rule == rule and cue.between == between and @gives(cue))
+  }
+
   var cues = List<Cue>()
-  for term in @terms {
-    if not term.may_be(rule.after) { continue }
-    cues.push(Cue {
-      rule,
-      source: term.written,
-      between,
-      is_binding: between == 0 and @binds(rule),
-    })
+  for done, term in @terms {
+    invariant every cue in cues { cue.rule == rule and cue.between == between and @gives(cue) }
+    invariant every each in @terms[..done] {
+      if each.may_start(rule) {
+        cues.has(Cue {
+          rule,
+          source: each.written,
+          between,
+          is_binding: between == 0 and @binds(rule),
+        })
+      }
+    }
+
+    if not term.may_start(rule) { continue }
+    is_binding = between == 0 and @binds(rule)
+    cues.push(Cue { rule, source: term.written, between, is_binding })
   }
 
   cues
 }
 
 fn Boundary.binds(self, rule: Rule) -> Bool {
-  rule.is_always and not @is_inside_phrase and @terms.all(term => term.must_be(rule.after))
+  rule.is_always and not @is_inside_phrase and @terms.all(term => term.must_start(rule))
+}
+
+// A word or a phrase of the text.
+data Term { written: Text, readings: List<Reading> }
+
+fn Term.new(lexicon: Lexicon, written: Str) -> Term {
+  claim result.written == written and result.is_traced(lexicon)
+
+  Term { written, readings: lexicon.trace(written) }
+}
+
+fn Term.may_start(self, rule: Rule) -> Bool { @readings.any(each => each.has_kinds(rule.after)) }
+
+fn Term.must_start(self, rule: Rule) -> Bool { @readings.all(each => each.has_kinds(rule.after)) }
+
+fn Term.lets_through(self, rule: Rule) -> Bool {
+  rule.through is not none and @readings.any(each => each.is_of_kind(rule.through))
 }

@@ -432,10 +432,28 @@ fn Lexicon.would_mutate(self, call: Call, reading: Reading) -> Bool {
   })
 }
 
-// Returns whether `call` asks for the reading's mutation, or would change a reading that has none.
+// `call` asks for the reading's mutation, or for one that would change a reading that has none.
+pub spec fn Lexicon.asks_for(self, call: Call, reading: Reading) -> Bool {
+  opaque
+
+  if call.kind is some(kind) and not reading.kinds().has(kind) { return false }
+  @calls_for_change(call, reading)
+    and if reading.mutation is some(mutation) { mutation.name == call.mutation }
+}
+
 pub fn Lexicon.bears_on(self, call: Call, reading: Reading) -> Bool {
+  claim if @can_inflect(reading) { result == @asks_for(call, reading) }
+
   if reading.mutation is some(mutation) and mutation.name != call.mutation { return false }
   reading.is_of_kind(call.kind) and @would_mutate(call, reading)
+}
+
+pub spec fn Reading.kinds(self) -> [Text] {
+  if @ending is some(ending) and ending.becomes is some(kinds) { kinds } else { @entry.kinds }
+}
+
+pub spec fn Reading.is_all_of(self, kinds: [Text]) -> Bool {
+  every kind in kinds { @kinds().has(kind) }
 }
 
 // With no `kind`, any reading will do.
@@ -444,7 +462,11 @@ pub fn Reading.is_of_kind(self, kind: Text?) -> Bool {
   if @ending?.becomes is some(kinds) { kinds.has(label) } else { @entry.kinds.has(label) }
 }
 
-pub fn Reading.has_kinds(self, kinds: [Text]) -> Bool { kinds.all(kind => @is_of_kind(kind)) }
+pub fn Reading.has_kinds(self, kinds: [Text]) -> Bool {
+  claim result == @is_all_of(kinds)
+
+  kinds.all(kind => @is_of_kind(kind))
+}
 
 pub fn Lexicon.explain(self, reading: Reading, word: Str) -> Explanation {
   proved require @allows(reading, plain(word))

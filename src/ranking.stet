@@ -1,11 +1,15 @@
 // Puts a word's readings in order, by how well each fits the words before it.
-import ./context { Context, Cue }
+import ./context { Context, Cue, cites, is_in_tables, is_in_text }
 import ./explanation { reproduces }
-import ./lexicon { Ending, Lexicon, Mutation, Reading, Trigger, has_steps_for }
+import ./lexicon { Ending, Entry, Lexicon, Mutation, Reading, Trigger, has_steps_for }
+import ./passage { Passage }
 import ./protocol { Fit, Reason, Suggestion }
 import ./spelling { plain }
 
-// `list` has every reading of `word` once and no others, each with its explanation and its fit.
+part lemmas/ranking
+
+// `list` has every reading of `word` once and no others, each with its explanation, its fit and its
+// reasons.
 pub spec fn are_readings(
   list: [Suggestion],
   lexicon: Lexicon,
@@ -14,31 +18,80 @@ pub spec fn are_readings(
 ) -> Bool {
   opaque
 
-  previous = context.previous
   explains = every shown in list { reproduces(shown.form, shown.steps, word) }
 
-  // Which readings there are doesn't depend on the word before.
+  // Which readings there are doesn't depend on the words before, and how many suggestions they
+  // make doesn't depend on the rules of grammar.
   has_all = every reading: Reading {
     if lexicon.allows(reading, plain(word)) {
-      any shown in list {
-        shows(shown, reading) and shown.fit == fit_of(lexicon, reading, previous)
-      }
-    }
-  }
-
-  has_only = every shown in list {
-    any reading: Reading {
-      lexicon.allows(reading, plain(word))
-        and shows(shown, reading)
-        and shown.fit == fit_of(lexicon, reading, previous)
+      list.count(shown => stands_for(shown, lexicon, word, context.previous, reading)) == 1
     }
   }
 
   explains
     and has_all
-    and has_only
+    and every shown in list { is_ranked(shown, lexicon, word, context) }
     and every shown in list { list.count(each => each == shown) == 1 }
     and every at in 1..list.size { may_precede(list[at - 1], list[at]) }
+}
+
+// `shown` looks like this reading of `word`, and has its fit if the rules of grammar are left out.
+spec fn stands_for(
+  shown: Suggestion,
+  lexicon: Lexicon,
+  word: Str,
+  previous: Str?,
+  reading: Reading,
+) -> Bool {
+  opaque
+
+  lexicon.allows(reading, plain(word))
+    and shows(shown, reading)
+    and fit_without_rules(shown) == trigger_fit(lexicon, reading, previous)
+}
+
+spec fn fit_without_rules(shown: Suggestion) -> Fit {
+  if any reason in shown.because { reason.rule is none } { return shown.fit }
+  if shown.fit is :expected | :unexplained { :unexplained } else { :plain }
+}
+
+// `shown` has the best fit of the readings that it stands for, of which there's usually just one,
+// and the reasons of those that have that fit.
+spec fn is_ranked(shown: Suggestion, lexicon: Lexicon, word: Str, context: Context) -> Bool {
+  opaque
+
+  has_fit = any reading: Reading {
+    stands_for(shown, lexicon, word, context.previous, reading)
+      and fit_of(lexicon, reading, context) == shown.fit
+  }
+
+  is_best = every reading: Reading {
+    if stands_for(shown, lexicon, word, context.previous, reading) {
+      Int(shown.fit) <= Int(fit_of(lexicon, reading, context))
+    }
+  }
+
+  has_reasons = every reason: Reason {
+    shown.because.has(reason) == any reading: Reading {
+      stands_for(shown, lexicon, word, context.previous, reading)
+        and fit_of(lexicon, reading, context) == shown.fit
+        and is_reason(reason, lexicon, reading, context)
+    }
+  }
+
+  has_fit
+    and is_best
+    and has_reasons
+    and shown.because.is_empty() == (shown.fit is :plain | :unexplained)
+    and are_in_order(shown.because)
+}
+
+// The nearest come first, and none is given twice.
+spec fn are_in_order(reasons: [Reason]) -> Bool {
+  opaque
+
+  every at in 1..reasons.size { reasons[at - 1].between <= reasons[at].between }
+    and every reason in reasons { reasons.count(each => each == reason) == 1 }
 }
 
 // The best fit comes first, and among those that fit equally well, the shortest explanation.
@@ -46,8 +99,56 @@ spec fn may_precede(a: Suggestion, b: Suggestion) -> Bool {
   Int(a.fit) < Int(b.fit) or (a.fit == b.fit and a.steps.size <= b.steps.size)
 }
 
-// This is README.md's table of fits.
-spec fn fit_of(lexicon: Lexicon, reading: Reading, previous: Str?) -> Fit {
+// This is README.md's table of fits. The rules of grammar can change just two of them.
+spec fn fit_of(lexicon: Lexicon, reading: Reading, context: Context) -> Fit {
+  opaque
+
+  has_rule = any cue in context.cues { counts(cue, lexicon, reading, context.previous) }
+  match trigger_fit(lexicon, reading, context.previous) {
+    :unexplained if has_rule => :expected
+    :plain if has_rule => :mutation_missing
+    fit => fit
+  }
+}
+
+// The cue calls for the reading's mutation, or makes one missing from a reading that has none.
+spec fn counts(cue: Cue, lexicon: Lexicon, reading: Reading, previous: Str?) -> Bool {
+  opaque
+
+  has_trigger = any trigger: Trigger { concerns(lexicon, trigger, reading, previous) }
+  lexicon.asks_for(cue.rule.call, reading)
+    and (reading.mutation is not none or cue.is_binding and not has_trigger)
+}
+
+spec fn is_reason(reason: Reason, lexicon: Lexicon, reading: Reading, context: Context) -> Bool {
+  opaque
+
+  is_trigger_reason(reason, lexicon, reading, context.previous) or any cue in context.cues {
+    counts(cue, lexicon, reading, context.previous) and cites(reason, cue)
+  }
+}
+
+spec fn is_trigger_reason(
+  reason: Reason,
+  lexicon: Lexicon,
+  reading: Reading,
+  previous: Str?,
+) -> Bool {
+  opaque
+
+  reason.word == previous
+    and reason.between == 0
+    and reason.rule is none
+    and trigger_fit(lexicon, reading, previous) is :expected | :mutation_missing
+    and any trigger: Trigger {
+      lexicon.has_trigger(plain(reason.word), trigger)
+        and trigger.call.mutation == reason.mutation
+        and lexicon.asks_for(trigger.call, reading)
+    }
+}
+
+// The fit that the triggers of the word before would give by themselves.
+spec fn trigger_fit(lexicon: Lexicon, reading: Reading, previous: Str?) -> Fit {
   opaque
 
   if reading.mutation is some(mutation) {
@@ -74,60 +175,86 @@ spec fn concerns(lexicon: Lexicon, trigger: Trigger, reading: Reading, previous:
   word = previous else return false
   if not lexicon.has_trigger(plain(word), trigger) { return false }
   kind = trigger.call.kind else return true
-  if reading.ending is some(ending) and ending.becomes is some(kinds) { return kinds.has(kind) }
-  reading.entry.kinds.has(kind)
+  reading.kinds().has(kind)
+}
+
+// Whatever the ranking, no reason in a reply for the word at `at` is made up.
+pub proof fn reasons_are_true(
+  list: [Suggestion],
+  lexicon: Lexicon,
+  word: Str,
+  passage: Passage,
+  at: Int,
+  context: Context,
+) {
+  require are_readings(list, lexicon, word, context) and context.is_of(lexicon, passage, at)
+  claim every shown in list {
+    shown.because.is_empty() == (shown.fit is :plain | :unexplained)
+  }
+
+  claim every shown in list {
+    every reason in shown.because {
+      is_in_text(reason, passage, at) and is_in_tables(reason, lexicon)
+    }
+  }
+
+  prove every shown in list { is_ranked(shown, lexicon, word, context) }
+  prove every cue in context.cues {
+    every reason: Reason {
+      if cites(reason, cue) { is_in_text(reason, passage, at) }
+    }
+  }
+
+  prove every reason: Reason {
+    every reading: Reading {
+      if is_reason(reason, lexicon, reading, context) {
+        is_in_text(reason, passage, at) and is_in_tables(reason, lexicon)
+      }
+    }
+  }
 }
 
 // A learner is only told that a mutation is missing if the tables offer a way to put it right.
-pub proof fn missing_mutation_can_be_supplied(lexicon: Lexicon, reading: Reading, previous: Str?) {
-  require fit_of(lexicon, reading, previous) is :mutation_missing
-  claim reading.mutation is none and previous is not none
+pub proof fn missing_mutation_can_be_supplied(
+  lexicon: Lexicon,
+  reading: Reading,
+  context: Context,
+) {
+  require fit_of(lexicon, reading, context) is :mutation_missing
+  claim reading.mutation is none
+  claim context.previous is not none or any cue in context.cues { cue.is_binding }
   claim any rule: Mutation {
     lexicon.can_mutate(reading, rule)
-      and fit_of(lexicon, Reading { ..reading, mutation: rule }, previous) is :expected
+      and fit_of(lexicon, Reading { ..reading, mutation: rule }, context) is :expected
   }
 }
 
 pub fn suggestions(lexicon: Lexicon, word: Str, context: Context) -> List<Suggestion> {
   claim are_readings(result, lexicon, word, context)
 
-  previous = context.previous
   readings = lexicon.trace(word)
   var list = List<Suggestion>()
   for at, reading in readings {
     invariant every shown in list {
       list.count(each => each == shown) == 1
         and reproduces(shown.form, shown.steps, word)
-        and any each in readings {
-          shows(shown, each) and shown.fit == fit_of(lexicon, each, previous)
-        }
+        and is_ranked(shown, lexicon, word, context)
     }
 
-    invariant every i in 0..at {
-      any shown in list {
-        shows(shown, readings[i]) and shown.fit == fit_of(lexicon, readings[i], previous)
-      }
+    invariant every each in readings {
+      list.count(shown => stands_for(shown, lexicon, word, context.previous, each))
+        == Int(any other in readings[..at] { are_alike(lexicon, other, each, context) })
     }
 
-    if readings[..at].any(other => are_twins(lexicon, other, reading, previous)) { continue }
-    because = shared_reasons(lexicon, readings, reading, context)
-    list.push(suggestion(lexicon, reading, word, because))
+    if readings[..at].any(other => are_twins(lexicon, other, reading, context)) { continue }
+    list.push(suggestion(lexicon, readings, reading, word, context))
   }
 
   spec unsorted = list
   list.sort_by(each => (Int(each.fit), each.steps.size))
-  prove every shown in unsorted { list.has(shown) }
   prove every shown in list { unsorted.has(shown) }
   prove every reading in readings {
-    any shown in list {
-      shows(shown, reading) and shown.fit == fit_of(lexicon, reading, previous)
-    }
-  }
-
-  prove every shown in list {
-    any reading in readings {
-      shows(shown, reading) and shown.fit == fit_of(lexicon, reading, previous)
-    }
+    list.count(shown => stands_for(shown, lexicon, word, context.previous, reading)) == 1
   }
 
   list
@@ -142,19 +269,48 @@ spec fn shows(shown: Suggestion, reading: Reading) -> Bool {
     and has_steps_for(shown.steps, reading)
 }
 
+// Makes the one suggestion for `reading` and its twins.
 fn suggestion(
   lexicon: Lexicon,
+  readings: [Reading],
   reading: Reading,
   word: Str,
-  take because: List<Reason>,
+  context: Context,
 ) -> Suggestion {
-  proved require lexicon.allows(reading, plain(word))
-  claim shows(result, reading) and reproduces(result.form, result.steps, word)
+  proved require readings.has(reading)
+  proved require every each: Reading { readings.has(each) == lexicon.allows(each, plain(word)) }
+  claim reproduces(result.form, result.steps, word)
+  claim every each: Reading {
+    stands_for(result, lexicon, word, context.previous, each)
+      == (readings.has(each) and are_alike(lexicon, each, reading, context))
+  }
+
+  claim is_ranked(result, lexicon, word, context)
 
   entry = reading.entry
+  because = shared_reasons(lexicon, readings, reading, context)
   fit = fit_with(reading.mutation is not none, not because.is_empty())
   steps = lexicon.explain(reading, word).steps
-  Suggestion { form: entry.form, kinds: entry.kinds, meaning: entry.meaning, fit, because, steps }
+  shown = Suggestion {
+    form: entry.form,
+    kinds: entry.kinds,
+    meaning: entry.meaning,
+    fit,
+    because,
+    steps,
+  }
+
+  prove shows(shown, reading)
+  proof keeps_trigger_fit(shown, lexicon, readings, reading, context)
+  prove every each: Reading {
+    stands_for(shown, lexicon, word, context.previous, each)
+      == (readings.has(each) and are_alike(lexicon, each, reading, context))
+  } by {
+    shows_twins(shown, lexicon, each, reading, context)
+  }
+
+  proof has_best_fit(shown, lexicon, readings, reading, word, context)
+  shown
 }
 
 table fit_with(is_mutated: Bool, has_reason: Bool) -> Fit {
@@ -166,13 +322,16 @@ table fit_with(is_mutated: Bool, has_reason: Bool) -> Fit {
 
 // Endings that differ only in their kinds look the same to a learner. So their readings are shown
 // as one, if the triggers give them the same fit.
-fn are_twins(lexicon: Lexicon, a: Reading, b: Reading, previous: Str?) -> Bool {
+fn are_twins(lexicon: Lexicon, a: Reading, b: Reading, context: Context) -> Bool {
+  proved require lexicon.can_inflect(a) and lexicon.can_inflect(b)
+  claim result == (are_alike(lexicon, a, b, context))
+
   if a == b { return true }
   a.entry == b.entry
     and a.mutation == b.mutation
     and look_alike(a.ending, b.ending)
-    and trigger_reasons(lexicon, a, previous).is_empty()
-      == trigger_reasons(lexicon, b, previous).is_empty()
+    and trigger_reasons(lexicon, a, context.previous).is_empty()
+      == trigger_reasons(lexicon, b, context.previous).is_empty()
 }
 
 fn look_alike(a: Ending?, b: Ending?) -> Bool {
@@ -187,23 +346,56 @@ fn shared_reasons(
   reading: Reading,
   context: Context,
 ) -> List<Reason> {
+  proved require readings.has(reading) and every each in readings { lexicon.can_inflect(each) }
+  claim are_shared(result, lexicon, readings, reading, context) and are_in_order(result)
+
   var found = Set<Reason>()
-  for twin in readings {
-    if not are_twins(lexicon, twin, reading, context.previous) { continue }
+  for at, twin in readings {
+    invariant not has_plain_twin(lexicon, readings[..at], reading, context)
+    invariant every reason: Reason {
+      found.has(reason) == any each in readings[..at] {
+        are_alike(lexicon, each, reading, context) and is_reason(reason, lexicon, each, context)
+      }
+    }
+
+    if not are_twins(lexicon, twin, reading, context) { continue }
     reasons = reasons_for(lexicon, twin, context)
-    if reasons.is_empty() and reading.mutation is none { return [] }
+    if reasons.is_empty() and twin.mutation is none { return [] }
     found.extend(reasons)
   }
 
-  found.keys().sorted_by(reason => reason.between)
+  nearest_first(found)
+}
+
+fn nearest_first(reasons: Set<Reason>) -> List<Reason> {
+  claim are_in_order(result) and every reason: Reason { result.has(reason) == reasons.has(reason) }
+
+  reasons.keys().sorted_by(reason => reason.between)
 }
 
 fn reasons_for(lexicon: Lexicon, reading: Reading, context: Context) -> List<Reason> {
+  proved require lexicon.can_inflect(reading)
+  claim every reason: Reason {
+    result.has(reason) == is_reason(reason, lexicon, reading, context)
+  }
+
+  claim fit_of(lexicon, reading, context)
+    == fit_with(reading.mutation is not none, not result.is_empty())
+
   trigger_reasons(lexicon, reading, context.previous) + rule_reasons(lexicon, reading, context)
 }
 
 // A rule only finds a mutation missing if it's binding, and no trigger has a say in the reading.
 fn rule_reasons(lexicon: Lexicon, reading: Reading, context: Context) -> List<Reason> {
+  proved require lexicon.can_inflect(reading)
+  claim result.is_empty()
+    == not any cue in context.cues { counts(cue, lexicon, reading, context.previous) }
+  claim every reason: Reason {
+    result.has(reason) == any cue in context.cues {
+      counts(cue, lexicon, reading, context.previous) and cites(reason, cue)
+    }
+  }
+
   var calling = context.cues.filter(cue => lexicon.bears_on(cue.rule.call, reading))
   if reading.mutation is none and not calling.is_empty() {
     if not triggers_for(lexicon, reading, context.previous).is_empty() { return [] }
@@ -219,6 +411,13 @@ fn rule_reasons(lexicon: Lexicon, reading: Reading, context: Context) -> List<Re
 // Each trigger is one thing that the word before may be doing, so it's enough to agree with one.
 // "Ei gardd" is fine, since "ei" may call for the aspirate mutation, which leaves a g alone.
 fn trigger_reasons(lexicon: Lexicon, reading: Reading, previous: Str?) -> List<Reason> {
+  proved require lexicon.can_inflect(reading)
+  claim trigger_fit(lexicon, reading, previous)
+    == fit_with(reading.mutation is not none, not result.is_empty())
+  claim every reason: Reason {
+    result.has(reason) == is_trigger_reason(reason, lexicon, reading, previous)
+  }
+
   word = previous else return []
   relevant = triggers_for(lexicon, reading, word)
   calling = relevant.filter(trigger => lexicon.bears_on(trigger.call, reading))
@@ -227,6 +426,10 @@ fn trigger_reasons(lexicon: Lexicon, reading: Reading, previous: Str?) -> List<R
 }
 
 fn triggers_for(lexicon: Lexicon, reading: Reading, previous: Str?) -> List<Trigger> {
+  claim every trigger: Trigger {
+    result.has(trigger) == concerns(lexicon, trigger, reading, previous)
+  }
+
   word = previous else return []
   lexicon.triggers_of(word).filter(trigger => reading.is_of_kind(trigger.call.kind))
 }

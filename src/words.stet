@@ -83,7 +83,7 @@ pub spec fn are_other_spellings(
   }
 }
 
-spec fn has_reading(lexicon: Lexicon, passage: Passage, span: Span) -> Bool {
+pub spec fn has_reading(lexicon: Lexicon, passage: Passage, span: Span) -> Bool {
   opaque
 
   any reading: Reading { lexicon.allows(reading, plain(passage.text_at(span))) }
