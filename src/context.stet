@@ -182,7 +182,7 @@ fn cues_for(lexicon: Lexicon, passage: Passage, at: Int) -> List<Cue> {
     last = at - between - 1
     boundary = boundary_after(lexicon, passage, last)
     proof finds_sources(boundary, lexicon, passage, last)
-    proof reaches_word(boundary, lexicon, passage, at, passed)
+    proof reaches_word(lexicon, passage, at, passed, last)
     cues.append(boundary.cues(lexicon.rules, passed))
     word = boundary.terms[0]
     spec before = passed

@@ -300,7 +300,6 @@ fn suggestion(
     steps,
   }
 
-  prove shows(shown, reading)
   proof keeps_trigger_fit(shown, lexicon, readings, reading, context)
   prove every each: Reading {
     stands_for(shown, lexicon, word, context.previous, each)
@@ -324,7 +323,7 @@ table fit_with(is_mutated: Bool, has_reason: Bool) -> Fit {
 // as one, if the triggers give them the same fit.
 fn are_twins(lexicon: Lexicon, a: Reading, b: Reading, context: Context) -> Bool {
   proved require lexicon.can_inflect(a) and lexicon.can_inflect(b)
-  claim result == (are_alike(lexicon, a, b, context))
+  claim result == are_alike(lexicon, a, b, context)
 
   if a == b { return true }
   a.entry == b.entry

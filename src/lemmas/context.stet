@@ -46,8 +46,6 @@ proof fn finds_sources(boundary: Boundary, lexicon: Lexicon, passage: Passage, l
     boundary.terms[0].lets_through(rule) == passes(rule, lexicon, passage, last)
   }
 
-  prove boundary.terms.size > 0 and boundary.terms[0].is_traced(lexicon)
-  prove every term in boundary.terms { ends_at(term.written, lexicon, passage, last) }
   prove every term in boundary.terms {
     every rule: Rule {
       term.may_start(rule) == may_be_source(term.written, rule, lexicon)
@@ -60,22 +58,14 @@ proof fn finds_sources(boundary: Boundary, lexicon: Lexicon, passage: Passage, l
   }
 }
 
-proof fn reaches_word(
-  boundary: Boundary,
-  lexicon: Lexicon,
-  passage: Passage,
-  at: Int,
-  passed: [Term],
-) {
-  require passed.size <= 3 and passed.size < at < passage.words.size
-  require every i in at - passed.size..at + 1 { passage.runs_on_into(i) }
+proof fn reaches_word(lexicon: Lexicon, passage: Passage, at: Int, passed: [Term], last: Int) {
+  require 0 <= last
+    and last == at - passed.size - 1
+    and passed.size <= 3
+    and at < passage.words.size
+  require every i in last + 1..at + 1 { passage.runs_on_into(i) }
   require every rule: Rule {
-    reaches_across(rule, passed)
-      == every i in at - passed.size..at { passes(rule, lexicon, passage, i) }
-  }
-
-  require every cue: Cue {
-    boundary.gives(cue) == has_source_at(cue, lexicon, passage, at - passed.size - 1)
+    reaches_across(rule, passed) == every i in last + 1..at { passes(rule, lexicon, passage, i) }
   }
 
   claim every cue: Cue {
@@ -83,9 +73,11 @@ proof fn reaches_word(
       is_cue(cue, lexicon, passage, at)
         == (lexicon.rules.has(cue.rule)
           and reaches_across(cue.rule, passed)
-          and boundary.gives(cue))
+          and has_source_at(cue, lexicon, passage, last))
     }
   } by {
+    // Without these, the proof takes a long search.
+    prove at - cue.between - 1 == last
     unfold is_cue(cue, lexicon, passage, at) 1
   }
 }

@@ -56,14 +56,6 @@ proof fn shows_twins(
   claim are_alike(lexicon, a, b, context)
     == (shows(shown, a)
       and trigger_fit(lexicon, a, context.previous) == trigger_fit(lexicon, b, context.previous))
-
-  prove if shows(shown, a) {
-    a.entry == b.entry and a.mutation == b.mutation and look_alike(a.ending, b.ending)
-  }
-
-  prove if a.entry == b.entry and a.mutation == b.mutation and look_alike(a.ending, b.ending) {
-    shows(shown, a)
-  }
 }
 
 proof fn keeps_trigger_fit(
@@ -78,20 +70,6 @@ proof fn keeps_trigger_fit(
   claim fit_without_rules(shown) == trigger_fit(lexicon, reading, context.previous)
 
   fit_follows_reasons(lexicon, reading, context)
-  prove every twin in readings {
-    if are_alike(lexicon, twin, reading, context) {
-      twin.mutation == reading.mutation
-        and trigger_fit(lexicon, twin, context.previous)
-          == trigger_fit(lexicon, reading, context.previous)
-    }
-  }
-
-  if trigger_fit(lexicon, reading, context.previous) is :expected | :mutation_missing {
-    prove not has_plain_twin(lexicon, readings, reading, context)
-    prove any reason in shown.because { reason.rule is none }
-  } else {
-    prove every reason in shown.because { reason.rule is not none }
-  }
 }
 
 proof fn has_best_fit(
@@ -122,11 +100,7 @@ proof fn has_best_fit(
     fit_follows_reasons(lexicon, twin, context)
   }
 
-  prove stands_for(shown, lexicon, word, context.previous, reading)
   prove if shown.because.size > 0 { shown.because.has(shown.because[0]) }
-  prove any twin in readings {
-    are_alike(lexicon, twin, reading, context) and fit_of(lexicon, twin, context) == shown.fit
-  }
 
   prove every twin in readings {
     if are_alike(lexicon, twin, reading, context) {
@@ -181,10 +155,6 @@ proof fn fit_follows_reasons(lexicon: Lexicon, reading: Reading, context: Contex
           context,
         )
       }
-    }
-
-    prove any trigger: Trigger {
-      lexicon.has_trigger(plain(word), trigger) and lexicon.asks_for(trigger.call, reading)
     }
   }
 }
