@@ -1,6 +1,6 @@
 # Welsh Reading Helper
 
-A TCP server that traces Welsh words to their dictionary forms, through changed first letters (mutations) and endings. A reading app sends whole pages and tapped words over one connection. The server streams back every reading of each word with an explanation, ranked by the word before, along with the listed phrases that the word is part of. Taps are answered ahead of pages.
+A TCP server that traces Welsh words to their dictionary forms, through changed first letters (mutations) and endings. A reading app sends whole pages and tapped words over one connection. The server streams back every reading of each word with an explanation, ranked by the words before and with the reasons for its mutation, along with the listed phrases that the word is part of. Taps are answered ahead of pages.
 
     stet build
     tmp/main --listen 127.0.0.1:7070 --tables tables
@@ -15,31 +15,58 @@ That prints two lines, of which the first is wrapped here:
 
     {"type":"word","id":1,"written":"gath","previous":"ei","readings":[
       {"form":"cath","kinds":["noun","feminine","plural-od"],"meaning":"cat","fit":"expected",
+       "because":[{"word":"ei","between":0,"mutation":"soft"}],
        "steps":[{"change":"mutation","name":"soft","remove":"c","add":"g","gives":"gath"}]}],
      "other_spellings":[],"phrases":[]}
     {"type":"done","id":1,"words":1}
 
 ## The tutors' tables
-The folder has five CSV files in UTF-8, each with a header row. Other columns are ignored. They're read at startup, and a bad row stops the server with its file and line. `tables/` is a small sample to start from, which no tutor has checked.
+The folder has six CSV files in UTF-8, each with a header row. Only grammar.csv may be left out. Other columns are ignored. They're read at startup, and a bad row stops the server with its file and line. `tables/` is a small sample to start from, which no tutor has checked.
 
 | File | Columns | A row says |
 |-|-|-|
 | letters.csv | `letter` | `ll` is one letter, so no rule changes half of it. |
 | dictionary.csv | `form,kinds,meaning` | `cath,noun feminine plural-od,cat` is an entry. Its kinds are any labels that you like. A form of several words, such as `ar ôl`, is a phrase. |
 | mutations.csv | `mutation,from,to` | `soft,c,g` changes a first c to g. With a blank `to`, the letter is dropped. |
-| endings.csv | `ending,kind,remove,add,becomes` | `plural,plural-od,,od,noun plural` adds od to entries of the kind `plural-od`, and the result counts as `noun plural` for triggers. A blank `kind` means any entry, and a blank `becomes` keeps its kinds. For an irregular form, remove the whole word. |
+| endings.csv | `ending,kind,remove,add,becomes` | `plural,plural-od,,od,noun plural` adds od to entries of the kind `plural-od`, and the result counts as `noun plural` for triggers and grammar. A blank `kind` means any entry, and a blank `becomes` keeps its kinds. For an irregular form, remove the whole word. |
 | triggers.csv | `word,mutation,kind,except` | `y,soft,feminine,ll rh` means that y calls for the soft mutation in a feminine word, unless that begins with ll or rh. `kind` and `except` may be blank. |
+| grammar.csv | `rule,after,through,mutation,kind,except,always` | `feminine noun,noun feminine,adjective,soft,adjective,,yes` means that any feminine noun calls for the soft mutation in the adjectives after it. See below. |
 
-A list of kinds or letters has spaces between its items, and no commas or semicolons. The column `kind` takes just one.
+A list of kinds or letters has spaces between its items, and no commas or semicolons. The columns `kind` and `through` take just one.
 
-A row whose kind nothing has is never used, so it may be misspelled. The server still starts, since the entries may come later, but it first prints a line on standard error for each such row:
+A kind that nothing has matches nothing, so it may be misspelled. The server still starts, since the entries may come later, but it first prints a line on standard error for each such kind in a row:
 
     warning: endings.csv, line 20: no entry has the kind plural-ion
     warning: triggers.csv, line 25: no entry has, and no ending gives, the kind femenine
+    warning: grammar.csv, line 3: no entry has, and no ending gives, the kind adjectiv
 
-The endings come first and then the triggers, each in the order of its file. A trigger's kind may be in an entry or in any ending's `becomes`, and a blank kind gets no warning. Kinds are always compared exactly, so `Noun` isn't `noun`.
+The endings come first, then the triggers and then the grammar, each in the order of its file. A kind in those last two may be in an entry or in any ending's `becomes`, and a blank kind gets no warning. Kinds are always compared exactly, so `Noun` isn't `noun`.
 
 A reading is an entry with at most one ending, and then at most one mutation.
+
+### Mutations after a kind of word
+In "y gath ddu fach", both adjectives mutate because cath is a feminine noun. One row of grammar.csv says that for every feminine noun, however it's spelled or mutated.
+
+| Column | Has |
+|-|-|
+| `rule` | The name that learners see. It can't be blank. |
+| `after` | One or more kinds, all of which the earlier word has to have. |
+| `through` | One kind of word that may come between, or blank for none. |
+| `mutation`, `kind`, `except` | The same as in a trigger. |
+| `always` | `yes` if leaving the mutation out is a mistake, and otherwise `no`. |
+
+A row's *source* is an earlier word, or a listed phrase such as "ystafell wely", with a reading that has all of the `after` kinds. A reading's kinds are its ending's `becomes`, if it has any, and else its entry's. So the plural "cathod" isn't feminine here. The source's own fit doesn't matter, and its other spellings don't count.
+
+The source has to end just before the word. With `through`, **up to three words** may come between, if each has a reading of that kind. So in "cath ddu fach fawr dda lawn", the row reaches dda, but not lawn. Only spaces, a line break and quotation marks may lie in each gap, so it doesn't reach across "cath, ddu".
+
+A reading with the mutation that a row calls for is `expected`. Telling a learner that a mutation is missing takes more. A `plain` reading only becomes `mutation_missing`, as du does in "cath du", when all of these hold:
+
+- The row's `always` is `yes`, its mutation would change the word, and no word comes between. So "cath ddu bach" is left alone.
+- Every reading of the word before, and of each listed phrase that ends there, has all of the `after` kinds. So "fan mawr" is left alone, since fan may be the masculine man, and so is "pen blwydd da".
+- The word before has no trigger for this reading's kinds. If it has one, its triggers decide.
+- No listed phrase has both the word before and this word. So to make an exception, such as "nos da", add it to the dictionary.
+
+Phrases and other spellings are ranked in the same way, from their first word. The table never adds or hides a reading.
 
 ## The protocol
 Each message is one line of JSON in UTF-8, ending in a newline. The app gives a request a whole number as its `id`, and needn't wait for the replies before it sends another. But an app that sends over 4 MiB ahead has to read as it goes, or each side waits for the other until the connection is closed.
@@ -47,26 +74,28 @@ Each message is one line of JSON in UTF-8, ending in a newline. The app gives a 
 | Request | Asks about |
 |-|-|
 | `{"type":"page","id":1,"text":"Mae'r gath yn cysgu."}` | Every word of the text. |
-| `{"type":"tap","id":2,"word":"mhen","before":"fy","after":"blwydd"}` | One word. `before` and `after` have the text on either side, for ranking and phrases. Either may be left out or null, which is the same. |
+| `{"type":"tap","id":2,"word":"mhen","before":"fy","after":"blwydd"}` | One word. `before` and `after` have the text on either side, for ranking and phrases, so `before` should reach back to any source. Either may be left out or null, which is the same. |
 
 In any text of a request, an escape for half of a surrogate pair, such as a lone `\ud83d`, is read as U+FFFD. That isn't a letter, counts as punctuation, and takes three bytes in a page's offsets. So an app may cut its text in the middle of an emoji.
 
 A request gets a `word` reply for each of its words, in order, and then `done` with their number. A tap's replies may come in the middle of a page's. A `word` has:
 
 - `written`, the word just as it was sent, and for a page `start`, its offset in bytes of UTF-8.
-- `previous`, the word that ranked its readings, if there was one.
+- `previous`, the word just before, if it's close enough to rank the readings.
 - `readings`, best first, which is empty for an unknown word.
 - `other_spellings`, each with its own `written` and `readings`. An apostrophe beside a word may be part of it or a quotation mark, so `written` is the likeliest spelling, and these are the others that have readings. Show them too: the `i` of "wedi 'i" comes with `'i`.
 - `phrases`, each with its own `written` and `readings`, and how many of its words come before and after this one (`words_before` and `words_after`).
 
-A reading has its entry's `form`, `kinds` and `meaning`, its `steps`, and its `fit`. From best to worst, that's:
+A reading has its entry's `form`, `kinds` and `meaning`, its `steps`, its `fit` and `because`. From best to worst, the fits are:
 
 | `fit` | The reading |
 |-|-|
-| `expected` | has a mutation that the word before calls for |
+| `expected` | has a mutation that a trigger or a row of grammar calls for |
 | `plain` | has no mutation, and needs none |
-| `unexplained` | has a mutation that the word before doesn't call for |
-| `mutation_missing` | lacks the mutation that the word before calls for |
+| `unexplained` | has a mutation that nothing calls for |
+| `mutation_missing` | lacks a mutation that the triggers or a row of grammar require |
+
+`because` has the reasons for that fit, as in `[{"word":"gath","between":1,"mutation":"soft","rule":"feminine noun"}]`. `word` is the source as it was written, and `between` counts the words between. A trigger's reason has the word before, 0, and no `rule`. An `expected` reading lists each trigger, and each row with each of its sources, that calls for its mutation. A `mutation_missing` reading lists those that make it so, and for the other fits the list is empty. The nearest come first, and equal reasons are given once.
 
 To apply a step, swap `remove` for `add`: at the start of the word if its `change` is `mutation`, at the end for `ending`, and as the whole word for `spelling`, which covers differences such as capitals. `gives` is the result.
 
@@ -86,11 +115,12 @@ The proofs hold for any tables that load and any request. They say what an answe
 
 | About | Proved | Where the proof stops, and tests take over |
 |-|-|-|
-| The tables | The server has every row that was read from the files, with what the tutors wrote in its cells, and no others. | Reading CSV into rows, splitting a list of kinds, which rows are refused, and the warnings. |
+| The tables | The server has every row that was read from the files, with what the tutors wrote in its cells, and no others. | Reading CSV into rows, splitting a list of kinds, which rows are refused, doing without grammar.csv, and the warnings. |
 | Explanations | Applying a reading's steps to its dictionary form gives exactly the written word or phrase. Apart from changes of spelling, those steps are rows of the tables. | Which spellings are the same word. Every proof about readings relies on one function for that, which leaves a text of over 512 bytes as it is. |
-| Readings | Each `word` reply has every reading that the tables allow, and no others, whatever the word before is. No list has the same one twice. If the word has readings with or without an apostrophe beside it, they're in the reply too. | Which apostrophes lie beside a word, and which spelling is the likeliest. |
+| Readings | Each `word` reply has every reading that the tables allow, and no others, whatever the words before are. No list has the same one twice. Readings that look the same are shown as one just if the triggers give them the same fit, so grammar.csv adds and hides none. If the word has readings with or without an apostrophe beside it, they're in the reply too. | Which apostrophes lie beside a word, and which spelling is the likeliest. |
 | Letters | A rule applies only to whole letters. So a rule for l never changes a word that begins with ll. | |
-| Fits | Each reading has the `fit` that the triggers of the word before give it. They're sorted by that, and then by their number of steps. A mutation is only called missing if the tables have one that would be `expected`. | Which gaps the word before counts across, other than a single space. |
+| Fits | Each reading has the `fit` that the triggers and the rows of grammar give it, and readings that are shown as one have the best of theirs. They're sorted by that, and then by their number of steps. A mutation is only called missing if the tables have one that would be `expected`. | Which gaps the word before counts across, other than a single space. The phrases that count for a row are found as under Phrases, with the same limits. |
+| Reasons | A reading has a reason just when it's `expected` or `mutation_missing`. Each reason's word is in the text, as far back as it says, and a trigger or the named row has it call for that mutation. No reason that belongs is left out, the nearest come first, and none is given twice. | The same as for fits. |
 | Words | A text's words are in order and don't overlap, and each letter or digit is in just one. A tap is about the words that it touches, not counting their apostrophes. | Which characters are letters, and which word a hyphen or an apostrophe goes with. That a tap with the text on either side gets the same answer as that word of a page. |
 | Phrases | A phrase that's shown is a stretch of the text around its word, with all and only its readings. A listed phrase is shown if the stretch has as many words as its form, and begins with the form's first word after the reading's mutation. | That a phrase which is there meets those two conditions. Where a paragraph ends, which apostrophes lie beside a phrase, and the order of phrases. |
 | Bad requests | A line that's found bad is refused before the next is read. The server only ends the connection over it if the refusal has no `id`. Until then, a page only leaves the line with its `done`. | Which lines are requests, what they say, including nulls and halves of surrogate pairs, and which `id` a refusal has. That the other replies are just as they would have been. |
@@ -99,6 +129,6 @@ The proofs hold for any tables that load and any request. They say what an answe
 
 Each step has its own proof. The few lines that pass the files to the tables, and a request to its job, are only tested.
 
-src/tutor.tests draws tables and pages, and checks whole replies against a slow model of a tutor, from the CSV files to the JSON. src/job.tests draws text, and checks that tapping a word changes no answer, and that respelling the page changes no reading or fit. src/main.tests runs the server on a simulated network, with drawn nulls, escapes, mistakes in requests and kinds in the tables.
+src/tutor.tests draws tables and pages, and checks whole replies, with their reasons, against a slow model of a tutor, from the CSV files to the JSON. src/job.tests draws text, and checks that tapping a word changes no answer, and that respelling the page changes no reading or fit. src/main.tests runs the server on a simulated network, with drawn nulls, escapes, mistakes in requests and kinds in the tables.
 
-test/load.py runs the built server with 108,000 words, 5,000 phrases and 1,000 endings. With those tables, the largest page of prose (45,000 words) took about 0.3 s. A page is split into words in one go, which holds up a tap for about 4 ms. The pages that load.py builds to be slow held one up for less than 0.1 s. A connected app's tap typically took 0.06 ms on an idle server, and 6 ms while 100 other apps streamed the largest pages.
+test/load.py runs the built server with 108,000 words, 5,000 phrases, 1,000 endings and 50 rows of grammar. With those tables, the largest page of prose (45,000 words) took about 0.9 s, or 0.4 s without grammar.csv. Each row is tried at each word, so 1,000 rows made the largest pages take up to 15 s. A page is split into words in one go, which holds up a tap for about 4 ms. The pages that load.py builds to be slow held one up for less than 0.2 s. A connected app's tap typically took 0.08 ms on an idle server, and a few milliseconds while 100 other apps streamed the largest pages.
