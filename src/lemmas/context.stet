@@ -75,9 +75,5 @@ proof fn reaches_word(lexicon: Lexicon, passage: Passage, at: Int, passed: [Term
           and reaches_across(cue.rule, passed)
           and has_source_at(cue, lexicon, passage, last))
     }
-  } by {
-    // Without these, the proof takes a long search.
-    prove at - cue.between - 1 == last
-    unfold is_cue(cue, lexicon, passage, at) 1
   }
 }
