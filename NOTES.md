@@ -1,7 +1,7 @@
 # Notes
 
 ## Open questions
-None.
+- Is it all right that some steps for capitals remain? The ticket on names' mutations asks to leave them out, but a step can only carry the capitals of the letters that its row removes or adds (rule 11), and the steps have to give the written word exactly (rule 1). So "Cath", "Cathod", "GATH" and "Wynedd" (from Gwynedd, whose G is dropped) still end with one `spelling` step.
 
 ## Rules that must always hold
 1. If I apply an explanation's steps to its dictionary form, I get exactly the word that was written.
@@ -14,6 +14,7 @@ None.
 8. A warning changes no answer.
 9. Every reason that I'm given is true: its word is at that place in my text, and the tables have it call for that mutation. A reading has a reason just when it's `expected` or `mutation_missing`.
 10. grammar.csv never adds or hides a reading. Without it, only the triggers give fits and reasons.
+11. Apart from its capitals, each mutation or ending step is a row of the tutors' tables.
 
 ## Other rules
 - Capitals, apostrophes curled either way, kinds of hyphen and space, soft hyphens inside a word and the encoding of an accent don't make a different word. A missing accent does, so "dwr" isn't read as "dŵr".
@@ -27,7 +28,10 @@ None.
 - Endings that differ only in `kind` or `becomes` look the same to a learner. Their readings are shown as one if the triggers give them the same fit, whatever grammar.csv says. That one has the best of their fits, and the reasons of all that have that fit.
 - The phrases that count for a row of grammar.csv are those that the replies show. Punctuation inside one, as in "wel, wel", doesn't stop it being a source, and nor does an unknown last word. A phrase never counts as a single word between.
 - Reasons that are equally near come in no promised order.
-- Among readings that fit equally well, the one with the fewest steps comes first. A change of capitals is a step.
+- Among readings that fit equally well, the one with the fewest steps comes first, counting just the steps that are shown. Those with as many steps, such as Mai and mai for "fai", come in no promised order.
+- A `spelling` step doesn't count as replacing the letters that an earlier step added. So "GATH" has c → G, which gives "Gath", and then a `spelling` step.
+- A form that isn't in plain spelling, such as one with a curled apostrophe, gets a `spelling` step before its ending or mutation, even if the written word is spelled the same way. That step keeps the form's capitals, unless changing them saves a step at the end.
+- A mutation or an ending is shown in lower case, between `spelling` steps, if it can't carry the capitals. That takes a capital that isn't one character for one, such as İ, among the letters that it changes, or a word at the limit of 512 bytes.
 - A phrase may be mutated at its start and take an ending at its end. Its punctuation has to match, including an apostrophe at either end ("o'r gora'"), and it doesn't cross a blank line or a page. Phrases may overlap, and their words still get their own readings.
 - A word or a phrase of over 512 bytes matches only if it's written exactly as in the tables, and a gap of over 512 bytes counts as a blank line.
 - A form has to begin and end with a word, and mutations and endings may have only letters.
