@@ -3,7 +3,7 @@ import json { Json }
 import ./spelling { plain }
 
 // A mutation swaps the start of the word, and an ending swaps its end. A change of spelling, such
-// as a capital letter, swaps the whole word.
+// as a curled apostrophe, swaps the whole word.
 pub type Change = mutation | ending | spelling
 
 // `name` is the tutors' name for the change, and `gives` is the whole word after it.
@@ -62,4 +62,11 @@ pub fn Explanation.respell(edit self, name: Str, spelling: Str) {
   if spelling == @written { return }
   @steps.push(Step { change: :spelling, name, remove: @written, add: spelling, gives: spelling })
   @written = spelling
+}
+
+// Returns false, and adds no step, if `spelling` is a different word.
+pub fn Explanation.try_respell(edit self, name: Str, spelling: Str) -> Bool {
+  if spelling != @written and plain(spelling) != plain(@written) { return false }
+  @respell(name, spelling)
+  true
 }

@@ -1,19 +1,29 @@
 // The tutors' dictionary and rules, and the search that traces a written word back through them.
 import ./alphabet { Alphabet }
+import ./capitals { explain_with_capitals }
 import ./explanation { Explanation, Step }
 import ./passage { bare_words }
-import ./spelling { plain }
+import ./spelling { plain, without_capitals }
 
 // `kinds` are the tutors' own labels, such as "noun" and "feminine".
 pub data Entry { form: Text, kinds: List<Text>, meaning: Text }
 
-// One row of the table of changed first letters, such as soft, c, g. The letters here and in an
-// Ending are in plain spelling.
-pub data Mutation { name: Text, from: Text, to: Text }
+// What a rule removes or adds, in plain spelling. So whatever capitals a step gives them, it's
+// clear which letters its row has.
+pub type Letters = Text where without_capitals(it) == it
+
+// One row of the table of changed first letters, such as soft, c, g.
+pub data Mutation { name: Text, from: Letters, to: Letters }
 
 // One row of the table of endings. With no `kind`, it goes on any entry. `becomes` has the kinds
 // of the changed word, if they aren't the entry's.
-pub data Ending { name: Text, kind: Text?, remove: Text, add: Text, becomes: List<Text>? = none }
+pub data Ending {
+  name: Text,
+  kind: Text?,
+  remove: Letters,
+  add: Letters,
+  becomes: List<Text>? = none,
+}
 
 // A call for a mutation in a word, if that's of this kind and doesn't begin with one of the letters
 // in `except`.
@@ -476,6 +486,7 @@ pub fn Lexicon.explain(self, reading: Reading, word: Str) -> Explanation {
   Reading { entry, ending, mutation } = reading
   var explanation = Explanation.new(entry.form)
   if ending is not none or mutation is not none {
+    if explain_with_capitals(reading, word) is some(found) { return found }
     explanation.respell("plain spelling", plain(entry.form))
   }
 
@@ -485,7 +496,7 @@ pub fn Lexicon.explain(self, reading: Reading, word: Str) -> Explanation {
   explanation
 }
 
-// Apart from changes of spelling, the steps are just the reading's rules.
+// Apart from changes of spelling, and apart from capitals, the steps are just the reading's rules.
 pub spec fn has_steps_for(steps: [Step], reading: Reading) -> Bool {
   rules = steps.filter(step => step.change is not :spelling)
   var count = 0
@@ -493,8 +504,8 @@ pub spec fn has_steps_for(steps: [Step], reading: Reading) -> Bool {
     step = rules.get(count) else return false
     if step.change is not :ending
         or step.name != ending.name
-        or step.remove != ending.remove
-        or step.add != ending.add {
+        or without_capitals(step.remove) != ending.remove
+        or without_capitals(step.add) != ending.add {
       return false
     }
 
@@ -505,8 +516,8 @@ pub spec fn has_steps_for(steps: [Step], reading: Reading) -> Bool {
     step = rules.get(count) else return false
     if step.change is not :mutation
         or step.name != mutation.name
-        or step.remove != mutation.from
-        or step.add != mutation.to {
+        or without_capitals(step.remove) != mutation.from
+        or without_capitals(step.add) != mutation.to {
       return false
     }
 

@@ -30,10 +30,10 @@ test sample {
   "chŵn"        => "ci + plural + aspirate"
   "aeth"        => "mynd + past, he or she"
   "canwch"      => "canu + future, you; canu + command"
-  "Gath"        => "cath + soft + as written"
+  "Gath"        => "cath + soft"
   "LLAW"        => "llaw + as written"
   "Cymru"       => "Cymru"
-  "Nghymru"     => "Cymru + plain spelling + nasal + as written"
+  "Nghymru"     => "Cymru + nasal"
   "mai"         => "Mai + as written; mai"
   "ddw\u{302}r" => "dŵr + soft + as written"
   "dwr"         => ""

@@ -73,6 +73,17 @@ test "a tapped word is answered with its entry and an explanation" {
   })
 }
 
+test "a name's mutation is one step, on a page and in a tap" {
+  with_server(() => {
+    request = each(page(1, "yng Nghymru"), tap(1, "Nghymru", before: "yng"))
+    expect send("app", request).contains(
+      `"readings":[{"form":"Cymru","kinds":["noun","place"],"meaning":"Wales","fit":"expected",`
+        + `"because":[{"word":"yng","between":0,"mutation":"nasal"}],"steps":[`
+        + `{"change":"mutation","name":"nasal","remove":"C","add":"Ngh","gives":"Nghymru"}]}],`
+    )
+  })
+}
+
 test "each mutation of a page comes with its reason" {
   with_server(() => {
     reasons = send("app", page(1, "y gath ddu fach. Cath du")).lines().filter_map(line => {

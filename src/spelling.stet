@@ -16,7 +16,25 @@ pub fn is_hyphen(c: Char) -> Bool { c is '-' | '\u{2010}' | '\u{2011}' }
 // Returns the spelling by which a text is compared with the tables. It's in lower case, with one
 // kind of apostrophe, of hyphen and of space, and one way to encode an accent. The accents stay,
 // since "tân" isn't "tan". A text that's too long is compared just as it's written.
-pub fn plain(text: Str) -> Text {
+pub fn plain(text: Str) -> Text { respelled(text, keeps_capitals: false) }
+
+pub fn plain_with_capitals(text: Str) -> Text { respelled(text, keeps_capitals: true) }
+
+// Changes nothing but capitals. Like `plain`, it leaves a text that's too long as it is.
+pub fn without_capitals(text: Str) -> Text {
+  if text.size > max_text_size { return text }
+
+  var out = ""
+  for c in text.chars { push_small(edit out, c) }
+  out
+}
+
+// lower_char would drop the dot of İ.
+fn push_small(edit out: Text, c: Char) {
+  if c == 'İ' { out.add("i\u{307}") } else { out.push_char(unicode.lower_char(c)) }
+}
+
+fn respelled(text: Str, keeps_capitals: Bool) -> Text {
   if text.size > max_text_size { return text }
 
   var out = ""
@@ -27,10 +45,8 @@ pub fn plain(text: Str) -> Text {
       out.push('-')
     } else if c.is_space() {
       if not out.ends_with(" ") { out.push(' ') }
-    } else if c == 'İ' {
-      out.add("i\u{307}")  // lower_char would drop its dot.
     } else if c != soft_hyphen {
-      out.push_char(unicode.lower_char(c))
+      if keeps_capitals { out.push_char(c) } else { push_small(edit out, c) }
     }
   }
 
@@ -48,6 +64,13 @@ test plain {
   "ar\u{a0}\r\n ôl" => "ar ôl"
 }
 
+test without_capitals {
+  "NGh"       => "ngh"
+  "CŴN"       => "cŵn"
+  "İ"         => "i\u{307}"
+  "W\u{302}’" => "w\u{302}’"
+}
+
 test "no character's case or encoding makes a different word, and no accent is lost" {
   for code in 0..0x2200 {
     c = Char.of(u32(code)) else panic("the surrogates come later")
@@ -58,6 +81,14 @@ test "no character's case or encoding makes a different word, and no accent is l
     if unicode.is_letter(c) and not is_apostrophe(c) {
       expect unicode.nfd(key) == unicode.lower_simple(unicode.nfd("a{c}"))
     }
+  }
+}
+
+// A tutor's row would otherwise stop the server with a panic.
+test "no plain spelling has a capital" {
+  for code in 0..0x20000 {
+    c = Char.of(u32(code)) else continue
+    for key in [plain("{c}"), plain(unicode.nfd("{c}"))] { expect without_capitals(key) == key }
   }
 }
 

@@ -240,7 +240,9 @@ fn Rows.expect_shown(self, shown: [Suggestion], written: Str, words: [Word], at:
   found = shown.map(each => {
     rules = each.steps.filter(step => step.change is not :spelling)
     "{each.fit} {listed(each.because)}: {each.form}, {each.meaning}"
-      + rules.map(step => " + {step.name} {step.remove}>{step.add}").join("")
+      + rules
+        .map(step => " + {step.name} {step.remove.lower_ascii()}>{step.add.lower_ascii()}")
+        .join("")
   })
 
   expect found.sorted() == expected.sorted()

@@ -1,0 +1,46 @@
+// Lets a reading's ending and mutation carry the capitals, so that "Nghymru" takes just one step.
+import ./explanation { Explanation }
+import ./lexicon { Reading, has_steps_for }
+import ./spelling { plain_with_capitals, without_capitals }
+
+// This finds each rule's letters by counting characters, and checks what it finds. It returns none
+// if that goes wrong, as with İ, which is two characters in plain spelling, or if a capital is left
+// in a word that's too long to be respelled.
+pub fn explain_with_capitals(reading: Reading, word: Str) -> Explanation? {
+  claim if result is some(found) {
+    found.form == reading.entry.form
+      and found.written == word
+      and has_steps_for(found.steps, reading)
+  }
+
+  Reading { entry, ending, mutation } = reading
+  written = plain_with_capitals(word)
+  mutated_size = mutation?.from.char_count() else 0
+  var explanation = Explanation.new(entry.form)
+  if not explanation.try_respell("plain spelling", plain_with_capitals(entry.form)) { return none }
+
+  if ending is some(rule) {
+    remove = copy last_chars(explanation.written, rule.remove.char_count())
+    stem_size = explanation.written.char_count() - remove.char_count()
+
+    // The mutation may replace some of what the ending adds, which is then left in lower case.
+    replaced = rule.add.first_chars(mutated_size - stem_size)
+    add = replaced + last_chars(written, rule.add.char_count() - replaced.char_count())
+    if without_capitals(remove) != rule.remove or without_capitals(add) != rule.add { return none }
+    explanation.change_ending(rule.name, remove, add)
+  }
+
+  if mutation is some(rule) {
+    remove = copy explanation.written.first_chars(mutated_size)
+    add = written.first_chars(rule.to.char_count())
+    if without_capitals(remove) != rule.from or without_capitals(add) != rule.to { return none }
+    explanation.mutate(rule.name, remove, add)
+  }
+
+  if explanation.try_respell("as written", word) { explanation } else { none }
+}
+
+// Returns all of `text` if it has fewer.
+fn last_chars(text: Str, count: Int) -> Str {
+  text[text.first_chars(text.char_count() - count).size..]
+}

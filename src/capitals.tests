@@ -1,0 +1,128 @@
+import ./job { Job }
+import ./lexicon { Lexicon }
+import ./protocol { Page, Suggestion, Word }
+import ./replies { answers }
+import ./samples
+
+fn page(lexicon: Lexicon, text: Str) -> List<Word> {
+  answers(lexicon, Job.for_page(Page { id: 1, text }))
+}
+
+// Lists each reading's form and steps, as in "cath, c>G Gath". A change of spelling is shown as
+// "= GATH".
+fn explained(readings: [Suggestion]) -> Text {
+  readings
+    .map(each => {
+      each.form
+        + each.steps
+          .map(step => match step.change {
+            :spelling => ", = {step.gives}"
+            :mutation | :ending => ", {step.remove}>{step.add} {step.gives}"
+          })
+          .join("")
+    })
+    .join("; ")
+}
+
+fn last_word(lexicon: Lexicon, text: Str) -> Text {
+  words = page(lexicon, text)
+  explained(words[words.size - 1].readings)
+}
+
+fn sample(text: Str) -> Text { last_word(samples.lexicon(), text) }
+
+test sample {
+  "yng Nghymru" => "Cymru, C>Ngh Nghymru"
+  "i Fangor"    => "Bangor, B>F Fangor"
+  "y Gymraeg"   => "Cymraeg, C>G Gymraeg"
+  "Gath"        => "cath, c>G Gath"
+  "Ddu"         => "du, d>Dd Ddu"
+  "Law"         => "llaw, ll>L Law"
+  "Henw"        => "enw, e>He Henw"
+  "Gathod"      => "cath, >od cathod, c>G Gathod"
+  "Aeth"        => "mynd, mynd>Aeth Aeth"
+  "Gŵn"         => "ci, ci>cŵn cŵn, c>G Gŵn"
+  "GŴN"         => "ci, ci>cŴN cŴN, c>G GŴN"
+  "Haeth"       => "mynd, mynd>aeth aeth, a>Ha Haeth"
+  "fai"         => "Mai, M>f fai; mai, m>f fai"
+  "y gath"      => "cath, c>g gath"
+  "yn Cymru"    => "Cymru"
+}
+
+test "a capital that no rule removes or adds still takes a step" {
+  (text, steps) = each(
+    ("Cath", "cath, = Cath"),
+    ("Cathod", "cath, >od cathod, = Cathod"),
+    ("Ardd", "gardd, g> ardd, = Ardd"),
+    ("GATH", "cath, c>G Gath, = GATH"),
+    ("NGHYMRU", "Cymru, C>NGH NGHymru, = NGHYMRU"),
+  )
+  expect sample(text) == steps
+}
+
+test "other differences keep their steps" {
+  (text, steps) = each(
+    ("mae’r", "'r, = ’r"),
+    ("G\u{ad}ath", "cath, c>G Gath, = G\u{ad}ath"),
+    ("GW\u{302}N", "ci, ci>cŴN cŴN, c>G GŴN, = GW\u{302}N"),
+    ("Ddi\u{2011}waith", "di-waith, d>Dd Ddi-waith, = Ddi\u{2011}waith"),
+  )
+  expect sample(text) == steps
+}
+
+fn with_entry(form: Str, text: Str) -> Text {
+  entry = "{form},noun plural-y,"
+  ending = "plural,plural-y,o,y,noun plural"
+  last_word(samples.with_rows([("dictionary.csv", entry), ("endings.csv", ending)]), text)
+}
+
+test with_entry {
+  "Llanelli", "i Lanelli"    => "Llanelli, Ll>L Lanelli"
+  "Cymro", "Cymry"           => "Cymro, o>y Cymry"
+  "Cymro", "o Gymry"         => "Cymro, o>y Cymry, C>G Gymry"
+  "Cymro", "cymry"           => "Cymro, o>y Cymry, = cymry"
+  "CYMRO", "GYMRY"           => "CYMRO, O>Y CYMRY, C>G GYMRY"
+  "Gwynedd", "o Wynedd"      => "Gwynedd, G> wynedd, = Wynedd"
+  "Pen-y-Bont", "Ben-y-Bont" => "Pen-y-Bont, P>B Ben-y-Bont"
+  "Cynta’", "Gynta'"         => "Cynta’, = Cynta', C>G Gynta'"
+  "Cynta’", "Gynta’"         => "Cynta’, = Cynta', C>G Gynta', = Gynta’"
+  "Caer-İzmir", "Gaer-İzmir" => "Caer-İzmir, C>G Gaer-İzmir"
+}
+
+test "the steps that are shown decide the order within a fit" {
+  lexicon = samples.with_rows([("dictionary.csv", "Beddau,noun place,Beddau")])
+  readings = page(lexicon, "i Feddau")[1].readings
+  expect explained(readings) == "Beddau, B>F Feddau; bedd, >au beddau, b>F Feddau"
+  expect readings.all(each => each.fit is :expected)
+}
+
+test "a name keeps its fit" {
+  expect page(samples.lexicon(), "yng Nghymru")[1].readings.map(each => each.fit) == [:expected]
+  expect page(samples.lexicon(), "yn Cymru")[1].readings.map(each => each.fit)
+    == [:mutation_missing]
+}
+
+test "a phrase's mutation carries the capitals, for each of its words" {
+  word = page(samples.lexicon(), "Ben blwydd")[each(0, 1)]
+  expect word.phrases.map(phrase => explained(phrase.readings)) == ["pen blwydd, p>B Ben blwydd"]
+}
+
+test "so does that of another spelling" {
+  word = page(samples.with_rows([("dictionary.csv", "cath',,")]), "Gath'")[0]
+  expect word.other_spellings.map(other => explained(other.readings)) == ["cath', c>G Gath'"]
+}
+
+test "a capital may have more bytes than its small letter, or fewer" {
+  lexicon = samples.with_rows([("dictionary.csv", "Ⱥa,,"), ("mutations.csv", "odd,ⱥ,ß")])
+  expect last_word(lexicon, "ẞa") == "Ⱥa, Ⱥ>ẞ ẞa"
+}
+
+test "a rule that would change half of a capital is shown in lower case" {
+  expect with_entry("İzmir", "Hİzmir") == "İzmir, = i\u{307}zmir, i>hi hi\u{307}zmir, = Hİzmir"
+}
+
+test "so is one that makes a word too long to be respelled" {
+  rest = "a".repeat(510)
+  expect with_entry("C{rest}A", "g{rest}a") == "C{rest}A, C>g g{rest}A, = g{rest}a"
+  expect with_entry("C{rest}A", "ch{rest}a") == "C{rest}A, = c{rest}a, c>ch ch{rest}a"
+}
