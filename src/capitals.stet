@@ -17,7 +17,11 @@ pub fn explain_with_capitals(reading: Reading, word: Str) -> Explanation? {
   written = plain_with_capitals(word)
   mutated_size = mutation?.from.char_count() else 0
   var explanation = Explanation.new(entry.form)
-  if not explanation.try_respell("plain spelling", plain_with_capitals(entry.form)) { return none }
+  var form = plain_with_capitals(entry.form)
+
+  // If the form takes a step anyway, that can save one that would only change capitals at the end.
+  if form != entry.form and written == word { form = with_capitals_of(written, form, reading) }
+  if not explanation.try_respell("plain spelling", form) { return none }
 
   if ending is some(rule) {
     remove = copy last_chars(explanation.written, rule.remove.char_count())
@@ -38,6 +42,17 @@ pub fn explain_with_capitals(reading: Reading, word: Str) -> Explanation? {
   }
 
   if explanation.try_respell("as written", word) { explanation } else { none }
+}
+
+// Returns `form` with the capitals of `written`, in the letters that the reading's rules leave
+// alone.
+fn with_capitals_of(written: Str, form: Str, reading: Reading) -> Text {
+  Reading { ending, mutation, .. } = reading
+  end = last_chars(form, ending?.remove.char_count() else 0)
+  stem = form[..form.size - end.size]
+  start = stem.first_chars(mutation?.from.char_count() else 0)
+  added = written.first_chars(mutation?.to.char_count() else 0)
+  start + written[added.size..].first_chars(stem.char_count() - start.char_count()) + end
 }
 
 // Returns all of `text` if it has fewer.

@@ -89,6 +89,15 @@ test with_entry {
   "Caer-İzmir", "Gaer-İzmir" => "Caer-İzmir, C>G Gaer-İzmir"
 }
 
+test "a form's own change of spelling saves a step for capitals" {
+  (form, text, steps) = each(
+    ("Ca\u{302}r-Fo", "gâr-fy", "= Câr-fo, o>y Câr-fy, C>g gâr-fy"),
+    ("ca\u{302}ro", "Câry", "= Câro, o>y Câry"),
+    ("Pen\u{2011}y\u{2011}Bont", "Mhen-y-bont", "= Pen-y-bont, P>Mh Mhen-y-bont"),
+  )
+  expect with_entry(form, text) == "{form}, {steps}"
+}
+
 test "the steps that are shown decide the order within a fit" {
   lexicon = samples.with_rows([("dictionary.csv", "Beddau,noun place,Beddau")])
   readings = page(lexicon, "i Feddau")[1].readings
