@@ -23,9 +23,11 @@ pub fn letters_of(word: Str, long_letters: [Text]) -> List<Text> {
   [copy word[..size]] + letters_of(word[size..], long_letters)
 }
 
+pub fn key_of(entry: Entry) -> Text { entry.form.lower_ascii().replace("’", "'") }
+
 // Returns the word that a reading's rules make of its entry, if they apply to it.
 pub fn written_as(reading: Reading, long_letters: [Text]) -> Text? {
-  var word = reading.entry.form
+  var word = key_of(reading.entry)
   if reading.ending is some(ending) {
     if ending.kind is some(kind) and not reading.entry.kinds.has(kind) { return none }
     letters = letters_of(word, long_letters)

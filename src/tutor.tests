@@ -1,8 +1,9 @@
 // Checks whole replies against what a tutor would work out by hand, from the CSV files to the JSON.
 // The tables are drawn, and the page is mostly made of words and phrases that they allow.
+import ./explanation { Step }
 import ./job { Job }
 import ./lexicon { Call, Ending, Entry, Mutation, Reading, Rule, Trigger }
-import ./model { Character, Kind, Spelling, letters_of, spelled, written_as }
+import ./model { Character, Kind, Spelling, key_of, letters_of, spelled, written_as }
 import ./protocol { Page, Reason, Suggestion, Word }
 import ./replies
 import ./tables
@@ -21,10 +22,12 @@ data Form {
   first: (Character, Spelling),
   rest: List<(Joint, Character)> where it.size <= 2,
   elision: Elision?,
+  capitals: u8,
+  is_curled: Bool,
 }
 
-// The numbers choose an entry, an ending and a mutation.
-data Choice { entry: u8, ending: u8, mutation: u8, is_capitals: Bool, joint: Joint? }
+// The first three numbers choose an entry, an ending and a mutation.
+data Choice { entry: u8, ending: u8, mutation: u8, capitals: u8, is_capitals: Bool, joint: Joint? }
 
 data Lesson {
   long_letters: List<(Character, Character)> where it.size <= 2,
@@ -51,7 +54,19 @@ fn form_of(form: Form) -> Text {
     text += (if joint is :paragraph { " " } else { joint.text }) + word.name
   }
 
-  if form.elision == :first { "'{text}" } else if form.elision == :last { "{text}'" } else { text }
+  if form.elision == :first { text = "'{text}" }
+  if form.elision == :last { text = "{text}'" }
+  capitalized(text, form.capitals).replace("'", if form.is_curled { "’" } else { "'" })
+}
+
+// Each bit of `capitals` stands for one character, and then they repeat.
+fn capitalized(text: Str, capitals: u8) -> Text {
+  List
+    .filled_by(text.size, at => {
+      character = text[at..at + 1]
+      if ((capitals >> (at % 8)) & 1) == 1 { character.upper_ascii() } else { copy character }
+    })
+    .join("")
 }
 
 fn rows_of(lesson: Lesson) -> Rows {
@@ -126,18 +141,22 @@ fn page_of(lesson: Lesson, rows: Rows) -> Text {
     entry = rows.entries[choice.entry % rows.entries.size]
     ending = rows.endings.get(choice.ending % (rows.endings.size + 1))
     mutation = rows.mutations.get(choice.mutation % (rows.mutations.size + 1))
-    word = written_as(Reading { entry, ending, mutation }, rows.long_letters) else entry.form
+    word = written_as(Reading { entry, ending, mutation }, rows.long_letters) else key_of(entry)
     if before is some(letter) { text += "{letter} " }
-    text += if choice.is_capitals { word.upper_ascii() } else { word }
+    text += if choice.is_capitals { word.upper_ascii() } else { capitalized(word, choice.capitals) }
     text += choice.joint?.text else " "
   }
 
   text
 }
 
+fn single_spaced(text: Str) -> Text {
+  text.split(' ').filter(part => not part.is_empty()).join(" ")
+}
+
 // Tries every entry with every rule. A row that's repeated counts once.
 fn Rows.readings(self, written: Str) -> List<Reading> {
-  key = written.lower_ascii().split(' ').filter(part => not part.is_empty()).join(" ")
+  key = single_spaced(written).lower_ascii()
   var readings = List<Reading>()
   for entry in @entries {
     for i in 0..=@endings.size {
@@ -227,6 +246,63 @@ fn Rows.verdict(self, reading: Reading, words: [Word], at: Int) -> (Text, List<R
 
 fn listed(reasons: [Reason]) -> Text { reasons.map(reason => "{reason}").sorted().join(" ") }
 
+// Works forward from the form, a character at a time. One that the mutation won't replace ends up
+// at a known place in the written word, and that's where an added one gets its capital.
+fn steps_of(reading: Reading, written: Str) -> List<Step> {
+  Reading { entry, ending, mutation } = reading
+  goal = single_spaced(written)
+  replaced = mutation?.from.size else 0
+  shift = (mutation?.to.size else 0) - replaced
+  var steps = List<Step>(), word = entry.form
+  if word.contains("’") and (ending is not none or mutation is not none) {
+    straight = word.replace("’", "'")
+    stem = straight.size - (ending?.remove.size else 0)
+    gives = List
+      .filled_by(straight.size, at => {
+        saves_step = goal == written and replaced <= at < stem
+        if saves_step { copy goal[at + shift..][..1] } else { copy straight[at..][..1] }
+      })
+      .join("")
+    steps.push(Step { change: :spelling, name: "plain spelling", remove: word, add: gives, gives })
+    word = gives
+  }
+
+  if ending is some(rule) {
+    stem = word.size - rule.remove.size
+    add = List
+      .filled_by(rule.add.size, at => {
+        if stem + at < replaced {
+          copy rule.add[at..][..1]
+        } else {
+          copy goal[stem + at + shift..][..1]
+        }
+      })
+      .join("")
+    gives = word[..stem] + add
+    steps.push(Step { change: :ending, name: rule.name, remove: word[stem..], add, gives })
+    word = gives
+  }
+
+  if mutation is some(rule) {
+    add = goal[..rule.to.size]
+    gives = add + word[replaced..]
+    steps.push(Step { change: :mutation, name: rule.name, remove: word[..replaced], add, gives })
+    word = gives
+  }
+
+  if word != written {
+    steps.push(Step {
+      change: :spelling,
+      name: "as written",
+      remove: word,
+      add: written,
+      gives: written,
+    })
+  }
+
+  steps
+}
+
 fn Rows.expect_shown(self, shown: [Suggestion], written: Str, words: [Word], at: Int) {
   expected = @readings(written).map(reading => {
     (fit, reasons) = @verdict(reading, words, at)
@@ -234,7 +310,7 @@ fn Rows.expect_shown(self, shown: [Suggestion], written: Str, words: [Word], at:
       "{fit} {listed(Set.of(reasons).keys())}: {reading.entry.form}, {reading.entry.meaning}"
     if reading.ending is some(rule) { line += " + {rule.name} {rule.remove}>{rule.add}" }
     if reading.mutation is some(rule) { line += " + {rule.name} {rule.from}>{rule.to}" }
-    line
+    "{line} {steps_of(reading, written)}"
   })
 
   found = shown.map(each => {
@@ -243,12 +319,15 @@ fn Rows.expect_shown(self, shown: [Suggestion], written: Str, words: [Word], at:
       + rules
         .map(step => " + {step.name} {step.remove.lower_ascii()}>{step.add.lower_ascii()}")
         .join("")
+      + " {each.steps}"
   })
 
   expect found.sorted() == expected.sorted()
   expect shown.all(each => each.because.map(reason => reason.between).is_sorted())
   ranks = ["expected", "plain", "unexplained", "mutation_missing"]
-  expect shown.map(each => ranks.find(each.fit.name) else panic("a fit has a rank")).is_sorted()
+  expect shown
+    .map(each => (ranks.find(each.fit.name) else panic("a fit has a rank"), each.steps.size))
+    .is_sorted()
 }
 
 fn count_words(text: Str) -> Int {
@@ -258,7 +337,7 @@ fn count_words(text: Str) -> Int {
 // No rule has added a word to the entry's form, or taken one away.
 fn Rows.keeps_words(self, reading: Reading) -> Bool {
   [Reading { ..reading, mutation: none }, reading].all(each => {
-    count_words(written_as(each, @long_letters) else "") == count_words(reading.entry.form)
+    count_words(written_as(each, @long_letters) else "") == count_words(key_of(reading.entry))
   })
 }
 
