@@ -27,7 +27,7 @@ def write_tables():
     endings = ["od"] + [a + b + "n" for a, b in itertools.product(SYLLABLES, repeat=2)][:939]
     tables = {
         "letters": ["letter", "ch", "dd", "ll", "rh"],
-        "dictionary": ["form,kinds,meaning", "cacaca dadada,rare,a phrase"]
+        "dictionary": ["form,kinds,meaning", "cacaca dadada,rare,a phrase", "Cymru,place,Wales"]
         + [f"{form},noun,a meaning" for form in FORMS]
         + [f"yn {' '.join(FORMS[i:i + 1 + i % 7])},,a phrase" for i in range(1, 5001)],
         "mutations": ["mutation,from,to"] + [f"soft,{old},{new}" for old, new in SOFT.items()],
@@ -143,6 +143,15 @@ def the_largest_run_of_mutations_has_each_reason():
     assert found == [reasons[:at] for at in range(text.count(" "))]
     app.send({**tap(2), "before": text})
     assert [because(word) for word in app.replies_until_done(2)] == [reasons]
+
+
+def the_largest_page_of_names_has_one_step_for_each():
+    app, text = App(), largest("Gymru ")
+    step = {"change": "mutation", "name": "soft", "remove": "C", "add": "G", "gives": "Gymru"}
+    for request in [page(1, text), {**tap(1), "word": text}]:
+        app.send(request)
+        found = [[each["steps"] for each in word["readings"]] for word in app.replies_until_done(1)]
+        assert found == [[[step]]] * text.count(" ")
 
 
 def awkward_pages_are_answered():
@@ -289,6 +298,7 @@ def main():
             each_warning_came_before_the_server_listened,
             largest_pages_are_answered_after_the_app_stops_sending,
             the_largest_run_of_mutations_has_each_reason,
+            the_largest_page_of_names_has_one_step_for_each,
             awkward_pages_are_answered,
             the_largest_page_of_half_emoji_is_answered,
             the_largest_bad_requests_are_refused_alone,
