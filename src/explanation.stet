@@ -66,6 +66,11 @@ pub fn Explanation.respell(edit self, name: Str, spelling: Str) {
 
 // Returns false, and adds no step, if `spelling` is a different word.
 pub fn Explanation.try_respell(edit self, name: Str, spelling: Str) -> Bool {
+  claim result == (plain(spelling) == plain(old @written))
+  claim @form == old @form and if result { @written == spelling }
+  claim @steps.filter(step => step.change is not :spelling)
+    == (old @steps).filter(step => step.change is not :spelling)
+
   if spelling != @written and plain(spelling) != plain(@written) { return false }
   @respell(name, spelling)
   true

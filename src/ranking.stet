@@ -1,7 +1,7 @@
 // Puts a word's readings in order, by how well each fits the words before it.
 import ./context { Context, Cue, cites, is_in_tables, is_in_text }
 import ./explanation { reproduces }
-import ./lexicon { Ending, Entry, Lexicon, Mutation, Reading, Trigger, has_steps_for }
+import ./lexicon { Call, Ending, Entry, Lexicon, Mutation, Reading, Trigger, has_steps_for }
 import ./passage { Passage }
 import ./protocol { Fit, Reason, Suggestion }
 import ./spelling { plain }
@@ -226,6 +226,32 @@ pub proof fn missing_mutation_can_be_supplied(
   claim any rule: Mutation {
     lexicon.can_mutate(reading, rule)
       and fit_of(lexicon, Reading { ..reading, mutation: rule }, context) is :expected
+  }
+
+  prove every rule: Mutation {
+    if lexicon.can_mutate(reading, rule) and any trigger: Trigger {
+      concerns(lexicon, trigger, reading, context.previous)
+        and trigger.call.mutation == rule.name
+        and lexicon.calls_for_change(trigger.call, reading)
+    } {
+      fit_of(lexicon, Reading { ..reading, mutation: rule }, context) is :expected
+    }
+  }
+
+  prove every rule: Mutation {
+    if lexicon.can_mutate(reading, rule) and any cue in context.cues {
+      lexicon.asks_for(cue.rule.call, reading) and cue.rule.call.mutation == rule.name
+    } {
+      fit_of(lexicon, Reading { ..reading, mutation: rule }, context) is :expected
+    }
+  }
+
+  prove every call: Call {
+    if lexicon.calls_for_change(call, reading) {
+      any rule: Mutation {
+        lexicon.can_mutate(reading, rule) and rule.name == call.mutation
+      }
+    }
   }
 }
 

@@ -16,9 +16,28 @@ pub fn is_hyphen(c: Char) -> Bool { c is '-' | '\u{2010}' | '\u{2011}' }
 // Returns the spelling by which a text is compared with the tables. It's in lower case, with one
 // kind of apostrophe, of hyphen and of space, and one way to encode an accent. The accents stay,
 // since "tân" isn't "tan". A text that's too long is compared just as it's written.
-pub fn plain(text: Str) -> Text { respelled(text, keeps_capitals: false) }
+pub fn plain(text: Str) -> Text {
+  if text.size > max_text_size { return text }
 
-pub fn plain_with_capitals(text: Str) -> Text { respelled(text, keeps_capitals: true) }
+  var out = ""
+  for c in text.chars {
+    if not push_plain_mark(edit out, c) { push_small(edit out, c) }
+  }
+
+  if out.is_ascii() { out } else { unicode.nfc(out) }
+}
+
+// Makes all of the changes that `plain` does, except to capitals.
+pub fn plain_with_capitals(text: Str) -> Text {
+  if text.size > max_text_size { return text }
+
+  var out = ""
+  for c in text.chars {
+    if not push_plain_mark(edit out, c) { out.push_char(c) }
+  }
+
+  if out.is_ascii() { out } else { unicode.nfc(out) }
+}
 
 // Changes nothing but capitals. Like `plain`, it leaves a text that's too long as it is.
 pub fn without_capitals(text: Str) -> Text {
@@ -29,28 +48,24 @@ pub fn without_capitals(text: Str) -> Text {
   out
 }
 
+// Returns false unless `c` is an apostrophe, a hyphen or a space. A soft hyphen is left out.
+fn push_plain_mark(edit out: Text, c: Char) -> Bool {
+  if is_apostrophe(c) {
+    out.push('\'')
+  } else if is_hyphen(c) {
+    out.push('-')
+  } else if c.is_space() {
+    if not out.ends_with(" ") { out.push(' ') }
+  } else {
+    return c == soft_hyphen
+  }
+
+  true
+}
+
 // lower_char would drop the dot of İ.
 fn push_small(edit out: Text, c: Char) {
   if c == 'İ' { out.add("i\u{307}") } else { out.push_char(unicode.lower_char(c)) }
-}
-
-fn respelled(text: Str, keeps_capitals: Bool) -> Text {
-  if text.size > max_text_size { return text }
-
-  var out = ""
-  for c in text.chars {
-    if is_apostrophe(c) {
-      out.push('\'')
-    } else if is_hyphen(c) {
-      out.push('-')
-    } else if c.is_space() {
-      if not out.ends_with(" ") { out.push(' ') }
-    } else if c != soft_hyphen {
-      if keeps_capitals { out.push_char(c) } else { push_small(edit out, c) }
-    }
-  }
-
-  if out.is_ascii() { out } else { unicode.nfc(out) }
 }
 
 test plain {

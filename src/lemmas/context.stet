@@ -75,5 +75,17 @@ proof fn reaches_word(lexicon: Lexicon, passage: Passage, at: Int, passed: [Term
           and reaches_across(cue.rule, passed)
           and has_source_at(cue, lexicon, passage, last))
     }
+  } by {
+    is_cue_from(cue, lexicon, passage, at, last)
   }
+}
+
+proof fn is_cue_from(cue: Cue, lexicon: Lexicon, passage: Passage, at: Int, last: Int) {
+  require 0 <= last and last == at - cue.between - 1
+  require 0 <= cue.between <= 3 and at < passage.words.size
+  require every i in last + 1..at + 1 { passage.runs_on_into(i) }
+  claim is_cue(cue, lexicon, passage, at)
+    == (lexicon.rules.has(cue.rule)
+      and every i in last + 1..at { passes(cue.rule, lexicon, passage, i) }
+      and has_source_at(cue, lexicon, passage, last))
 }
