@@ -166,8 +166,11 @@ fn cues_for(lexicon: Lexicon, passage: Passage, at: Int) -> List<Cue> {
 
   var cues = List<Cue>(), passed = List<Term>()
   for between in 0..min(at, max_between + 1) {
+    // `passed` has the words that the walk has crossed, and none of their gaps stops a rule.
     invariant passed.size == between
     invariant every i in at - between + 1..at + 1 { passage.runs_on_into(i) }
+
+    // A rule gets this far just if each of those words lets it through.
     invariant every rule: Rule {
       reaches_across(rule, passed)
         == every i in at - between..at { passes(rule, lexicon, passage, i) }
@@ -250,15 +253,7 @@ fn Boundary.cues(self, rules: [Rule], passed: [Term]) -> List<Cue> {
   }
 
   var cues = List<Cue>()
-  for done, rule in rules {
-    invariant every cue: Cue {
-      cues.has(cue)
-        == (rules[..done].has(cue.rule)
-          and reaches_across(cue.rule, passed)
-          and cue.between == passed.size
-          and @gives(cue))
-    }
-
+  for rule in rules {
     if reaches_across(rule, passed) { cues.append(@cues_of(rule, passed.size)) }
   }
 

@@ -362,8 +362,6 @@ fn Lexicon.possible_endings(self, word: Str) -> List<Ending?> {
       if word.ends_with(ending.add) and ending.add.size == size {
         word.is_boundary(word.size - size)
       }
-    } by {
-      utf8_match(word, ending.add, word.size - size)
     }
 
     suffix = word.slice(word.size - size, word.size) else continue

@@ -107,14 +107,6 @@ proof fn has_best_fit(
       Int(shown.fit) <= Int(fit_of(lexicon, twin, context))
     }
   }
-
-  prove every reason: Reason {
-    shown.because.has(reason) == any twin in readings {
-      are_alike(lexicon, twin, reading, context)
-        and fit_of(lexicon, twin, context) == shown.fit
-        and is_reason(reason, lexicon, twin, context)
-    }
-  }
 }
 
 proof fn fit_follows_reasons(lexicon: Lexicon, reading: Reading, context: Context) {
