@@ -42,7 +42,7 @@ A kind that nothing has matches nothing, so it may be misspelled. The server sti
 
 The endings come first, then the triggers and then the grammar, each in the order of its file. A kind in those last two may be in an entry or in any ending's `becomes`, and a blank kind gets no warning. Kinds are always compared exactly, so `Noun` isn't `noun`.
 
-A reading is an entry with at most one ending, and then at most one mutation.
+A reading is an entry with at most one ending, and then at most one mutation. Write each of those once, with no extra rows for capitals: `nasal,c,ngh` also turns Cymru into Nghymru.
 
 ### Mutations after a kind of word
 In "y gath ddu fach", both adjectives mutate because cath is a feminine noun. One row of grammar.csv says that for every feminine noun, however it's spelled or mutated.
@@ -97,7 +97,23 @@ A reading has its entry's `form`, `kinds` and `meaning`, its `steps`, its `fit` 
 
 `because` has the reasons for that fit, as in `[{"word":"gath","between":1,"mutation":"soft","rule":"feminine noun"}]`. `word` is the source as it was written, and `between` counts the words between. A trigger's reason has the word before, 0, and no `rule`. An `expected` reading lists each trigger, and each row with each of its sources, that calls for its mutation. A `mutation_missing` reading lists those that make it so, and for the other fits the list is empty. The nearest come first, and equal reasons are given once.
 
-To apply a step, swap `remove` for `add`: at the start of the word if its `change` is `mutation`, at the end for `ending`, and as the whole word for `spelling`, which covers differences such as capitals. `gives` is the result.
+To apply a step, swap `remove` for `add`: at the start of the word if its `change` is `mutation`, at the end for `ending`, and as the whole word for `spelling`, which covers differences such as a curled apostrophe. `gives` is the result.
+
+A mutation's or an ending's step carries its own capitals, so "Nghymru" has just this one:
+
+    {"change":"mutation","name":"nasal","remove":"C","add":"Ngh","gives":"Nghymru"}
+
+`remove` has the capitals of the word that the step is applied to. `add` has those of the written word, except that letters which the mutation goes on to replace are in lower case. A capital still takes a `spelling` step if the form and the written word differ in a letter that no rule removes or adds. Among readings with the same fit, the one with the fewest steps comes first.
+
+| Written | Form | Steps, as `remove` → `add` |
+|-|-|-|
+| Gath | cath | c → G |
+| fai | Mai | M → f |
+| Aeth | mynd | mynd → Aeth |
+| Gŵn | ci | ci → cŵn, and then c → G |
+| Cath | cath | the spelling cath → Cath |
+| GATH | cath | c → G, and then the spelling Gath → GATH |
+| Ardd | gardd | g → nothing, and then the spelling ardd → Ardd |
 
 An error is `{"type":"error","code":…,"message":…}`. If it also has an `id`, it refuses just that one request. The connection stays open and no other request is changed, even one with the same `id`.
 
@@ -116,7 +132,7 @@ The proofs hold for any tables that load and any request. They say what an answe
 | About | Proved | Where the proof stops, and tests take over |
 |-|-|-|
 | The tables | The server has every row that was read from the files, with what the tutors wrote in its cells, and no others. | Reading CSV into rows, splitting a list of kinds, which rows are refused, doing without grammar.csv, and the warnings. |
-| Explanations | Applying a reading's steps to its dictionary form gives exactly the written word or phrase. Apart from changes of spelling, those steps are rows of the tables. | Which spellings are the same word. Every proof about readings relies on one function for that, which leaves a text of over 512 bytes as it is. |
+| Explanations | Applying a reading's steps to its dictionary form gives exactly the written word or phrase. Apart from its capitals, each mutation or ending step is a row of the tables. For steps that carry capitals, the match with the row and the changes of spelling are checked on every call, and the steps are given in lower case if that fails. | That `add` has the written word's capitals, and that no step is spent on capitals which a rule could carry. Which characters are capitals, and which spellings are the same word. The proofs rely on one function for each, which leaves a text of over 512 bytes as it is. |
 | Readings | Each `word` reply has every reading that the tables allow, and no others, whatever the words before are. No list has the same one twice. Readings that look the same are shown as one just if the triggers give them the same fit, so grammar.csv adds and hides none. If the word has readings with or without an apostrophe beside it, they're in the reply too. | Which apostrophes lie beside a word, and which spelling is the likeliest. |
 | Letters | A rule applies only to whole letters. So a rule for l never changes a word that begins with ll. | |
 | Fits | Each reading has the `fit` that the triggers and the rows of grammar give it, and readings that are shown as one have the best of theirs. They're sorted by that, and then by their number of steps. A mutation is only called missing if the tables have one that would be `expected`. | Which gaps the word before counts across, other than a single space. The phrases that count for a row are found as under Phrases, with the same limits. |
@@ -129,6 +145,6 @@ The proofs hold for any tables that load and any request. They say what an answe
 
 Each step has its own proof. The few lines that pass the files to the tables, and a request to its job, are only tested.
 
-src/tutor.tests draws tables and pages, and checks whole replies, with their reasons, against a slow model of a tutor, from the CSV files to the JSON. src/job.tests draws text, and checks that tapping a word changes no answer, and that respelling the page changes no reading or fit. src/main.tests runs the server on a simulated network, with drawn nulls, escapes, mistakes in requests and kinds in the tables.
+src/tutor.tests draws tables and pages, and checks whole replies, with their reasons and steps, against a slow model of a tutor, from the CSV files to the JSON. src/job.tests draws text, and checks that tapping a word changes no answer, and that respelling the page changes no reading or fit. src/main.tests runs the server on a simulated network, with drawn nulls, escapes, mistakes in requests and kinds in the tables.
 
 test/load.py runs the built server with 108,000 words, 5,000 phrases, 1,000 endings and 50 rows of grammar. With those tables, the largest page of prose (45,000 words) took about 0.9 s, or 0.4 s without grammar.csv. Each row is tried at each word, so 1,000 rows made the largest pages take up to 15 s. A page is split into words in one go, which holds up a tap for about 4 ms. The pages that load.py builds to be slow held one up for less than 0.2 s. A connected app's tap typically took 0.08 ms on an idle server, and a few milliseconds while 100 other apps streamed the largest pages.
