@@ -127,23 +127,29 @@ An error with no `id` closes the connection, and its unfinished pages are droppe
 - The server allows 1 MB of memory for each connection, but an app that queues all the pages it may holds about 10 MB. When memory is short, apps that hold far more than their share may be disconnected without a `busy`, while lighter apps carry on.
 
 ## What's proved, and what's tested
-The proofs hold for any tables that load and any request. They say what an answer is if there is one, and not that it comes or how soon: a panic or a limit would close that connection.
+The proofs hold for any tables that load and any request. They say that an answer is right, and not that it comes or how soon: a panic or a limit would close that connection.
 
-| About | Proved | Where the proof stops, and tests take over |
+Several of the rules below rely on these jobs, which are only tested:
+
+- Telling which characters are letters or capitals, and which spellings are the same word.
+- Telling which word a hyphen or an apostrophe goes with. Only the likeliest spelling of an earlier word counts, so a wrong guess can give the next word a wrong fit.
+- Telling where a paragraph ends, and which gaps a trigger or a row of grammar reaches across, other than a single space.
+- Passing the files to the tables, and a request to the code that answers it.
+- Writing an error, and the names in the replies' JSON.
+
+| About | Proved | Only tested |
 |-|-|-|
-| The tables | The server has every row that was read from the files, with what the tutors wrote in its cells, and no others. | Reading CSV into rows, splitting a list of kinds, which rows are refused, doing without grammar.csv, and the warnings. |
-| Explanations | Applying a reading's steps to its dictionary form gives exactly the written word or phrase. Apart from its capitals, each mutation or ending step is a row of the tables. For steps that carry capitals, the match with the row and the changes of spelling are checked on every call, and the steps are given in lower case if that fails. | That `add` has the written word's capitals, and that no step is spent on capitals which a rule could carry. Which characters are capitals, and which spellings are the same word. The proofs rely on one function for each, which leaves a text of over 512 bytes as it is. |
-| Readings | Each `word` reply has every reading that the tables allow, and no others, whatever the words before are. No list has the same one twice. Readings that look the same are shown as one just if the triggers give them the same fit, so grammar.csv adds and hides none. If the word has readings with or without an apostrophe beside it, they're in the reply too. | Which apostrophes lie beside a word, and which spelling is the likeliest. |
-| Letters | A rule applies only to whole letters. So a rule for l never changes a word that begins with ll. | |
-| Fits | Each reading has the `fit` that the triggers and the rows of grammar give it, and readings that are shown as one have the best of theirs. They're sorted by that, and then by their number of steps. A mutation is only called missing if the tables have one that would be `expected`. | Which gaps the word before counts across, other than a single space. The phrases that count for a row are found as under Phrases, with the same limits. |
-| Reasons | A reading has a reason just when it's `expected` or `mutation_missing`. Each reason's word is in the text, as far back as it says, and a trigger or the named row has it call for that mutation. No reason that belongs is left out, the nearest come first, and none is given twice. | The same as for fits. |
-| Words | A text's words are in order and don't overlap, and each letter or digit is in just one. A tap is about the words that it touches, not counting their apostrophes. | Which characters are letters, and which word a hyphen or an apostrophe goes with. That a tap with the text on either side gets the same answer as that word of a page. |
-| Phrases | A phrase that's shown is a stretch of the text around its word, with all and only its readings. A listed phrase is shown if the stretch has as many words as its form, and begins with the form's first word after the reading's mutation. | That a phrase which is there meets those two conditions. Where a paragraph ends, which apostrophes lie beside a phrase, and the order of phrases. |
-| Bad requests | A line that's found bad is refused before the next is read. The server only ends the connection over it if the refusal has no `id`. Until then, a page only leaves the line with its `done`. | Which lines are requests, what they say, including nulls and halves of surrogate pairs, and which `id` a refusal has. That the other replies are just as they would have been. |
-| Pages | A page that's read joins the line, or is refused as `busy` because the line or the server's memory has no room for it. The line stays within its limits. The oldest page goes first. Each batch answers its next words, once each and in order, and the last ends with `done`. Each batch is sent as one line of JSON for each reply. When the server has finished with an app that closed its sending side, it has made a `done` for each page that it accepted. | Writing a refusal, and the names in the replies' JSON. That the server notices an app closing its sending side, only after reading all that it sent, and then goes on to finish. |
-| Taps | While the app may still send, a batch of a page is only made once every tap that has been read has been sent its `done`, and a fresh look has found no whole request in the connection's buffer. The search for readings only runs as part of a batch. | How long a batch takes, that the look brings in what has reached the socket, and how much of a page the system has already queued ahead of a tap. |
-
-Each step has its own proof. The few lines that pass the files to the tables, and a request to its job, are only tested.
+| The tables | The server has every row that was read from the files, with what the tutors wrote in its cells, and no others. | Reading CSV into rows, splitting a list, which rows are refused, doing without grammar.csv, and the warnings. |
+| Explanations | Applying a reading's steps to its dictionary form gives exactly the written word or phrase. Apart from its capitals, each mutation or ending step is a row of the tables. Steps that carry capitals are partly checked on every call instead, and are given in lower case if the check fails. | That `add` has the written word's capitals, and that no step is spent on capitals which a rule could carry. |
+| Readings | A word has every reading that the tables allow, once each, and no others, whatever the words before are. So do its other spellings. Readings that look the same are shown as one just if the triggers give them the same fit, so grammar.csv adds and hides none. | |
+| Letters | A rule removes only whole letters. So if letters.csv has ll, a mutation of l never changes a word that begins with ll. | |
+| Fits | Each reading has the `fit` that the triggers and the rows of grammar give it. Readings that are shown as one have the best of their fits. The best fit comes first, and then the fewest steps. A mutation is only called missing if the tables have one that would be `expected`. | Finding the phrases that count for a row of grammar, as under Phrases. |
+| Reasons | A reading has a reason just when it's `expected` or `mutation_missing`. Each reason's word is in the text, as far back as it says, and calls for that mutation by a trigger or the named row. No reason is left out or given twice, and the nearest come first. | The same as for fits. |
+| Words | A text's words are in order and don't overlap, and each letter or digit is in just one. A tap is about the words that it touches, not counting their apostrophes. | Adding a space where a tap's word would run into its `before` or `after`. That a tap with the text on either side gets the same answer as that word of a page. |
+| Phrases | A phrase that's shown is a stretch of the text around its word, with all of its readings and no others. The search tries each phrase whose first word, mutated or not, and number of words match the text. | That this finds every listed phrase that's there, which includes picking out a form's first word and counting its words. The order of phrases. |
+| Bad requests | A line that's found bad is refused before the next is read. That only ends the connection if the refusal has no `id`, and otherwise no page is dropped. | Which lines are requests and what they say, including nulls and halves of surrogate pairs. Which `id` a refusal has, and that the other replies are just as they would have been. |
+| Pages | A page is queued, or is refused as `busy` because the queue or the server's memory has no room for it. The queue stays within its limits, and the oldest page goes first. A page is answered a batch of words at a time, each word once and in order, and then `done`. Each reply is one line of JSON. If the server finishes with an app that has closed its sending side, each page that it accepted has had its `done`. | That the server reads all that such an app sent, notices that it has stopped, and goes on to finish. |
+| Taps | Before each batch of a page, the server looks for more requests from that app, unless it has stopped sending, and answers every tap that it finds. Readings are only searched for within a batch. | How long a batch takes, and that other apps' pages give a tap its turn. That the look finds all that has arrived, and how much of a page is already on its way ahead of a tap's answer. |
 
 src/tutor.tests draws tables and pages, and checks whole replies, with their reasons and steps, against a slow model of a tutor, from the CSV files to the JSON. src/job.tests draws text, and checks that tapping a word changes no answer, and that respelling the page changes no reading or fit. src/main.tests runs the server on a simulated network, with drawn nulls, escapes, mistakes in requests and kinds in the tables.
 
