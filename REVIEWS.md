@@ -29,3 +29,39 @@ All of these were seen, with the sample tables unless it says otherwise. Each fo
 - Tables: a byte order mark, other encodings and line ends, stray quotes and commas, missing and extra columns, a file given twice, links, a file emptied while the server ran, and a million entries.
 
 Not tried: a server that's short of memory or full, and the 30 minutes' idle limit in real time.
+
+## 2027-01-07, at 1db32d4
+A second review of the same code, which looks where the first didn't. The first one's bug and questions still stand.
+
+### Bugs
+Both are small, and each needs a row that the sample tables lack.
+
+**1. A trigger that has no entry is lost after an unlisted d'.**
+
+- Input: add `annwyl,soft,,` to the sample triggers.csv, and send the page `d'annwyl dad` ("your dear father"). A curled apostrophe does the same, and so does a tap on `dad` with `before` "d'annwyl ".
+- Right answer: the second word is `annwyl`, and `dad` is tad, `expected`, because of it. By NOTES.md, an apostrophe between two words goes with the second "unless the tables know that word only without it", and they have only `annwyl`. A trigger needs no entry elsewhere: `dy annwyl dad` and `f'annwyl dad` are right with the same tables.
+- What it did: the second word is `'annwyl`, and `dad` is `unexplained` with no reason. The mistake in `d'annwyl tad` is `plain`, not `mutation_missing`. There's no warning. With an entry for annwyl, `dad` is `expected`.
+
+**2. A listed phrase of over 512 bytes that begins with a capital isn't found, even when it's written exactly as listed.**
+
+- Input: add an entry whose form is `"Mae " + "cath " * 101 + "fach"` (513 bytes), and send just that text as a page. A tap on `Mae`, with the rest as `after`, does the same. So does a verse of 614 bytes that begins "Mae hen wlad fy nhadau".
+- Right answer: each word has the phrase. NOTES.md's limit only asks that such a phrase be "written exactly as in the tables", and its rules 2 and 6 promise the rest. README.md also says that the search tries each phrase whose first word and number of words match the text.
+- What it did: the row loads with no warning, and every word's `phrases` is empty. The phrase is found if the form and the page both begin with `mae`, or are both a byte shorter.
+
+### For the owner to decide
+These were all seen too, and are numbered on from the first review's.
+
+10. Should a listed phrase excuse a trigger, as it does a row of grammar? With entries for `byth` and `am byth`, `byth` in the correct "Cymru am byth" is `mutation_missing` because of `am`. That follows README.md, but leaves tutors no way to list the exception.
+11. May an app read its replies at the learner's pace? One that sent a page of 21 KB and read 800 bytes every second, about three words, was reset after 162 s, with 475 of its 5,000 words. The log says that it "didn't read anything" for a minute, which is the server library's limit. Ten words a second was fine for five minutes.
+12. Should one long entry slow every page? A page of 67,200 words took 0.7 s with the sample tables, 2.3 s with one more entry of 27 words, and 8 to 15 s with one of 81. With one of 500 words it took 43 s. None of those entries was in the page. With 81 words, another app's tap waited 8 ms at most.
+13. Should text from PDFs and web pages be tidied more? `ﬀordd`, with the ligature U+FB00, is unknown. A zero-width space or a word joiner splits a word, and a zero-width space after `y ` stops its trigger. So do the quotation marks `„` and `‹`. In `mae´r gath`, with an acute accent or a backtick for the apostrophe, `gath` is `unexplained`. A form feed counts as a space, so a mutation is called missing across a page break.
+14. Should a mutation of a vowel cover its accented forms? `hôl` in `ei hôl` is unknown, though the tables have `ôl` and `added-h,o,ho`. README.md doesn't tell tutors that each accent needs its own row.
+15. Is one page enough to count as "far more than their share" of memory? With `STET_MEMORY=64M`, 20 apps each sent one page of 130,000 one-letter words, and 3 were reset with no `busy`. With 128M, 60 apps that each sent a page of 65,000 ordinary words were all answered.
+
+### What else was tried, with no bug found
+- The idle limit in real time, after no request, a tap, a page, a bad request and a request sent in pieces. Each app was answered after 29 minutes, and closed at 30. One that took 31 minutes to read its pages got them all.
+- A server that's full, for want of files or of memory. Newcomers got `full`, the apps that it had carried on, and a freed place was used again.
+- A server that's short of memory, from heavy apps or from 100,000 entries in 48 MB. It stayed up, and a light app beside the heavy ones got every answer.
+- 12,000 connections that sent pages, taps and bad requests in drawn pieces, and then stopped sending. Each got the right number of replies. Padded and escaped pages, and 3,000 apps that left in the middle of a page, didn't build up memory.
+- 15,000 drawn sentences inside quotation marks, brackets or emoji, which changed no reading, fit or phrase. A tap on a word of each matched its page.
+- Tables: warnings' line numbers after blank rows and cells of several lines, two files joined into one, odd spaces in kinds, and 30,000 warnings into a slow pipe.
