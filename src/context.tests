@@ -175,3 +175,34 @@ test "readings are sorted by the fits that the rules give them" {
   expect page(lexicon, "cath glas")[1].readings.map(each => "{each.form} {each.fit}")
     == ["clas expected", "glas mutation_missing"]
 }
+
+fn for_ever_tables() -> Lexicon {
+  samples.with_rows([("dictionary.csv", "byth,adverb,ever\nam byth,adverb,for ever")])
+}
+
+fn with_for_ever(text: Str) -> Text { last_word(for_ever_tables(), text) }
+
+test with_for_ever {
+  "Cymru am byth" => "plain"
+  "am fyth"       => "expected, am 0 soft"
+  "am cath"       => "mutation_missing, am 0 soft"
+  "dy byth"       => "mutation_missing, dy 0 soft"
+}
+
+test "a listed phrase excuses a trigger, in a page and in a tap" {
+  lexicon = for_ever_tables()
+  on_page = page(lexicon, "Cymru am byth")[2]
+  expect verdicts(on_page.readings) == "plain"
+  expect on_page.phrases.map(phrase => phrase.written) == ["am byth"]
+  expect answers(lexicon, Job.for_tap(Tap { id: 1, word: "byth", before: "Cymru am " }))
+    == [Word { ..on_page, start: none }]
+}
+
+test "a phrase that isn't listed excuses nothing" {
+  expect last_word(samples.with_rows([("dictionary.csv", "byth,adverb,ever")]), "Cymru am byth")
+    == "mutation_missing, am 0 soft"
+}
+
+test "a mutation inside a listed phrase keeps its reason" {
+  expect last_word(samples.lexicon(), "ar hyn o bryd") == "expected, o 0 soft"
+}
