@@ -25,7 +25,7 @@ pub spec fn are_phrases(list: [Phrase], lexicon: Lexicon, passage: Passage, at: 
   }
 }
 
-spec fn has_phrase(lexicon: Lexicon, passage: Passage, place: Place) -> Bool {
+pub spec fn has_phrase(lexicon: Lexicon, passage: Passage, place: Place) -> Bool {
   opaque
 
   Place { span, first, last } = place

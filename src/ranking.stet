@@ -3,6 +3,7 @@ import ./context { Context, Cue, cites, is_in_tables, is_in_text }
 import ./explanation { reproduces }
 import ./lexicon { Call, Ending, Entry, Lexicon, Mutation, Reading, Trigger, has_steps_for }
 import ./passage { Passage }
+import ./phrases { Place, has_phrase }
 import ./protocol { Fit, Reason, Suggestion }
 import ./spelling { plain }
 
@@ -253,6 +254,22 @@ pub proof fn missing_mutation_can_be_supplied(
       }
     }
   }
+}
+
+// What the tutors have listed is correct Welsh. So after a phrase's first word, no mutation is
+// missing from a word, from its other spellings or from another phrase that begins with it.
+pub proof fn listed_phrase_is_not_faulted(
+  list: [Suggestion],
+  lexicon: Lexicon,
+  word: Str,
+  passage: Passage,
+  at: Int,
+  context: Context,
+  place: Place,
+) {
+  require are_readings(list, lexicon, word, context) and context.is_of(lexicon, passage, at)
+  require has_phrase(lexicon, passage, place) and place.first < at <= place.last
+  claim every shown in list { shown.fit is not :mutation_missing }
 }
 
 pub fn suggestions(lexicon: Lexicon, word: Str, context: Context) -> List<Suggestion> {

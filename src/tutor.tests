@@ -233,9 +233,9 @@ fn Rows.verdict(self, reading: Reading, words: [Word], at: Int) -> (Text, List<R
     return (if reasons.is_empty() { "unexplained" } else { "expected" }, reasons)
   }
 
+  if words[at].phrases.any(phrase => phrase.words_before > 0) { return ("plain", []) }
   if wishes.has("nothing") { return ("plain", []) }
   if not wishes.is_empty() { return ("mutation_missing", by_triggers) }
-  if words[at].phrases.any(phrase => phrase.words_before > 0) { return ("plain", []) }
   certain = by_rules.filter(((rule, reason)) => {
     rule.is_always and reason.between == 0 and ending_at(words, at - 1)
       .all(word => { @readings(word).all(each => has_all(each, rule.after)) })
