@@ -13,8 +13,9 @@
 7. A request that's refused with its `id` changes no answer to any other request.
 8. A warning changes no answer.
 9. Every reason that I'm given is true: its word is at that place in my text, and the tables have it call for that mutation. A reading has a reason just when it's `expected` or `mutation_missing`.
-10. grammar.csv never adds or hides a reading. Without it, only the triggers give fits and reasons.
+10. grammar.csv never adds or hides a reading. Without it, only the triggers call for mutations and give reasons.
 11. Apart from its capitals, each mutation or ending step is a row of the tutors' tables.
+12. After a listed phrase's first word, none of its words is called `mutation_missing`.
 
 ## Other rules
 - Capitals, apostrophes curled either way, kinds of hyphen and space, soft hyphens inside a word and the encoding of an accent don't make a different word. A missing accent does, so "dwr" isn't read as "dŵr".
@@ -25,8 +26,9 @@
 - The word before counts across spaces, one line break and quotation marks. It doesn't across other punctuation, a blank line or the start of a page. LF, CR, CR LF and Unicode's next line and line separator each end a line, and its paragraph separator is a blank line.
 - A trigger is matched as it's written, so tutors list "ddau" as well as "dau".
 - If a word has several triggers, a reading only has to agree with one.
+- A listed phrase that has the word before excuses all of this word's readings, including those of its other spellings and of another phrase that begins with it. Readings that are `expected` stay so.
 - Endings that differ only in `kind` or `becomes` look the same to a learner. Their readings are shown as one if the triggers give them the same fit, whatever grammar.csv says. That one has the best of their fits, and the reasons of all that have that fit.
-- The phrases that count for a row of grammar.csv are those that the replies show. Punctuation inside one, as in "wel, wel", doesn't stop it being a source, and nor does an unknown last word. A phrase never counts as a single word between.
+- The phrases that count for a trigger or a row of grammar.csv are those that the replies show. Punctuation inside one, as in "wel, wel", doesn't stop it being a source, and nor does an unknown last word. A phrase never counts as a single word between.
 - Reasons that are equally near come in no promised order.
 - Among readings that fit equally well, the one with the fewest steps comes first, counting just the steps that are shown. Those with as many steps, such as Mai and mai for "fai", come in no promised order.
 - A `spelling` step doesn't count as replacing the letters that an earlier step added. So "GATH" has c → G, which gives "Gath", and then a `spelling` step.

@@ -64,7 +64,9 @@ A reading with the mutation that a row calls for is `expected`. Telling a learne
 - The row's `always` is `yes`, its mutation would change the word, and no word comes between. So "cath ddu bach" is left alone.
 - Every reading of the word before, and of each listed phrase that ends there, has all of the `after` kinds. So "fan mawr" is left alone, since fan may be the masculine man, and so is "pen blwydd da".
 - The word before has no trigger for this reading's kinds. If it has one, its triggers decide.
-- No listed phrase has both the word before and this word. So to make an exception, such as "nos da", add it to the dictionary.
+- No listed phrase has both the word before and this word.
+
+Such a phrase excuses a trigger too, so after a listed phrase's first word, no mutation is ever missing. To make an exception, such as "nos da" or "am byth", add it to the dictionary.
 
 Phrases and other spellings are ranked in the same way, from their first word. The table never adds or hides a reading.
 
@@ -143,7 +145,7 @@ Several of the rules below rely on these jobs, which are only tested:
 | Explanations | Applying a reading's steps to its dictionary form gives exactly the written word or phrase. Apart from its capitals, each mutation or ending step is a row of the tables. Steps that carry capitals are partly checked on every call instead, and are given in lower case if the check fails. | That `add` has the written word's capitals, and that no step is spent on capitals which a rule could carry. |
 | Readings | A word has every reading that the tables allow, once each, and no others, whatever the words before are. So do its other spellings. Readings that look the same are shown as one just if the triggers give them the same fit, so grammar.csv adds and hides none. | |
 | Letters | A rule removes only whole letters. So if letters.csv has ll, a mutation of l never changes a word that begins with ll. | |
-| Fits | Each reading has the `fit` that the triggers and the rows of grammar give it. Readings that are shown as one have the best of their fits. The best fit comes first, and then the fewest steps. A mutation is only called missing if the tables have one that would be `expected`. | Finding the phrases that count for a row of grammar, as under Phrases. |
+| Fits | Each reading has the `fit` that the triggers and the rows of grammar give it. Readings that are shown as one have the best of their fits. The best fit comes first, and then the fewest steps. A mutation is only called missing if the tables have one that would be `expected`, and never after the first word of a listed phrase that the search tries. | Finding the phrases that excuse a word or are a row's source, as under Phrases. |
 | Reasons | A reading has a reason just when it's `expected` or `mutation_missing`. Each reason's word is in the text, as far back as it says, and calls for that mutation by a trigger or the named row. No reason is left out or given twice, and the nearest come first. | The same as for fits. |
 | Words | A text's words are in order and don't overlap, and each letter or digit is in just one. A tap is about the words that it touches, not counting their apostrophes. | Adding a space where a tap's word would run into its `before` or `after`. That a tap with the text on either side gets the same answer as that word of a page. |
 | Phrases | A phrase that's shown is a stretch of the text around its word, with all of its readings and no others. The search tries each phrase whose first word, mutated or not, and number of words match the text. | That this finds every listed phrase that's there, which includes picking out a form's first word and counting its words. The order of phrases. |

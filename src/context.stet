@@ -2,27 +2,32 @@
 // the earlier words and phrases that the rules of grammar apply to.
 import ./lexicon { Lexicon, Reading, Rule, Trigger }
 import ./passage { Passage }
-import ./phrases { Place, places_around }
+import ./phrases { Place, places_around, tells_of_phrase }
 import ./protocol { Reason }
 import ./spelling { plain }
-import ./words { has_reading, previous_word, span_of }
+import ./words { previous_word, span_of }
 
 part lemmas/context
 
 const max_between = 3
 
 // A rule reaches the word from `source`, across `between` other words. If it `is_binding`, a
-// reading that ignores it lacks a mutation, unless a trigger says otherwise.
+// reading that ignores it lacks a mutation, unless a trigger or a listed phrase says otherwise.
 pub data Cue { rule: Rule, source: Text, between: Int, is_binding: Bool }
 
-pub data Context { previous: Text? = none, cues: List<Cue> = [] }
+// The word just before, and whether a listed phrase has both it and this one. If so, no mutation is
+// missing, whatever calls for it.
+pub data Previous { word: Text? = none, shares_phrase: Bool = false }
+
+pub data Context { previous: Previous, cues: List<Cue> = [] }
 
 // It has every cue for the word at `at` and no others, and any word before is the one in the text.
 pub spec fn Context.is_of(self, lexicon: Lexicon, passage: Passage, at: Int) -> Bool {
   opaque
 
   every cue: Cue { @cues.has(cue) == is_cue(cue, lexicon, passage, at) }
-    and if @previous is some(word) { is_written_at(word, passage, at - 1) }
+    and tells_of_phrase(@previous.shares_phrase, lexicon, passage, at)
+    and if @previous.word is some(word) { is_written_at(word, passage, at - 1) }
 }
 
 // The tables have the cue's rule, and it reaches the word at `at` from the cue's source.
@@ -57,7 +62,7 @@ spec fn has_source_at(cue: Cue, lexicon: Lexicon, passage: Passage, last: Int) -
 spec fn leaves_no_doubt(rule: Rule, lexicon: Lexicon, passage: Passage, last: Int) -> Bool {
   opaque
 
-  rule.is_always and not phrase_goes_on(lexicon, passage, last) and every written: Text {
+  rule.is_always and every written: Text {
     if ends_at(written, lexicon, passage, last) { must_be_source(written, rule, lexicon) }
   }
 }
@@ -71,15 +76,6 @@ spec fn ends_at(written: Str, lexicon: Lexicon, passage: Passage, last: Int) -> 
     or any place in places_around(lexicon, passage, last) {
       place.last == last and written == passage.text_at(place.span)
     }
-}
-
-// A listed phrase has both the word at `last` and the next.
-spec fn phrase_goes_on(lexicon: Lexicon, passage: Passage, last: Int) -> Bool {
-  opaque
-
-  0 <= last < passage.words.size and any place in places_around(lexicon, passage, last) {
-    place.last > last and has_reading(lexicon, passage, place.span)
-  }
 }
 
 spec fn may_come_between(written: Str, rule: Rule, lexicon: Lexicon) -> Bool {
@@ -143,10 +139,14 @@ pub spec fn is_in_tables(reason: Reason, lexicon: Lexicon) -> Bool {
   }
 }
 
-pub fn context_of(lexicon: Lexicon, passage: Passage, at: Int) -> Context {
+// The caller says whether it `shares_phrase`, which it can often tell without another search.
+pub fn context_of(lexicon: Lexicon, passage: Passage, at: Int, shares_phrase: Bool) -> Context {
   require 0 <= at < passage.words.size
-  claim result.is_of(lexicon, passage, at)
-  claim result.previous == previous_word(lexicon, passage, at)
+  claim if tells_of_phrase(shares_phrase, lexicon, passage, at) {
+    result.is_of(lexicon, passage, at)
+  }
+
+  claim result.previous.word == previous_word(lexicon, passage, at)
 
   if at > 0 {
     proof place_is_in_text(passage, Place {
@@ -156,7 +156,8 @@ pub fn context_of(lexicon: Lexicon, passage: Passage, at: Int) -> Context {
     })
   }
 
-  Context { previous: previous_word(lexicon, passage, at), cues: cues_for(lexicon, passage, at) }
+  previous = Previous { word: previous_word(lexicon, passage, at), shares_phrase }
+  Context { previous, cues: cues_for(lexicon, passage, at) }
 }
 
 // Walks back from the word at `at`, for as long as some rule could still reach it.
@@ -202,7 +203,7 @@ fn reaches_across(rule: Rule, words: [Term]) -> Bool { words.all(word => word.le
 
 // The gap after a word. `terms` has that word, and then each stretch that ends with it and may be a
 // listed phrase.
-data Boundary { terms: List<Term>, is_inside_phrase: Bool }
+data Boundary { terms: List<Term> }
 
 fn boundary_after(lexicon: Lexicon, passage: Passage, last: Int) -> Boundary {
   require 0 <= last < passage.words.size
@@ -212,7 +213,6 @@ fn boundary_after(lexicon: Lexicon, passage: Passage, last: Int) -> Boundary {
   span = span_of(lexicon, passage, last)
   proof place_is_in_text(passage, Place { span, first: last, last })
   var terms: List<Term> = [Term(lexicon, passage.text_at(span))]
-  var is_inside_phrase = false
   for done, place in places {
     invariant terms.size > 0
       and terms[0].written == passage.text_at(span_of(lexicon, passage, last))
@@ -226,20 +226,13 @@ fn boundary_after(lexicon: Lexicon, passage: Passage, last: Int) -> Boundary {
       }
     }
 
-    invariant is_inside_phrase == any each in places[..done] {
-      each.last > last and has_reading(lexicon, passage, each.span)
-    }
-
-    written = passage.text_at(place.span)
     if place.last == last {
       proof place_is_in_text(passage, place)
-      terms.push(Term(lexicon, written))
-    } else if not is_inside_phrase {
-      is_inside_phrase = not lexicon.trace(written).is_empty()
+      terms.push(Term(lexicon, passage.text_at(place.span)))
     }
   }
 
-  Boundary { terms, is_inside_phrase }
+  Boundary { terms }
 }
 
 // Returns the cues that start here, and reach across the words in `passed`.
@@ -288,7 +281,7 @@ fn Boundary.cues_of(self, rule: Rule, between: Int) -> List<Cue> {
 }
 
 fn Boundary.binds(self, rule: Rule) -> Bool {
-  rule.is_always and not @is_inside_phrase and @terms.all(term => term.must_start(rule))
+  rule.is_always and @terms.all(term => term.must_start(rule))
 }
 
 // A word or a phrase of the text.

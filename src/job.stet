@@ -2,7 +2,7 @@
 import ./context { context_of }
 import ./lexicon { Lexicon }
 import ./passage { Passage, Span, bare_words, covers_letters, first_char, is_part_of_word }
-import ./phrases { are_phrases, phrases_around }
+import ./phrases { are_phrases, has_word_before, phrases_around, phrases_tell }
 import ./protocol { Batch, Done, Page, Reply, Tap, Word }
 import ./ranking { are_readings, suggestions }
 import ./words { are_other_spellings, other_spellings, previous_word, span_of }
@@ -69,7 +69,7 @@ spec fn is_answer(
 
   if not 0 <= at < passage.words.size { return false }
   span = span_of(lexicon, passage, at)
-  context = context_of(lexicon, passage, at)
+  context = context_of(lexicon, passage, at, has_word_before(word.phrases))
   word.id == id
     and (if is_page { word.start == span.start } else { word.start is none })
     and word.written == passage.text_at(span)
@@ -144,7 +144,17 @@ pub fn Job.next_batch(edit self, lexicon: Lexicon) -> Batch {
         and is_answer(word, lexicon, @id, @is_page, @passage, @next + i)
     }
 
-    batch.add(:word(@answer(lexicon, at)))
+    reply = Reply.word(@answer(lexicon, at))
+    batch.add(reply)
+    prove every i in 0..at + 1 - @next {
+      batch.replies[i] is :word(word)
+        and is_answer(word, lexicon, @id, @is_page, @passage, @next + i)
+    } by {
+      if @next + i == at {
+        same_answer(lexicon, self, reply, at, batch.replies[i], @next + i)
+      }
+    }
+
     at += 1
   }
 
@@ -154,20 +164,31 @@ pub fn Job.next_batch(edit self, lexicon: Lexicon) -> Batch {
   batch
 }
 
+// The prover looks all through `is_answer` to see this, which is steadier away from the loop.
+proof fn same_answer(lexicon: Lexicon, job: Job, a: Reply, a_at: Int, b: Reply, b_at: Int) {
+  require a == b and a_at == b_at
+  require a is :word(word) and is_answer(word, lexicon, job.id, job.is_page, job.passage, a_at)
+  claim b is :word(word) and is_answer(word, lexicon, job.id, job.is_page, job.passage, b_at)
+}
+
 fn Job.answer(self, lexicon: Lexicon, at: Int) -> Word {
   require 0 <= at < @passage.words.size
   claim is_answer(result, lexicon, @id, @is_page, @passage, at)
+  claim context_of(lexicon, @passage, at, has_word_before(result.phrases))
+    .is_of(lexicon, @passage, at)
 
   span = span_of(lexicon, @passage, at)
   written = @passage.text_at(span)
-  context = context_of(lexicon, @passage, at)
+  phrases = phrases_around(lexicon, @passage, at)
+  proof phrases_tell(phrases, lexicon, @passage, at)
+  context = context_of(lexicon, @passage, at, has_word_before(phrases))
   Word {
     id: @id,
     start: if @is_page { span.start } else { none },
     written,
-    previous: context.previous,
+    previous: context.previous.word,
     readings: suggestions(lexicon, written, context),
     other_spellings: other_spellings(lexicon, @passage, at, span, context),
-    phrases: phrases_around(lexicon, @passage, at),
+    phrases,
   }
 }

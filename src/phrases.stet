@@ -1,11 +1,12 @@
 // Finds the listed phrases in a passage. A phrase is an entry of the dictionary that has several
 // words, so it can be mutated, given an ending and ranked just as a word can.
-import ./context { context_of }
+import ./context { Context, context_of }
 import ./lexicon { Lexicon, Reading }
 import ./passage { Passage, Span }
 import ./protocol { Phrase }
 import ./ranking { are_readings, suggestions }
 import ./spelling { plain }
+import ./words { has_reading }
 
 // Where a phrase is: its bytes, and the positions of its first and last words.
 pub data Place { span: Span, first: Int, last: Int }
@@ -47,7 +48,45 @@ spec fn shows(phrase: Phrase, lexicon: Lexicon, passage: Passage, at: Int, place
     and phrase.words_before == at - first
     and phrase.words_after == last - at
     and not phrase.readings.is_empty()
-    and are_readings(phrase.readings, lexicon, phrase.written, context_of(lexicon, passage, first))
+    and are_readings(phrase.readings, lexicon, phrase.written, context_at(lexicon, passage, first))
+}
+
+// `is_shared` says whether a listed phrase has both the word at `at` and the one before.
+pub spec fn tells_of_phrase(is_shared: Bool, lexicon: Lexicon, passage: Passage, at: Int) -> Bool {
+  opaque
+
+  if is_shared {
+    any place: Place {
+      place.first < at <= place.last
+        and passage.is_stretch(place.span, place.first, place.last)
+        and has_reading(lexicon, passage, place.span)
+    }
+  } else {
+    every place: Place {
+      if place.first < at <= place.last { not has_phrase(lexicon, passage, place) }
+    }
+  }
+}
+
+// Returns whether one of a word's phrases has the word before it too.
+pub fn has_word_before(phrases: [Phrase]) -> Bool { phrases.any(phrase => phrase.words_before > 0) }
+
+// A word's phrases are enough to tell.
+pub proof fn phrases_tell(list: [Phrase], lexicon: Lexicon, passage: Passage, at: Int) {
+  require are_phrases(list, lexicon, passage, at)
+  claim tells_of_phrase(has_word_before(list), lexicon, passage, at)
+}
+
+// A phrase is ranked from its first word, which may be inside another phrase.
+fn context_at(lexicon: Lexicon, passage: Passage, at: Int) -> Context {
+  require 0 <= at < passage.words.size
+  claim result.is_of(lexicon, passage, at)
+
+  shares_phrase = places_around(lexicon, passage, at).any(place => {
+    place.first < at and not lexicon.trace(passage.text_at(place.span)).is_empty()
+  })
+
+  context_of(lexicon, passage, at, shares_phrase)
 }
 
 // Returns every phrase that the word at `at` is part of, ordered by where they start and end.
@@ -71,7 +110,7 @@ pub fn phrases_around(lexicon: Lexicon, passage: Passage, at: Int) -> List<Phras
     Place { span, first, last } = place
     written = passage.text_at(span)
     if lexicon.trace(written).is_empty() { continue }
-    readings = suggestions(lexicon, written, context_of(lexicon, passage, first))
+    readings = suggestions(lexicon, written, context_at(lexicon, passage, first))
     phrases.push(Phrase { written, words_before: at - first, words_after: last - at, readings })
   }
 

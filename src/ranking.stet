@@ -1,5 +1,5 @@
 // Puts a word's readings in order, by how well each fits the words before it.
-import ./context { Context, Cue, cites, is_in_tables, is_in_text }
+import ./context { Context, Cue, Previous, cites, is_in_tables, is_in_text }
 import ./explanation { reproduces }
 import ./lexicon { Call, Ending, Entry, Lexicon, Mutation, Reading, Trigger, has_steps_for }
 import ./passage { Passage }
@@ -41,7 +41,7 @@ spec fn stands_for(
   shown: Suggestion,
   lexicon: Lexicon,
   word: Str,
-  previous: Str?,
+  previous: Previous,
   reading: Reading,
 ) -> Bool {
   opaque
@@ -113,12 +113,12 @@ spec fn fit_of(lexicon: Lexicon, reading: Reading, context: Context) -> Fit {
 }
 
 // The cue calls for the reading's mutation, or makes one missing from a reading that has none.
-spec fn counts(cue: Cue, lexicon: Lexicon, reading: Reading, previous: Str?) -> Bool {
+spec fn counts(cue: Cue, lexicon: Lexicon, reading: Reading, previous: Previous) -> Bool {
   opaque
 
   has_trigger = any trigger: Trigger { concerns(lexicon, trigger, reading, previous) }
-  lexicon.asks_for(cue.rule.call, reading)
-    and (reading.mutation is not none or cue.is_binding and not has_trigger)
+  can_be_missing = cue.is_binding and not has_trigger and not previous.shares_phrase
+  lexicon.asks_for(cue.rule.call, reading) and (reading.mutation is not none or can_be_missing)
 }
 
 spec fn is_reason(reason: Reason, lexicon: Lexicon, reading: Reading, context: Context) -> Bool {
@@ -133,11 +133,11 @@ spec fn is_trigger_reason(
   reason: Reason,
   lexicon: Lexicon,
   reading: Reading,
-  previous: Str?,
+  previous: Previous,
 ) -> Bool {
   opaque
 
-  reason.word == previous
+  reason.word == previous.word
     and reason.between == 0
     and reason.rule is none
     and trigger_fit(lexicon, reading, previous) is :expected | :mutation_missing
@@ -149,7 +149,7 @@ spec fn is_trigger_reason(
 }
 
 // The fit that the triggers of the word before would give by themselves.
-spec fn trigger_fit(lexicon: Lexicon, reading: Reading, previous: Str?) -> Fit {
+spec fn trigger_fit(lexicon: Lexicon, reading: Reading, previous: Previous) -> Fit {
   opaque
 
   if reading.mutation is some(mutation) {
@@ -163,7 +163,7 @@ spec fn trigger_fit(lexicon: Lexicon, reading: Reading, previous: Str?) -> Fit {
   }
 
   has_trigger = any trigger: Trigger { concerns(lexicon, trigger, reading, previous) }
-  is_excused = any trigger: Trigger {
+  is_excused = previous.shares_phrase or any trigger: Trigger {
     concerns(lexicon, trigger, reading, previous)
       and not lexicon.calls_for_change(trigger.call, reading)
   }
@@ -172,8 +172,8 @@ spec fn trigger_fit(lexicon: Lexicon, reading: Reading, previous: Str?) -> Fit {
 }
 
 // The word before has this trigger, and it's for words of the reading's kind.
-spec fn concerns(lexicon: Lexicon, trigger: Trigger, reading: Reading, previous: Str?) -> Bool {
-  word = previous else return false
+spec fn concerns(lexicon: Lexicon, trigger: Trigger, reading: Reading, previous: Previous) -> Bool {
+  word = previous.word else return false
   if not lexicon.has_trigger(plain(word), trigger) { return false }
   kind = trigger.call.kind else return true
   reading.kinds().has(kind)
@@ -223,7 +223,7 @@ pub proof fn missing_mutation_can_be_supplied(
 ) {
   require fit_of(lexicon, reading, context) is :mutation_missing
   claim reading.mutation is none
-  claim context.previous is not none or any cue in context.cues { cue.is_binding }
+  claim context.previous.word is not none or any cue in context.cues { cue.is_binding }
   claim any rule: Mutation {
     lexicon.can_mutate(reading, rule)
       and fit_of(lexicon, Reading { ..reading, mutation: rule }, context) is :expected
@@ -270,6 +270,10 @@ pub proof fn listed_phrase_is_not_faulted(
   require are_readings(list, lexicon, word, context) and context.is_of(lexicon, passage, at)
   require has_phrase(lexicon, passage, place) and place.first < at <= place.last
   claim every shown in list { shown.fit is not :mutation_missing }
+
+  prove context.previous.shares_phrase
+  prove every reading: Reading { fit_of(lexicon, reading, context) is not :mutation_missing }
+  prove every shown in list { is_ranked(shown, lexicon, word, context) }
 }
 
 pub fn suggestions(lexicon: Lexicon, word: Str, context: Context) -> List<Suggestion> {
@@ -427,7 +431,7 @@ fn reasons_for(lexicon: Lexicon, reading: Reading, context: Context) -> List<Rea
   trigger_reasons(lexicon, reading, context.previous) + rule_reasons(lexicon, reading, context)
 }
 
-// A rule only finds a mutation missing if it's binding, and no trigger has a say in the reading.
+// A rule only finds a mutation missing if it's binding, and no phrase or trigger has a say.
 fn rule_reasons(lexicon: Lexicon, reading: Reading, context: Context) -> List<Reason> {
   proved require lexicon.can_inflect(reading)
   claim result.is_empty()
@@ -440,6 +444,7 @@ fn rule_reasons(lexicon: Lexicon, reading: Reading, context: Context) -> List<Re
 
   var calling = context.cues.filter(cue => lexicon.bears_on(cue.rule.call, reading))
   if reading.mutation is none and not calling.is_empty() {
+    if context.previous.shares_phrase { return [] }
     if not triggers_for(lexicon, reading, context.previous).is_empty() { return [] }
     calling.retain(cue => cue.is_binding)
   }
@@ -452,7 +457,7 @@ fn rule_reasons(lexicon: Lexicon, reading: Reading, context: Context) -> List<Re
 
 // Each trigger is one thing that the word before may be doing, so it's enough to agree with one.
 // "Ei gardd" is fine, since "ei" may call for the aspirate mutation, which leaves a g alone.
-fn trigger_reasons(lexicon: Lexicon, reading: Reading, previous: Str?) -> List<Reason> {
+fn trigger_reasons(lexicon: Lexicon, reading: Reading, previous: Previous) -> List<Reason> {
   proved require lexicon.can_inflect(reading)
   claim trigger_fit(lexicon, reading, previous)
     == fit_with(reading.mutation is not none, not result.is_empty())
@@ -460,18 +465,21 @@ fn trigger_reasons(lexicon: Lexicon, reading: Reading, previous: Str?) -> List<R
     result.has(reason) == is_trigger_reason(reason, lexicon, reading, previous)
   }
 
-  word = previous else return []
-  relevant = triggers_for(lexicon, reading, word)
+  word = previous.word else return []
+  relevant = triggers_for(lexicon, reading, previous)
   calling = relevant.filter(trigger => lexicon.bears_on(trigger.call, reading))
-  if reading.mutation is none and calling.size < relevant.size { return [] }
+  if reading.mutation is none and (previous.shares_phrase or calling.size < relevant.size) {
+    return []
+  }
+
   calling.map(trigger => Reason { word, between: 0, mutation: trigger.call.mutation })
 }
 
-fn triggers_for(lexicon: Lexicon, reading: Reading, previous: Str?) -> List<Trigger> {
+fn triggers_for(lexicon: Lexicon, reading: Reading, previous: Previous) -> List<Trigger> {
   claim every trigger: Trigger {
     result.has(trigger) == concerns(lexicon, trigger, reading, previous)
   }
 
-  word = previous else return []
+  word = previous.word else return []
   lexicon.triggers_of(word).filter(trigger => reading.is_of_kind(trigger.call.kind))
 }

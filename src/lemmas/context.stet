@@ -16,7 +16,6 @@ spec fn Boundary.is_after(self, lexicon: Lexicon, passage: Passage, last: Int) -
     and every written: Text {
       ends_at(written, lexicon, passage, last) == any term in @terms { term.written == written }
     }
-    and @is_inside_phrase == phrase_goes_on(lexicon, passage, last)
 }
 
 spec fn Boundary.gives(self, cue: Cue) -> Bool {

@@ -8,7 +8,7 @@ spec fn are_alike(lexicon: Lexicon, a: Reading, b: Reading, context: Context) ->
 // All that a learner sees of a reading, when only the triggers rank it.
 spec data Look { entry: Entry, ending: (Text, Text, Text)?, mutation: Mutation?, fit: Fit }
 
-spec fn look_of(lexicon: Lexicon, reading: Reading, previous: Str?) -> Look {
+spec fn look_of(lexicon: Lexicon, reading: Reading, previous: Previous) -> Look {
   opaque
 
   Look {
@@ -136,7 +136,7 @@ proof fn fit_follows_reasons(lexicon: Lexicon, reading: Reading, context: Contex
     }
   }
 
-  if context.previous is some(word)
+  if context.previous.word is some(word)
       and trigger_fit(lexicon, reading, context.previous) is :expected | :mutation_missing {
     prove every trigger: Trigger {
       if lexicon.has_trigger(plain(word), trigger) and lexicon.asks_for(trigger.call, reading) {
