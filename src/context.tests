@@ -206,3 +206,37 @@ test "a phrase that isn't listed excuses nothing" {
 test "a mutation inside a listed phrase keeps its reason" {
   expect last_word(samples.lexicon(), "ar hyn o bryd") == "expected, o 0 soft"
 }
+
+fn colloquial_tables() -> Lexicon {
+  samples.with_rows([("dictionary.csv", "ma',verb-form,is\ncynta',adjective,first")])
+}
+
+// Lists a page's words, and then what's said of the last.
+fn split_and_ranked(lexicon: Lexicon, text: Str) -> Text {
+  page(lexicon, text).map(word => word.written).join("|") + ": " + last_word(lexicon, text)
+}
+
+fn colloquial(text: Str) -> Text { split_and_ranked(colloquial_tables(), text) }
+
+test colloquial {
+  "Ma'r gath"    => "Ma|'r|gath: expected, 'r 0 soft"
+  "Ma’r gath"    => "Ma|’r|gath: expected, ’r 0 soft"
+  "Ma'n dda"     => "Ma|'n|dda: expected, 'n 0 soft"
+  "Ma'r cath"    => "Ma|'r|cath: mutation_missing, 'r 0 soft"
+  "Ma'i thad"    => "Ma|'i|thad: expected, 'i 0 aspirate"
+  "cynta'r gath" => "cynta|'r|gath: expected, 'r 0 soft"
+  "ma' cath"     => "ma'|cath: plain"
+  "f'enw"        => "f'|enw: plain"
+}
+
+test "a word that gives up its apostrophe keeps that spelling, in a page and in a tap" {
+  lexicon = colloquial_tables()
+  mark = each("'", "’")
+  words = page(lexicon, "Ma{mark}r gath")
+  expect words[0].readings.is_empty()
+  expect words[0].other_spellings.map(other => other.written) == ["Ma{mark}"]
+  expect words[1].readings.map(reading => reading.kinds) == [["article"]]
+  expect words[2].previous == "{mark}r"
+  expect answers(lexicon, Job.for_tap(Tap { id: 1, word: "gath", before: "Ma{mark}r " }))
+    == [Word { ..words[2], start: none }]
+}
