@@ -400,6 +400,7 @@ fn expect_tutor_to_agree(rows: Rows, text: Str) {
     }
   }
 
+  rows.expect_apostrophes(text, words, bare)
   for first in 0..words.size {
     for last in first + 1..min(first + 3, words.size) {
       for start in widened(text, bare[first].0, -1) {
@@ -415,6 +416,20 @@ fn expect_tutor_to_agree(rows: Rows, text: Str) {
           }
         }
       }
+    }
+  }
+}
+
+fn Rows.knows(self, written: Str) -> Bool {
+  not @readings(written).is_empty() or @triggers.any(each => each.word == written.lower_ascii())
+}
+
+// Checks where the apostrophes went. `bare` has where each word starts and ends without them.
+fn Rows.expect_apostrophes(self, text: Str, words: [Word], bare: [(Int, Int)]) {
+  for at, (start, end) in bare {
+    is_shared = at > 0 and text[bare[at - 1].1..start] == "'"
+    if is_shared and widened(text, end, 1).any(edge => @knows(text[start - 1..edge])) {
+      expect words[at].written.starts_with("'")
     }
   }
 }
@@ -517,4 +532,71 @@ test "the rules never add or hide a reading, even among endings that look the sa
   rows.triggers.push(Trigger { word: "cath", call })
   expect unranked(answers(rows, sentence.text()))
     == unranked(answers(Rows { ..rows, rules: [] }, sentence.text()))
+}
+
+// Drawn tables seldom know two words that share an apostrophe, so these have few other words.
+type Short = i | n
+type Listing = entry | mutated | soft_trigger | aspirate_trigger
+type Target = tad | dad | thad
+
+table Edges | before: Str | after: Str {
+  neither   | ""          | ""
+  first     | "'"         | ""
+  last      | ""          | "'"
+  both      | "'"         | "'"
+}
+
+table Mark | text: Str {
+  shared   | "'"
+  space    | " "
+  opening  | " '"
+  closing  | "' "
+}
+
+data Dialect {
+  listings: List<(Short, Edges, Listing)> where 2 <= it.size <= 7,
+  has_rule: Bool,
+  words: List<(Mark, Short, (Mark, Target)?)> where 2 <= it.size <= 8,
+  end: Mark,
+}
+
+fn dialect_rows(dialect: Dialect) -> Rows {
+  soft = Call { mutation: "soft", kind: none, except: [] }
+  var forms: List<Text> = ["tad"], triggers = List<Trigger>()
+  for (short, edges, listing) in dialect.listings {
+    word = "{edges.before}{short}{edges.after}"
+    match listing {
+      :entry => forms.push(word)
+      :mutated => forms.push("g{word}")
+      :soft_trigger => triggers.push(Trigger { word, call: soft })
+      :aspirate_trigger =>
+        triggers.push(Trigger { word, call: Call { ..soft, mutation: "aspirate" } })
+    }
+  }
+
+  rule = Rule { name: "noun", after: ["noun"], through: none, call: soft, is_always: true }
+  Rows {
+    long_letters: ["th"],
+    entries: forms.map(form => Entry { form, kinds: ["noun"], meaning: "" }),
+    mutations: [("soft", "g", ""), ("soft", "t", "d"), ("aspirate", "t", "th")].map(
+      ((name, from, to)) => { Mutation { name, from, to } }
+    ),
+    endings: [],
+    triggers,
+    rules: if dialect.has_rule { [rule] } else { [] },
+  }
+}
+
+fn Dialect.text(self) -> Text {
+  var text = ""
+  for (mark, short, next) in @words {
+    text += "{mark.text}{short}"
+    if next is some((gap, target)) { text += "{gap.text}{target}" }
+  }
+
+  text + @end.text
+}
+
+test "words beside apostrophes are split and ranked as a tutor would" (dialect: Dialect) {
+  expect_tutor_to_agree(dialect_rows(dialect), dialect.text())
 }
