@@ -16,12 +16,14 @@
 10. grammar.csv never adds or hides a reading. Without it, only the triggers call for mutations and give reasons.
 11. Apart from its capitals, each mutation or ending step is a row of the tutors' tables.
 12. After a listed phrase's first word, none of its words is called `mutation_missing`.
+13. Wherever an apostrophe goes, I'm still shown every reading, among the other spellings if need be, and every reason is true.
 
 ## Other rules
 - Capitals, apostrophes curled either way, kinds of hyphen and space, soft hyphens inside a word and the encoding of an accent don't make a different word. A missing accent does, so "dwr" isn't read as "dŵr".
 - Letters are read from the left, longest first, wherever they are. So the ng of "Bangor" counts as one letter, which matters only to an ending that would remove "gor".
 - A word is a run of letters and digits. A hyphenated word is one word, and its parts aren't looked up.
-- An apostrophe is part of a word if the dictionary has only that spelling ("f'", "'ma"), or if only that spelling has a reading ("gynta'", from "cynta'"). Otherwise one between two words goes with the second ("mae" and "'r"), unless the tables know that word only without it ("enw" in "d'enw"), and any other is a quotation mark. That choice never hides a reading, since the other spellings are shown too.
+- An apostrophe between two words goes with the second whenever the tables know the second with it, so "ma'r" is "ma" and "'r" even if "ma'" is listed. That includes a spelling with an apostrophe at each end ("'na'").
+- Otherwise an apostrophe is part of a word if the dictionary has only that spelling ("f'", "'ma"), or if only that spelling has a reading ("gynta'", from "cynta'"). One that's left between two words goes with the second, unless the tables know that word without it ("enw" in "d'enw"), and any other is a quotation mark.
 - A tap on "mae'r" is answered as two words, and a tap on punctuation as none.
 - The word before counts across spaces, one line break and quotation marks. It doesn't across other punctuation, a blank line or the start of a page. LF, CR, CR LF and Unicode's next line and line separator each end a line, and its paragraph separator is a blank line.
 - A trigger is matched as it's written, so tutors list "ddau" as well as "dau".

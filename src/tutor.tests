@@ -389,9 +389,12 @@ fn expect_tutor_to_agree(rows: Rows, text: Str) {
       rows.expect_shown(other.readings, other.written, words, at)
     }
 
+    if rows.is_owed_apostrophe(text, bare, at) { expect word.written.starts_with("'") }
+
     // A word that stands apart is taken in a spelling that has a reading, if it has one.
     for start in widened(text, starts[at], -1) {
       for end in widened(text, ends[at], 1) {
+        if end > ends[at] and rows.is_owed_apostrophe(text, bare, at + 1) { continue }
         is_free = (at == 0 or ends[at - 1] < starts[at] - 1) and not word.written.contains("'")
         if is_free and not rows.readings(text[start..end]).is_empty() {
           expect not word.readings.is_empty()
@@ -400,7 +403,6 @@ fn expect_tutor_to_agree(rows: Rows, text: Str) {
     }
   }
 
-  rows.expect_apostrophes(text, words, bare)
   for first in 0..words.size {
     for last in first + 1..min(first + 3, words.size) {
       for start in widened(text, bare[first].0, -1) {
@@ -424,14 +426,12 @@ fn Rows.knows(self, written: Str) -> Bool {
   not @readings(written).is_empty() or @triggers.any(each => each.word == written.lower_ascii())
 }
 
-// Checks where the apostrophes went. `bare` has where each word starts and ends without them.
-fn Rows.expect_apostrophes(self, text: Str, words: [Word], bare: [(Int, Int)]) {
-  for at, (start, end) in bare {
-    is_shared = at > 0 and text[bare[at - 1].1..start] == "'"
-    if is_shared and widened(text, end, 1).any(edge => @knows(text[start - 1..edge])) {
-      expect words[at].written.starts_with("'")
-    }
-  }
+// The word at `at` shares an apostrophe with the one before, and the tables know it with that.
+// `bare` has where each word starts and ends without its apostrophes.
+fn Rows.is_owed_apostrophe(self, text: Str, bare: [(Int, Int)], at: Int) -> Bool {
+  (start, end) = bare.get(at) else return false
+  is_shared = at > 0 and text[bare[at - 1].1..start] == "'"
+  is_shared and widened(text, end, 1).any(edge => @knows(text[start - 1..edge]))
 }
 
 // Returns an edge of a word, and where it would be if it took in an apostrophe in that direction.

@@ -7,15 +7,18 @@ import ./protocol { OtherSpelling }
 import ./ranking { are_readings, suggestions }
 import ./spelling { plain }
 
-// Returns where the word at `at` is. An apostrophe beside it is part of it if the tables know that
-// spelling better, as with the f' of "f'enw". Otherwise one between two words goes with the second,
-// as in "mae'r", unless the tables know that word only without it. Any other is a quotation mark.
+// Returns where the word at `at` is. An apostrophe between two words goes with the second if the
+// tables know that word with it, as in "ma'r". Otherwise one is part of a word if they know that
+// spelling better, as with the f' of "f'enw". One that's left goes with an unknown word that it
+// joins to the one before, and any other is a quotation mark.
 pub fn span_of(lexicon: Lexicon, passage: Passage, at: Int) -> Span {
   require 0 <= at < passage.words.size
   claim passage.is_stretch(result, at, at) and is_around(result, passage.words[at])
 
   span = best_span(lexicon, passage, at)
-  is_taken = passage.shares_apostrophe(at) and span.start < best_span(lexicon, passage, at - 1).end
+  is_taken = span.start < passage.words[at].start
+    and passage.shares_apostrophe(at)
+    and span.start < best_span(lexicon, passage, at - 1).end
   if is_taken { Span { ..span, start: passage.words[at].start } } else { span }
 }
 
@@ -36,19 +39,28 @@ fn best_span(lexicon: Lexicon, passage: Passage, at: Int) -> Span {
   var best = bare, other = copy wide
   if passage.shares_apostrophe(at) {
     best.start = wide.start
-    if not is_known(lexicon, passage.text_at(best)) { other.start = bare.start }
+    if not keeps_apostrophe(lexicon, passage, at) { other.start = bare.start }
   }
 
   for span in other_edges(best, other) {
     invariant passage.is_stretch(best, at, at)
 
     known = lexicon.familiarity(passage.text_at(span))
-    if known is not :unknown and Int(known) > Int(lexicon.familiarity(passage.text_at(best))) {
-      best = span
-    }
+    if known is :unknown { continue }
+    if span.end > bare.end and keeps_apostrophe(lexicon, passage, at + 1) { continue }
+    if Int(known) > Int(lexicon.familiarity(passage.text_at(best))) { best = span }
   }
 
   best
+}
+
+// Returns whether a word at `at` shares an apostrophe with the one before, and is known with it.
+fn keeps_apostrophe(lexicon: Lexicon, passage: Passage, at: Int) -> Bool {
+  if at >= passage.words.size or not passage.shares_apostrophe(at) { return false }
+  wide = passage.widest(at)
+  narrow = Span { ..wide, end: passage.words[at].end }
+  is_known(lexicon, passage.text_at(narrow))
+    or wide != narrow and is_known(lexicon, passage.text_at(wide))
 }
 
 // A trigger counts even if it has no entry, since it ranks the next word's readings.
