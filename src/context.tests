@@ -240,3 +240,21 @@ test "a word that gives up its apostrophe keeps that spelling, in a page and in 
   expect answers(lexicon, Job.for_tap(Tap { id: 1, word: "gath", before: "Ma{mark}r " }))
     == [Word { ..words[2], start: none }]
 }
+
+fn with_unlisted(trigger: Str, text: Str) -> Text {
+  split_and_ranked(samples.with_rows([("triggers.csv", "{trigger},soft,,")]), text)
+}
+
+test with_unlisted {
+  "annwyl", "dy annwyl dad" => "dy|annwyl|dad: expected, annwyl 0 soft"
+  "annwyl", "d'annwyl dad"  => "d|annwyl|dad: expected, annwyl 0 soft"
+  "annwyl", "d'annwyl tad"  => "d|annwyl|tad: mutation_missing, annwyl 0 soft"
+  "d'", "d'ardd"            => "d'|ardd: expected, d' 0 soft"
+}
+
+test "a trigger that has no entry ranks a tap beside an apostrophe" {
+  lexicon = samples.with_rows([("triggers.csv", "annwyl,soft,,\nd',soft,,")])
+  (before, word, form) = each(("d'annwyl ", "dad", "tad"), ("d'", "ardd", "gardd"))
+  tapped = answers(lexicon, Job.for_tap(Tap { id: 1, word, before }))
+  expect tapped[0].readings.map(reading => "{reading.form} {reading.fit}") == ["{form} expected"]
+}
