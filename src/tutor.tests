@@ -600,3 +600,14 @@ fn Dialect.text(self) -> Text {
 test "words beside apostrophes are split and ranked as a tutor would" (dialect: Dialect) {
   expect_tutor_to_agree(dialect_rows(dialect), dialect.text())
 }
+
+fn split_by(rows: Rows, text: Str) -> List<Text> { answers(rows, text).map(word => word.written) }
+
+test "a trigger's word has the same apostrophes, whether or not it has an entry" (
+  dialect: Dialect,
+) {
+  rows = dialect_rows(dialect)
+  entries =
+    rows.entries + rows.triggers.map(each => Entry { form: each.word, kinds: [], meaning: "" })
+  expect split_by(rows, dialect.text()) == split_by(Rows { ..rows, entries }, dialect.text())
+}
