@@ -23,7 +23,8 @@
 - Letters are read from the left, longest first, wherever they are. So the ng of "Bangor" counts as one letter, which matters only to an ending that would remove "gor".
 - A word is a run of letters and digits. A hyphenated word is one word, and its parts aren't looked up.
 - An apostrophe between two words goes with the second whenever the tables know the second with it, so "ma'r" is "ma" and "'r" even if "ma'" is listed. That includes a spelling with an apostrophe at each end ("'na'").
-- Otherwise an apostrophe is part of a word if the dictionary has only that spelling ("f'", "'ma"), or if only that spelling has a reading ("gynta'", from "cynta'"). One that's left between two words goes with the second, unless the tables know that word without it ("enw" in "d'enw"), and any other is a quotation mark.
+- Otherwise an apostrophe is part of a word if the tables list only that spelling ("f'", "'ma"), or if only that spelling has a reading ("gynta'", from "cynta'"). One that's left between two words goes with the second, unless the tables know that word without it ("enw" in "d'enw"), and any other is a quotation mark.
+- In deciding where an apostrophe goes, a trigger's word counts as listed, whether or not it has an entry. So it can be chosen over a spelling that has readings, which is then another spelling.
 - A tap on "mae'r" is answered as two words, and a tap on punctuation as none.
 - The word before counts across spaces, one line break and quotation marks. It doesn't across other punctuation, a blank line or the start of a page. LF, CR, CR LF and Unicode's next line and line separator each end a line, and its paragraph separator is a blank line.
 - A trigger is matched as it's written, so tutors list "ddau" as well as "dau".

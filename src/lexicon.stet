@@ -229,11 +229,12 @@ pub fn Lexicon.triggers_of(self, word: Str) -> [Trigger] {
 }
 
 // How well the tables know a spelling, from least to most. A `traced` one has a reading, though
-// only by way of a mutation or an ending.
+// only by way of a mutation or an ending. A `listed` one is an entry's form or a trigger's word.
 pub type Familiarity = unknown | traced | listed
 
 pub fn Lexicon.familiarity(self, word: Str) -> Familiarity {
-  if @entries.has(plain(word)) { return :listed }
+  key = plain(word)
+  if @entries.has(key) or @triggers.has(key) { return :listed }
   if @trace(word).is_empty() { :unknown } else { :traced }
 }
 

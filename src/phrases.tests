@@ -97,7 +97,7 @@ const overlapping_phrases = """
 
 test "a page may begin with a phrase's apostrophe" {
   lexicon = samples.load_with("dictionary.csv", overlapping_phrases)
-  expect found_in(lexicon, "'r ardd") == "r='r ardd; ardd='r ardd"
+  expect found_in(lexicon, "'r ardd") == "'r='r ardd; ardd='r ardd"
 }
 
 test "the index of phrases finds what trying every stretch of words does" (pieces: List<Piece>) {

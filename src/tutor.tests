@@ -391,14 +391,12 @@ fn expect_tutor_to_agree(rows: Rows, text: Str) {
 
     if rows.is_owed_apostrophe(text, bare, at) { expect word.written.starts_with("'") }
 
-    // A word that stands apart is taken in a spelling that has a reading, if it has one.
+    // A word that stands apart is taken in a spelling that the tables know, if it has one.
     for start in widened(text, starts[at], -1) {
       for end in widened(text, ends[at], 1) {
         if end > ends[at] and rows.is_owed_apostrophe(text, bare, at + 1) { continue }
         is_free = (at == 0 or ends[at - 1] < starts[at] - 1) and not word.written.contains("'")
-        if is_free and not rows.readings(text[start..end]).is_empty() {
-          expect not word.readings.is_empty()
-        }
+        if is_free and rows.knows(text[start..end]) { expect rows.knows(word.written) }
       }
     }
   }

@@ -63,10 +63,7 @@ fn keeps_apostrophe(lexicon: Lexicon, passage: Passage, at: Int) -> Bool {
     or wide != narrow and is_known(lexicon, passage.text_at(wide))
 }
 
-// A trigger counts even if it has no entry, since it ranks the next word's readings.
-fn is_known(lexicon: Lexicon, word: Str) -> Bool {
-  lexicon.familiarity(word) is not :unknown or not lexicon.triggers_of(word).is_empty()
-}
+fn is_known(lexicon: Lexicon, word: Str) -> Bool { lexicon.familiarity(word) is not :unknown }
 
 // Whichever apostrophes the writer meant as part of the word at `at`, that spelling is at `chosen`,
 // or is in `list` with all of its readings, or has none. Nothing else is in `list`.
