@@ -258,3 +258,45 @@ test "a trigger that has no entry ranks a tap beside an apostrophe" {
   tapped = answers(lexicon, Job.for_tap(Tap { id: 1, word, before }))
   expect tapped[0].readings.map(reading => "{reading.form} {reading.fit}") == ["{form} expected"]
 }
+
+fn quoted(text: Str) -> Text { split_and_ranked(samples.lexicon(), text) }
+
+test quoted {
+  "'i llyfr"     => "i|llyfr: plain"
+  "wedi 'i thad" => "wedi|i|thad: expected, 'i 0 aspirate"
+  "‘i Fangor’"   => "i|Fangor: expected, i 0 soft, ‘i 0 soft"
+  "‘i Bangor’"   => "i|Bangor: plain"
+  "i Bangor"     => "i|Bangor: mutation_missing, i 0 soft"
+  "‘y cath’"     => "y|cath: mutation_missing, y 0 soft"
+  "a'i dad"      => "a|'i|dad: expected, 'i 0 soft"
+  "'i, thad"     => "i|thad: unexplained"
+}
+
+test "a word in quotation marks is written as it was, in a page and in a tap" {
+  lexicon = samples.lexicon()
+  words = page(lexicon, "'i llyfr hi")
+  expect words[0].written == "i"
+  expect words[0].other_spellings.map(other => other.written) == ["'i"]
+  expect verdicts(words[1].readings) == "plain"
+
+  on_page = page(lexicon, "wedi 'i thad")[2]
+  expect on_page.previous == "i"
+  expect answers(lexicon, Job.for_tap(Tap { id: 1, word: "thad", before: "'i" }))
+    == [Word { ..on_page, start: none }]
+}
+
+fn with_marked_triggers(text: Str) -> Text {
+  lexicon = samples.with_rows([
+    ("dictionary.csv", "d,,\n'mam,adjective,"),
+    ("triggers.csv", "d',soft,,\n'mam,aspirate,,"),
+  ])
+  split_and_ranked(lexicon, text)
+}
+
+test with_marked_triggers {
+  "d' ardd"  => "d|ardd: expected, d' 0 soft"
+  "d'ardd"   => "d|ardd: expected, d' 0 soft"
+  "'d' tad"  => "d|tad: mutation_missing, d' 0 soft"
+  "'mam du"  => "mam|du: plain"
+  "'mam ddu" => "mam|ddu: expected, mam 0 soft (feminine noun)"
+}
