@@ -216,13 +216,40 @@ fn Rows.sources(self, words: [Word], at: Int) -> List<(Rule, Reason)> {
   found
 }
 
+fn start_of(word: Word) -> Int { word.start else panic("a page's word has a start") }
+
+// An apostrophe is at `offset`, and is in none of the words.
+fn is_quotation_mark(text: Str, words: [Word], offset: Int) -> Bool {
+  text.get(offset) == '\''
+    and not words.any(word => 0 <= offset - start_of(word) < word.written.size)
+}
+
+// The word before the one at `at`, as it's written and with each choice of its quotation marks.
+fn spellings_before(text: Str, words: [Word], at: Int) -> List<Text> {
+  previous = words[at].previous else return []
+  start = start_of(words[at - 1])
+  var spellings: List<Text> = [previous]
+  if not previous.starts_with("'") and is_quotation_mark(text, words, start - 1) {
+    spellings.push("'{previous}")
+  }
+
+  if not previous.ends_with("'") and is_quotation_mark(text, words, start + previous.size) {
+    spellings.append(spellings.map(spelling => "{spelling}'"))
+  }
+
+  spellings
+}
+
 // Returns the fit and the reasons of a reading that begins with the word at `at`.
-fn Rows.verdict(self, reading: Reading, words: [Word], at: Int) -> (Text, List<Reason>) {
-  previous = words[at].previous else ""
-  wishes = @triggers
-    .filter(trigger => trigger.word == previous.lower_ascii())
-    .filter_map(trigger => @wish(trigger.call, reading))
-  by_triggers = wishes.map(mutation => Reason { word: previous, between: 0, mutation })
+fn Rows.verdict(self, reading: Reading, text: Str, words: [Word], at: Int) -> (Text, List<Reason>) {
+  by_triggers = spellings_before(text, words, at).flat_map(word => {
+    @triggers
+      .filter(trigger => trigger.word == word.lower_ascii())
+      .filter_map(trigger => @wish(trigger.call, reading))
+      .map(mutation => Reason { word, between: 0, mutation })
+  })
+
+  wishes = by_triggers.map(reason => reason.mutation)
   by_rules =
     @sources(words, at).filter(((rule, _)) => { @wish(rule.call, reading) == rule.call.mutation })
 
@@ -303,9 +330,9 @@ fn steps_of(reading: Reading, written: Str) -> List<Step> {
   steps
 }
 
-fn Rows.expect_shown(self, shown: [Suggestion], written: Str, words: [Word], at: Int) {
+fn Rows.expect_shown(self, shown: [Suggestion], written: Str, text: Str, words: [Word], at: Int) {
   expected = @readings(written).map(reading => {
-    (fit, reasons) = @verdict(reading, words, at)
+    (fit, reasons) = @verdict(reading, text, words, at)
     var line =
       "{fit} {listed(Set.of(reasons).keys())}: {reading.entry.form}, {reading.entry.meaning}"
     if reading.ending is some(rule) { line += " + {rule.name} {rule.remove}>{rule.add}" }
@@ -357,7 +384,7 @@ fn expect_tutor_to_agree(rows: Rows, text: Str) {
   words = answers(rows, text)
   expect words.size == count_words(text.replace("\n", " "))
 
-  starts = words.map(word => word.start else panic("a page's word has a start"))
+  starts = words.map(start_of)
   ends = List.filled_by(words.size, at => starts[at] + words[at].written.size)
   bare = List.filled_by(words.size, at => {
     written = words[at].written
@@ -368,9 +395,9 @@ fn expect_tutor_to_agree(rows: Rows, text: Str) {
     expect text[starts[at]..ends[at]] == word.written
     runs_on = at > 0 and text[ends[at - 1]..starts[at]].trim_chars(ascii_set(" '")).is_empty()
     expect word.previous == if runs_on { words[at - 1].written } else { none }
-    rows.expect_shown(word.readings, word.written, words, at)
+    rows.expect_shown(word.readings, word.written, text, words, at)
     for phrase in word.phrases {
-      rows.expect_shown(phrase.readings, phrase.written, words, at - phrase.words_before)
+      rows.expect_shown(phrase.readings, phrase.written, text, words, at - phrase.words_before)
     }
 
     // Whichever apostrophes were meant, that spelling is shown once, with its readings.
@@ -386,7 +413,7 @@ fn expect_tutor_to_agree(rows: Rows, text: Str) {
 
     expect word.other_spellings.map(other => other.written).sorted() == spellings.sorted()
     for other in word.other_spellings {
-      rows.expect_shown(other.readings, other.written, words, at)
+      rows.expect_shown(other.readings, other.written, text, words, at)
     }
 
     if rows.is_owed_apostrophe(text, bare, at) { expect word.written.starts_with("'") }
