@@ -28,7 +28,7 @@
 - A tap on "mae'r" is answered as two words, and a tap on punctuation as none.
 - The word before counts across spaces, one line break and quotation marks. It doesn't across other punctuation, a blank line or the start of a page. LF, CR, CR LF and Unicode's next line and line separator each end a line, and its paragraph separator is a blank line.
 - A trigger is matched as it's written, so tutors list "ddau" as well as "dau".
-- If a word has several triggers, a reading only has to agree with one.
+- If a word has several triggers, a reading only has to agree with one. That includes the triggers of its spellings with a quotation mark on either side, which also decide in place of a row of grammar.csv. An apostrophe that's part of the next word is no quotation mark, but one that neither word has is, even between two words.
 - A listed phrase that has the word before excuses all of this word's readings, including those of its other spellings and of another phrase that begins with it. Readings that are `expected` stay so.
 - Endings that differ only in `kind` or `becomes` look the same to a learner. Their readings are shown as one if the triggers give them the same fit, whatever grammar.csv says. That one has the best of their fits, and the reasons of all that have that fit.
 - The phrases that count for a trigger or a row of grammar.csv are those that the replies show. Punctuation inside one, as in "wel, wel", doesn't stop it being a source, and nor does an unknown last word. A phrase never counts as a single word between.

@@ -44,6 +44,8 @@ The endings come first, then the triggers and then the grammar, each in the orde
 
 A reading is an entry with at most one ending, and then at most one mutation. Write each of those once, with no extra rows for capitals: `nasal,c,ngh` also turns Cymru into Nghymru.
 
+A trigger's word needs no entry. Where an apostrophe is taken for a quotation mark, but the word's spelling with it is a trigger, those triggers count as well as the word's own. So in "wedi 'i thad", the word before is `i`, and thad is `expected` because of `'i`.
+
 ### Mutations after a kind of word
 In "y gath ddu fach", both adjectives mutate because cath is a feminine noun. One row of grammar.csv says that for every feminine noun, however it's spelled or mutated.
 
@@ -97,7 +99,7 @@ A reading has its entry's `form`, `kinds` and `meaning`, its `steps`, its `fit` 
 | `unexplained` | has a mutation that nothing calls for |
 | `mutation_missing` | lacks a mutation that the triggers or a row of grammar require |
 
-`because` has the reasons for that fit, as in `[{"word":"gath","between":1,"mutation":"soft","rule":"feminine noun"}]`. `word` is the source as it was written, and `between` counts the words between. A trigger's reason has the word before, 0, and no `rule`. An `expected` reading lists each trigger, and each row with each of its sources, that calls for its mutation. A `mutation_missing` reading lists those that make it so, and for the other fits the list is empty. The nearest come first, and equal reasons are given once.
+`because` has the reasons for that fit, as in `[{"word":"gath","between":1,"mutation":"soft","rule":"feminine noun"}]`. `word` is the source as it was written, and `between` counts the words between. A trigger's reason has the word before, in the spelling whose trigger it is, 0, and no `rule`. An `expected` reading lists each trigger, and each row with each of its sources, that calls for its mutation. A `mutation_missing` reading lists those that make it so, and for the other fits the list is empty. The nearest come first, and equal reasons are given once.
 
 To apply a step, swap `remove` for `add`: at the start of the word if its `change` is `mutation`, at the end for `ending`, and as the whole word for `spelling`, which covers differences such as a curled apostrophe. `gives` is the result.
 
@@ -125,6 +127,7 @@ An error is `{"type":"error","code":…,"message":…}`. If it also has an `id`,
 An error with no `id` closes the connection, and its unfinished pages are dropped. Its code is `bad_request` (any other bad line), `too_long` (a line of over 256 KiB), `full` or `shutting_down`.
 
 ## Limits
+- A real mistake just inside a quotation can be missed. In ‘i Bangor’, the quotation mark could be the apostrophe of `'i`, so Bangor is `plain`.
 - A word or a phrase is only looked for with as many words as its form. So `cynta'` with the ending `af` isn't found in "cynta'af", and nor is a phrase once a rule has removed one of its words altogether.
 - The server allows 1 MB of memory for each connection, but an app that queues all the pages it may holds about 10 MB. When memory is short, apps that hold far more than their share may be disconnected without a `busy`, while lighter apps carry on.
 
@@ -134,7 +137,7 @@ The proofs hold for any tables that load and any request. They say that an answe
 Several of the rules below rely on these jobs, which are only tested:
 
 - Telling which characters are letters or capitals, and which spellings are the same word.
-- Telling which word a hyphen or an apostrophe goes with. Only the likeliest spelling of an earlier word counts, so a wrong guess can give the next word a wrong fit.
+- Telling which word a hyphen or an apostrophe goes with. Only the likeliest spelling of an earlier word counts, and for triggers that spelling with its quotation marks, so a wrong guess can give the next word a wrong fit.
 - Telling where a paragraph ends, and which gaps a trigger or a row of grammar reaches across, other than a single space.
 - Passing the files to the tables, and a request to the code that answers it.
 - Writing an error, and the names in the replies' JSON.

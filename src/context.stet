@@ -1,11 +1,11 @@
 // Finds what the text before a word asks of it: the word just before, whose triggers count, and
 // the earlier words and phrases that the rules of grammar apply to.
 import ./lexicon { Lexicon, Reading, Rule, Trigger }
-import ./passage { Passage }
+import ./passage { Passage, Span }
 import ./phrases { Place, places_around, tells_of_phrase }
 import ./protocol { Reason }
 import ./spelling { plain }
-import ./words { previous_word, span_of }
+import ./words { span_of, spellings_before }
 
 part lemmas/context
 
@@ -15,9 +15,9 @@ const max_between = 3
 // reading that ignores it lacks a mutation, unless a trigger or a listed phrase says otherwise.
 pub data Cue { rule: Rule, source: Text, between: Int, is_binding: Bool }
 
-// The word just before, and whether a listed phrase has both it and this one. If so, no mutation is
-// missing, whatever calls for it.
-pub data Previous { word: Text? = none, shares_phrase: Bool = false }
+// The word just before, in each spelling whose triggers count, and whether a listed phrase has both
+// it and this one. If so, no mutation is missing, whatever calls for it.
+pub data Previous { spellings: List<Text> = [], shares_phrase: Bool = false }
 
 pub data Context { previous: Previous, cues: List<Cue> = [] }
 
@@ -27,7 +27,7 @@ pub spec fn Context.is_of(self, lexicon: Lexicon, passage: Passage, at: Int) -> 
 
   every cue: Cue { @cues.has(cue) == is_cue(cue, lexicon, passage, at) }
     and tells_of_phrase(@previous.shares_phrase, lexicon, passage, at)
-    and if @previous.word is some(word) { is_written_at(word, passage, at - 1) }
+    and every word in @previous.spellings { is_written_at(word, passage, at - 1) }
 }
 
 // The tables have the cue's rule, and it reaches the word at `at` from the cue's source.
@@ -146,17 +146,17 @@ pub fn context_of(lexicon: Lexicon, passage: Passage, at: Int, shares_phrase: Bo
     result.is_of(lexicon, passage, at)
   }
 
-  claim result.previous.word == previous_word(lexicon, passage, at)
+  claim result.previous.spellings == spellings_before(lexicon, passage, at)
 
-  if at > 0 {
-    proof place_is_in_text(passage, Place {
-      span: span_of(lexicon, passage, at - 1),
-      first: at - 1,
-      last: at - 1,
-    })
+  previous = Previous { spellings: spellings_before(lexicon, passage, at), shares_phrase }
+  prove every span: Span {
+    if passage.is_stretch(span, at - 1, at - 1) {
+      is_written_at(passage.text_at(span), passage, at - 1)
+    }
+  } by {
+    place_is_in_text(passage, Place { span, first: at - 1, last: at - 1 })
   }
 
-  previous = Previous { word: previous_word(lexicon, passage, at), shares_phrase }
   Context { previous, cues: cues_for(lexicon, passage, at) }
 }
 

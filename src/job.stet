@@ -186,7 +186,7 @@ fn Job.answer(self, lexicon: Lexicon, at: Int) -> Word {
     id: @id,
     start: if @is_page { span.start } else { none },
     written,
-    previous: context.previous.word,
+    previous: context.previous.spellings.first(),
     readings: suggestions(lexicon, written, context),
     other_spellings: other_spellings(lexicon, @passage, at, span, context),
     phrases,

@@ -137,15 +137,17 @@ spec fn is_trigger_reason(
 ) -> Bool {
   opaque
 
-  reason.word == previous.word
-    and reason.between == 0
-    and reason.rule is none
+  previous.spellings.has(reason.word)
     and trigger_fit(lexicon, reading, previous) is :expected | :mutation_missing
-    and any trigger: Trigger {
-      lexicon.has_trigger(plain(reason.word), trigger)
-        and trigger.call.mutation == reason.mutation
-        and lexicon.asks_for(trigger.call, reading)
-    }
+    and cites_trigger(reason, lexicon, reading)
+}
+
+spec fn cites_trigger(reason: Reason, lexicon: Lexicon, reading: Reading) -> Bool {
+  reason.between == 0 and reason.rule is none and any trigger: Trigger {
+    lexicon.has_trigger(plain(reason.word), trigger)
+      and trigger.call.mutation == reason.mutation
+      and lexicon.asks_for(trigger.call, reading)
+  }
 }
 
 // The fit that the triggers of the word before would give by themselves.
@@ -171,9 +173,12 @@ spec fn trigger_fit(lexicon: Lexicon, reading: Reading, previous: Previous) -> F
   if has_trigger and not is_excused { :mutation_missing } else { :plain }
 }
 
-// The word before has this trigger, and it's for words of the reading's kind.
+// The word before has this trigger in one of its spellings, and it's for the reading's kind.
 spec fn concerns(lexicon: Lexicon, trigger: Trigger, reading: Reading, previous: Previous) -> Bool {
-  word = previous.word else return false
+  any word in previous.spellings { is_trigger_for(lexicon, trigger, reading, word) }
+}
+
+spec fn is_trigger_for(lexicon: Lexicon, trigger: Trigger, reading: Reading, word: Str) -> Bool {
   if not lexicon.has_trigger(plain(word), trigger) { return false }
   kind = trigger.call.kind else return true
   reading.kinds().has(kind)
@@ -223,7 +228,7 @@ pub proof fn missing_mutation_can_be_supplied(
 ) {
   require fit_of(lexicon, reading, context) is :mutation_missing
   claim reading.mutation is none
-  claim context.previous.word is not none or any cue in context.cues { cue.is_binding }
+  claim context.previous.spellings.size > 0 or any cue in context.cues { cue.is_binding }
   claim any rule: Mutation {
     lexicon.can_mutate(reading, rule)
       and fit_of(lexicon, Reading { ..reading, mutation: rule }, context) is :expected
@@ -444,8 +449,11 @@ fn rule_reasons(lexicon: Lexicon, reading: Reading, context: Context) -> List<Re
 
   var calling = context.cues.filter(cue => lexicon.bears_on(cue.rule.call, reading))
   if reading.mutation is none and not calling.is_empty() {
-    if context.previous.shares_phrase { return [] }
-    if not triggers_for(lexicon, reading, context.previous).is_empty() { return [] }
+    Previous { spellings, shares_phrase } = context.previous
+    if shares_phrase or spellings.any(word => not triggers_for(lexicon, reading, word).is_empty()) {
+      return []
+    }
+
     calling.retain(cue => cue.is_binding)
   }
 
@@ -465,21 +473,49 @@ fn trigger_reasons(lexicon: Lexicon, reading: Reading, previous: Previous) -> Li
     result.has(reason) == is_trigger_reason(reason, lexicon, reading, previous)
   }
 
-  word = previous.word else return []
-  relevant = triggers_for(lexicon, reading, previous)
-  calling = relevant.filter(trigger => lexicon.bears_on(trigger.call, reading))
-  if reading.mutation is none and (previous.shares_phrase or calling.size < relevant.size) {
-    return []
+  if reading.mutation is none and previous.shares_phrase { return [] }
+  var reasons = List<Reason>()
+  for done, word in previous.spellings {
+    invariant if reading.mutation is none {
+      every each in previous.spellings[..done] {
+        every trigger: Trigger {
+          if is_trigger_for(lexicon, trigger, reading, each) {
+            lexicon.asks_for(trigger.call, reading)
+          }
+        }
+      }
+    }
+
+    invariant reasons.is_empty() == every each in previous.spellings[..done] {
+      every trigger: Trigger {
+        if is_trigger_for(lexicon, trigger, reading, each) {
+          not lexicon.asks_for(trigger.call, reading)
+        }
+      }
+    }
+
+    invariant every reason: Reason {
+      reasons.has(reason)
+        == (previous.spellings[..done].has(reason.word) and cites_trigger(reason, lexicon, reading))
+    }
+
+    relevant = triggers_for(lexicon, reading, word)
+    calling = relevant.filter(trigger => lexicon.bears_on(trigger.call, reading))
+    if reading.mutation is none and calling.size < relevant.size { return [] }
+    reasons.append(calling.map(trigger => Reason {
+      word,
+      between: 0,
+      mutation: trigger.call.mutation,
+    }))
   }
 
-  calling.map(trigger => Reason { word, between: 0, mutation: trigger.call.mutation })
+  reasons
 }
 
-fn triggers_for(lexicon: Lexicon, reading: Reading, previous: Previous) -> List<Trigger> {
+fn triggers_for(lexicon: Lexicon, reading: Reading, word: Str) -> List<Trigger> {
   claim every trigger: Trigger {
-    result.has(trigger) == concerns(lexicon, trigger, reading, previous)
+    result.has(trigger) == is_trigger_for(lexicon, trigger, reading, word)
   }
 
-  word = previous.word else return []
   lexicon.triggers_of(word).filter(trigger => reading.is_of_kind(trigger.call.kind))
 }

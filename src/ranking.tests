@@ -1,7 +1,7 @@
 import ./samples
 
 fn context_after(previous: Str?) -> Context {
-  Context { previous: Previous { word: previous.map(word => copy word) } }
+  Context { previous: Previous { spellings: if previous is some(word) { [word] } else { [] } } }
 }
 
 fn ranked(lexicon: Lexicon, previous: Str?, word: Str) -> Text {

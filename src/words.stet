@@ -160,3 +160,41 @@ pub fn previous_word(lexicon: Lexicon, passage: Passage, at: Int) -> Str? {
 
   if passage.runs_on_into(at) { passage.text_at(span_of(lexicon, passage, at - 1)) } else { none }
 }
+
+// Returns the spellings whose triggers count for the word at `at`. The first is the word before.
+// The text can't say whether an apostrophe beside that is really a quotation mark, as in "wedi 'i
+// thad", so the rest are the triggers that it would be with such apostrophes.
+pub fn spellings_before(lexicon: Lexicon, passage: Passage, at: Int) -> List<Text> {
+  require 0 <= at < passage.words.size
+  claim result.first() == previous_word(lexicon, passage, at)
+  claim every word in result {
+    any span: Span {
+      passage.is_stretch(span, at - 1, at - 1) and word == passage.text_at(span)
+    }
+  }
+
+  claim if passage.runs_on_into(at) {
+    every span: Span {
+      if passage.is_stretch(span, at - 1, at - 1)
+          and span.start <= span_of(lexicon, passage, at - 1).start
+          and span_of(lexicon, passage, at - 1).end
+            <= span.end
+            <= span_of(lexicon, passage, at).start
+          and not lexicon.triggers_of(passage.text_at(span)).is_empty() {
+        result.has(passage.text_at(span))
+      }
+    }
+  }
+
+  if not passage.runs_on_into(at) { return [] }
+  own = span_of(lexicon, passage, at - 1)
+
+  // A trigger keeps an apostrophe that it shares with an earlier word, so only its last can be
+  // taken.
+  quoted = other_edges(own, passage.widest(at - 1)).filter(span => {
+    not lexicon.triggers_of(passage.text_at(span)).is_empty()
+      and span.end <= span_of(lexicon, passage, at).start
+  })
+
+  ([own] + quoted).map(span => copy passage.text_at(span))
+}

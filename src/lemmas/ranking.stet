@@ -136,16 +136,17 @@ proof fn fit_follows_reasons(lexicon: Lexicon, reading: Reading, context: Contex
     }
   }
 
-  if context.previous.word is some(word)
-      and trigger_fit(lexicon, reading, context.previous) is :expected | :mutation_missing {
-    prove every trigger: Trigger {
-      if lexicon.has_trigger(plain(word), trigger) and lexicon.asks_for(trigger.call, reading) {
-        is_reason(
-          Reason { word, between: 0, mutation: trigger.call.mutation },
-          lexicon,
-          reading,
-          context,
-        )
+  if trigger_fit(lexicon, reading, context.previous) is :expected | :mutation_missing {
+    prove every word in context.previous.spellings {
+      every trigger: Trigger {
+        if lexicon.has_trigger(plain(word), trigger) and lexicon.asks_for(trigger.call, reading) {
+          is_reason(
+            Reason { word, between: 0, mutation: trigger.call.mutation },
+            lexicon,
+            reading,
+            context,
+          )
+        }
       }
     }
   }
