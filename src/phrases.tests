@@ -1,3 +1,6 @@
+import ./job { Job }
+import ./protocol { Page, Tap, Word }
+import ./replies { answers }
 import ./samples
 import ./words { span_of }
 
@@ -120,4 +123,24 @@ test "the index of phrases finds what trying every stretch of words does" (piece
     found = phrases_around(lexicon, passage, at)
     expect found.map(phrase => (phrase.words_before, phrase.words_after)) == expected
   }
+}
+
+fn verse_tables(verse: Str) -> Lexicon { samples.with_rows([("dictionary.csv", "\"{verse}\",,")]) }
+
+fn phrases_of(word: Word) -> Text { word.phrases.map(phrase => phrase.written).join("|") }
+
+test "a verse of over 512 bytes that begins with a capital is found, in a page and in a tap" {
+  rest = " " + "cath ".repeat(101) + "fach"
+  verse = "Mae" + rest
+  expect verse.size == 513
+  lexicon = verse_tables(verse)
+  expect answers(lexicon, Job.for_page(Page { id: 1, text: verse })).map(phrases_of)
+    == List.filled(103, verse)
+  expect answers(lexicon, Job.for_tap(Tap { id: 1, word: "Mae", after: rest })).map(phrases_of)
+    == [verse]
+}
+
+test "a verse of over 512 bytes may begin or end with a curled apostrophe" {
+  verse = each("’na {"cath ".repeat(101)}fach", "y {"cath ".repeat(101)}gynta’")
+  expect found_in(verse_tables(verse), verse).count(verse) == 103
 }
