@@ -144,3 +144,61 @@ test "a verse of over 512 bytes may begin or end with a curled apostrophe" {
   verse = each("’na {"cath ".repeat(101)}fach", "y {"cath ".repeat(101)}gynta’")
   expect found_in(verse_tables(verse), verse).count(verse) == 103
 }
+
+table Written | text: Str {
+  small       | "mae"
+  capital     | "Mae"
+  capitals    | "TŶ"
+  accent      | "dw\u{302}r"
+  hyphen      | "di\u{2011}waith"
+  soft_hyphen | "cath\u{ad}od"
+  dotted      | "İ"  // Its plain spelling is longer.
+}
+
+table Between | text: Str {
+  space       | " "
+  wide_space  | "\u{a0} "
+  comma       | ", "
+  line_break  | "\r\n"
+  apostrophe  | "’"
+}
+
+table Elision | text: Str {
+  straight    | "'"
+  curled      | "’"
+  opening     | "‘"
+  modifier    | "\u{2bc}"
+}
+
+table Length | bytes: Int {
+  short      | 0
+  at_limit   | 512
+  over_limit | 513
+  long       | 1100
+}
+
+// The word that `padded` chooses is drawn out until the verse has its length.
+data Verse {
+  words: List<(Written, Between)> where 2 <= it.size <= 5,
+  start: Elision?,
+  end: Elision?,
+  length: Length,
+  padded: u8,
+}
+
+fn Verse.with_padding(self, size: Int) -> Text {
+  var text = copy @start?.text else ""
+  for at, (word, between) in @words {
+    if at > 0 { text += between.text }
+    text += word.text
+    if at == @padded % @words.size { text += "a".repeat(size) }
+  }
+
+  text + (@end?.text else "")
+}
+
+test "a phrase that's written as listed is found, whatever its length and spelling" (verse: Verse) {
+  form = verse.with_padding(max(verse.length.bytes - verse.with_padding(0).size, 0))
+  words = answers(verse_tables(form), Job.for_page(Page { id: 1, text: "Wel, “{form}”." }))
+  expect words.map(phrases_of) == [""] + List.filled(verse.words.size, form)
+}
