@@ -17,6 +17,7 @@
 11. Apart from its capitals, each mutation or ending step is a row of the tutors' tables.
 12. After a listed phrase's first word, none of its words is called `mutation_missing`.
 13. Wherever an apostrophe goes, I'm still shown every reading, among the other spellings if need be, and every reason is true.
+14. A phrase that's written exactly as listed, within a paragraph, is found whatever its length and capitals.
 
 ## Other rules
 - Capitals, apostrophes curled either way, kinds of hyphen and space, soft hyphens inside a word and the encoding of an accent don't make a different word. A missing accent does, so "dwr" isn't read as "dŵr".

@@ -37,16 +37,18 @@ pub data Trigger { word: Text, call: Call }
 // find a mutation missing.
 pub data Rule { name: Text, after: List<Text>, through: Text?, call: Call, is_always: Bool }
 
-// The first word of a phrase, without its apostrophes, and how many words it has.
+// The first word of a phrase, in plain spelling and without its apostrophes, and how many words it
+// has.
 data Outline { opener: Text, size: Int }
 
-// Returns none if `key` has only one word.
-fn outline_of(key: Str) -> Outline? {
+// Returns none if `form` has only one word. Its first is respelled by itself, as a word of a page
+// is, since a long form isn't respelled as a whole.
+fn outline_of(form: Str) -> Outline? {
   claim if result is some(outline) { outline.size > 1 }
 
-  words = bare_words(key)
+  words = bare_words(form)
   if words.size <= 1 { return none }
-  Outline { opener: key[words[0].start..words[0].end], size: words.size }
+  Outline { opener: plain(form[words[0].start..words[0].end]), size: words.size }
 }
 
 // All that the tutors have supplied, as plain lists.
@@ -83,11 +85,13 @@ pub type Lexicon {
   claim every add, endings in @endings {
     add.size <= @longest_ending and every ending in endings { ending.add == add }
   }
-  claim every key, _ in @entries {
-    if outline_of(key) is some(outline) {
-      outline.size <= @longest_phrase
-        and @phrase_sizes_by_opener.get(outline.opener) is some(sizes)
-        and sizes.has(outline.size)
+  claim every _, entries in @entries {
+    every entry in entries {
+      if outline_of(entry.form) is some(outline) {
+        outline.size <= @longest_phrase
+          and @phrase_sizes_by_opener.get(outline.opener) is some(sizes)
+          and sizes.has(outline.size)
+      }
     }
   }
   claim every _, sizes in @phrase_sizes_by_opener {
@@ -185,7 +189,7 @@ fn Lexicon.add_entry(edit self, take entry: Entry) {
   }
 
   key = plain(entry.form)
-  if outline_of(key) is some(outline) {
+  if outline_of(entry.form) is some(outline) {
     @phrase_sizes_by_opener.get_or_insert(outline.opener, []).push_unique(outline.size)
     @longest_phrase = max(@longest_phrase, outline.size)
   }
@@ -244,7 +248,7 @@ pub fn Lexicon.familiarity(self, word: Str) -> Familiarity {
 pub spec fn Lexicon.opens_phrase(self, word: Str, size: Int, reading: Reading) -> Bool {
   @has_entry(reading.entry)
     and @mutations.has(reading.mutation)
-    and outline_of(plain(reading.entry.form)) is some(outline)
+    and outline_of(reading.entry.form) is some(outline)
     and outline.size == size
     and @mutated(outline.opener, reading.mutation) is some(opener)
     and opener == plain(word)

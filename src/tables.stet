@@ -4,7 +4,7 @@ import unicode
 import ./alphabet { Alphabet }
 import ./lexicon { Call, Ending, Entry, Lexicon, Mutation, Rule, Tables, Trigger }
 import ./passage { bare_words, is_part_of_word }
-import ./spelling { plain }
+import ./spelling { is_apostrophe, plain }
 
 pub data BadTable { file: Text, problem: Text }
 
@@ -280,9 +280,9 @@ fn sheet_of<Row: csv.Csv + Owned>(file: Str, text: Str) -> Sheet<Row> {
 // No word or phrase of a passage could match a form such as "-od" or "Sut wyt ti?".
 fn form_of(cell: Str) -> Text {
   key = plain(required("form", cell))
-  bare = key.trim_chars("'")
-  words = bare_words(bare)
-  if words.first()?.start != 0 or words.last()?.end != bare.size {
+  words = bare_words(key)
+  outside = key[..words.first()?.start else 0] + key[(words.last()?.end else 0)..]
+  if words.is_empty() or not outside.chars.all(is_apostrophe) {
     fail BadRow { problem: "the form has to begin and end with a word" }
   }
 
