@@ -28,6 +28,7 @@ def write_tables():
     tables = {
         "letters": ["letter", "ch", "dd", "ll", "rh"],
         "dictionary": ["form,kinds,meaning", "cacaca dadada,rare,a phrase", "Cymru,place,Wales"]
+        + ["ma',,is", "i,,to", "dy Cymru,,a phrase"]
         + [f"{form},noun,a meaning" for form in FORMS]
         + [f"yn {' '.join(FORMS[i:i + 1 + i % 7])},,a phrase" for i in range(1, 5001)],
         "mutations": ["mutation,from,to"] + [f"soft,{old},{new}" for old, new in SOFT.items()],
@@ -152,6 +153,25 @@ def the_largest_page_of_names_has_one_step_for_each():
         app.send(request)
         found = [[each["steps"] for each in word["readings"]] for word in app.replies_until_done(1)]
         assert found == [[[step]]] * text.count(" ")
+
+
+def the_largest_page_of_correct_welsh_is_not_faulted():
+    """It has a shared apostrophe, one that may open a quotation, and a listed phrase."""
+    unit = "ma'i Gymru, 'i Gymru, dy Cymru. "
+    expected = [
+        ("ma", [], []), ("'i", [], []), ("Gymru", ["expected"], []),
+        ("i", ["plain"], []), ("Gymru", ["expected"], []),
+        ("dy", [], ["dy Cymru"]), ("Cymru", ["plain"], ["dy Cymru"]),
+    ]
+
+    def gist(word):
+        fits = [each["fit"] for each in word["readings"]]
+        return word["written"], fits, [each["written"] for each in word["phrases"]]
+
+    app, text = App(), largest(unit)
+    for request in [page(1, text), {**tap(1), "word": text}]:
+        app.send(request)
+        assert list(map(gist, app.replies_until_done(1))) == expected * text.count(unit)
 
 
 def awkward_pages_are_answered():
@@ -299,6 +319,7 @@ def main():
             largest_pages_are_answered_after_the_app_stops_sending,
             the_largest_run_of_mutations_has_each_reason,
             the_largest_page_of_names_has_one_step_for_each,
+            the_largest_page_of_correct_welsh_is_not_faulted,
             awkward_pages_are_answered,
             the_largest_page_of_half_emoji_is_answered,
             the_largest_bad_requests_are_refused_alone,
