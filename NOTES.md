@@ -1,7 +1,7 @@
 # Notes
 
 ## Open questions
-- Is it all right that some steps for capitals remain? The ticket on names' mutations asks to leave them out, but a step can only carry the capitals of the letters that its row removes or adds (rule 11), and the steps have to give the written word exactly (rule 1). So "Cath", "Cathod", "GATH" and "Wynedd" (from Gwynedd, whose G is dropped) still end with one `spelling` step.
+- Should a form with two apostrophes in a row at one end, such as `''na fo`, stop the server? It loads, but a word or a phrase takes in only one apostrophe on each side, so it's never found, despite rule 14. Refusing it would stop tables that load today.
 
 ## Rules that must always hold
 1. If I apply an explanation's steps to its dictionary form, I get exactly the word that was written.
@@ -35,6 +35,7 @@
 - The phrases that count for a trigger or a row of grammar.csv are those that the replies show. Punctuation inside one, as in "wel, wel", doesn't stop it being a source, and nor does an unknown last word. A phrase never counts as a single word between.
 - Reasons that are equally near come in no promised order.
 - Among readings that fit equally well, the one with the fewest steps comes first, counting just the steps that are shown. Those with as many steps, such as Mai and mai for "fai", come in no promised order.
+- A step only carries the capitals of the letters that its row removes or adds. So "Cath", "Cathod", "GATH" and "Wynedd" (from Gwynedd) end with one `spelling` step, since the steps have to give exactly the written word.
 - A `spelling` step doesn't count as replacing the letters that an earlier step added. So "GATH" has c → G, which gives "Gath", and then a `spelling` step.
 - A form that isn't in plain spelling, such as one with a curled apostrophe, gets a `spelling` step before its ending or mutation, even if the written word is spelled the same way. That step keeps the form's capitals, unless changing them saves a step at the end.
 - A mutation or an ending is shown in lower case, between `spelling` steps, if it can't carry the capitals. That takes a capital that isn't one character for one, such as İ, among the letters that it changes, or a word at the limit of 512 bytes.

@@ -128,6 +128,11 @@ An error with no `id` closes the connection, and its unfinished pages are droppe
 
 ## Limits
 - A real mistake just inside a quotation can be missed. In ‘i Bangor’, the quotation mark could be the apostrophe of `'i`, so Bangor is `plain`.
+- A heading needs a blank line after it. With just a line break, its last word counts as the word before, and can make a mutation seem missing.
+- Beside punctuation, a tap's `before` and `after` must keep their spaces. The server only puts one back between two letters or digits, so `wel` after "wel," loses the phrase "wel, wel".
+- A mutation needs its own row for each accented vowel. `added-h,o,ho` doesn't turn ôl into hôl, which takes `added-h,ô,hô`.
+- An app must read its replies as they come, and not at the learner's pace. One that reads only a few words a second may be disconnected partway through a page.
+- Long phrases slow every page, even one that doesn't have them. One entry of 27 words makes a page take about four times as long.
 - A word or a phrase is only looked for with as many words as its form. So `cynta'` with the ending `af` isn't found in "cynta'af", and nor is a phrase once a rule has removed one of its words altogether.
 - The server allows 1 MB of memory for each connection, but an app that queues all the pages it may holds about 10 MB. When memory is short, apps that hold far more than their share may be disconnected without a `busy`, while lighter apps carry on.
 
@@ -148,7 +153,7 @@ Several of the rules below rely on these jobs, which are only tested:
 | Explanations | Applying a reading's steps to its dictionary form gives exactly the written word or phrase. Apart from its capitals, each mutation or ending step is a row of the tables. Steps that carry capitals are partly checked on every call instead, and are given in lower case if the check fails. | That `add` has the written word's capitals, and that no step is spent on capitals which a rule could carry. |
 | Readings | A word has every reading that the tables allow, once each, and no others, whatever the words before are. So do its other spellings. Readings that look the same are shown as one just if the triggers give them the same fit, so grammar.csv adds and hides none. | |
 | Letters | A rule removes only whole letters. So if letters.csv has ll, a mutation of l never changes a word that begins with ll. | |
-| Fits | Each reading has the `fit` that the triggers and the rows of grammar give it. Readings that are shown as one have the best of their fits. The best fit comes first, and then the fewest steps. A mutation is only called missing if the tables have one that would be `expected`, and never after the first word of a listed phrase that the search tries. | Finding the phrases that excuse a word or are a row's source, as under Phrases. |
+| Fits | Each reading has the `fit` that the triggers and the rows of grammar give it, unless a phrase excuses it. Readings that are shown as one have the best of their fits. The best fit comes first, and then the fewest steps. A mutation is only called missing if the tables have one that would be `expected`, and never after the first word of a listed phrase that the search tries. | Finding the phrases that excuse a word or are a row's source, as under Phrases. |
 | Reasons | A reading has a reason just when it's `expected` or `mutation_missing`. Each reason's word is in the text, as far back as it says, and calls for that mutation by a trigger or the named row. No reason is left out or given twice, and the nearest come first. | The same as for fits. |
 | Words | A text's words are in order and don't overlap, and each letter or digit is in just one. A tap is about the words that it touches, not counting their apostrophes. | Adding a space where a tap's word would run into its `before` or `after`. That a tap with the text on either side gets the same answer as that word of a page. |
 | Phrases | A phrase that's shown is a stretch of the text around its word, with all of its readings and no others. The search tries each phrase whose first word, mutated or not, and number of words match the text. | That this finds every listed phrase that's there, which includes picking out a form's first word and counting its words. The order of phrases. |
@@ -156,6 +161,6 @@ Several of the rules below rely on these jobs, which are only tested:
 | Pages | A page is queued, or is refused as `busy` because the queue or the server's memory has no room for it. The queue stays within its limits, and the oldest page goes first. A page is answered a batch of words at a time, each word once and in order, and then `done`. Each reply is one line of JSON. If the server finishes with an app that has closed its sending side, each page that it accepted has had its `done`. | That the server reads all that such an app sent, notices that it has stopped, and goes on to finish. |
 | Taps | Before each batch of a page, the server looks for more requests from that app, unless it has stopped sending, and answers every tap that it finds. Readings are only searched for within a batch. | How long a batch takes, and that other apps' pages give a tap its turn. That the look finds all that has arrived, and how much of a page is already on its way ahead of a tap's answer. |
 
-src/tutor.tests draws tables and pages, and checks whole replies, with their reasons and steps, against a slow model of a tutor, from the CSV files to the JSON. src/job.tests draws text, and checks that tapping a word changes no answer, and that respelling the page changes no reading or fit. src/main.tests runs the server on a simulated network, with drawn nulls, escapes, mistakes in requests and kinds in the tables.
+src/tutor.tests draws tables and pages, and checks whole replies, with their reasons and steps, against a slow model of a tutor, from the CSV files to the JSON. It also checks which word gets an apostrophe, and which triggers count beside one. src/phrases.tests draws phrases of up to 1,100 bytes, and checks that each is found when it's written as listed. src/job.tests draws text, and checks that tapping a word changes no answer, and that respelling the page changes no reading or fit. src/main.tests runs the server on a simulated network, with drawn nulls, escapes, mistakes in requests and kinds in the tables.
 
 test/load.py runs the built server with 108,000 words, 5,000 phrases, 1,000 endings and 50 rows of grammar. With those tables, the largest page of prose (45,000 words) took about 0.9 s, or 0.4 s without grammar.csv. Each row is tried at each word, so 1,000 rows made the largest pages take up to 15 s. A page is split into words in one go, which holds up a tap for about 4 ms. The pages that load.py builds to be slow held one up for less than 0.2 s. A connected app's tap typically took 0.08 ms on an idle server, and a few milliseconds while 100 other apps streamed the largest pages.
