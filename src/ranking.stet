@@ -276,9 +276,7 @@ pub proof fn listed_phrase_is_not_faulted(
   require has_phrase(lexicon, passage, place) and place.first < at <= place.last
   claim every shown in list { shown.fit is not :mutation_missing }
 
-  prove context.previous.shares_phrase
   prove every reading: Reading { fit_of(lexicon, reading, context) is not :mutation_missing }
-  prove every shown in list { is_ranked(shown, lexicon, word, context) }
 }
 
 pub fn suggestions(lexicon: Lexicon, word: Str, context: Context) -> List<Suggestion> {

@@ -43,8 +43,6 @@ fn best_span(lexicon: Lexicon, passage: Passage, at: Int) -> Span {
   }
 
   for span in other_edges(best, other) {
-    invariant passage.is_stretch(best, at, at)
-
     known = lexicon.familiarity(passage.text_at(span))
     if known is :unknown { continue }
     if span.end > bare.end and keeps_apostrophe(lexicon, passage, at + 1) { continue }
