@@ -1,23 +1,17 @@
 # Notes
 
-## Open questions
-- Should a form with two apostrophes in a row at one end, such as `''na fo`, stop the server? It loads, but a word or a phrase takes in only one apostrophe on each side, so it's never found, despite rule 14. Refusing it would stop tables that load today.
-
 ## Rules that must always hold
 1. If I apply an explanation's steps to its dictionary form, I get exactly the word that was written.
-2. I'm shown every reading that the tutors' tables allow, and none that they don't.
-3. A letter that the tables write with two characters, such as ll, is never changed by halves.
-4. The words before only change the fits, the reasons and the order of the readings. They never hide one.
-5. The word that I tap is answered before any more work is done on my pages.
-6. Every word of a page that was accepted is answered once, in order, with the listed phrases that it's part of, even if I've stopped sending.
-7. A request that's refused with its `id` changes no answer to any other request.
-8. A warning changes no answer.
-9. Every reason that I'm given is true: its word is at that place in my text, and the tables have it call for that mutation. A reading has a reason just when it's `expected` or `mutation_missing`.
-10. grammar.csv never adds or hides a reading. Without it, only the triggers call for mutations and give reasons.
-11. Apart from its capitals, each mutation or ending step is a row of the tutors' tables.
-12. After a listed phrase's first word, none of its words is called `mutation_missing`.
-13. Wherever an apostrophe goes, I'm still shown every reading, among the other spellings if need be, and every reason is true.
-14. A phrase that's written exactly as listed, within a paragraph, is found whatever its length and capitals.
+2. Apart from its capitals, each mutation or ending step is a row of the tutors' tables.
+3. I'm shown every reading that the tutors' tables allow, and none that they don't. The words before and grammar.csv only change the fits, the reasons and the order. Wherever an apostrophe goes, I'm still shown every reading, among the other spellings if need be.
+4. A letter that the tables write with two characters, such as ll, is never changed by halves.
+5. Every reason that I'm given is true, wherever an apostrophe goes: its word is at that place in my text, and a trigger or a row of grammar.csv has it call for that mutation. A reading has a reason just when it's `expected` or `mutation_missing`.
+6. A phrase that's written exactly as listed, within a paragraph, is found whatever its length and capitals, unless its form has two apostrophes in a row at one end.
+7. After a listed phrase's first word, none of its words is called `mutation_missing`.
+8. The word that I tap is answered before any more work is done on my pages.
+9. Every word of a page that was accepted is answered once, in order, with the listed phrases that it's part of, even if I've stopped sending.
+10. A request that's refused with its `id` changes no answer to any other request.
+11. A warning changes no answer.
 
 ## Other rules
 - Capitals, apostrophes curled either way, kinds of hyphen and space, soft hyphens inside a word and the encoding of an accent don't make a different word. A missing accent does, so "dwr" isn't read as "dŵr".

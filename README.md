@@ -134,6 +134,7 @@ An error with no `id` closes the connection, and its unfinished pages are droppe
 - An app must read its replies as they come, and not at the learner's pace. One that reads only a few words a second may be disconnected partway through a page.
 - Long phrases slow every page, even one that doesn't have them. One entry of 27 words makes a page take about four times as long.
 - A word or a phrase is only looked for with as many words as its form. So `cynta'` with the ending `af` isn't found in "cynta'af", and nor is a phrase once a rule has removed one of its words altogether.
+- A form with two apostrophes in a row at one end, such as `''na fo`, loads but is never found. A word or a phrase takes in only one apostrophe on each side.
 - The server allows 1 MB of memory for each connection, but an app that queues all the pages it may holds about 10 MB. When memory is short, apps that hold far more than their share may be disconnected without a `busy`, while lighter apps carry on.
 
 ## What's proved, and what's tested
