@@ -1,12 +1,7 @@
-import ./job { Job }
 import ./lexicon { Lexicon }
-import ./protocol { Page, Suggestion, Word }
-import ./replies { answers }
+import ./protocol { Suggestion }
+import ./replies { last_word, page }
 import ./samples
-
-fn page(lexicon: Lexicon, text: Str) -> List<Word> {
-  answers(lexicon, Job.for_page(Page { id: 1, text }))
-}
 
 // Lists each reading's form and steps, as in "cath, c>G Gath". A change of spelling is shown as
 // "= GATH".
@@ -24,12 +19,9 @@ fn explained(readings: [Suggestion]) -> Text {
     .join("; ")
 }
 
-fn last_word(lexicon: Lexicon, text: Str) -> Text {
-  words = page(lexicon, text)
-  explained(words[words.size - 1].readings)
-}
+fn last_steps(lexicon: Lexicon, text: Str) -> Text { explained(last_word(lexicon, text).readings) }
 
-fn sample(text: Str) -> Text { last_word(samples.lexicon(), text) }
+fn sample(text: Str) -> Text { last_steps(samples.lexicon(), text) }
 
 test sample {
   "yng Nghymru" => "Cymru, C>Ngh Nghymru"
@@ -73,7 +65,7 @@ test "other differences keep their steps" {
 fn with_entry(form: Str, text: Str) -> Text {
   entry = "{form},noun plural-y,"
   ending = "plural,plural-y,o,y,noun plural"
-  last_word(samples.with_rows([("dictionary.csv", entry), ("endings.csv", ending)]), text)
+  last_steps(samples.with_rows([("dictionary.csv", entry), ("endings.csv", ending)]), text)
 }
 
 test with_entry {
@@ -123,7 +115,7 @@ test "so does that of another spelling" {
 
 test "a capital may have more bytes than its small letter, or fewer" {
   lexicon = samples.with_rows([("dictionary.csv", "Ⱥa,,"), ("mutations.csv", "odd,ⱥ,ß")])
-  expect last_word(lexicon, "ẞa") == "Ⱥa, Ⱥ>ẞ ẞa"
+  expect last_steps(lexicon, "ẞa") == "Ⱥa, Ⱥ>ẞ ẞa"
 }
 
 test "a rule that would change half of a capital is shown in lower case" {

@@ -1,34 +1,8 @@
-import ./job { Job }
-import ./protocol { Page, Suggestion, Tap, Word }
-import ./replies { answers }
+import ./protocol { Word }
+import ./replies { last_verdicts, page, tap, verdicts }
 import ./samples
 
-fn page(lexicon: Lexicon, text: Str) -> List<Word> {
-  answers(lexicon, Job.for_page(Page { id: 1, text }))
-}
-
-// Lists each reading's fit, and its reasons with their words between, as in "expected, gath 1
-// soft".
-fn verdicts(readings: [Suggestion]) -> Text {
-  readings
-    .map(each => {
-      "{each.fit}"
-        + each.because
-          .map(reason => {
-            rule = if reason.rule is some(name) { " ({name})" } else { "" }
-            ", {reason.word} {reason.between} {reason.mutation}{rule}"
-          })
-          .join("")
-    })
-    .join("; ")
-}
-
-fn last_word(lexicon: Lexicon, text: Str) -> Text {
-  words = page(lexicon, text)
-  verdicts(words[words.size - 1].readings)
-}
-
-fn sample(text: Str) -> Text { last_word(samples.lexicon(), text) }
+fn sample(text: Str) -> Text { last_verdicts(samples.lexicon(), text) }
 
 test sample {
   "y gath"                      => "expected, y 0 soft"
@@ -61,9 +35,8 @@ test "a tap finds its sources in the text before it" {
   lexicon = samples.lexicon()
   on_page = page(lexicon, "y gath ddu fach")[3]
   expect on_page.previous == "ddu"
-  expect answers(lexicon, Job.for_tap(Tap { id: 1, word: "fach", before: "y gath ddu" }))
-    == [Word { ..on_page, start: none }]
-  alone = answers(lexicon, Job.for_tap(Tap { id: 1, word: "fach", before: "ddu" }))
+  expect tap(lexicon, "fach", before: "y gath ddu") == [Word { ..on_page, start: none }]
+  alone = tap(lexicon, "fach", before: "ddu")
   expect verdicts(alone[0].readings) == "unexplained"
 }
 
@@ -77,7 +50,7 @@ fn with_phrases(text: Str) -> Text {
     ("dictionary.csv", "y nos,noun feminine,the night"),
     ("dictionary.csv", "du iawn,adjective,very black"),
   ])
-  last_word(lexicon, text)
+  last_verdicts(lexicon, text)
 }
 
 test with_phrases {
@@ -101,7 +74,7 @@ fn object_tables() -> Lexicon {
   ])
 }
 
-fn with_object(text: Str) -> Text { last_word(object_tables(), text) }
+fn with_object(text: Str) -> Text { last_verdicts(object_tables(), text) }
 
 test with_object {
   "gwelon gi"    => "expected, gwelon 0 soft (object)"
@@ -120,11 +93,11 @@ test "another spelling is ranked by the rules, but isn't a source" {
   lexicon = samples.with_rows([("dictionary.csv", "du',adjective,\nci',noun feminine,")])
   expect verdicts(page(lexicon, "cath ddu'")[1].other_spellings[0].readings)
     == "expected, cath 0 soft (feminine noun)"
-  expect last_word(lexicon, "ci' fawr") == "unexplained"
+  expect last_verdicts(lexicon, "ci' fawr") == "unexplained"
 }
 
 fn with_triggers(text: Str) -> Text {
-  last_word(samples.with_rows([("triggers.csv", "cath,soft,,\nmam,aspirate,,")]), text)
+  last_verdicts(samples.with_rows([("triggers.csv", "cath,soft,,\nmam,aspirate,,")]), text)
 }
 
 test with_triggers {
@@ -139,15 +112,15 @@ test "each source of each rule is a reason, and the nearest come first" {
     ("dictionary.csv", "du,noun feminine,"),
     ("grammar.csv", "run,adjective,,soft,,m,no\nfeminine noun,feminine,,soft,,,no"),
   ])
-  expect last_word(lexicon, "cath ddu fach")
+  expect last_verdicts(lexicon, "cath ddu fach")
     == "expected, ddu 0 soft (feminine noun), " + "ddu 0 soft (run), cath 1 soft (feminine noun)"
-  expect last_word(lexicon, "da fawr") == "unexplained"
+  expect last_verdicts(lexicon, "da fawr") == "unexplained"
 }
 
 test "a rule doesn't part readings that look the same" {
   lexicon = samples.with_rows([("endings.csv", "odd,,,x,noun\nodd,,,x,adjective")])
-  expect last_word(lexicon, "cath ddux") == "expected, cath 0 soft (feminine noun)"
-  expect last_word(lexicon, "cath dux") == "plain"
+  expect last_verdicts(lexicon, "cath ddux") == "expected, cath 0 soft (feminine noun)"
+  expect last_verdicts(lexicon, "cath dux") == "plain"
 }
 
 test "a mutation isn't missing where it would change nothing" {
@@ -155,11 +128,11 @@ test "a mutation isn't missing where it would change nothing" {
     ("dictionary.csv", "hir,adjective,long"),
     ("grammar.csv", "odd,masculine,,soft,,ll,yes"),
   ])
-  expect last_word(lexicon, each("cath hir", "ci llawn")) == "plain"
+  expect last_verdicts(lexicon, each("cath hir", "ci llawn")) == "plain"
 }
 
 test "a trigger for another kind doesn't excuse a missing mutation" {
-  expect last_word(samples.with_rows([("triggers.csv", "mam,aspirate,noun,")]), "mam du")
+  expect last_verdicts(samples.with_rows([("triggers.csv", "mam,aspirate,noun,")]), "mam du")
     == "mutation_missing, mam 0 soft (feminine noun)"
 }
 
@@ -180,7 +153,7 @@ fn for_ever_tables() -> Lexicon {
   samples.with_rows([("dictionary.csv", "byth,adverb,ever\nam byth,adverb,for ever")])
 }
 
-fn with_for_ever(text: Str) -> Text { last_word(for_ever_tables(), text) }
+fn with_for_ever(text: Str) -> Text { last_verdicts(for_ever_tables(), text) }
 
 test with_for_ever {
   "Cymru am byth" => "plain"
@@ -194,17 +167,16 @@ test "a listed phrase excuses a trigger, in a page and in a tap" {
   on_page = page(lexicon, "Cymru am byth")[2]
   expect verdicts(on_page.readings) == "plain"
   expect on_page.phrases.map(phrase => phrase.written) == ["am byth"]
-  expect answers(lexicon, Job.for_tap(Tap { id: 1, word: "byth", before: "Cymru am " }))
-    == [Word { ..on_page, start: none }]
+  expect tap(lexicon, "byth", before: "Cymru am ") == [Word { ..on_page, start: none }]
 }
 
 test "a phrase that isn't listed excuses nothing" {
-  expect last_word(samples.with_rows([("dictionary.csv", "byth,adverb,ever")]), "Cymru am byth")
+  expect last_verdicts(samples.with_rows([("dictionary.csv", "byth,adverb,ever")]), "Cymru am byth")
     == "mutation_missing, am 0 soft"
 }
 
 test "a mutation inside a listed phrase keeps its reason" {
-  expect last_word(samples.lexicon(), "ar hyn o bryd") == "expected, o 0 soft"
+  expect last_verdicts(samples.lexicon(), "ar hyn o bryd") == "expected, o 0 soft"
 }
 
 fn colloquial_tables() -> Lexicon {
@@ -213,7 +185,7 @@ fn colloquial_tables() -> Lexicon {
 
 // Lists a page's words, and then what's said of the last.
 fn split_and_ranked(lexicon: Lexicon, text: Str) -> Text {
-  page(lexicon, text).map(word => word.written).join("|") + ": " + last_word(lexicon, text)
+  page(lexicon, text).map(word => word.written).join("|") + ": " + last_verdicts(lexicon, text)
 }
 
 fn colloquial(text: Str) -> Text { split_and_ranked(colloquial_tables(), text) }
@@ -237,8 +209,7 @@ test "a word that gives up its apostrophe keeps that spelling, in a page and in 
   expect words[0].other_spellings.map(other => other.written) == ["Ma{mark}"]
   expect words[1].readings.map(reading => reading.kinds) == [["article"]]
   expect words[2].previous == "{mark}r"
-  expect answers(lexicon, Job.for_tap(Tap { id: 1, word: "gath", before: "Ma{mark}r " }))
-    == [Word { ..words[2], start: none }]
+  expect tap(lexicon, "gath", before: "Ma{mark}r ") == [Word { ..words[2], start: none }]
 }
 
 fn with_unlisted(trigger: Str, text: Str) -> Text {
@@ -255,7 +226,7 @@ test with_unlisted {
 test "a trigger that has no entry ranks a tap beside an apostrophe" {
   lexicon = samples.with_rows([("triggers.csv", "annwyl,soft,,\nd',soft,,")])
   (before, word, form) = each(("d'annwyl ", "dad", "tad"), ("d'", "ardd", "gardd"))
-  tapped = answers(lexicon, Job.for_tap(Tap { id: 1, word, before }))
+  tapped = tap(lexicon, word, before)
   expect tapped[0].readings.map(reading => "{reading.form} {reading.fit}") == ["{form} expected"]
 }
 
@@ -281,8 +252,7 @@ test "a word in quotation marks is written as it was, in a page and in a tap" {
 
   on_page = page(lexicon, "wedi 'i thad")[2]
   expect on_page.previous == "i"
-  expect answers(lexicon, Job.for_tap(Tap { id: 1, word: "thad", before: "'i" }))
-    == [Word { ..on_page, start: none }]
+  expect tap(lexicon, "thad", before: "'i") == [Word { ..on_page, start: none }]
 }
 
 fn with_marked_triggers(text: Str) -> Text {

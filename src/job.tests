@@ -1,13 +1,12 @@
 import ./drawn { Pieces }
-import ./replies { answers }
+import ./replies { all_readings, page, tap }
 import ./samples
 
 fn expect_taps_to_match_page(lexicon: Lexicon, text: Str) {
-  for word in answers(lexicon, Job.for_page(Page { id: 1, text })) {
+  for word in page(lexicon, text) {
     start = word.start else panic("a page's word has a start")
     (before, after) = (text[..start], text[start + word.written.size..])
-    tap = Tap { id: 2, word: word.written, before, after }
-    expect answers(lexicon, Job.for_tap(tap)) == [Word { ..word, id: 2, start: none }]
+    expect tap(lexicon, word.written, before, after) == [Word { ..word, start: none }]
   }
 }
 
@@ -34,11 +33,8 @@ table Respelling | from: Str | to: Str {
 // Leaves out how the page spells its words, and where they are.
 fn findings(text: Str) -> List<Text> {
   lexicon = drawn.lexicon()
-  answers(lexicon, Job.for_page(Page { id: 1, text })).map(word => {
-    found = word.readings
-      + word.other_spellings.flat_map(other => other.readings)
-      + word.phrases.flat_map(phrase => phrase.readings)
-    found
+  page(lexicon, text).map(word => {
+    all_readings(word)
       .map(each => "{each.form} {each.fit} {each.because.map(reason => reason.between)}")
       .sorted()
       .join("; ")
@@ -62,7 +58,7 @@ test "other spellings of a page have the same readings, fits and phrases" (
 fn elided(text: Str) -> Text {
   rows = "form,kinds,meaning\ncynta',,\n'sgwennu,verb,\n'ma,,\nba,,\ngora',,\ngora,,\n"
   lexicon = samples.load_with("dictionary.csv", rows)
-  answers(lexicon, Job.for_page(Page { id: 1, text }))
+  page(lexicon, text)
     .map(word => "{word.written}={word.readings.map(reading => reading.form).join("|")}")
     .join(" ")
 }

@@ -1,6 +1,5 @@
-import ./job { Job }
-import ./protocol { Page, Tap, Word }
-import ./replies { answers }
+import ./protocol { Word }
+import ./replies { page, tap }
 import ./samples
 import ./words { span_of }
 
@@ -134,10 +133,8 @@ test "a verse of over 512 bytes that begins with a capital is found, in a page a
   verse = "Mae" + rest
   expect verse.size == 513
   lexicon = verse_tables(verse)
-  expect answers(lexicon, Job.for_page(Page { id: 1, text: verse })).map(phrases_of)
-    == List.filled(103, verse)
-  expect answers(lexicon, Job.for_tap(Tap { id: 1, word: "Mae", after: rest })).map(phrases_of)
-    == [verse]
+  expect page(lexicon, verse).map(phrases_of) == List.filled(103, verse)
+  expect tap(lexicon, "Mae", after: rest).map(phrases_of) == [verse]
 }
 
 test "a verse of over 512 bytes may begin or end with a curled apostrophe" {
@@ -199,6 +196,6 @@ fn Verse.with_padding(self, size: Int) -> Text {
 
 test "a phrase that's written as listed is found, whatever its length and spelling" (verse: Verse) {
   form = verse.with_padding(max(verse.length.bytes - verse.with_padding(0).size, 0))
-  words = answers(verse_tables(form), Job.for_page(Page { id: 1, text: "Wel, “{form}”." }))
+  words = page(verse_tables(form), "Wel, “{form}”.")
   expect words.map(phrases_of) == [""] + List.filled(verse.words.size, form)
 }

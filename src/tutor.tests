@@ -1,11 +1,10 @@
 // Checks whole replies against what a tutor would work out by hand, from the CSV files to the JSON.
 // The tables are drawn, and the page is mostly made of words and phrases that they allow.
 import ./explanation { Step }
-import ./job { Job }
 import ./lexicon { Call, Ending, Entry, Mutation, Reading, Rule, Trigger }
 import ./model { Character, Kind, Spelling, key_of, letters_of, spelled, written_as }
-import ./protocol { Page, Reason, Suggestion, Word }
-import ./replies
+import ./protocol { Reason, Suggestion, Word }
+import ./replies { all_readings, page }
 import ./tables
 
 table Joint  | text: Str {
@@ -370,7 +369,7 @@ fn Rows.keeps_words(self, reading: Reading) -> Bool {
 
 fn answers(rows: Rows, text: Str) -> List<Word> {
   lexicon = tables.load(file => rows.csv(file), file => rows.csv(file)) catch e { panic("{e}") }
-  replies.answers(lexicon, Job.for_page(Page { id: 1, text }))
+  page(lexicon, text)
 }
 
 test "each word of a page has the readings, fits and phrases that a tutor would give it" (
@@ -536,10 +535,7 @@ test "each word of a sentence has the reasons that a tutor would give it" (sente
 // Leaves out the fits, the reasons and the order of the readings.
 fn unranked(words: [Word]) -> List<List<Text>> {
   words.map(word => {
-    found = word.readings
-      + word.other_spellings.flat_map(other => other.readings)
-      + word.phrases.flat_map(phrase => phrase.readings)
-    found.map(each => "{Suggestion { ..each, fit: :plain, because: [] }}").sorted()
+    all_readings(word).map(each => "{Suggestion { ..each, fit: :plain, because: [] }}").sorted()
   })
 }
 
