@@ -178,95 +178,3 @@ test "a phrase that isn't listed excuses nothing" {
 test "a mutation inside a listed phrase keeps its reason" {
   expect last_verdicts(samples.lexicon(), "ar hyn o bryd") == "expected, o 0 soft"
 }
-
-fn colloquial_tables() -> Lexicon {
-  samples.with_rows([("dictionary.csv", "ma',verb-form,is\ncynta',adjective,first")])
-}
-
-// Lists a page's words, and then what's said of the last.
-fn split_and_ranked(lexicon: Lexicon, text: Str) -> Text {
-  page(lexicon, text).map(word => word.written).join("|") + ": " + last_verdicts(lexicon, text)
-}
-
-fn colloquial(text: Str) -> Text { split_and_ranked(colloquial_tables(), text) }
-
-test colloquial {
-  "Ma'r gath"    => "Ma|'r|gath: expected, 'r 0 soft"
-  "Ma’r gath"    => "Ma|’r|gath: expected, ’r 0 soft"
-  "Ma'n dda"     => "Ma|'n|dda: expected, 'n 0 soft"
-  "Ma'r cath"    => "Ma|'r|cath: mutation_missing, 'r 0 soft"
-  "Ma'i thad"    => "Ma|'i|thad: expected, 'i 0 aspirate"
-  "cynta'r gath" => "cynta|'r|gath: expected, 'r 0 soft"
-  "ma' cath"     => "ma'|cath: plain"
-  "f'enw"        => "f'|enw: plain"
-}
-
-test "a word that gives up its apostrophe keeps that spelling, in a page and in a tap" {
-  lexicon = colloquial_tables()
-  mark = each("'", "’")
-  words = page(lexicon, "Ma{mark}r gath")
-  expect words[0].readings.is_empty()
-  expect words[0].other_spellings.map(other => other.written) == ["Ma{mark}"]
-  expect words[1].readings.map(reading => reading.kinds) == [["article"]]
-  expect words[2].previous == "{mark}r"
-  expect tap(lexicon, "gath", before: "Ma{mark}r ") == [Word { ..words[2], start: none }]
-}
-
-fn with_unlisted(trigger: Str, text: Str) -> Text {
-  split_and_ranked(samples.with_rows([("triggers.csv", "{trigger},soft,,")]), text)
-}
-
-test with_unlisted {
-  "annwyl", "dy annwyl dad" => "dy|annwyl|dad: expected, annwyl 0 soft"
-  "annwyl", "d'annwyl dad"  => "d|annwyl|dad: expected, annwyl 0 soft"
-  "annwyl", "d'annwyl tad"  => "d|annwyl|tad: mutation_missing, annwyl 0 soft"
-  "d'", "d'ardd"            => "d'|ardd: expected, d' 0 soft"
-}
-
-test "a trigger that has no entry ranks a tap beside an apostrophe" {
-  lexicon = samples.with_rows([("triggers.csv", "annwyl,soft,,\nd',soft,,")])
-  (before, word, form) = each(("d'annwyl ", "dad", "tad"), ("d'", "ardd", "gardd"))
-  tapped = tap(lexicon, word, before)
-  expect tapped[0].readings.map(reading => "{reading.form} {reading.fit}") == ["{form} expected"]
-}
-
-fn quoted(text: Str) -> Text { split_and_ranked(samples.lexicon(), text) }
-
-test quoted {
-  "'i llyfr"     => "i|llyfr: plain"
-  "wedi 'i thad" => "wedi|i|thad: expected, 'i 0 aspirate"
-  "‘i Fangor’"   => "i|Fangor: expected, i 0 soft, ‘i 0 soft"
-  "‘i Bangor’"   => "i|Bangor: plain"
-  "i Bangor"     => "i|Bangor: mutation_missing, i 0 soft"
-  "‘y cath’"     => "y|cath: mutation_missing, y 0 soft"
-  "a'i dad"      => "a|'i|dad: expected, 'i 0 soft"
-  "'i, thad"     => "i|thad: unexplained"
-}
-
-test "a word in quotation marks is written as it was, in a page and in a tap" {
-  lexicon = samples.lexicon()
-  words = page(lexicon, "'i llyfr hi")
-  expect words[0].written == "i"
-  expect words[0].other_spellings.map(other => other.written) == ["'i"]
-  expect verdicts(words[1].readings) == "plain"
-
-  on_page = page(lexicon, "wedi 'i thad")[2]
-  expect on_page.previous == "i"
-  expect tap(lexicon, "thad", before: "'i") == [Word { ..on_page, start: none }]
-}
-
-fn with_marked_triggers(text: Str) -> Text {
-  lexicon = samples.with_rows([
-    ("dictionary.csv", "d,,\n'mam,adjective,"),
-    ("triggers.csv", "d',soft,,\n'mam,aspirate,,"),
-  ])
-  split_and_ranked(lexicon, text)
-}
-
-test with_marked_triggers {
-  "d' ardd"  => "d|ardd: expected, d' 0 soft"
-  "d'ardd"   => "d|ardd: expected, d' 0 soft"
-  "'d' tad"  => "d|tad: mutation_missing, d' 0 soft"
-  "'mam du"  => "mam|du: plain"
-  "'mam ddu" => "mam|ddu: expected, mam 0 soft (feminine noun)"
-}

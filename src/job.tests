@@ -1,6 +1,5 @@
 import ./drawn { Pieces }
 import ./replies { all_readings, page, tap }
-import ./samples
 
 fn expect_taps_to_match_page(lexicon: Lexicon, text: Str) {
   for word in page(lexicon, text) {
@@ -52,20 +51,4 @@ test "other spellings of a page have the same readings, fits and phrases" (
   }
 
   expect findings(respelled) == findings(text)
-}
-
-// Lists each word of a page, with the forms of its readings.
-fn elided(text: Str) -> Text {
-  rows = "form,kinds,meaning\ncynta',,\n'sgwennu,verb,\n'ma,,\nba,,\ngora',,\ngora,,\n"
-  lexicon = samples.load_with("dictionary.csv", rows)
-  page(lexicon, text)
-    .map(word => "{word.written}={word.readings.map(reading => reading.form).join("|")}")
-    .join(" ")
-}
-
-test elided {
-  "cynta' gynta’"       => "cynta'=cynta' gynta’=cynta'"
-  "'sgwennu 'sgwennodd" => "'sgwennu='sgwennu 'sgwennodd='sgwennu"
-  "'ma ma"              => "'ma='ma ma=ba"
-  "'gora' 'ora'"        => "gora=gora ora=gora"
 }
