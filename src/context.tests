@@ -31,6 +31,23 @@ test sample {
   "dy cath"                     => "mutation_missing, dy 0 soft"
 }
 
+test "a heading counts as the word before, unless a blank line follows it" {
+  lexicon = samples.lexicon()
+  expect verdicts(page(lexicon, "Y gath\nDu yw hi")[2].readings)
+    == "mutation_missing, gath 0 soft (feminine noun)"
+  parted = page(lexicon, "Y gath\n\nDu yw hi")[2]
+  expect verdicts(parted.readings) == "plain"
+  expect parted.previous is none
+}
+
+test "a trigger is matched as it's written, and not when it's mutated" {
+  rows: List<(Str, Str)> = [("dictionary.csv", "dau,number,two"), ("triggers.csv", "dau,soft,,")]
+  expect last_verdicts(samples.with_rows(rows), "dau gi") == "expected, dau 0 soft"
+  expect last_verdicts(samples.with_rows(rows), "y ddau gi") == "unexplained"
+  expect last_verdicts(samples.with_rows(rows + [("triggers.csv", "ddau,soft,,")]), "y ddau gi")
+    == "expected, ddau 0 soft"
+}
+
 test "a tap finds its sources in the text before it" {
   lexicon = samples.lexicon()
   on_page = page(lexicon, "y gath ddu fach")[3]
@@ -168,6 +185,21 @@ test "a listed phrase excuses a trigger, in a page and in a tap" {
   expect verdicts(on_page.readings) == "plain"
   expect on_page.phrases.map(phrase => phrase.written) == ["am byth"]
   expect tap(lexicon, "byth", before: "Cymru am ") == [Word { ..on_page, start: none }]
+}
+
+test "a listed phrase excuses another phrase that begins inside it" {
+  faulted = page(samples.lexicon(), "am pen blwydd")[1]
+  expect verdicts(faulted.readings) == "mutation_missing, am 0 soft"
+  expect phrase_verdicts(faulted) == ["pen blwydd: mutation_missing, am 0 soft"]
+
+  excused = page(samples.with_rows([("dictionary.csv", "am pen,,")]), "am pen blwydd")
+  expect verdicts(excused[1].readings) == "plain"
+  expect phrase_verdicts(excused[1]) == ["am pen: plain", "pen blwydd: plain"]
+  expect phrase_verdicts(excused[2]) == ["pen blwydd: plain"]
+}
+
+fn phrase_verdicts(word: Word) -> List<Text> {
+  word.phrases.map(phrase => "{phrase.written}: {verdicts(phrase.readings)}")
 }
 
 test "a phrase that isn't listed excuses nothing" {

@@ -1,3 +1,4 @@
+import ./replies { last_verdicts }
 import ./samples
 
 // Lists a word's readings, each as its form and the names of its steps.
@@ -57,6 +58,13 @@ test "a rule may be written in capitals" {
   rows = "mutation,from,to\nsoft,Ll,L\nnasal,B,M\naspirate,C,Ch\nadded-h,A,Ha\n"
   lexicon = samples.load_with("mutations.csv", rows)
   expect traced(lexicon, "law") == "llaw + soft"
+}
+
+test "a mutation needs its own row for an accented vowel" {
+  expect last_verdicts(samples.lexicon(), "ei hôl") == ""
+  lexicon = samples.with_rows([("mutations.csv", "added-h,ô,hô")])
+  expect traced(lexicon, "hôl") == "ôl + added-h"
+  expect last_verdicts(lexicon, "ei hôl") == "expected, ei 0 added-h"
 }
 
 test "a row that's repeated gives one reading" {

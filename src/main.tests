@@ -278,6 +278,16 @@ test "an idle connection has room for a request with any id" (id: Int) {
   expect_page_and_tap_to_be_answered(id)
 }
 
+test "an id may be in quotes only if it's 2^53 or more" {
+  with_server(() => {
+    expect send("app", `{"type":"tap","id":"9007199254740992","word":"?"}` + "\n").lines()
+      == [`{"type":"done","id":9007199254740992,"words":0}`]
+    reply = write_bytes("app", `{"type":"tap","id":"9007199254740991","word":"?"}` + "\n", 1s)
+    expect gist(reply.bytes().utf8_lossy()) == ["bad_request"]
+    expect reply.is_closed()
+  })
+}
+
 test "a tap with null on either side is answered, and so is the page before it" {
   with_server(() => {
     request = `{"type":"tap","id":2,"word":"gath","before":null,"after":null}`

@@ -128,6 +128,17 @@ fn verse_tables(verse: Str) -> Lexicon { samples.with_rows([("dictionary.csv", "
 
 fn phrases_of(word: Word) -> Text { word.phrases.map(phrase => phrase.written).join("|") }
 
+test "beside punctuation, a tap's phrase needs the space that's in the text" {
+  expect tap(samples.lexicon(), "wel", before: "wel, ").map(phrases_of) == ["wel, wel"]
+  expect tap(samples.lexicon(), "wel", before: "wel,").map(phrases_of) == [""]
+}
+
+test "a form with two apostrophes in a row at one end loads, and is never found" {
+  words = page(samples.with_rows([("dictionary.csv", "''na fo,,")]), "''na fo")
+  expect words.map(word => word.written) == ["na", "fo"]
+  expect words.map(phrases_of) == ["", ""]
+}
+
 test "a verse of over 512 bytes that begins with a capital is found, in a page and in a tap" {
   rest = " " + "cath ".repeat(101) + "fach"
   verse = "Mae" + rest

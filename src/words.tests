@@ -140,6 +140,14 @@ test "a trigger that has no entry ranks a tap beside an apostrophe" {
   expect tapped[0].readings.map(reading => "{reading.form} {reading.fit}") == ["{form} expected"]
 }
 
+test "a trigger's word is chosen over a spelling that has readings" {
+  [first, second] = page(samples.with_rows([("triggers.csv", "gath',soft,,")]), "gath' ddu")
+    else panic("there are two words")
+  expect first.written == "gath'" and first.readings.is_empty()
+  expect first.other_spellings.map(other => other.written) == ["gath"]
+  expect verdicts(second.readings) == "expected, gath' 0 soft"
+}
+
 fn before_last_word(text: Str) -> Text {
   passage = Passage(text)
   previous_word(lexicon_of([]), passage, passage.words.size - 1) else "nothing"
