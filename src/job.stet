@@ -1,11 +1,12 @@
 // The work for one request, which is done a batch of words at a time.
 import ./context { context_of }
 import ./lexicon { Lexicon }
+import ./other_spellings { are_other_spellings, other_spellings }
 import ./passage { Passage, Span, bare_words, covers_letters, first_char, is_part_of_word }
 import ./phrases { are_phrases, has_word_before, phrases_around, phrases_tell }
 import ./protocol { Batch, Done, Page, Reply, Tap, Word }
 import ./ranking { are_readings, suggestions }
-import ./words { are_other_spellings, other_spellings, previous_word, span_of }
+import ./words { previous_word, span_of }
 
 // A tap may have to wait for one batch of a page, so a batch ends when it reaches either of these.
 const batch_words = 32

@@ -2,11 +2,11 @@
 // words, so it can be mutated, given an ending and ranked just as a word can.
 import ./context { Context, context_of }
 import ./lexicon { Lexicon, Reading }
+import ./other_spellings { has_reading }
 import ./passage { Passage, Span }
 import ./protocol { Phrase }
 import ./ranking { are_readings, suggestions }
 import ./spelling { plain }
-import ./words { has_reading }
 
 // Where a phrase is: its bytes, and the positions of its first and last words.
 pub data Place { span: Span, first: Int, last: Int }

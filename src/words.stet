@@ -1,11 +1,7 @@
 // Decides which of the apostrophes beside a word are part of it. That takes searches of the tables,
 // so it's done for one word at a time, as that word is answered.
-import ./context { Context }
-import ./lexicon { Lexicon, Reading }
+import ./lexicon { Lexicon }
 import ./passage { Passage, Span, is_around, other_edges }
-import ./protocol { OtherSpelling }
-import ./ranking { are_readings, suggestions }
-import ./spelling { plain }
 
 // Returns where the word at `at` is. An apostrophe between two words goes with the second if the
 // tables know that word with it, as in "ma'r". Otherwise one is part of a word if they know that
@@ -62,89 +58,6 @@ fn keeps_apostrophe(lexicon: Lexicon, passage: Passage, at: Int) -> Bool {
 }
 
 fn is_known(lexicon: Lexicon, word: Str) -> Bool { lexicon.familiarity(word) is not :unknown }
-
-// Whichever apostrophes the writer meant as part of the word at `at`, that spelling is at `chosen`,
-// or is in `list` with all of its readings, or has none. Nothing else is in `list`.
-pub spec fn are_other_spellings(
-  list: [OtherSpelling],
-  lexicon: Lexicon,
-  passage: Passage,
-  at: Int,
-  chosen: Span,
-  context: Context,
-) -> Bool {
-  opaque
-
-  has_only = every shown in list {
-    any span: Span {
-      passage.is_stretch(span, at, at)
-        and span != chosen
-        and shows(shown, lexicon, passage, context, span)
-    }
-  }
-
-  has_only and every span: Span {
-    if passage.is_stretch(span, at, at) and span != chosen and has_reading(lexicon, passage, span) {
-      any shown in list { shows(shown, lexicon, passage, context, span) }
-    }
-  }
-}
-
-pub spec fn has_reading(lexicon: Lexicon, passage: Passage, span: Span) -> Bool {
-  opaque
-
-  any reading: Reading { lexicon.allows(reading, plain(passage.text_at(span))) }
-}
-
-// `shown` has the text at `span` and all of its readings, of which there's at least one.
-spec fn shows(
-  shown: OtherSpelling,
-  lexicon: Lexicon,
-  passage: Passage,
-  context: Context,
-  span: Span,
-) -> Bool {
-  opaque
-
-  shown.written == passage.text_at(span)
-    and not shown.readings.is_empty()
-    and are_readings(shown.readings, lexicon, shown.written, context)
-}
-
-// The choice of apostrophes is only a guess, so it mustn't hide a reading.
-pub fn other_spellings(
-  lexicon: Lexicon,
-  passage: Passage,
-  at: Int,
-  chosen: Span,
-  context: Context,
-) -> List<OtherSpelling> {
-  require 0 <= at < passage.words.size
-  claim are_other_spellings(result, lexicon, passage, at, chosen, context)
-
-  spans = passage.stretches(at, at)
-  var list = List<OtherSpelling>()
-  for i, span in spans {
-    invariant every shown in list {
-      any each in spans {
-        each != chosen and shows(shown, lexicon, passage, context, each)
-      }
-    }
-
-    invariant every each: Span {
-      if spans[..i].has(each) and each != chosen and has_reading(lexicon, passage, each) {
-        any shown in list { shows(shown, lexicon, passage, context, each) }
-      }
-    }
-
-    written = passage.text_at(span)
-    if span == chosen or lexicon.trace(written).is_empty() { continue }
-    readings = suggestions(lexicon, written, context)
-    list.push(OtherSpelling { written, readings })
-  }
-
-  list
-}
 
 // Returns the word that runs on into the one at `at`, if any does.
 pub fn previous_word(lexicon: Lexicon, passage: Passage, at: Int) -> Str? {
