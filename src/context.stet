@@ -1,8 +1,9 @@
-// Finds what the text before a word asks of it: the word just before, whose triggers count, and
-// the earlier words and phrases that the rules of grammar apply to.
+// Finds what the text around a word asks of it: the word just before, whose triggers count, the
+// earlier words and phrases that the rules of grammar apply to, and any listed phrase that excuses
+// it from both.
 import ./lexicon { Lexicon, Reading, Rule, Trigger }
 import ./passage { Passage, Span }
-import ./phrases { Place, places_around, tells_of_phrase }
+import ./places { Place, has_listed_places, places_around }
 import ./protocol { Reason }
 import ./spelling { plain }
 import ./words { span_of, spellings_before }
@@ -21,13 +22,23 @@ pub data Previous { spellings: List<Text> = [], shares_phrase: Bool = false }
 
 pub data Context { previous: Previous, cues: List<Cue> = [] }
 
-// It has every cue for the word at `at` and no others, and any word before is the one in the text.
+// It has every cue for the word at `at` and no others, it has the excuse of a listed phrase just if
+// the word does, and any word before is the one in the text.
 pub spec fn Context.is_of(self, lexicon: Lexicon, passage: Passage, at: Int) -> Bool {
   opaque
 
   every cue: Cue { @cues.has(cue) == is_cue(cue, lexicon, passage, at) }
-    and tells_of_phrase(@previous.shares_phrase, lexicon, passage, at)
+    and @previous.shares_phrase == shares_phrase(lexicon, passage, at)
     and every word in @previous.spellings { is_written_at(word, passage, at - 1) }
+}
+
+// A listed phrase has both the word at `at` and the one before.
+pub spec fn shares_phrase(lexicon: Lexicon, passage: Passage, at: Int) -> Bool {
+  opaque
+
+  0 <= at < passage.words.size and any place in places_around(lexicon, passage, at) {
+    place.first < at and lexicon.has_reading_spec(passage.text_at(place.span))
+  }
 }
 
 // The tables have the cue's rule, and it reaches the word at `at` from the cue's source.
@@ -139,16 +150,21 @@ pub spec fn is_in_tables(reason: Reason, lexicon: Lexicon) -> Bool {
   }
 }
 
-// The caller says whether it `shares_phrase`, which it can often tell without another search.
-pub fn context_of(lexicon: Lexicon, passage: Passage, at: Int, shares_phrase: Bool) -> Context {
+// Searching for phrases is slow, so the caller passes the `places` around the word. It may leave
+// out those that aren't listed.
+pub fn context_of(lexicon: Lexicon, passage: Passage, at: Int, places: [Place]) -> Context {
   require 0 <= at < passage.words.size
-  claim if tells_of_phrase(shares_phrase, lexicon, passage, at) {
-    result.is_of(lexicon, passage, at)
-  }
-
+  proved require has_listed_places(places, lexicon, passage, at)
+  claim result.is_of(lexicon, passage, at)
   claim result.previous.spellings == spellings_before(lexicon, passage, at)
 
-  previous = Previous { spellings: spellings_before(lexicon, passage, at), shares_phrase }
+  previous = Previous {
+    spellings: spellings_before(lexicon, passage, at),
+    shares_phrase: places.any(place => {
+      place.first < at and lexicon.has_reading(passage.text_at(place.span))
+    }),
+  }
+
   prove every span: Span {
     if passage.is_stretch(span, at - 1, at - 1) {
       is_written_at(passage.text_at(span), passage, at - 1)

@@ -3,7 +3,8 @@ import ./context { context_of }
 import ./lexicon { Lexicon }
 import ./other_spellings { are_other_spellings, other_spellings }
 import ./passage { Passage, Span, bare_words, covers_letters, first_char, is_part_of_word }
-import ./phrases { are_phrases, has_word_before, phrases_around, phrases_tell }
+import ./phrases { are_phrases, phrases_at }
+import ./places { listed_places }
 import ./protocol { Batch, Done, Page, Reply, Tap, Word }
 import ./ranking { are_readings, suggestions }
 import ./words { previous_word, span_of }
@@ -70,13 +71,14 @@ spec fn is_answer(
 
   if not 0 <= at < passage.words.size { return false }
   span = span_of(lexicon, passage, at)
-  context = context_of(lexicon, passage, at, has_word_before(word.phrases))
+  context = context_of(lexicon, passage, at, listed_places(lexicon, passage, at))
   word.id == id
     and (if is_page { word.start == span.start } else { word.start is none })
     and word.written == passage.text_at(span)
     and word.previous == previous_word(lexicon, passage, at)
     and are_readings(word.readings, lexicon, passage.text_at(span), context)
     and are_phrases(word.phrases, lexicon, passage, at)
+    and context.previous.shares_phrase == any phrase in word.phrases { phrase.words_before > 0 }
     and are_other_spellings(word.other_spellings, lexicon, passage, at, span, context)
 }
 
@@ -175,14 +177,13 @@ proof fn same_answer(lexicon: Lexicon, job: Job, a: Reply, a_at: Int, b: Reply, 
 fn Job.answer(self, lexicon: Lexicon, at: Int) -> Word {
   require 0 <= at < @passage.words.size
   claim is_answer(result, lexicon, @id, @is_page, @passage, at)
-  claim context_of(lexicon, @passage, at, has_word_before(result.phrases))
+  claim context_of(lexicon, @passage, at, listed_places(lexicon, @passage, at))
     .is_of(lexicon, @passage, at)
 
   span = span_of(lexicon, @passage, at)
   written = @passage.text_at(span)
-  phrases = phrases_around(lexicon, @passage, at)
-  proof phrases_tell(phrases, lexicon, @passage, at)
-  context = context_of(lexicon, @passage, at, has_word_before(phrases))
+  places = listed_places(lexicon, @passage, at)
+  context = context_of(lexicon, @passage, at, places)
   Word {
     id: @id,
     start: if @is_page { span.start } else { none },
@@ -190,6 +191,6 @@ fn Job.answer(self, lexicon: Lexicon, at: Int) -> Word {
     previous: context.previous.spellings.first(),
     readings: suggestions(lexicon, written, context),
     other_spellings: other_spellings(lexicon, @passage, at, span, context),
-    phrases,
+    phrases: phrases_at(lexicon, @passage, at, places),
   }
 }

@@ -239,7 +239,7 @@ pub type Familiarity = unknown | traced | listed
 pub fn Lexicon.familiarity(self, word: Str) -> Familiarity {
   key = plain(word)
   if @entries.has(key) or @triggers.has(key) { return :listed }
-  if @trace(word).is_empty() { :unknown } else { :traced }
+  if @has_reading(word) { :traced } else { :unknown }
 }
 
 // The reading's entry is a phrase of `size` words, and its mutation turns the first into `word`.
@@ -303,6 +303,29 @@ pub fn Lexicon.trace(self, word: Str) -> List<Reading> {
   }
 
   readings
+}
+
+// Stops at the first reading that it finds, so it's quicker than `trace`.
+pub fn Lexicon.has_reading(self, word: Str) -> Bool {
+  claim result == @has_reading_spec(word)
+
+  key = plain(word)
+  for at, mutation in @mutations {
+    invariant every reading: Reading {
+      if @allows(reading, key) { not @mutations[..at].has(reading.mutation) }
+    }
+
+    unmutated = @undo_mutation(key, mutation) else continue
+    if not @trace_endings(unmutated, mutation).is_empty() { return true }
+  }
+
+  false
+}
+
+pub spec fn Lexicon.has_reading_spec(self, word: Str) -> Bool {
+  opaque
+
+  any reading: Reading { @allows(reading, plain(word)) }
 }
 
 // Returns the readings of a word that `mutation` has been taken off.

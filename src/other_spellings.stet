@@ -1,11 +1,10 @@
 // The choice of a word's apostrophes is only a guess, so it mustn't hide a reading. This shows the
 // spellings that weren't chosen.
 import ./context { Context }
-import ./lexicon { Lexicon, Reading }
+import ./lexicon { Lexicon }
 import ./passage { Passage, Span }
 import ./protocol { OtherSpelling }
 import ./ranking { are_readings, suggestions }
-import ./spelling { plain }
 
 // Whichever apostrophes the writer meant as part of the word at `at`, that spelling is at `chosen`,
 // or is in `list` with all of its readings, or has none. Nothing else is in `list`.
@@ -34,10 +33,8 @@ pub spec fn are_other_spellings(
   }
 }
 
-pub spec fn has_reading(lexicon: Lexicon, passage: Passage, span: Span) -> Bool {
-  opaque
-
-  any reading: Reading { lexicon.allows(reading, plain(passage.text_at(span))) }
+spec fn has_reading(lexicon: Lexicon, passage: Passage, span: Span) -> Bool {
+  lexicon.has_reading_spec(passage.text_at(span))
 }
 
 // `shown` has the text at `span` and all of its readings, of which there's at least one.
@@ -81,7 +78,7 @@ pub fn other_spellings(
     }
 
     written = passage.text_at(span)
-    if span == chosen or lexicon.trace(written).is_empty() { continue }
+    if span == chosen or not lexicon.has_reading(written) { continue }
     readings = suggestions(lexicon, written, context)
     list.push(OtherSpelling { written, readings })
   }

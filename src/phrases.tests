@@ -1,16 +1,13 @@
 import ./protocol { Word }
 import ./replies { page, tap }
 import ./samples
-import ./words { span_of }
 
 // Lists each word that's in a phrase, with the forms of its phrases.
 fn found_in(lexicon: Lexicon, text: Str) -> Text {
-  passage = Passage(text)
   var found = List<Text>()
-  for at in 0..passage.words.size {
-    forms = phrases_around(lexicon, passage, at).map(phrase => phrase.readings[0].form)
-    written = passage.text_at(span_of(lexicon, passage, at))
-    if not forms.is_empty() { found.push("{written}={forms.join("+")}") }
+  for word in page(lexicon, text) {
+    forms = word.phrases.map(phrase => phrase.readings[0].form)
+    if not forms.is_empty() { found.push("{word.written}={forms.join("+")}") }
   }
 
   found.join("; ")
@@ -119,7 +116,7 @@ test "the index of phrases finds what trying every stretch of words does" (piece
       }
     }
 
-    found = phrases_around(lexicon, passage, at)
+    found = phrases_at(lexicon, passage, at, listed_places(lexicon, passage, at))
     expect found.map(phrase => (phrase.words_before, phrase.words_after)) == expected
   }
 }

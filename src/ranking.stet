@@ -3,7 +3,7 @@ import ./context { Context, Cue, Previous, cites, is_in_tables, is_in_text }
 import ./explanation { reproduces }
 import ./lexicon { Call, Ending, Entry, Lexicon, Mutation, Reading, Trigger, has_steps_for }
 import ./passage { Passage }
-import ./phrases { Place, has_phrase }
+import ./places { Place, has_phrase }
 import ./protocol { Fit, Reason, Suggestion }
 import ./spelling { plain }
 

@@ -32,6 +32,7 @@ pub fn handle_connection(edit connection: Connection, lexicon: Lexicon) {
 
   // The tables are only searched a batch at a time, so a tap can come between any two.
   claim never uses Lexicon.trace except [Job.next_batch]
+  claim never uses Lexicon.has_reading except [Job.next_batch]
 
   // Unless a bad line closes the connection, it only returns once each page has had its `done`.
   claim if succeeds {
