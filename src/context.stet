@@ -3,7 +3,7 @@
 // it from both.
 import ./lexicon { Lexicon, Reading, Rule, Trigger }
 import ./passage { Passage, Span }
-import ./places { Place, has_listed_places, places_around }
+import ./places { Place, are_places_around, has_phrase, places_around }
 import ./protocol { Reason }
 import ./spelling { plain }
 import ./words { span_of, spellings_before }
@@ -28,16 +28,25 @@ pub spec fn Context.is_of(self, lexicon: Lexicon, passage: Passage, at: Int) -> 
   opaque
 
   every cue: Cue { @cues.has(cue) == is_cue(cue, lexicon, passage, at) }
-    and @previous.shares_phrase == shares_phrase(lexicon, passage, at)
+    and @previous.shares_phrase_rightly(lexicon, passage, at)
     and every word in @previous.spellings { is_written_at(word, passage, at - 1) }
 }
 
-// A listed phrase has both the word at `at` and the one before.
-pub spec fn shares_phrase(lexicon: Lexicon, passage: Passage, at: Int) -> Bool {
+// `shares_phrase` is true if a listed phrase has both the word at `at` and the one before, and only
+// if some stretch that has them both has a reading.
+spec fn Previous.shares_phrase_rightly(self, lexicon: Lexicon, passage: Passage, at: Int) -> Bool {
   opaque
 
-  0 <= at < passage.words.size and any place in places_around(lexicon, passage, at) {
-    place.first < at and lexicon.has_reading_spec(passage.text_at(place.span))
+  if @shares_phrase {
+    any place: Place {
+      place.first < at
+        and place.surrounds(passage, at)
+        and lexicon.has_reading_spec(passage.text_at(place.span))
+    }
+  } else {
+    every place: Place {
+      if place.first < at <= place.last { not has_phrase(lexicon, passage, place) }
+    }
   }
 }
 
@@ -154,7 +163,7 @@ pub spec fn is_in_tables(reason: Reason, lexicon: Lexicon) -> Bool {
 // out those that aren't listed.
 pub fn context_of(lexicon: Lexicon, passage: Passage, at: Int, places: [Place]) -> Context {
   require 0 <= at < passage.words.size
-  proved require has_listed_places(places, lexicon, passage, at)
+  proved require are_places_around(places, lexicon, passage, at)
   claim result.is_of(lexicon, passage, at)
   claim result.previous.spellings == spellings_before(lexicon, passage, at)
 

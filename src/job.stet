@@ -4,7 +4,7 @@ import ./lexicon { Lexicon }
 import ./other_spellings { are_other_spellings, other_spellings }
 import ./passage { Passage, Span, bare_words, covers_letters, first_char, is_part_of_word }
 import ./phrases { are_phrases, phrases_at }
-import ./places { listed_places }
+import ./places { are_places_around, listed_places }
 import ./protocol { Batch, Done, Page, Reply, Tap, Word }
 import ./ranking { are_readings, suggestions }
 import ./words { previous_word, span_of }
@@ -70,15 +70,17 @@ spec fn is_answer(
   opaque
 
   if not 0 <= at < passage.words.size { return false }
+  places = listed_places(lexicon, passage, at)
+  if not are_places_around(places, lexicon, passage, at) { return false }
   span = span_of(lexicon, passage, at)
-  context = context_of(lexicon, passage, at, listed_places(lexicon, passage, at))
+  context = context_of(lexicon, passage, at, places)
   word.id == id
     and (if is_page { word.start == span.start } else { word.start is none })
     and word.written == passage.text_at(span)
     and word.previous == previous_word(lexicon, passage, at)
     and are_readings(word.readings, lexicon, passage.text_at(span), context)
     and are_phrases(word.phrases, lexicon, passage, at)
-    and context.previous.shares_phrase == any phrase in word.phrases { phrase.words_before > 0 }
+    and context.previous.shares_phrase == word.phrases.any(phrase => phrase.words_before > 0)
     and are_other_spellings(word.other_spellings, lexicon, passage, at, span, context)
 }
 

@@ -310,11 +310,7 @@ pub fn Lexicon.has_reading(self, word: Str) -> Bool {
   claim result == @has_reading_spec(word)
 
   key = plain(word)
-  for at, mutation in @mutations {
-    invariant every reading: Reading {
-      if @allows(reading, key) { not @mutations[..at].has(reading.mutation) }
-    }
-
+  for mutation in @mutations {
     unmutated = @undo_mutation(key, mutation) else continue
     if not @trace_endings(unmutated, mutation).is_empty() { return true }
   }

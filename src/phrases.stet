@@ -2,7 +2,7 @@
 import ./context { Context, context_of }
 import ./lexicon { Lexicon }
 import ./passage { Passage }
-import ./places { Place, has_listed_places, has_phrase, listed_places, places_around }
+import ./places { Place, are_places_around, has_phrase, places_around }
 import ./protocol { Phrase }
 import ./ranking { are_readings, suggestions }
 
@@ -26,9 +26,7 @@ spec fn shows(phrase: Phrase, lexicon: Lexicon, passage: Passage, at: Int, place
   opaque
 
   Place { span, first, last } = place
-  first <= at <= last
-    and first < last
-    and passage.is_stretch(span, first, last)
+  place.surrounds(passage, at)
     and phrase.written == passage.text_at(span)
     and phrase.words_before == at - first
     and phrase.words_after == last - at
@@ -47,7 +45,7 @@ fn context_at(lexicon: Lexicon, passage: Passage, first: Int) -> Context {
 // Returns the phrase at each of the listed places around the word at `at`.
 pub fn phrases_at(lexicon: Lexicon, passage: Passage, at: Int, places: [Place]) -> List<Phrase> {
   require 0 <= at < passage.words.size
-  proved require has_listed_places(places, lexicon, passage, at)
+  proved require are_places_around(places, lexicon, passage, at)
   proved require every place in places { lexicon.has_reading_spec(passage.text_at(place.span)) }
   claim are_phrases(result, lexicon, passage, at)
   claim result.any(phrase => phrase.words_before > 0) == places.any(place => place.first < at)

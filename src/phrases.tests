@@ -1,3 +1,4 @@
+import ./places { listed_places }
 import ./protocol { Word }
 import ./replies { page, tap }
 import ./samples
