@@ -1,6 +1,7 @@
 // Lets a reading's ending and mutation carry the capitals, so that "Nghymru" takes just one step.
 import ./explanation { Explanation }
-import ./lexicon { Reading, has_steps_for }
+import ./lexicon { has_steps_for }
+import ./rows { Reading }
 import ./spelling { plain_with_capitals, without_capitals }
 
 // This finds each rule's letters by counting characters, and checks what it finds. It returns none

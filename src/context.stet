@@ -1,10 +1,11 @@
 // Finds what the text around a word asks of it: the word just before, whose triggers count, the
 // earlier words and phrases that the rules of grammar apply to, and any listed phrase that excuses
 // it from both.
-import ./lexicon { Lexicon, Reading, Rule, Trigger }
+import ./lexicon { Lexicon }
 import ./passage { Passage, Span }
 import ./places { Place, are_places_around, has_phrase, places_around }
 import ./protocol { Reason }
+import ./rows { Reading, Rule, Trigger }
 import ./spelling { plain }
 import ./words { span_of, spellings_before }
 

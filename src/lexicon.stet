@@ -3,39 +3,8 @@ import ./alphabet { Alphabet }
 import ./capitals { explain_with_capitals }
 import ./explanation { Explanation, Step }
 import ./passage { bare_words }
+import ./rows { Call, Ending, Entry, Mutation, Reading, Rule, Tables, Trigger }
 import ./spelling { plain, without_capitals }
-
-// `kinds` are the tutors' own labels, such as "noun" and "feminine".
-pub data Entry { form: Text, kinds: List<Text>, meaning: Text }
-
-// What a rule removes or adds, in plain spelling. So whatever capitals a step gives them, it's
-// clear which letters its row has.
-pub type Letters = Text where without_capitals(it) == it
-
-// One row of the table of changed first letters, such as soft, c, g.
-pub data Mutation { name: Text, from: Letters, to: Letters }
-
-// One row of the table of endings. With no `kind`, it goes on any entry. `becomes` has the kinds
-// of the changed word, if they aren't the entry's.
-pub data Ending {
-  name: Text,
-  kind: Text?,
-  remove: Letters,
-  add: Letters,
-  becomes: List<Text>? = none,
-}
-
-// A call for a mutation in a word, if that's of this kind and doesn't begin with one of the letters
-// in `except`.
-pub data Call { mutation: Text, kind: Text?, except: List<Text> }
-
-// Says that `word` makes this call on the next.
-pub data Trigger { word: Text, call: Call }
-
-// One row of the table of grammar. A word or a phrase that has all of the `after` kinds makes this
-// call on the next word, and across words of the kind `through`. Only a rule that `is_always` can
-// find a mutation missing.
-pub data Rule { name: Text, after: List<Text>, through: Text?, call: Call, is_always: Bool }
 
 // The first word of a phrase, in plain spelling and without its apostrophes, and how many words it
 // has.
@@ -50,19 +19,6 @@ fn outline_of(form: Str) -> Outline? {
   if words.size <= 1 { return none }
   Outline { opener: plain(form[words[0].start..words[0].end]), size: words.size }
 }
-
-// All that the tutors have supplied, as plain lists.
-pub data Tables {
-  alphabet: Alphabet,
-  entries: List<Entry>,
-  mutations: List<Mutation>,
-  endings: List<Ending>,
-  triggers: List<Trigger>,
-  rules: List<Rule>,
-}
-
-// One way to read a word: an entry, which was given an ending and then mutated.
-pub data Reading { entry: Entry, ending: Ending?, mutation: Mutation? }
 
 pub type Lexicon {
   alphabet: Alphabet,
@@ -421,12 +377,6 @@ fn Lexicon.undo_ending(self, word: Str, ending: Ending?) -> Text? {
   if @alphabet.can_cut(original, stem.size) { original } else { none }
 }
 
-fn Entry.takes(self, ending: Ending?) -> Bool {
-  rule = ending else return true
-  kind = rule.kind else return true
-  @kinds.has(kind)
-}
-
 // The call's mutation has a row that applies to the reading's word once it has its ending, and that
 // word doesn't begin with one of the call's exceptions.
 pub spec fn Lexicon.calls_for_change(self, call: Call, reading: Reading) -> Bool {
@@ -478,26 +428,6 @@ pub fn Lexicon.bears_on(self, call: Call, reading: Reading) -> Bool {
 
   if reading.mutation is some(mutation) and mutation.name != call.mutation { return false }
   reading.is_of_kind(call.kind) and @would_mutate(call, reading)
-}
-
-pub spec fn Reading.kinds(self) -> [Text] {
-  if @ending is some(ending) and ending.becomes is some(kinds) { kinds } else { @entry.kinds }
-}
-
-pub spec fn Reading.is_all_of(self, kinds: [Text]) -> Bool {
-  every kind in kinds { @kinds().has(kind) }
-}
-
-// With no `kind`, any reading will do.
-pub fn Reading.is_of_kind(self, kind: Text?) -> Bool {
-  label = kind else return true
-  if @ending?.becomes is some(kinds) { kinds.has(label) } else { @entry.kinds.has(label) }
-}
-
-pub fn Reading.has_kinds(self, kinds: [Text]) -> Bool {
-  claim result == @is_all_of(kinds)
-
-  kinds.all(kind => @is_of_kind(kind))
 }
 
 pub fn Lexicon.explain(self, reading: Reading, word: Str) -> Explanation {

@@ -2,7 +2,8 @@
 // every word out as a list of letters. The tables are drawn from so few characters that their rows
 // often overlap.
 import ./alphabet { Alphabet }
-import ./lexicon { Ending, Entry, Lexicon, Mutation, Reading, Tables }
+import ./lexicon { Lexicon }
+import ./rows { Ending, Entry, Mutation, Reading, Tables }
 
 pub type Character = a | l | h
 pub type Spelling = List<Character> where it.size <= 2

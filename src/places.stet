@@ -1,7 +1,8 @@
 // Finds where a passage has listed phrases. A phrase is an entry of the dictionary that has several
 // words, so it can be mutated and given an ending just as a word can.
-import ./lexicon { Lexicon, Reading }
+import ./lexicon { Lexicon }
 import ./passage { Passage, Span }
+import ./rows { Reading }
 import ./spelling { plain }
 
 part lemmas/places

@@ -1,10 +1,11 @@
 // Puts a word's readings in order, by how well each fits the words before it.
 import ./context { Context, Cue, Previous, cites, is_in_tables, is_in_text }
 import ./explanation { reproduces }
-import ./lexicon { Call, Ending, Entry, Lexicon, Mutation, Reading, Trigger, has_steps_for }
+import ./lexicon { Lexicon, has_steps_for }
 import ./passage { Passage }
 import ./places { Place, has_phrase }
 import ./protocol { Fit, Reason, Suggestion }
+import ./rows { Call, Ending, Entry, Mutation, Reading, Trigger }
 import ./spelling { plain }
 
 part lemmas/ranking

@@ -2,8 +2,9 @@
 import csv
 import unicode
 import ./alphabet { Alphabet }
-import ./lexicon { Call, Ending, Entry, Lexicon, Mutation, Rule, Tables, Trigger }
+import ./lexicon { Lexicon }
 import ./passage { bare_words, is_part_of_word }
+import ./rows { Call, Ending, Entry, Mutation, Rule, Tables, Trigger }
 import ./spelling { is_apostrophe, plain }
 
 pub data BadTable { file: Text, problem: Text }

@@ -1,10 +1,10 @@
 // Checks whole replies against what a tutor would work out by hand, from the CSV files to the JSON.
 // The tables are drawn, and the page is mostly made of words and phrases that they allow.
 import ./explanation { Step }
-import ./lexicon { Call, Ending, Entry, Mutation, Reading, Rule, Trigger }
 import ./model { Character, Kind, Spelling, key_of, letters_of, spelled, written_as }
 import ./protocol { Reason, Suggestion, Word }
 import ./replies { all_readings, page }
+import ./rows { Call, Ending, Entry, Mutation, Reading, Rule, Trigger }
 import ./tables
 
 table Joint  | text: Str {
