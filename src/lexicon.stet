@@ -1,10 +1,9 @@
 // The tutors' dictionary and rules, and the search that traces a written word back through them.
 import ./alphabet { Alphabet }
-import ./capitals { explain_with_capitals }
-import ./explanation { Explanation, Step }
+import ./explanation { Explanation }
 import ./passage { bare_words }
 import ./rows { Call, Ending, Entry, Mutation, Reading, Rule, Tables, Trigger }
-import ./spelling { plain, without_capitals }
+import ./spelling { plain }
 
 // The first word of a phrase, in plain spelling and without its apostrophes, and how many words it
 // has.
@@ -428,53 +427,4 @@ pub fn Lexicon.bears_on(self, call: Call, reading: Reading) -> Bool {
 
   if reading.mutation is some(mutation) and mutation.name != call.mutation { return false }
   reading.is_of_kind(call.kind) and @would_mutate(call, reading)
-}
-
-pub fn Lexicon.explain(self, reading: Reading, word: Str) -> Explanation {
-  proved require @allows(reading, plain(word))
-  claim result.form == reading.entry.form and result.written == word
-  claim has_steps_for(result.steps, reading)
-
-  Reading { entry, ending, mutation } = reading
-  var explanation = Explanation.new(entry.form)
-  if ending is not none or mutation is not none {
-    if explain_with_capitals(reading, word) is some(found) { return found }
-    explanation.respell("plain spelling", plain(entry.form))
-  }
-
-  if ending is some(rule) { explanation.change_ending(rule.name, rule.remove, rule.add) }
-  if mutation is some(rule) { explanation.mutate(rule.name, rule.from, rule.to) }
-  explanation.respell("as written", word)
-  explanation
-}
-
-// Apart from changes of spelling, and apart from capitals, the steps are just the reading's rules.
-pub spec fn has_steps_for(steps: [Step], reading: Reading) -> Bool {
-  rules = steps.filter(step => step.change is not :spelling)
-  var count = 0
-  if reading.ending is some(ending) {
-    step = rules.get(count) else return false
-    if step.change is not :ending
-        or step.name != ending.name
-        or without_capitals(step.remove) != ending.remove
-        or without_capitals(step.add) != ending.add {
-      return false
-    }
-
-    count += 1
-  }
-
-  if reading.mutation is some(mutation) {
-    step = rules.get(count) else return false
-    if step.change is not :mutation
-        or step.name != mutation.name
-        or without_capitals(step.remove) != mutation.from
-        or without_capitals(step.add) != mutation.to {
-      return false
-    }
-
-    count += 1
-  }
-
-  rules.size == count
 }

@@ -1,3 +1,4 @@
+import ./explaining { explain }
 import ./replies { last_verdicts }
 import ./samples
 
@@ -5,7 +6,7 @@ import ./samples
 fn traced(lexicon: Lexicon, word: Str) -> Text {
   lexicon.trace(word)
     .map(reading => {
-      explanation = lexicon.explain(reading, word)
+      explanation = explain(lexicon, reading, word)
       ([explanation.form] + explanation.steps.map(step => step.name)).join(" + ")
     })
     .join("; ")

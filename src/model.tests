@@ -2,6 +2,7 @@
 // every word out as a list of letters. The tables are drawn from so few characters that their rows
 // often overlap.
 import ./alphabet { Alphabet }
+import ./explaining { explain }
 import ./lexicon { Lexicon }
 import ./rows { Ending, Entry, Mutation, Reading, Tables }
 
@@ -90,6 +91,6 @@ test "a word has just the readings that the model gives it" (tables: DrawnTables
     found = lexicon.trace(word)
     expect found.size == readings.size
     expect readings.all(reading => found.has(reading))
-    expect found.all(reading => lexicon.explain(reading, word).written == word)
+    expect found.all(reading => explain(lexicon, reading, word).written == word)
   }
 }

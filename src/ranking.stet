@@ -1,7 +1,8 @@
 // Puts a word's readings in order, by how well each fits the words before it.
 import ./context { Context, Cue, Previous, cites, is_in_tables, is_in_text }
+import ./explaining { explain, has_steps_for }
 import ./explanation { reproduces }
-import ./lexicon { Lexicon, has_steps_for }
+import ./lexicon { Lexicon }
 import ./passage { Passage }
 import ./places { Place, has_phrase }
 import ./protocol { Fit, Reason, Suggestion }
@@ -341,7 +342,7 @@ fn suggestion(
   entry = reading.entry
   because = shared_reasons(lexicon, readings, reading, context)
   fit = fit_with(reading.mutation is not none, not because.is_empty())
-  steps = lexicon.explain(reading, word).steps
+  steps = explain(lexicon, reading, word).steps
   shown = Suggestion {
     form: entry.form,
     kinds: entry.kinds,

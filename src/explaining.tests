@@ -1,4 +1,3 @@
-import ./lexicon { Lexicon }
 import ./protocol { Suggestion }
 import ./replies { last_word, page }
 import ./samples
