@@ -1,8 +1,7 @@
-// The tutors' dictionary and rules, and the search that traces a written word back through them.
+// An index of the tutors' tables, and the search that traces a written word back through them.
 import ./alphabet { Alphabet }
-import ./explanation { Explanation }
 import ./passage { bare_words }
-import ./rows { Call, Ending, Entry, Mutation, Reading, Rule, Tables, Trigger }
+import ./rows { Ending, Entry, Mutation, Reading, Rule, Tables, Trigger }
 import ./spelling { plain }
 
 // The first word of a phrase, in plain spelling and without its apostrophes, and how many words it
@@ -20,13 +19,13 @@ fn outline_of(form: Str) -> Outline? {
 }
 
 pub type Lexicon {
-  alphabet: Alphabet,
+  pub readonly alphabet: Alphabet,
   entries: Map<Text, List<Entry>> = Map(),     // by the plain spelling of their forms
   triggers: Map<Text, List<Trigger>> = Map(),  // by the plain spelling of the word before
   pub readonly rules: List<Rule>,
 
-  mutations: List<Mutation?> = [none],       // Leaving the word alone is one of the choices.
-  endings: Map<Text, List<Ending>> = Map(),  // by what they add
+  pub readonly mutations: List<Mutation?> = [none],  // Leaving the word alone is one choice.
+  endings: Map<Text, List<Ending>> = Map(),          // by what they add
   longest_ending: Size = 0,
   longest_form: Size = 0,
 
@@ -86,14 +85,14 @@ pub spec fn Lexicon.has_trigger(self, key: Str, trigger: Trigger) -> Bool {
   @triggers.get(key) is some(triggers) and triggers.has(trigger)
 }
 
-spec fn Lexicon.inflected(self, form: [u8], ending: Ending?) -> [u8]? {
+pub spec fn Lexicon.inflected(self, form: [u8], ending: Ending?) -> [u8]? {
   rule = ending else return form
   cut = form.size - rule.remove.size
   if not (form.ends_with(rule.remove) and @alphabet.is_between_letters(form, cut)) { return none }
   form[..cut] + rule.add
 }
 
-spec fn Lexicon.mutated(self, word: [u8], mutation: Mutation?) -> [u8]? {
+pub spec fn Lexicon.mutated(self, word: [u8], mutation: Mutation?) -> [u8]? {
   rule = mutation else return word
   cut = rule.from.size
   if not (word.starts_with(rule.from) and @alphabet.is_between_letters(word, cut)) { return none }
@@ -374,57 +373,4 @@ fn Lexicon.undo_ending(self, word: Str, ending: Ending?) -> Text? {
   stem = try word.strip_suffix(rule.add)
   original = stem + rule.remove
   if @alphabet.can_cut(original, stem.size) { original } else { none }
-}
-
-// The call's mutation has a row that applies to the reading's word once it has its ending, and that
-// word doesn't begin with one of the call's exceptions.
-pub spec fn Lexicon.calls_for_change(self, call: Call, reading: Reading) -> Bool {
-  word = @inflected(plain(reading.entry.form), reading.ending) else return false
-  is_excepted = any letter in call.except {
-    word.starts_with(letter) and @alphabet.is_between_letters(word, letter.size)
-  }
-
-  not is_excepted and any row in @mutations {
-    row is some(rule) and rule.name == call.mutation and @mutated(word, row) is not none
-  }
-}
-
-// The tables have `rule`, and it applies to the reading's word once that has its ending.
-pub spec fn Lexicon.can_mutate(self, reading: Reading, rule: Mutation) -> Bool {
-  @mutations.has(rule)
-    and @inflected(plain(reading.entry.form), reading.ending) is some(word)
-    and @mutated(word, rule) is not none
-}
-
-// The reading's ending, if it has one, can be put on its entry's form.
-pub spec fn Lexicon.can_inflect(self, reading: Reading) -> Bool {
-  @inflected(plain(reading.entry.form), reading.ending) is not none
-}
-
-// Returns whether `call` would change the first letter of a reading that isn't yet mutated.
-fn Lexicon.would_mutate(self, call: Call, reading: Reading) -> Bool {
-  claim if @can_inflect(reading) { result == @calls_for_change(call, reading) }
-
-  var inflected = Explanation.new(plain(reading.entry.form))
-  if reading.ending is some(rule) { inflected.change_ending(rule.name, rule.remove, rule.add) }
-  word = inflected.written
-  not call.except.any(letter => @alphabet.begins_with(word, letter)) and @mutations.any(each => {
-    each is some(rule) and rule.name == call.mutation and @alphabet.begins_with(word, rule.from)
-  })
-}
-
-// `call` asks for the reading's mutation, or for one that would change a reading that has none.
-pub spec fn Lexicon.asks_for(self, call: Call, reading: Reading) -> Bool {
-  opaque
-
-  if call.kind is some(kind) and not reading.kinds().has(kind) { return false }
-  @calls_for_change(call, reading)
-    and if reading.mutation is some(mutation) { mutation.name == call.mutation }
-}
-
-pub fn Lexicon.bears_on(self, call: Call, reading: Reading) -> Bool {
-  claim if @can_inflect(reading) { result == @asks_for(call, reading) }
-
-  if reading.mutation is some(mutation) and mutation.name != call.mutation { return false }
-  reading.is_of_kind(call.kind) and @would_mutate(call, reading)
 }

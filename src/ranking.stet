@@ -1,4 +1,5 @@
 // Puts a word's readings in order, by how well each fits the words before it.
+import ./calls { asks_for, asks_for_spec, can_inflect, can_mutate, would_mutate_spec }
 import ./context { Context, Cue, Previous, cites, is_in_tables, is_in_text }
 import ./explaining { explain, has_steps_for }
 import ./explanation { reproduces }
@@ -120,7 +121,8 @@ spec fn counts(cue: Cue, lexicon: Lexicon, reading: Reading, previous: Previous)
 
   has_trigger = any trigger: Trigger { concerns(lexicon, trigger, reading, previous) }
   can_be_missing = cue.is_binding and not has_trigger and not previous.shares_phrase
-  lexicon.asks_for(cue.rule.call, reading) and (reading.mutation is not none or can_be_missing)
+  asks_for_spec(lexicon, cue.rule.call, reading)
+    and (reading.mutation is not none or can_be_missing)
 }
 
 spec fn is_reason(reason: Reason, lexicon: Lexicon, reading: Reading, context: Context) -> Bool {
@@ -148,7 +150,7 @@ spec fn cites_trigger(reason: Reason, lexicon: Lexicon, reading: Reading) -> Boo
   reason.between == 0 and reason.rule is none and any trigger: Trigger {
     lexicon.has_trigger(plain(reason.word), trigger)
       and trigger.call.mutation == reason.mutation
-      and lexicon.asks_for(trigger.call, reading)
+      and asks_for_spec(lexicon, trigger.call, reading)
   }
 }
 
@@ -160,7 +162,7 @@ spec fn trigger_fit(lexicon: Lexicon, reading: Reading, previous: Previous) -> F
     is_called_for = any trigger: Trigger {
       concerns(lexicon, trigger, reading, previous)
         and trigger.call.mutation == mutation.name
-        and lexicon.calls_for_change(trigger.call, reading)
+        and would_mutate_spec(lexicon, trigger.call, reading)
     }
 
     return if is_called_for { :expected } else { :unexplained }
@@ -169,7 +171,7 @@ spec fn trigger_fit(lexicon: Lexicon, reading: Reading, previous: Previous) -> F
   has_trigger = any trigger: Trigger { concerns(lexicon, trigger, reading, previous) }
   is_excused = previous.shares_phrase or any trigger: Trigger {
     concerns(lexicon, trigger, reading, previous)
-      and not lexicon.calls_for_change(trigger.call, reading)
+      and not would_mutate_spec(lexicon, trigger.call, reading)
   }
 
   if has_trigger and not is_excused { :mutation_missing } else { :plain }
@@ -232,32 +234,32 @@ pub proof fn missing_mutation_can_be_supplied(
   claim reading.mutation is none
   claim context.previous.spellings.size > 0 or any cue in context.cues { cue.is_binding }
   claim any rule: Mutation {
-    lexicon.can_mutate(reading, rule)
+    can_mutate(lexicon, reading, rule)
       and fit_of(lexicon, Reading { ..reading, mutation: rule }, context) is :expected
   }
 
   prove every rule: Mutation {
-    if lexicon.can_mutate(reading, rule) and any trigger: Trigger {
+    if can_mutate(lexicon, reading, rule) and any trigger: Trigger {
       concerns(lexicon, trigger, reading, context.previous)
         and trigger.call.mutation == rule.name
-        and lexicon.calls_for_change(trigger.call, reading)
+        and would_mutate_spec(lexicon, trigger.call, reading)
     } {
       fit_of(lexicon, Reading { ..reading, mutation: rule }, context) is :expected
     }
   }
 
   prove every rule: Mutation {
-    if lexicon.can_mutate(reading, rule) and any cue in context.cues {
-      lexicon.asks_for(cue.rule.call, reading) and cue.rule.call.mutation == rule.name
+    if can_mutate(lexicon, reading, rule) and any cue in context.cues {
+      asks_for_spec(lexicon, cue.rule.call, reading) and cue.rule.call.mutation == rule.name
     } {
       fit_of(lexicon, Reading { ..reading, mutation: rule }, context) is :expected
     }
   }
 
   prove every call: Call {
-    if lexicon.calls_for_change(call, reading) {
+    if would_mutate_spec(lexicon, call, reading) {
       any rule: Mutation {
-        lexicon.can_mutate(reading, rule) and rule.name == call.mutation
+        can_mutate(lexicon, reading, rule) and rule.name == call.mutation
       }
     }
   }
@@ -374,7 +376,7 @@ table fit_with(is_mutated: Bool, has_reason: Bool) -> Fit {
 // Endings that differ only in their kinds look the same to a learner. So their readings are shown
 // as one, if the triggers give them the same fit.
 fn are_twins(lexicon: Lexicon, a: Reading, b: Reading, context: Context) -> Bool {
-  proved require lexicon.can_inflect(a) and lexicon.can_inflect(b)
+  proved require can_inflect(lexicon, a) and can_inflect(lexicon, b)
   claim result == are_alike(lexicon, a, b, context)
 
   if a == b { return true }
@@ -397,7 +399,7 @@ fn shared_reasons(
   reading: Reading,
   context: Context,
 ) -> List<Reason> {
-  proved require readings.has(reading) and every each in readings { lexicon.can_inflect(each) }
+  proved require readings.has(reading) and every each in readings { can_inflect(lexicon, each) }
   claim are_shared(result, lexicon, readings, reading, context) and are_in_order(result)
 
   var found = Set<Reason>()
@@ -425,7 +427,7 @@ fn nearest_first(reasons: Set<Reason>) -> List<Reason> {
 }
 
 fn reasons_for(lexicon: Lexicon, reading: Reading, context: Context) -> List<Reason> {
-  proved require lexicon.can_inflect(reading)
+  proved require can_inflect(lexicon, reading)
   claim every reason: Reason {
     result.has(reason) == is_reason(reason, lexicon, reading, context)
   }
@@ -438,7 +440,7 @@ fn reasons_for(lexicon: Lexicon, reading: Reading, context: Context) -> List<Rea
 
 // A rule only finds a mutation missing if it's binding, and no phrase or trigger has a say.
 fn rule_reasons(lexicon: Lexicon, reading: Reading, context: Context) -> List<Reason> {
-  proved require lexicon.can_inflect(reading)
+  proved require can_inflect(lexicon, reading)
   claim result.is_empty()
     == not any cue in context.cues { counts(cue, lexicon, reading, context.previous) }
   claim every reason: Reason {
@@ -447,7 +449,7 @@ fn rule_reasons(lexicon: Lexicon, reading: Reading, context: Context) -> List<Re
     }
   }
 
-  var calling = context.cues.filter(cue => lexicon.bears_on(cue.rule.call, reading))
+  var calling = context.cues.filter(cue => asks_for(lexicon, cue.rule.call, reading))
   if reading.mutation is none and not calling.is_empty() {
     Previous { spellings, shares_phrase } = context.previous
     if shares_phrase or spellings.any(word => not triggers_for(lexicon, reading, word).is_empty()) {
@@ -466,7 +468,7 @@ fn rule_reasons(lexicon: Lexicon, reading: Reading, context: Context) -> List<Re
 // Each trigger is one thing that the word before may be doing, so it's enough to agree with one.
 // "Ei gardd" is fine, since "ei" may call for the aspirate mutation, which leaves a g alone.
 fn trigger_reasons(lexicon: Lexicon, reading: Reading, previous: Previous) -> List<Reason> {
-  proved require lexicon.can_inflect(reading)
+  proved require can_inflect(lexicon, reading)
   claim trigger_fit(lexicon, reading, previous)
     == fit_with(reading.mutation is not none, not result.is_empty())
   claim every reason: Reason {
@@ -480,7 +482,7 @@ fn trigger_reasons(lexicon: Lexicon, reading: Reading, previous: Previous) -> Li
       every each in previous.spellings[..done] {
         every trigger: Trigger {
           if is_trigger_for(lexicon, trigger, reading, each) {
-            lexicon.asks_for(trigger.call, reading)
+            asks_for_spec(lexicon, trigger.call, reading)
           }
         }
       }
@@ -489,7 +491,7 @@ fn trigger_reasons(lexicon: Lexicon, reading: Reading, previous: Previous) -> Li
     invariant reasons.is_empty() == every each in previous.spellings[..done] {
       every trigger: Trigger {
         if is_trigger_for(lexicon, trigger, reading, each) {
-          not lexicon.asks_for(trigger.call, reading)
+          not asks_for_spec(lexicon, trigger.call, reading)
         }
       }
     }
@@ -500,7 +502,7 @@ fn trigger_reasons(lexicon: Lexicon, reading: Reading, previous: Previous) -> Li
     }
 
     relevant = triggers_for(lexicon, reading, word)
-    calling = relevant.filter(trigger => lexicon.bears_on(trigger.call, reading))
+    calling = relevant.filter(trigger => asks_for(lexicon, trigger.call, reading))
     if reading.mutation is none and calling.size < relevant.size { return [] }
     reasons.append(calling.map(trigger => Reason {
       word,

@@ -139,7 +139,8 @@ proof fn fit_follows_reasons(lexicon: Lexicon, reading: Reading, context: Contex
   if trigger_fit(lexicon, reading, context.previous) is :expected | :mutation_missing {
     prove every word in context.previous.spellings {
       every trigger: Trigger {
-        if lexicon.has_trigger(plain(word), trigger) and lexicon.asks_for(trigger.call, reading) {
+        if lexicon.has_trigger(plain(word), trigger)
+            and asks_for_spec(lexicon, trigger.call, reading) {
           is_reason(
             Reason { word, between: 0, mutation: trigger.call.mutation },
             lexicon,
