@@ -2,7 +2,7 @@
 import ./explanation { Explanation, Step }
 import ./lexicon { Lexicon }
 import ./rows { Reading }
-import ./spelling { plain, plain_with_capitals, without_capitals }
+import ./spelling { plain, without_capitals }
 
 // The ending and the mutation carry the capitals where they can, so that "Nghymru" takes just one
 // step. That doesn't work for every word, but the longer way in lower case does, since it's how the
@@ -78,10 +78,10 @@ fn explain_with_capitals(reading: Reading, word: Str) -> Explanation? {
   }
 
   Reading { entry, ending, mutation } = reading
-  written = plain_with_capitals(word)
+  written = plain(word, keeps_capitals: true)
   mutated_size = mutation?.from.char_count() else 0
   var explanation = Explanation.new(entry.form)
-  var form = plain_with_capitals(entry.form)
+  var form = plain(entry.form, keeps_capitals: true)
 
   // If the form takes a step anyway, that can save one that would only change capitals at the end.
   if form != entry.form and written == word { form = with_capitals_of(written, form, reading) }

@@ -4,8 +4,9 @@ import unicode
 // E-books put this inside a word, to show where a line may break.
 pub const soft_hyphen: Char = '\u{ad}'
 
-// No word, phrase or gap between words has this many bytes. A text is looked at once for each
-// phrase that it might be part of, so reading through a longer one would hold up everyone's taps.
+// A word or a phrase of more bytes than this isn't respelled, so it only matches as it's written,
+// and a longer gap between words counts as a blank line. A text is looked at once for each phrase
+// that it might be part of, so reading through a long one each time would hold up everyone's taps.
 pub const max_text_size = 512
 
 // Word processors often curl an apostrophe the wrong way, as U+2018.
@@ -13,27 +14,17 @@ pub fn is_apostrophe(c: Char) -> Bool { c is '\'' | '\u{2018}' | '\u{2019}' | '\
 
 pub fn is_hyphen(c: Char) -> Bool { c is '-' | '\u{2010}' | '\u{2011}' }
 
-// Returns the spelling by which a text is compared with the tables. It's in lower case, with one
-// kind of apostrophe, of hyphen and of space, and one way to encode an accent. The accents stay,
-// since "tân" isn't "tan". A text that's too long is compared just as it's written.
-pub fn plain(text: Str) -> Text {
+// Returns the spelling by which a text is compared with the tables. It has one kind of apostrophe,
+// of hyphen and of space, and one way to encode an accent. It's in lower case, unless it
+// `keeps_capitals`, which is only for showing steps. The accents stay, since "tân" isn't "tan". A
+// text that's too long is compared just as it's written.
+pub fn plain(text: Str, keeps_capitals: Bool = false) -> Text {
   if text.size > max_text_size { return text }
 
   var out = ""
   for c in text.chars {
-    if not push_plain_mark(edit out, c) { push_small(edit out, c) }
-  }
-
-  if out.is_ascii() { out } else { unicode.nfc(out) }
-}
-
-// Makes all of the changes that `plain` does, except to capitals.
-pub fn plain_with_capitals(text: Str) -> Text {
-  if text.size > max_text_size { return text }
-
-  var out = ""
-  for c in text.chars {
-    if not push_plain_mark(edit out, c) { out.push_char(c) }
+    if push_plain_mark(edit out, c) { continue }
+    if keeps_capitals { out.push_char(c) } else { push_small(edit out, c) }
   }
 
   if out.is_ascii() { out } else { unicode.nfc(out) }
