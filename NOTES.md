@@ -17,9 +17,6 @@
 - Capitals, apostrophes curled either way, kinds of hyphen and space, soft hyphens inside a word and the encoding of an accent don't make a different word. A missing accent does, so "dwr" isn't read as "dŵr".
 - Letters are read from the left, longest first, wherever they are. So the ng of "Bangor" counts as one letter, which matters only to an ending that would remove "gor".
 - A word is a run of letters and digits. A hyphenated word is one word, and its parts aren't looked up.
-- An apostrophe between two words goes with the second whenever the tables know the second with it, so "ma'r" is "ma" and "'r" even if "ma'" is listed. That includes a spelling with an apostrophe at each end ("'na'").
-- Otherwise an apostrophe is part of a word if the tables list only that spelling ("f'", "'ma"), or if only that spelling has a reading ("gynta'", from "cynta'"). One that's left between two words goes with the second, unless the tables know that word without it ("enw" in "d'enw"), and any other is a quotation mark.
-- In deciding where an apostrophe goes, a trigger's word counts as listed, whether or not it has an entry. So it can be chosen over a spelling that has readings, which is then another spelling.
 - A tap on "mae'r" is answered as two words, and a tap on punctuation as none.
 - The word before counts across spaces, one line break and quotation marks. It doesn't across other punctuation, a blank line or the start of a page. LF, CR, CR LF and Unicode's next line and line separator each end a line, and its paragraph separator is a blank line.
 - A trigger is matched as it's written, so tutors list "ddau" as well as "dau".
@@ -44,3 +41,11 @@
 - A blank line is a `bad_request` that closes the connection. So is a line that isn't UTF-8, which includes half of a surrogate pair that's sent as bytes and not as an escape.
 - An `id` is read the same way in a bad request as in a good one. It has no point or exponent, and may be in quotes only if it's 2^53 or more away from zero.
 - A connection is closed after 30 minutes with no request, or a minute of being stalled partway through a request or a reply.
+
+### Where an apostrophe goes
+A spelling is *listed* if it's an entry's form or a trigger's word. The tables *know* it if it's listed or has a reading. The first of these rules that applies decides.
+
+- **A1.** An apostrophe between two words goes with the second whenever the tables know the second with it, so "ma'r" is "ma" and "'r" even if "ma'" is listed. That includes a spelling with an apostrophe at each end ("'na'").
+- **A2.** A word takes a spelling that's listed ("f'", "'ma"), or else one that has a reading ("gynta'", from "cynta'"). Where they tie, it takes the one with the fewest apostrophes, and then the one that ends with an apostrophe. So a trigger's word that has no entry can be chosen over a spelling that has readings, which is then another spelling.
+- **A3.** An apostrophe that's left between two words goes with the second ("i'w"), unless the tables know that word without it ("enw" in "d'enw").
+- **A4.** Any other is a quotation mark, even between two words.

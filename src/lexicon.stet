@@ -186,15 +186,13 @@ pub fn Lexicon.triggers_of(self, word: Str) -> [Trigger] {
   @triggers.get(plain(word)) else []
 }
 
-// How well the tables know a spelling, from least to most. A `traced` one has a reading, though
-// only by way of a mutation or an ending. A `listed` one is an entry's form or a trigger's word.
-pub type Familiarity = unknown | traced | listed
-
-pub fn Lexicon.familiarity(self, word: Str) -> Familiarity {
+// Returns whether `word` is an entry's form or a trigger's word.
+pub fn Lexicon.lists(self, word: Str) -> Bool {
   key = plain(word)
-  if @entries.has(key) or @triggers.has(key) { return :listed }
-  if @has_reading(word) { :traced } else { :unknown }
+  @entries.has(key) or @triggers.has(key)
 }
+
+pub fn Lexicon.knows(self, word: Str) -> Bool { @lists(word) or @has_reading(word) }
 
 // The reading's entry is a phrase of `size` words, and its mutation turns the first into `word`.
 // Mutations and endings have only letters, so that's true of a phrase that has the reading, unless

@@ -9,9 +9,11 @@ pub data Span { start: Int, end: Int }
 pub type Passage { pub readonly text: Text, pub readonly words: List<Span> }
   // The words are in order, and none overlaps the next.
   claim every word in @words {
-    0 <= word.start < word.end <= @text.size and has_letter_at(@text, word.start)
+    0 <= word.start < word.end <= @text.size
+      and has_letter_at(@text, word.start)
+      and @text.is_boundary(word.end)
   }
-  claim every at in 1..@words.size { @words[at - 1].end <= @words[at].start }
+  claim every at in 1..@words.size { @words[at - 1].end < @words[at].start }
 
 // Each letter or digit that starts before `end` is inside one of `words`.
 pub spec fn covers_letters(words: [Span], text: Str, end: Int) -> Bool {
@@ -45,6 +47,7 @@ pub fn Passage.new(take text: Text) -> Passage {
 pub fn Passage.widest(self, at: Int) -> Span {
   require 0 <= at < @words.size
   claim is_around(result, @words[at])
+  claim if at > 0 { @words[at - 1].end <= result.start }
   claim if at + 1 < @words.size { result.end <= @words[at + 1].start }
 
   with_apostrophes(@text, @words[at])
@@ -79,6 +82,7 @@ pub fn other_edges(one: Span, other: Span) -> List<Span> {
 // Takes in the apostrophe on each side of `span`, if there is one.
 fn with_apostrophes(text: Str, span: Span) -> Span {
   claim is_around(result, span)
+  claim every at in result.start + 1..span.start { not text.is_boundary(at) }
   claim if 0 <= span.end <= text.size {
     result.end <= text.size and every at in span.end..result.end { not has_letter_at(text, at) }
   }
@@ -95,6 +99,7 @@ pub fn bare_words(text: Str) -> List<Span> {
   claim every word in result {
     0 <= word.start < word.end <= text.size
       and has_letter_at(text, word.start)
+      and text.is_boundary(word.end)
       and every at in word.start..word.end { not has_separator_at(text, at) }
   }
 
@@ -152,7 +157,10 @@ pub fn is_part_of_word(c: Char) -> Bool { is_letter_or_digit(c) or clings(c) }
 
 pub fn first_char(text: Str) -> Char? { text.chars.first() }
 
-fn last_char(text: Str) -> Char? { text.last_bytes(4).chars.last() }
+fn last_char(text: Str) -> Char? {
+  var rest = text
+  rest.next_back()
+}
 
 pub fn Passage.word(self, at: Int) -> Str { @text_at(@words[at]) }
 

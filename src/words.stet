@@ -1,21 +1,21 @@
-// Decides which of the apostrophes beside a word are part of it. That takes searches of the tables,
-// so it's done for one word at a time, as that word is answered.
+// Decides which of the apostrophes beside a word are part of it, by the rules A1 to A4 of NOTES.md.
+// That takes searches of the tables, so it's done for one word at a time, as that word is answered.
 import ./lexicon { Lexicon }
 import ./passage { Passage, Span, is_around, other_edges }
 
-// Returns where the word at `at` is. An apostrophe between two words goes with the second if the
-// tables know that word with it, as in "ma'r". Otherwise one is part of a word if they know that
-// spelling better, as with the f' of "f'enw". One that's left goes with an unknown word that it
-// joins to the one before, and any other is a quotation mark.
+// Returns where the word at `at` is. An apostrophe that no word gets is a quotation mark (A4).
 pub fn span_of(lexicon: Lexicon, passage: Passage, at: Int) -> Span {
   require 0 <= at < passage.words.size
   claim passage.is_stretch(result, at, at) and is_around(result, passage.words[at])
 
-  span = best_span(lexicon, passage, at)
-  is_taken = span.start < passage.words[at].start
-    and passage.shares_apostrophe(at)
-    and span.start < best_span(lexicon, passage, at - 1).end
-  if is_taken { Span { ..span, start: passage.words[at].start } } else { span }
+  (bare, wide) = (passage.words[at], passage.widest(at))
+  if wide == bare { return bare }
+  span = best_known_span(lexicon, passage, at)
+  if span == bare and gets_spare_apostrophe(lexicon, passage, at) {
+    Span { ..bare, start: wide.start }
+  } else {
+    span
+  }
 }
 
 // No apostrophe goes with two words.
@@ -26,38 +26,61 @@ pub proof fn words_do_not_overlap(lexicon: Lexicon, passage: Passage, at: Int) {
   }
 }
 
-// Returns where the word would be if the one before left it every apostrophe.
-fn best_span(lexicon: Lexicon, passage: Passage, at: Int) -> Span {
+// A1: an apostrophe between two words goes with the second if the tables know that word with it,
+// as in "ma'r". Returns whether the word at `at` is such a second word.
+fn is_owed_apostrophe(lexicon: Lexicon, passage: Passage, at: Int) -> Bool {
+  if at >= passage.words.size or not passage.shares_apostrophe(at) { return false }
+  with_both = passage.widest(at)
+  with_first = Span { ..with_both, end: passage.words[at].end }
+  lexicon.knows(passage.text_at(with_first))
+    or with_both != with_first and lexicon.knows(passage.text_at(with_both))
+}
+
+// A2: of the spellings that A1 leaves, a word takes one that's listed, as with the f' of "f'enw",
+// or else one that has a reading. Where they tie, it takes the one with the fewest apostrophes.
+fn best_known_span(lexicon: Lexicon, passage: Passage, at: Int) -> Span {
   require 0 <= at < passage.words.size
   claim passage.is_stretch(result, at, at)
+  claim if result.end > passage.words[at].end { not is_owed_apostrophe(lexicon, passage, at + 1) }
+  claim if passage.shares_apostrophe(at) {
+    (result.start < passage.words[at].start) == is_owed_apostrophe(lexicon, passage, at)
+  }
 
+  (narrowest, widest) = narrowest_and_widest(lexicon, passage, at)
+  wider = other_edges(narrowest, widest).filter(span => {
+    lexicon.knows(passage.text_at(span)) and not takes_from_next(lexicon, passage, at, span)
+  })
+
+  if wider.is_empty() { return narrowest }
+  if lexicon.lists(passage.text_at(narrowest)) { return narrowest }
+  if wider.first_where(span => lexicon.lists(passage.text_at(span))) is some(listed) {
+    return listed
+  }
+
+  if lexicon.has_reading(passage.text_at(narrowest)) { narrowest } else { wider[0] }
+}
+
+// Returns the spans of the word at `at` with the fewest and the most apostrophes, once A1 has
+// settled any that it shares with the word before.
+fn narrowest_and_widest(lexicon: Lexicon, passage: Passage, at: Int) -> (Span, Span) {
   (bare, wide) = (passage.words[at], passage.widest(at))
-  var best = bare, other = copy wide
-  if passage.shares_apostrophe(at) {
-    best.start = wide.start
-    if not keeps_apostrophe(lexicon, passage, at) { other.start = bare.start }
-  }
-
-  for span in other_edges(best, other) {
-    known = lexicon.familiarity(passage.text_at(span))
-    if known is :unknown { continue }
-    if span.end > bare.end and keeps_apostrophe(lexicon, passage, at + 1) { continue }
-    if Int(known) > Int(lexicon.familiarity(passage.text_at(best))) { best = span }
-  }
-
-  best
+  if not passage.shares_apostrophe(at) { return (bare, wide) }
+  start = if is_owed_apostrophe(lexicon, passage, at) { wide.start } else { bare.start }
+  (Span { ..bare, start }, Span { ..wide, start })
 }
 
-// Returns whether a word at `at` shares an apostrophe with the one before, and is known with it.
-fn keeps_apostrophe(lexicon: Lexicon, passage: Passage, at: Int) -> Bool {
-  if at >= passage.words.size or not passage.shares_apostrophe(at) { return false }
-  wide = passage.widest(at)
-  narrow = Span { ..wide, end: passage.words[at].end }
-  is_known(lexicon, passage.text_at(narrow))
-    or wide != narrow and is_known(lexicon, passage.text_at(wide))
+// Returns whether `span` would give the word at `at` an apostrophe that A1 gives to the next.
+fn takes_from_next(lexicon: Lexicon, passage: Passage, at: Int, span: Span) -> Bool {
+  span.end > passage.words[at].end and is_owed_apostrophe(lexicon, passage, at + 1)
 }
 
-fn is_known(lexicon: Lexicon, word: Str) -> Bool { lexicon.familiarity(word) is not :unknown }
+// A3: an apostrophe that's left between two words goes with the second, as in "i'w", unless the
+// tables know that word without it, as in "d'enw".
+fn gets_spare_apostrophe(lexicon: Lexicon, passage: Passage, at: Int) -> Bool {
+  if not passage.shares_apostrophe(at) or lexicon.knows(passage.word(at)) { return false }
+  first = best_known_span(lexicon, passage, at - 1)
+  first.end <= passage.widest(at).start  // The first word has left it.
+}
 
 // Returns the word that runs on into the one at `at`, if any does.
 pub fn previous_word(lexicon: Lexicon, passage: Passage, at: Int) -> Str? {
@@ -106,6 +129,14 @@ pub fn spellings_before(lexicon: Lexicon, passage: Passage, at: Int) -> List<Tex
     not lexicon.triggers_of(passage.text_at(span)).is_empty()
       and span.end <= span_of(lexicon, passage, at).start
   })
+
+  prove every span: Span {
+    if passage.is_stretch(span, at - 1, at - 1)
+        and span.start <= own.start
+        and own.end <= span.end {
+      span == own or other_edges(own, passage.widest(at - 1)).has(span)
+    }
+  }
 
   ([own] + quoted).map(span => copy passage.text_at(span))
 }
