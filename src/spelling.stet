@@ -22,6 +22,7 @@ pub fn plain(text: Str, keeps_capitals: Bool = false) -> Text {
   if text.size > max_text_size { return text }
 
   var out = ""
+  out.reserve(text.size)
   for c in text.chars {
     if push_plain_mark(edit out, c) { continue }
     if keeps_capitals { out.push_char(c) } else { push_small(edit out, c) }
