@@ -59,7 +59,7 @@ spec fn longest_match(letters: [Text], text: [u8]) -> Int {
   )
 }
 
-// A rule for l never touches a word that begins with ll.
+// A mutation of l never touches a word that begins with ll.
 pub proof fn first_letter_stays_whole(alphabet: Alphabet, word: [u8], at: Int) {
   require at > 0 and alphabet.is_between_letters(word, at)
   claim every letter in alphabet.long_letters {

@@ -57,5 +57,5 @@ const dictionary = """
   gardd ci gi,plural-od,
   """
 
-// The sample rules, with a dictionary of those pieces.
+// The sample tables, with a dictionary of those pieces.
 pub fn lexicon() -> Lexicon { samples.load_with("dictionary.csv", dictionary) }

@@ -21,12 +21,12 @@ pub fn explain(lexicon: Lexicon, reading: Reading, word: Str) -> Explanation {
   explain_with_capitals(reading, word) else explain_in_lower_case(lexicon, reading, word)
 }
 
-// Apart from changes of spelling, and apart from capitals, the steps are just the reading's rules.
+// Apart from changes of spelling, and apart from capitals, the steps are just the reading's rows.
 pub spec fn has_steps_for(steps: [Step], reading: Reading) -> Bool {
-  rules = steps.filter(step => step.change is not :spelling)
+  changes = steps.filter(step => step.change is not :spelling)
   var count = 0
   if reading.ending is some(ending) {
-    step = rules.get(count) else return false
+    step = changes.get(count) else return false
     if step.change is not :ending
         or step.name != ending.name
         or without_capitals(step.remove) != ending.remove
@@ -38,7 +38,7 @@ pub spec fn has_steps_for(steps: [Step], reading: Reading) -> Bool {
   }
 
   if reading.mutation is some(mutation) {
-    step = rules.get(count) else return false
+    step = changes.get(count) else return false
     if step.change is not :mutation
         or step.name != mutation.name
         or without_capitals(step.remove) != mutation.from
@@ -49,7 +49,7 @@ pub spec fn has_steps_for(steps: [Step], reading: Reading) -> Bool {
     count += 1
   }
 
-  rules.size == count
+  changes.size == count
 }
 
 // Applies the rows just as the tables have them, to the form's plain spelling.
@@ -61,13 +61,13 @@ fn explain_in_lower_case(lexicon: Lexicon, reading: Reading, word: Str) -> Expla
   Reading { entry, ending, mutation } = reading
   var explanation = Explanation.new(entry.form)
   explanation.respell("plain spelling", plain(entry.form))
-  if ending is some(rule) { explanation.change_ending(rule.name, rule.remove, rule.add) }
-  if mutation is some(rule) { explanation.mutate(rule.name, rule.from, rule.to) }
+  if ending is some(row) { explanation.change_ending(row.name, row.remove, row.add) }
+  if mutation is some(row) { explanation.mutate(row.name, row.from, row.to) }
   explanation.respell("as written", word)
   explanation
 }
 
-// This finds each rule's letters by counting characters, and checks what it finds. It returns none
+// This finds each row's letters by counting characters, and checks what it finds. It returns none
 // if that goes wrong, as with İ, which is two characters in plain spelling, or if a capital is left
 // in a word that's too long to be respelled.
 fn explain_with_capitals(reading: Reading, word: Str) -> Explanation? {
@@ -87,29 +87,29 @@ fn explain_with_capitals(reading: Reading, word: Str) -> Explanation? {
   if form != entry.form and written == word { form = with_capitals_of(written, form, reading) }
   if not explanation.try_respell("plain spelling", form) { return none }
 
-  if ending is some(rule) {
-    remove = copy last_chars(explanation.written, rule.remove.char_count())
+  if ending is some(row) {
+    remove = copy last_chars(explanation.written, row.remove.char_count())
     stem_size = explanation.written.char_count() - remove.char_count()
 
     // The mutation may replace some of what the ending adds, which is then left in lower case.
-    replaced = rule.add.first_chars(mutated_size - stem_size)
-    add = replaced + last_chars(written, rule.add.char_count() - replaced.char_count())
-    if without_capitals(remove) != rule.remove or without_capitals(add) != rule.add { return none }
-    explanation.change_ending(rule.name, remove, add)
+    replaced = row.add.first_chars(mutated_size - stem_size)
+    add = replaced + last_chars(written, row.add.char_count() - replaced.char_count())
+    if without_capitals(remove) != row.remove or without_capitals(add) != row.add { return none }
+    explanation.change_ending(row.name, remove, add)
   }
 
-  if mutation is some(rule) {
+  if mutation is some(row) {
     remove = copy explanation.written.first_chars(mutated_size)
-    add = written.first_chars(rule.to.char_count())
-    if without_capitals(remove) != rule.from or without_capitals(add) != rule.to { return none }
-    explanation.mutate(rule.name, remove, add)
+    add = written.first_chars(row.to.char_count())
+    if without_capitals(remove) != row.from or without_capitals(add) != row.to { return none }
+    explanation.mutate(row.name, remove, add)
   }
 
   if explanation.try_respell("as written", word) { explanation } else { none }
 }
 
-// Returns `form` with the capitals of `written`, in the letters that the reading's rules leave
-// alone.
+// Returns `form` with the capitals of `written`, in the letters that the reading's ending and
+// mutation leave alone.
 fn with_capitals_of(written: Str, form: Str, reading: Reading) -> Text {
   Reading { ending, mutation, .. } = reading
   end = last_chars(form, ending?.remove.char_count() else 0)

@@ -40,7 +40,7 @@ test sample {
   "yn Cymru"    => "Cymru"
 }
 
-test "a capital that no rule removes or adds still takes a step" {
+test "a capital that no mutation or ending removes or adds still takes a step" {
   (text, steps) = each(
     ("Cath", "cath, = Cath"),
     ("Cathod", "cath, >od cathod, = Cathod"),
@@ -117,7 +117,7 @@ test "a capital may have more bytes than its small letter, or fewer" {
   expect last_steps(lexicon, "ẞa") == "Ⱥa, Ⱥ>ẞ ẞa"
 }
 
-test "a rule that would change half of a capital is shown in lower case" {
+test "a mutation that would change half of a capital is shown in lower case" {
   expect with_entry("İzmir", "Hİzmir") == "İzmir, = i\u{307}zmir, i>hi hi\u{307}zmir, = Hİzmir"
 }
 

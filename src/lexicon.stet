@@ -64,7 +64,7 @@ pub spec fn Lexicon.allows(self, reading: Reading, key: [u8]) -> Bool {
 
 spec fn Lexicon.inflects_to(self, reading: Reading, word: [u8]) -> Bool {
   Reading { entry, ending, .. } = reading
-  if ending is some(rule) and rule.kind is some(kind) and not entry.kinds.has(kind) { return false }
+  if ending is some(row) and row.kind is some(kind) and not entry.kinds.has(kind) { return false }
   @has_entry(entry)
     and @has_ending(ending)
     and @inflected(plain(entry.form), ending) is some(made)
@@ -76,8 +76,8 @@ spec fn Lexicon.has_entry(self, entry: Entry) -> Bool {
 }
 
 spec fn Lexicon.has_ending(self, ending: Ending?) -> Bool {
-  rule = ending else return true
-  @endings.get(rule.add) is some(endings) and endings.has(rule)
+  row = ending else return true
+  @endings.get(row.add) is some(endings) and endings.has(row)
 }
 
 // The word whose plain spelling is `key` has this trigger.
@@ -86,17 +86,17 @@ pub spec fn Lexicon.has_trigger(self, key: Str, trigger: Trigger) -> Bool {
 }
 
 pub spec fn Lexicon.inflected(self, form: [u8], ending: Ending?) -> [u8]? {
-  rule = ending else return form
-  cut = form.size - rule.remove.size
-  if not (form.ends_with(rule.remove) and @alphabet.is_between_letters(form, cut)) { return none }
-  form[..cut] + rule.add
+  row = ending else return form
+  cut = form.size - row.remove.size
+  if not (form.ends_with(row.remove) and @alphabet.is_between_letters(form, cut)) { return none }
+  form[..cut] + row.add
 }
 
 pub spec fn Lexicon.mutated(self, word: [u8], mutation: Mutation?) -> [u8]? {
-  rule = mutation else return word
-  cut = rule.from.size
-  if not (word.starts_with(rule.from) and @alphabet.is_between_letters(word, cut)) { return none }
-  rule.to + word[cut..]
+  row = mutation else return word
+  cut = row.from.size
+  if not (word.starts_with(row.from) and @alphabet.is_between_letters(word, cut)) { return none }
+  row.to + word[cut..]
 }
 
 // A Lexicon never changes once it's made, so "the tables" of every other claim are these.
@@ -196,7 +196,7 @@ pub fn Lexicon.knows(self, word: Str) -> Bool { @lists(word) or @has_reading(wor
 
 // The reading's entry is a phrase of `size` words, and its mutation turns the first into `word`.
 // Mutations and endings have only letters, so that's true of a phrase that has the reading, unless
-// a rule has removed a whole word or put an ending after an apostrophe.
+// one has removed a whole word, or an ending has followed an apostrophe.
 pub spec fn Lexicon.opens_phrase(self, word: Str, size: Int, reading: Reading) -> Bool {
   @has_entry(reading.entry)
     and @mutations.has(reading.mutation)
@@ -355,9 +355,9 @@ fn Lexicon.undo_mutation(self, word: Str, mutation: Mutation?) -> Text? {
     if @mutated(original, mutation) is some(made) and made == word { result == original }
   }
 
-  rule = mutation else return word
-  original = rule.from + try word.strip_prefix(rule.to)
-  if @alphabet.can_cut(original, rule.from.size) { original } else { none }
+  row = mutation else return word
+  original = row.from + try word.strip_prefix(row.to)
+  if @alphabet.can_cut(original, row.from.size) { original } else { none }
 }
 
 // Returns the one text that `ending` would turn into `word`, if there is one.
@@ -367,8 +367,8 @@ fn Lexicon.undo_ending(self, word: Str, ending: Ending?) -> Text? {
     if @inflected(original, ending) is some(made) and made == word { result == original }
   }
 
-  rule = ending else return word
-  stem = try word.strip_suffix(rule.add)
-  original = stem + rule.remove
+  row = ending else return word
+  stem = try word.strip_suffix(row.add)
+  original = stem + row.remove
   if @alphabet.can_cut(original, stem.size) { original } else { none }
 }

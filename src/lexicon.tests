@@ -55,7 +55,7 @@ test "an ending doesn't remove half of dd" {
   expect traced(lexicon, "bedau") == ""
 }
 
-test "a rule may be written in capitals" {
+test "a mutation may be written in capitals" {
   rows = "mutation,from,to\nsoft,Ll,L\nnasal,B,M\naspirate,C,Ch\nadded-h,A,Ha\n"
   lexicon = samples.load_with("mutations.csv", rows)
   expect traced(lexicon, "law") == "llaw + soft"

@@ -27,7 +27,7 @@ pub fn letters_of(word: Str, long_letters: [Text]) -> List<Text> {
 
 pub fn key_of(entry: Entry) -> Text { entry.form.lower_ascii().replace("’", "'") }
 
-// Returns the word that a reading's rules make of its entry, if they apply to it.
+// Returns the word that a reading's ending and mutation make of its entry, if they apply to it.
 pub fn written_as(reading: Reading, long_letters: [Text]) -> Text? {
   var word = key_of(reading.entry)
   if reading.ending is some(ending) {

@@ -22,23 +22,21 @@ pub spec fn are_other_spellings(
     any span: Span {
       passage.is_stretch(span, at, at)
         and span != chosen
-        and shows(shown, lexicon, passage, context, span)
+        and shows_spelling(shown, lexicon, passage, context, span)
     }
   }
 
   has_only and every span: Span {
-    if passage.is_stretch(span, at, at) and span != chosen and has_reading(lexicon, passage, span) {
-      any shown in list { shows(shown, lexicon, passage, context, span) }
+    if passage.is_stretch(span, at, at)
+        and span != chosen
+        and lexicon.has_reading_spec(passage.text_at(span)) {
+      any shown in list { shows_spelling(shown, lexicon, passage, context, span) }
     }
   }
 }
 
-spec fn has_reading(lexicon: Lexicon, passage: Passage, span: Span) -> Bool {
-  lexicon.has_reading_spec(passage.text_at(span))
-}
-
 // `shown` has the text at `span` and all of its readings, of which there's at least one.
-spec fn shows(
+spec fn shows_spelling(
   shown: OtherSpelling,
   lexicon: Lexicon,
   passage: Passage,
@@ -67,13 +65,15 @@ pub fn other_spellings(
   for i, span in spans {
     invariant every shown in list {
       any each in spans {
-        each != chosen and shows(shown, lexicon, passage, context, each)
+        each != chosen and shows_spelling(shown, lexicon, passage, context, each)
       }
     }
 
     invariant every each: Span {
-      if spans[..i].has(each) and each != chosen and has_reading(lexicon, passage, each) {
-        any shown in list { shows(shown, lexicon, passage, context, each) }
+      if spans[..i].has(each)
+          and each != chosen
+          and lexicon.has_reading_spec(passage.text_at(each)) {
+        any shown in list { shows_spelling(shown, lexicon, passage, context, each) }
       }
     }
 

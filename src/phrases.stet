@@ -11,18 +11,24 @@ pub spec fn are_phrases(list: [Phrase], lexicon: Lexicon, passage: Passage, at: 
   opaque
 
   has_only = every phrase in list {
-    any place: Place { shows(phrase, lexicon, passage, at, place) }
+    any place: Place { shows_phrase(phrase, lexicon, passage, at, place) }
   }
 
   has_only and every place: Place {
     if place.first <= at <= place.last and has_phrase(lexicon, passage, place) {
-      any phrase in list { shows(phrase, lexicon, passage, at, place) }
+      any phrase in list { shows_phrase(phrase, lexicon, passage, at, place) }
     }
   }
 }
 
 // `phrase` has the text at `place` and all of its readings, of which there's at least one.
-spec fn shows(phrase: Phrase, lexicon: Lexicon, passage: Passage, at: Int, place: Place) -> Bool {
+spec fn shows_phrase(
+  phrase: Phrase,
+  lexicon: Lexicon,
+  passage: Passage,
+  at: Int,
+  place: Place,
+) -> Bool {
   opaque
 
   Place { span, first, last } = place
@@ -53,11 +59,11 @@ pub fn phrases_at(lexicon: Lexicon, passage: Passage, at: Int, places: [Place]) 
   var phrases = List<Phrase>()
   for i, place in places {
     invariant every phrase in phrases {
-      any each in places { shows(phrase, lexicon, passage, at, each) }
+      any each in places { shows_phrase(phrase, lexicon, passage, at, each) }
     }
 
     invariant every each in places[..i] {
-      any phrase in phrases { shows(phrase, lexicon, passage, at, each) }
+      any phrase in phrases { shows_phrase(phrase, lexicon, passage, at, each) }
     }
 
     Place { span, first, last } = place

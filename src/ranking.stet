@@ -50,7 +50,7 @@ spec fn stands_for(
   opaque
 
   lexicon.allows(reading, plain(word))
-    and shows(shown, reading)
+    and shows_reading(shown, reading)
     and fit_without_rules(shown) == trigger_fit(lexicon, reading, previous)
 }
 
@@ -115,7 +115,8 @@ spec fn fit_of(lexicon: Lexicon, reading: Reading, context: Context) -> Fit {
   }
 }
 
-// The cue calls for the reading's mutation, or makes one missing from a reading that has none.
+// The cue calls for the reading's mutation, or makes one missing from a reading that has none, and
+// that no trigger or listed phrase has a say in.
 spec fn counts(cue: Cue, lexicon: Lexicon, reading: Reading, previous: Previous) -> Bool {
   opaque
 
@@ -154,7 +155,9 @@ spec fn cites_trigger(reason: Reason, lexicon: Lexicon, reading: Reading) -> Boo
   }
 }
 
-// The fit that the triggers of the word before would give by themselves.
+// The fit that the triggers of the word before would give if there were no rules of grammar. No
+// mutation is missing if a listed phrase has both words, or if one of the triggers would change
+// nothing.
 spec fn trigger_fit(lexicon: Lexicon, reading: Reading, previous: Previous) -> Fit {
   opaque
 
@@ -233,33 +236,33 @@ pub proof fn missing_mutation_can_be_supplied(
   require fit_of(lexicon, reading, context) is :mutation_missing
   claim reading.mutation is none
   claim context.previous.spellings.size > 0 or any cue in context.cues { cue.is_binding }
-  claim any rule: Mutation {
-    can_mutate(lexicon, reading, rule)
-      and fit_of(lexicon, Reading { ..reading, mutation: rule }, context) is :expected
+  claim any mutation: Mutation {
+    can_mutate(lexicon, reading, mutation)
+      and fit_of(lexicon, Reading { ..reading, mutation }, context) is :expected
   }
 
-  prove every rule: Mutation {
-    if can_mutate(lexicon, reading, rule) and any trigger: Trigger {
+  prove every mutation: Mutation {
+    if can_mutate(lexicon, reading, mutation) and any trigger: Trigger {
       concerns(lexicon, trigger, reading, context.previous)
-        and trigger.call.mutation == rule.name
+        and trigger.call.mutation == mutation.name
         and would_mutate_spec(lexicon, trigger.call, reading)
     } {
-      fit_of(lexicon, Reading { ..reading, mutation: rule }, context) is :expected
+      fit_of(lexicon, Reading { ..reading, mutation }, context) is :expected
     }
   }
 
-  prove every rule: Mutation {
-    if can_mutate(lexicon, reading, rule) and any cue in context.cues {
-      asks_for_spec(lexicon, cue.rule.call, reading) and cue.rule.call.mutation == rule.name
+  prove every mutation: Mutation {
+    if can_mutate(lexicon, reading, mutation) and any cue in context.cues {
+      asks_for_spec(lexicon, cue.rule.call, reading) and cue.rule.call.mutation == mutation.name
     } {
-      fit_of(lexicon, Reading { ..reading, mutation: rule }, context) is :expected
+      fit_of(lexicon, Reading { ..reading, mutation }, context) is :expected
     }
   }
 
   prove every call: Call {
     if would_mutate_spec(lexicon, call, reading) {
-      any rule: Mutation {
-        can_mutate(lexicon, reading, rule) and rule.name == call.mutation
+      any mutation: Mutation {
+        can_mutate(lexicon, reading, mutation) and mutation.name == call.mutation
       }
     }
   }
@@ -297,7 +300,7 @@ pub fn suggestions(lexicon: Lexicon, word: Str, context: Context) -> List<Sugges
 
     invariant every each in readings {
       list.count(shown => stands_for(shown, lexicon, word, context.previous, each))
-        == Int(any other in readings[..at] { are_alike(lexicon, other, each, context) })
+        == Int(any other in readings[..at] { are_twins_spec(lexicon, other, each, context) })
     }
 
     if readings[..at].any(other => are_twins(lexicon, other, reading, context)) { continue }
@@ -314,8 +317,8 @@ pub fn suggestions(lexicon: Lexicon, word: Str, context: Context) -> List<Sugges
   list
 }
 
-// The suggestion has the reading's entry, and a step for each of its rules.
-spec fn shows(shown: Suggestion, reading: Reading) -> Bool {
+// The suggestion has the reading's entry, and the steps for its ending and its mutation.
+spec fn shows_reading(shown: Suggestion, reading: Reading) -> Bool {
   entry = reading.entry
   shown.form == entry.form
     and shown.kinds == entry.kinds
@@ -336,7 +339,7 @@ fn suggestion(
   claim reproduces(result.form, result.steps, word)
   claim every each: Reading {
     stands_for(result, lexicon, word, context.previous, each)
-      == (readings.has(each) and are_alike(lexicon, each, reading, context))
+      == (readings.has(each) and are_twins_spec(lexicon, each, reading, context))
   }
 
   claim is_ranked(result, lexicon, word, context)
@@ -357,7 +360,7 @@ fn suggestion(
   proof keeps_trigger_fit(shown, lexicon, readings, reading, context)
   prove every each: Reading {
     stands_for(shown, lexicon, word, context.previous, each)
-      == (readings.has(each) and are_alike(lexicon, each, reading, context))
+      == (readings.has(each) and are_twins_spec(lexicon, each, reading, context))
   } by {
     shows_twins(shown, lexicon, each, reading, context)
   }
@@ -377,17 +380,17 @@ table fit_with(is_mutated: Bool, has_reason: Bool) -> Fit {
 // as one, if the triggers give them the same fit.
 fn are_twins(lexicon: Lexicon, a: Reading, b: Reading, context: Context) -> Bool {
   proved require can_inflect(lexicon, a) and can_inflect(lexicon, b)
-  claim result == are_alike(lexicon, a, b, context)
+  claim result == are_twins_spec(lexicon, a, b, context)
 
   if a == b { return true }
   a.entry == b.entry
     and a.mutation == b.mutation
-    and look_alike(a.ending, b.ending)
+    and endings_look_the_same(a.ending, b.ending)
     and trigger_reasons(lexicon, a, context.previous).is_empty()
       == trigger_reasons(lexicon, b, context.previous).is_empty()
 }
 
-fn look_alike(a: Ending?, b: Ending?) -> Bool {
+fn endings_look_the_same(a: Ending?, b: Ending?) -> Bool {
   a?.name == b?.name and a?.remove == b?.remove and a?.add == b?.add
 }
 
@@ -407,7 +410,8 @@ fn shared_reasons(
     invariant not has_plain_twin(lexicon, readings[..at], reading, context)
     invariant every reason: Reason {
       found.has(reason) == any each in readings[..at] {
-        are_alike(lexicon, each, reading, context) and is_reason(reason, lexicon, each, context)
+        are_twins_spec(lexicon, each, reading, context)
+          and is_reason(reason, lexicon, each, context)
       }
     }
 

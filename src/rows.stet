@@ -5,8 +5,8 @@ import ./spelling { without_capitals }
 // `kinds` are the tutors' own labels, such as "noun" and "feminine".
 pub data Entry { form: Text, kinds: List<Text>, meaning: Text }
 
-// What a rule removes or adds, in plain spelling. So whatever capitals a step gives them, it's
-// clear which letters its row has.
+// What a mutation or an ending removes or adds, in plain spelling. So whatever capitals a step
+// gives them, it's clear which letters its row has.
 pub type Letters = Text where without_capitals(it) == it
 
 // One row of the table of changed first letters, such as soft, c, g.
@@ -23,8 +23,8 @@ pub data Ending {
 }
 
 pub fn Entry.takes(self, ending: Ending?) -> Bool {
-  rule = ending else return true
-  kind = rule.kind else return true
+  row = ending else return true
+  kind = row.kind else return true
   @kinds.has(kind)
 }
 
@@ -35,9 +35,9 @@ pub data Call { mutation: Text, kind: Text?, except: List<Text> }
 // Says that `word` makes this call on the next.
 pub data Trigger { word: Text, call: Call }
 
-// One row of the table of grammar. A word or a phrase that has all of the `after` kinds makes this
-// call on the next word, and across words of the kind `through`. Only a rule that `is_always` can
-// find a mutation missing.
+// One row of the table of grammar, which is all that "rule" means in this code. A word or a phrase
+// that has all of the `after` kinds makes this call on the next word, and across words of the kind
+// `through`. Only a rule that `is_always` can find a mutation missing.
 pub data Rule { name: Text, after: List<Text>, through: Text?, call: Call, is_always: Bool }
 
 // All that the tutors have supplied, as plain lists.

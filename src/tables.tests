@@ -63,7 +63,7 @@ test "exceptions with a comma between them are refused" {
     == "triggers.csv, line 2: write a list with spaces, and no commas or semicolons"
 }
 
-test "a rule with two kinds, which no entry could match, is refused" {
+test "a row with two kinds, which no entry could match, is refused" {
   expect problem("endings.csv", "ending,kind,remove,add,becomes\nplural,noun feminine,,od,\n")
     == "endings.csv, line 2: a row can have only one kind"
   expect problem("triggers.csv", "word,mutation,kind,except\ny,soft,noun feminine,\n")

@@ -153,7 +153,7 @@ fn single_spaced(text: Str) -> Text {
   text.split(' ').filter(part => not part.is_empty()).join(" ")
 }
 
-// Tries every entry with every rule. A row that's repeated counts once.
+// Tries every entry with every ending and mutation. A row that's repeated counts once.
 fn Rows.readings(self, written: Str) -> List<Reading> {
   key = single_spaced(written).lower_ascii()
   var readings = List<Reading>()
@@ -182,8 +182,8 @@ fn Rows.wish(self, call: Call, reading: Reading) -> Text? {
   unmutated =
     written_as(Reading { ..reading, mutation: none }, @long_letters) else panic("it's allowed")
   letter = letters_of(unmutated, @long_letters).first() else ""
-  has_rule = @mutations.any(rule => rule.name == call.mutation and rule.from == letter)
-  if has_rule and not call.except.has(letter) { call.mutation } else { "nothing" }
+  has_row = @mutations.any(row => row.name == call.mutation and row.from == letter)
+  if has_row and not call.except.has(letter) { call.mutation } else { "nothing" }
 }
 
 // The word at `at` and the phrases that end with it. The test checks `phrases` and `previous` too.
@@ -293,26 +293,26 @@ fn steps_of(reading: Reading, written: Str) -> List<Step> {
     word = gives
   }
 
-  if ending is some(rule) {
-    stem = word.size - rule.remove.size
+  if ending is some(row) {
+    stem = word.size - row.remove.size
     add = List
-      .filled_by(rule.add.size, at => {
+      .filled_by(row.add.size, at => {
         if stem + at < replaced {
-          copy rule.add[at..][..1]
+          copy row.add[at..][..1]
         } else {
           copy goal[stem + at + shift..][..1]
         }
       })
       .join("")
     gives = word[..stem] + add
-    steps.push(Step { change: :ending, name: rule.name, remove: word[stem..], add, gives })
+    steps.push(Step { change: :ending, name: row.name, remove: word[stem..], add, gives })
     word = gives
   }
 
-  if mutation is some(rule) {
-    add = goal[..rule.to.size]
+  if mutation is some(row) {
+    add = goal[..row.to.size]
     gives = add + word[replaced..]
-    steps.push(Step { change: :mutation, name: rule.name, remove: word[..replaced], add, gives })
+    steps.push(Step { change: :mutation, name: row.name, remove: word[..replaced], add, gives })
     word = gives
   }
 
@@ -334,15 +334,15 @@ fn Rows.expect_shown(self, shown: [Suggestion], written: Str, text: Str, words: 
     (fit, reasons) = @verdict(reading, text, words, at)
     var line =
       "{fit} {listed(Set.of(reasons).keys())}: {reading.entry.form}, {reading.entry.meaning}"
-    if reading.ending is some(rule) { line += " + {rule.name} {rule.remove}>{rule.add}" }
-    if reading.mutation is some(rule) { line += " + {rule.name} {rule.from}>{rule.to}" }
+    if reading.ending is some(row) { line += " + {row.name} {row.remove}>{row.add}" }
+    if reading.mutation is some(row) { line += " + {row.name} {row.from}>{row.to}" }
     "{line} {steps_of(reading, written)}"
   })
 
   found = shown.map(each => {
-    rules = each.steps.filter(step => step.change is not :spelling)
+    changes = each.steps.filter(step => step.change is not :spelling)
     "{each.fit} {listed(each.because)}: {each.form}, {each.meaning}"
-      + rules
+      + changes
         .map(step => " + {step.name} {step.remove.lower_ascii()}>{step.add.lower_ascii()}")
         .join("")
       + " {each.steps}"
@@ -360,7 +360,7 @@ fn count_words(text: Str) -> Int {
   text.split_in(ascii_set(" ',")).filter(part => not part.is_empty()).size
 }
 
-// No rule has added a word to the entry's form, or taken one away.
+// No ending or mutation has added a word to the entry's form, or taken one away.
 fn Rows.keeps_words(self, reading: Reading) -> Bool {
   [Reading { ..reading, mutation: none }, reading].all(each => {
     count_words(written_as(each, @long_letters) else "") == count_words(key_of(reading.entry))

@@ -1,7 +1,8 @@
 // Steps of the proof that one suggestion stands for a reading and its twins.
 part of ranking
 
-spec fn are_alike(lexicon: Lexicon, a: Reading, b: Reading, context: Context) -> Bool {
+// A learner would see no difference between the two. `are_twins` is the code for this.
+spec fn are_twins_spec(lexicon: Lexicon, a: Reading, b: Reading, context: Context) -> Bool {
   look_of(lexicon, a, context.previous) == look_of(lexicon, b, context.previous)
 }
 
@@ -13,7 +14,7 @@ spec fn look_of(lexicon: Lexicon, reading: Reading, previous: Previous) -> Look 
 
   Look {
     entry: reading.entry,
-    ending: if reading.ending is some(rule) { (rule.name, rule.remove, rule.add) } else { none },
+    ending: if reading.ending is some(row) { (row.name, row.remove, row.add) } else { none },
     mutation: reading.mutation,
     fit: trigger_fit(lexicon, reading, previous),
   }
@@ -29,7 +30,8 @@ spec fn are_shared(
   every reason: Reason {
     reasons.has(reason)
       == (not has_plain_twin(lexicon, readings, reading, context) and any twin in readings {
-        are_alike(lexicon, twin, reading, context) and is_reason(reason, lexicon, twin, context)
+        are_twins_spec(lexicon, twin, reading, context)
+          and is_reason(reason, lexicon, twin, context)
       })
   }
 }
@@ -41,7 +43,7 @@ spec fn has_plain_twin(
   context: Context,
 ) -> Bool {
   any twin in readings {
-    are_alike(lexicon, twin, reading, context) and fit_of(lexicon, twin, context) is :plain
+    are_twins_spec(lexicon, twin, reading, context) and fit_of(lexicon, twin, context) is :plain
   }
 }
 
@@ -52,9 +54,9 @@ proof fn shows_twins(
   b: Reading,
   context: Context,
 ) {
-  require shows(shown, b)
-  claim are_alike(lexicon, a, b, context)
-    == (shows(shown, a)
+  require shows_reading(shown, b)
+  claim are_twins_spec(lexicon, a, b, context)
+    == (shows_reading(shown, a)
       and trigger_fit(lexicon, a, context.previous) == trigger_fit(lexicon, b, context.previous))
 }
 
@@ -85,13 +87,13 @@ proof fn has_best_fit(
   require shown.fit == fit_with(reading.mutation is not none, not shown.because.is_empty())
   require every each: Reading {
     stands_for(shown, lexicon, word, context.previous, each)
-      == (readings.has(each) and are_alike(lexicon, each, reading, context))
+      == (readings.has(each) and are_twins_spec(lexicon, each, reading, context))
   }
 
   claim is_ranked(shown, lexicon, word, context)
 
   prove every twin in readings {
-    if are_alike(lexicon, twin, reading, context) {
+    if are_twins_spec(lexicon, twin, reading, context) {
       fit_of(lexicon, twin, context) == fit_with(reading.mutation is not none, any reason: Reason {
         is_reason(reason, lexicon, twin, context)
       })
@@ -103,7 +105,7 @@ proof fn has_best_fit(
   prove if shown.because.size > 0 { shown.because.has(shown.because[0]) }
 
   prove every twin in readings {
-    if are_alike(lexicon, twin, reading, context) {
+    if are_twins_spec(lexicon, twin, reading, context) {
       Int(shown.fit) <= Int(fit_of(lexicon, twin, context))
     }
   }
