@@ -59,3 +59,10 @@ const dictionary = """
 
 // The sample tables, with a dictionary of those pieces.
 pub fn lexicon() -> Lexicon { samples.load_with("dictionary.csv", dictionary) }
+
+// Drawn tables are spelled with so few characters that their rows often overlap.
+pub type Character = a | l | h
+pub type Spelling = List<Character> where it.size <= 2
+pub type Kind = noun | verb
+
+pub fn spelled(characters: [Character]) -> Text { characters.map(each => copy each.name).join("") }

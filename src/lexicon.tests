@@ -1,4 +1,6 @@
+import ./drawn { Character, Kind, Spelling, spelled }
 import ./explaining { explain }
+import ./model { written_as }
 import ./replies { last_verdicts }
 import ./samples
 
@@ -75,4 +77,58 @@ test "a row that's repeated gives one reading" {
     ("mutations.csv", "mutation,from,to\nnasal,b,m\naspirate,c,ch\nadded-h,a,ha\n", "soft,c,g\n"),
   )
   expect traced(samples.load_with(file, header + row + row), "gathod") == "cath + plural + soft"
+}
+
+data DrawnTables {
+  long_letters: List<(Character, Character)> where it.size <= 3,
+  entries: List<(Character, Spelling, Kind)> where it.size <= 6,
+  mutations: List<(Character, Spelling, Spelling)> where it.size <= 5,
+  endings: List<(Kind?, Spelling, Spelling)> where it.size <= 5,
+}
+
+test "a word has just the readings that the model gives it" (tables: DrawnTables, other: Spelling) {
+  long_letters = tables.long_letters.map(((first, second)) => spelled([first, second]))
+  var entries = List<Entry>(), mutations: List<Mutation?> = [none], endings: List<Ending?> = [none]
+  for at, (first, rest, kind) in tables.entries {
+    entry = Entry { form: first.name + spelled(rest), kinds: [kind.name], meaning: "{at}" }
+    entries.push(entry)
+  }
+
+  for at, (first, rest, to) in tables.mutations {
+    mutation = Mutation { name: "{at}", from: first.name + spelled(rest), to: spelled(to) }
+    mutations.push(mutation)
+  }
+
+  for at, (kind, remove, add) in tables.endings {
+    label: Text? = kind.map(each => copy each.name)
+    ending = Ending { name: "{at}", kind: label, remove: spelled(remove), add: spelled(add) }
+    endings.push(ending)
+  }
+
+  lexicon = Lexicon(Tables {
+    alphabet: Alphabet { long_letters },
+    entries,
+    mutations: mutations.filter_map(each => each),
+    endings: endings.filter_map(each => each),
+    triggers: [],
+    rules: [],
+  })
+
+  var expected = Map<Text, List<Reading>>()
+  expected[spelled(other)] = []
+  for entry in entries {
+    for ending in endings {
+      for mutation in mutations {
+        reading = Reading { entry, ending, mutation }
+        expected.get_or_insert(written_as(reading, long_letters) else continue, []).push(reading)
+      }
+    }
+  }
+
+  for word, readings in expected {
+    found = lexicon.trace(word)
+    expect found.size == readings.size
+    expect readings.all(reading => found.has(reading))
+    expect found.all(reading => explain(lexicon, reading, word).written == word)
+  }
 }

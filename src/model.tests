@@ -1,23 +1,6 @@
-// Checks the search against a slow model, which works forward from each dictionary form and spells
-// every word out as a list of letters. The tables are drawn from so few characters that their rows
-// often overlap.
-import ./alphabet { Alphabet }
-import ./explaining { explain }
-import ./lexicon { Lexicon }
-import ./rows { Ending, Entry, Mutation, Reading, Tables }
-
-pub type Character = a | l | h
-pub type Spelling = List<Character> where it.size <= 2
-pub type Kind = noun | verb
-
-data DrawnTables {
-  long_letters: List<(Character, Character)> where it.size <= 3,
-  entries: List<(Character, Spelling, Kind)> where it.size <= 6,
-  mutations: List<(Character, Spelling, Spelling)> where it.size <= 5,
-  endings: List<(Kind?, Spelling, Spelling)> where it.size <= 5,
-}
-
-pub fn spelled(characters: [Character]) -> Text { characters.map(each => copy each.name).join("") }
+// A slow model of how a reading is written, for the tests of the search and for the slow tutor. It
+// works forward from the dictionary form, and spells every word out as a list of letters.
+import ./rows { Entry, Reading }
 
 pub fn letters_of(word: Str, long_letters: [Text]) -> List<Text> {
   if word.is_empty() { return [] }
@@ -47,50 +30,3 @@ pub fn written_as(reading: Reading, long_letters: [Text]) -> Text? {
 }
 
 fn cuts_in(letters: [Text]) -> List<Int> { List.filled_by(letters.size + 1, at => at) }
-
-test "a word has just the readings that the model gives it" (tables: DrawnTables, other: Spelling) {
-  long_letters = tables.long_letters.map(((first, second)) => spelled([first, second]))
-  var entries = List<Entry>(), mutations: List<Mutation?> = [none], endings: List<Ending?> = [none]
-  for at, (first, rest, kind) in tables.entries {
-    entry = Entry { form: first.name + spelled(rest), kinds: [kind.name], meaning: "{at}" }
-    entries.push(entry)
-  }
-
-  for at, (first, rest, to) in tables.mutations {
-    mutation = Mutation { name: "{at}", from: first.name + spelled(rest), to: spelled(to) }
-    mutations.push(mutation)
-  }
-
-  for at, (kind, remove, add) in tables.endings {
-    label: Text? = kind.map(each => copy each.name)
-    ending = Ending { name: "{at}", kind: label, remove: spelled(remove), add: spelled(add) }
-    endings.push(ending)
-  }
-
-  lexicon = Lexicon(Tables {
-    alphabet: Alphabet { long_letters },
-    entries,
-    mutations: mutations.filter_map(each => each),
-    endings: endings.filter_map(each => each),
-    triggers: [],
-    rules: [],
-  })
-
-  var expected = Map<Text, List<Reading>>()
-  expected[spelled(other)] = []
-  for entry in entries {
-    for ending in endings {
-      for mutation in mutations {
-        reading = Reading { entry, ending, mutation }
-        expected.get_or_insert(written_as(reading, long_letters) else continue, []).push(reading)
-      }
-    }
-  }
-
-  for word, readings in expected {
-    found = lexicon.trace(word)
-    expect found.size == readings.size
-    expect readings.all(reading => found.has(reading))
-    expect found.all(reading => explain(lexicon, reading, word).written == word)
-  }
-}

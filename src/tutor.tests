@@ -1,7 +1,8 @@
 // Checks whole replies against what a tutor would work out by hand, from the CSV files to the JSON.
 // The tables are drawn, and the page is mostly made of words and phrases that they allow.
+import ./drawn { Character, Kind, Spelling, spelled }
 import ./explanation { Step }
-import ./model { Character, Kind, Spelling, key_of, letters_of, spelled, written_as }
+import ./model { key_of, letters_of, written_as }
 import ./protocol { Reason, Suggestion, Word }
 import ./replies { all_readings, page }
 import ./rows { Call, Ending, Entry, Mutation, Reading, Rule, Trigger }
