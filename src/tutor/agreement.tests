@@ -4,73 +4,85 @@ import /src/protocol { Reason, Suggestion, Word }
 import /src/replies { page }
 import /src/rows { Call }
 import /src/tables
-import ./tutor { Rows, count_words, start_of, steps_of, widened }
+import ./tutor { Rows, bare_end, bare_start, count_words, end_of, start_of, steps_of, widened }
 
 pub fn expect_tutor_to_agree(rows: Rows, text: Str) {
   words = answers(rows, text)
+  expect_words(text, words)
+  for at in 0..words.size {
+    expect_readings(rows, text, words, at)
+    expect_other_spellings(rows, text, words, at)
+    expect_apostrophes(rows, text, words, at)
+    expect_phrases_from(rows, text, words, at)
+  }
+}
+
+// Each word of the text has a reply, which says where it is and which word runs on into it.
+fn expect_words(text: Str, words: [Word]) {
   expect words.size == count_words(text.replace("\n", " "))
-
-  starts = words.map(start_of)
-  ends = List.filled_by(words.size, at => starts[at] + words[at].written.size)
-  bare = List.filled_by(words.size, at => {
-    written = words[at].written
-    (starts[at] + Int(written.starts_with("'")), ends[at] - Int(written.ends_with("'")))
-  })
-
   for at, word in words {
-    expect text[starts[at]..ends[at]] == word.written
-    runs_on = at > 0 and text[ends[at - 1]..starts[at]].trim_chars(ascii_set(" '")).is_empty()
+    expect text[start_of(word)..end_of(word)] == word.written
+    runs_on =
+      at > 0 and text[end_of(words[at - 1])..start_of(word)].trim_chars(ascii_set(" '")).is_empty()
     expect word.previous == if runs_on { words[at - 1].written } else { none }
-    expect_shown(rows, word.readings, word.written, text, words, at)
-    for phrase in word.phrases {
-      expect_shown(rows, phrase.readings, phrase.written, text, words, at - phrase.words_before)
+  }
+}
+
+// The word, its other spellings and its phrases each have the tutor's readings.
+fn expect_readings(rows: Rows, text: Str, words: [Word], at: Int) {
+  word = words[at]
+  expect_shown(rows, word.readings, word.written, text, words, at)
+  for other in word.other_spellings {
+    expect_shown(rows, other.readings, other.written, text, words, at)
+  }
+
+  for phrase in word.phrases {
+    expect_shown(rows, phrase.readings, phrase.written, text, words, at - phrase.words_before)
+  }
+}
+
+// Whichever apostrophes were meant, that spelling is shown once if it has readings.
+fn expect_other_spellings(rows: Rows, text: Str, words: [Word], at: Int) {
+  word = words[at]
+  spellings = with_apostrophes(text, bare_start(word), bare_end(word))
+    .filter(written => written != word.written and not rows.readings(written).is_empty())
+  expect word.other_spellings.map(other => other.written).sorted() == spellings.sorted()
+}
+
+fn expect_apostrophes(rows: Rows, text: Str, words: [Word], at: Int) {
+  word = words[at]
+  if rows.is_owed_apostrophe(text, words, at) { expect word.written.starts_with("'") }
+
+  // A word that stands apart is taken in a spelling that the tables know, if it has one.
+  is_free =
+    (at == 0 or end_of(words[at - 1]) < start_of(word) - 1) and not word.written.contains("'")
+  for start in widened(text, start_of(word), -1) {
+    for end in widened(text, end_of(word), 1) {
+      if end > end_of(word) and rows.is_owed_apostrophe(text, words, at + 1) { continue }
+      if is_free and rows.knows(text[start..end]) { expect rows.knows(word.written) }
     }
+  }
+}
 
-    // Whichever apostrophes were meant, that spelling is shown once, with its readings.
-    var spellings = List<Text>()
-    for start in widened(text, bare[at].0, -1) {
-      for end in widened(text, bare[at].1, 1) {
-        written = text[start..end]
-        if written != word.written and not rows.readings(written).is_empty() {
-          spellings.push(written)
-        }
-      }
-    }
-
-    expect word.other_spellings.map(other => other.written).sorted() == spellings.sorted()
-    for other in word.other_spellings {
-      expect_shown(rows, other.readings, other.written, text, words, at)
-    }
-
-    if rows.is_owed_apostrophe(text, bare, at) { expect word.written.starts_with("'") }
-
-    // A word that stands apart is taken in a spelling that the tables know, if it has one.
-    for start in widened(text, starts[at], -1) {
-      for end in widened(text, ends[at], 1) {
-        if end > ends[at] and rows.is_owed_apostrophe(text, bare, at + 1) { continue }
-        is_free = (at == 0 or ends[at - 1] < starts[at] - 1) and not word.written.contains("'")
-        if is_free and rows.knows(text[start..end]) { expect rows.knows(word.written) }
+// Each phrase that begins with the word at `first` is shown once with each of its words.
+fn expect_phrases_from(rows: Rows, text: Str, words: [Word], first: Int) {
+  for last in first + 1..min(first + 3, words.size) {
+    for written in with_apostrophes(text, bare_start(words[first]), bare_end(words[last])) {
+      if not rows.readings(written).any(reading => rows.keeps_words(reading)) { continue }
+      for at in first..=last {
+        expect words[at].phrases.count(phrase => {
+          phrase.written == written
+            and phrase.words_before == at - first
+            and phrase.words_after == last - at
+        }) == 1
       }
     }
   }
+}
 
-  for first in 0..words.size {
-    for last in first + 1..min(first + 3, words.size) {
-      for start in widened(text, bare[first].0, -1) {
-        for end in widened(text, bare[last].1, 1) {
-          written = text[start..end]
-          if not rows.readings(written).any(reading => rows.keeps_words(reading)) { continue }
-          for at in first..=last {
-            expect words[at].phrases.count(phrase => {
-              phrase.written == written
-                and phrase.words_before == at - first
-                and phrase.words_after == last - at
-            }) == 1
-          }
-        }
-      }
-    }
-  }
+// Returns a stretch of the text with each choice of the apostrophes beside it.
+fn with_apostrophes(text: Str, start: Int, end: Int) -> List<Text> {
+  widened(text, start, -1).flat_map(from => widened(text, end, 1).map(to => copy text[from..to]))
 }
 
 fn expect_shown(rows: Rows, shown: [Suggestion], written: Str, text: Str, words: [Word], at: Int) {

@@ -82,6 +82,13 @@ fn Rows.sources(self, words: [Word], at: Int) -> List<(Rule, Reason)> {
 
 pub fn start_of(word: Word) -> Int { word.start else panic("a page's word has a start") }
 
+pub fn end_of(word: Word) -> Int { start_of(word) + word.written.size }
+
+// Where a word starts and ends without its apostrophes.
+pub fn bare_start(word: Word) -> Int { start_of(word) + Int(word.written.starts_with("'")) }
+
+pub fn bare_end(word: Word) -> Int { end_of(word) - Int(word.written.ends_with("'")) }
+
 // An apostrophe is at `offset`, and is in none of the words.
 fn is_quotation_mark(text: Str, words: [Word], offset: Int) -> Bool {
   text.get(offset) == '\''
@@ -214,10 +221,10 @@ pub fn Rows.knows(self, written: Str) -> Bool {
 }
 
 // The word at `at` shares an apostrophe with the one before, and the tables know it with that.
-// `bare` has where each word starts and ends without its apostrophes.
-pub fn Rows.is_owed_apostrophe(self, text: Str, bare: [(Int, Int)], at: Int) -> Bool {
-  (start, end) = bare.get(at) else return false
-  is_shared = at > 0 and text[bare[at - 1].1..start] == "'"
+pub fn Rows.is_owed_apostrophe(self, text: Str, words: [Word], at: Int) -> Bool {
+  word = words.get(at) else return false
+  (start, end) = (bare_start(word), bare_end(word))
+  is_shared = at > 0 and text[bare_end(words[at - 1])..start] == "'"
   is_shared and widened(text, end, 1).any(edge => @knows(text[start - 1..edge]))
 }
 
