@@ -1,64 +1,17 @@
-// These tests run the real main on a simulated network and clock, with the sample tables.
+// The protocol, from the real main with the sample tables. startup.tests has the tables' errors and
+// warnings.
 import json
 import tasks
-import server/scenarios {
-  checkpoint, read_file, run_command, send_sigterm, start, wait, write_bytes, write_bytes_until,
-  write_file,
-}
-import ./protocol { Page, Reply, Request, Tap, max_line_size }
-import ./samples
+import server/scenarios { checkpoint, send_sigterm, wait, write_bytes }
+import ./protocol { Request, max_line_size }
+import ./scene { fits, gist, page, send, send_without_waiting, tap, with_server }
 
 with scenarios
-
-fn with_tables(scenario: fn()) {
-  scenarios.run(main, autostart: false, () => {
-    for (name, bytes) in samples.files { write_file("tables/{name}", bytes) }
-    scenario()
-  })
-}
-
-fn with_server(scenario: fn()) {
-  with_tables(() => {
-    start(["--listen", "127.0.0.1:8090", "--tables", "tables"])
-    scenario()
-  })
-}
-
-// Sends text on the named connection, which stays open, and returns what arrives within a second.
-fn send(connection: Str, text: Str) -> Text {
-  write_bytes(connection, text, 1s).bytes().utf8_lossy()
-}
-
-fn tap(id: Int, word: Str, before: Str = "") -> Text {
-  json.encode(Request.tap(Tap { id, word, before })) + "\n"
-}
-
-fn page(id: Int, text: Str) -> Text { json.encode(Request.page(Page { id, text })) + "\n" }
 
 fn long_page(id: Int) -> Text { page(id, "ci ".repeat(5000)) }
 
 // The gist of a long page's whole answer.
 fn long_answer(id: Int) -> List<Text> { List.filled(5000, "{id} ci=ci") + ["{id} done 5000"] }
-
-// Shortens each reply to its id and its gist, as in "1 gath=cath", "1 done 3" or "1 busy".
-fn gist(replies: Str) -> List<Text> {
-  replies.lines().map(line => match (json.decode<Reply>(line) catch e { panic("{e}") }) {
-    :word(word) => "{word.id} {word.written}={word.readings.map(reading => reading.form).join("|")}"
-    :done(done) => "{done.id} done {done.words}"
-    :error(refusal) => if refusal.id is some(id) { "{id} {refusal.code}" } else { "{refusal.code}" }
-  })
-}
-
-// Lists the readings in the replies, each with the word before, as in "ei: cath soft expected".
-fn fits(replies: Str) -> List<Text> {
-  replies.lines().flat_map(line => {
-    :word(word) = (json.decode<Reply>(line) catch e { panic("{e}") }) else return []
-    word.readings.map(reading => {
-      steps = reading.steps.map(step => step.name).join(" ")
-      "{word.previous else "none"}: {reading.form} {steps} {reading.fit}"
-    })
-  })
-}
 
 test "a tapped word is answered with its entry and an explanation" {
   with_server(() => {
@@ -183,9 +136,9 @@ test "a tap is answered ahead of the pages that came with it" {
 // The simulated network holds 64 KB, or some 400 of these words, for an app that isn't reading.
 test "a tap interrupts a page that's under way" {
   with_server(() => {
-    begun = write_bytes_until("app", page(1, "ci ".repeat(2000)), 0s, _ => true)
+    begun = send_without_waiting("app", page(1, "ci ".repeat(2000)))
     wait(1s)
-    replies = gist(begun.bytes().utf8_lossy() + send("app", tap(2, "gath")))
+    replies = gist(begun + send("app", tap(2, "gath")))
     expect replies.find("2 gath=cath") is some(at) and 0 < at < 1000
     expect replies.count(reply => reply == "1 ci=ci") == 2000
     expect replies.last() == "1 done 2000"
@@ -198,7 +151,7 @@ test "a tap of several batches is finished before a page goes on" {
   with_server(() => {
     var early = ""
     for request in [page(1, "ci ".repeat(1000)), tap(2, "gath ".repeat(100)) + tap(3, "ci")] {
-      early += write_bytes_until("app", request, 0s, _ => true).bytes().utf8_lossy()
+      early += send_without_waiting("app", request)
       wait(1s)
     }
 
@@ -254,7 +207,7 @@ test "apps that read at once each get their own answers" {
 
 test "a page that there's no room for is refused, and a tap is still answered" {
   with_server(() => {
-    _ = write_bytes_until("app", page(1, "ci ".repeat(1500)), 0s, _ => true)
+    _ = send_without_waiting("app", page(1, "ci ".repeat(1500)))
     rest = send("app", page(2, "").repeat(1024) + page(3, "") + tap(4, "ci"))
     replies = gist(rest.cut('\n').1 else "")
     expect replies.filter(reply => reply[0] > '2') == ["3 busy", "4 ci=ci", "4 done 1"]
@@ -433,9 +386,9 @@ test "a bad request that has an id is refused alone" {
 
 test "a page that's under way goes on after a bad request with its id" {
   with_server(() => {
-    begun = write_bytes_until("app", long_page(1), 0s, _ => true)
+    begun = send_without_waiting("app", long_page(1))
     wait(1s)
-    var replies = gist(begun.bytes().utf8_lossy() + send("app", `{"id":1}` + "\n"))
+    var replies = gist(begun + send("app", `{"id":1}` + "\n"))
     at = replies.find("1 bad_request") else 0
     expect 0 < at < 1000
     replies.remove(at)
@@ -537,183 +490,6 @@ test "a bad line without just one whole number as its id closes the connection" 
     expect gist(reply.bytes().utf8_lossy()) == ["bad_request"]
     expect reply.is_closed()
   })
-}
-
-test "a bad table stops the server from starting" {
-  with_tables(() => {
-    write_file("tables/dictionary.csv", "form,kinds,meaning\n,noun,cat\n")
-    result = run_command("--listen 127.0.0.1:8090 --tables tables")
-    expect result.exit_code == 1
-    expect result.stderr.contains("dictionary.csv, line 2: the form is blank")
-  })
-}
-
-// Starts the server, and returns what it has logged by the time that it listens.
-fn start_and_read_log() -> List<Text> {
-  since = checkpoint()
-  start(["--listen", "127.0.0.1:8090", "--tables", "tables"])
-  since.log_lines()
-}
-
-fn add_rows(file: Str, rows: Str) {
-  write_file(
-    "tables/{file}",
-    ((read_file("tables/{file}") else panic("no sample {file}")).bytes) + rows,
-  )
-}
-
-test "a row whose kind is misspelled gets a warning, and the server still starts" {
-  with_tables(() => {
-    add_rows("endings.csv", "plural,plural-ion,,ion,noun plural\n")
-    add_rows("triggers.csv", "y,soft,femenine,\nam,soft,plural,\n")
-    expect start_and_read_log() == [
-      "warning: endings.csv, line 20: no entry has the kind plural-ion",
-      "warning: triggers.csv, line 25: no entry has, and no ending gives, the kind femenine",
-    ]
-    expect fits(send("app", tap(1, "gath", before: "y"))) == ["y: cath soft expected"]
-  })
-}
-
-test "each unknown kind in a row of grammar gets a warning, after those of the triggers" {
-  with_tables(() => {
-    add_rows("grammar.csv", "x,noun femenine,,soft,,,yes\nx,a plural b,c,soft,d,,no\n")
-    add_rows("grammar.csv", "\nx,e e,e,soft,e,,no\n")
-    add_rows("triggers.csv", "y,soft,f,\n")
-    unknown = "no entry has, and no ending gives, the kind"
-    expect start_and_read_log() == [
-      "warning: triggers.csv, line 25: {unknown} f",
-      "warning: grammar.csv, line 3: {unknown} femenine",
-      "warning: grammar.csv, line 4: {unknown} a",
-      "warning: grammar.csv, line 4: {unknown} b",
-      "warning: grammar.csv, line 4: {unknown} c",
-      "warning: grammar.csv, line 4: {unknown} d",
-      "warning: grammar.csv, line 6: {unknown} e",
-    ]
-  })
-}
-
-test "a bad row of grammar stops the server from starting" {
-  with_tables(() => {
-    row = each(
-      "x,,,soft,,,yes",
-      "x,noun,,sofft,,,yes",
-      "x,noun,noun adjective,soft,,,yes",
-      "x,noun,,soft,,,maybe",
-    )
-    add_rows("grammar.csv", row)
-    result = run_command("--listen 127.0.0.1:8090 --tables tables")
-    expect result.exit_code == 1
-    expect result.stderr.contains("grammar.csv, line 3: ")
-  })
-}
-
-test "a grammar.csv that can't be read isn't taken to be absent" {
-  with_tables(() => {
-    write_file("tables/grammar.csv", [0xff])
-    result = run_command("--listen 127.0.0.1:8090 --tables tables")
-    expect result.exit_code == 1
-    expect result.stderr.contains("grammar.csv")
-  })
-}
-
-test "with no grammar.csv, there's no warning, and only triggers call for mutations" {
-  scenarios.run(main, autostart: false, () => {
-    for (name, bytes) in samples.files {
-      if name != "grammar.csv" { write_file("tables/{name}", bytes) }
-    }
-
-    expect start_and_read_log() == []
-    expect fits(send("app", page(1, "y gath ddu"))).last() == "gath: du soft unexplained"
-    expect fits(send("app", page(2, "cath du"))).last() == "cath: du  plain"
-  })
-}
-
-test "the sample tables get no warning" {
-  with_tables(() => { expect start_and_read_log() == [] })
-}
-
-// Matching tells all of these kinds apart.
-table Kind  | label: Str {
-  noun      | "noun"
-  capital   | "Noun"
-  longer    | "nouns"
-  accent    | "lluosôg"
-  combining | "lluoso\u{302}g"
-}
-
-type Kinds = List<Kind> where it.size <= 2
-
-// A Bool says whether an empty row comes first.
-data KindsUsed {
-  entries: List<Kinds> where it.size <= 2,
-  endings: List<(Kind?, Kinds, Bool)> where it.size <= 3,
-  triggers: List<(Kind?, Bool)> where it.size <= 3,
-  rules: Kinds,
-}
-
-fn cell(kinds: [Kind]) -> Text { kinds.map(kind => copy kind.label).join(" ") }
-
-test "just the rows whose kind nothing has get a warning, which changes no answer" (
-  used: KindsUsed,
-) {
-  listed = used.entries.flat_map(kinds => copy kinds)
-  given = used.endings.flat_map(((_, becomes, _)) => copy becomes)
-
-  // Each row has its file, its text, and its kind if that's unknown.
-  var rows: List<(Text, Text, Kind?)> = [
-    ("dictionary.csv", "form,kinds,meaning", none),
-    ("endings.csv", "ending,kind,remove,add,becomes", none),
-    ("triggers.csv", "word,mutation,kind,except", none),
-    ("grammar.csv", "rule,after,through,mutation,kind,except,always", none),
-  ]
-  for kinds in used.entries {
-    rows.push(("dictionary.csv", "cath,{cell(kinds)},cat", none))
-  }
-
-  for (kind, becomes, has_gap) in used.endings {
-    if has_gap { rows.push(("endings.csv", ",,,,", none)) }
-    unknown = if kind is some(each) and not listed.has(each) { kind } else { none }
-    rows.push(("endings.csv", "plural, {kind?.label else ""} ,,od,{cell(becomes)}", unknown))
-  }
-
-  for (kind, has_gap) in used.triggers {
-    if has_gap { rows.push(("triggers.csv", "", none)) }
-    unknown = if kind is some(each) and not (listed + given).has(each) { kind } else { none }
-    rows.push(("triggers.csv", "y,soft,{kind?.label else ""},", unknown))
-  }
-
-  for kind in used.rules {
-    unknown: Kind? = if (listed + given).has(kind) { none } else { kind }
-    rows.push(("grammar.csv", "x,{kind.label},,soft,,,yes", unknown))
-  }
-
-  with_tables(() => {
-    write_rows(rows)
-    var warnings = start_and_read_log()
-    for at, (file, _, unknown) in rows {
-      kind = unknown else continue
-      line = rows[..at].count(row => row.0 == file) + 1
-      expect warnings.first() is some(warning)
-        and warning.starts_with("warning: {file}, line {line}: ")
-        and warning.trim_suffix("\"").ends_with(kind.label)
-      warnings.remove(0)
-    }
-
-    expect warnings == []
-
-    // Those rows really are never used, and the others still are.
-    request = page(1, "y gath y cath y gathod y cathod gath cath")
-    answers = send("app", request)
-    write_rows(rows.filter(row => row.2 is none))
-    _ = start_and_read_log()
-    expect send("later", request) == answers
-  })
-}
-
-fn write_rows(rows: [(Text, Text, Kind?)]) {
-  for file, lines in rows.group_by(row => row.0) {
-    write_file("tables/{file}", lines.map(row => row.1 + "\n").join(""))
-  }
 }
 
 test "a shutdown doesn't wait for an idle app" {
