@@ -14,33 +14,14 @@
 11. A warning changes no answer.
 
 ## Other rules
+These are the ones that aren't in SPEC.md, in README.md or in its pages on the tables and the protocol.
+
+### Words and phrases
+- A word is a run of letters and digits. A hyphenated word is one word, and its parts aren't looked up.
 - Capitals, apostrophes curled either way, kinds of hyphen and space, soft hyphens inside a word and the encoding of an accent don't make a different word. A missing accent does, so "dwr" isn't read as "dŵr".
 - Letters are read from the left, longest first, wherever they are. So the ng of "Bangor" counts as one letter, which matters only to an ending that would remove "gor".
-- A word is a run of letters and digits. A hyphenated word is one word, and its parts aren't looked up.
-- A tap on "mae'r" is answered as two words, and a tap on punctuation as none.
-- The word before counts across spaces, one line break and quotation marks. It doesn't across other punctuation, a blank line or the start of a page. LF, CR, CR LF and Unicode's next line and line separator each end a line, and its paragraph separator is a blank line.
-- A trigger is matched as it's written, so tutors list "ddau" as well as "dau".
-- If a word has several triggers, a reading only has to agree with one. That includes the triggers of its spellings with a quotation mark on either side, which also decide in place of a row of grammar.csv. An apostrophe that's part of the next word is no quotation mark, but one that neither word has is, even between two words.
-- A listed phrase that has the word before excuses all of this word's readings, including those of its other spellings and of another phrase that begins with it. Readings that are `expected` stay so.
-- Endings that differ only in `kind` or `becomes` look the same to a learner. Their readings are shown as one if the triggers give them the same fit, whatever grammar.csv says. That one has the best of their fits, and the reasons of all that have that fit.
-- The phrases that count for a trigger or a row of grammar.csv are those that the replies show. Punctuation inside one, as in "wel, wel", doesn't stop it being a source, and nor does an unknown last word. A phrase never counts as a single word between.
-- Reasons that are equally near come in no promised order.
-- Among readings that fit equally well, the one with the fewest steps comes first, counting just the steps that are shown. Those with as many steps, such as Mai and mai for "fai", come in no promised order.
-- A step only carries the capitals of the letters that its row removes or adds. So "Cath", "Cathod", "GATH" and "Wynedd" (from Gwynedd) end with one `spelling` step, since the steps have to give exactly the written word.
-- A `spelling` step doesn't count as replacing the letters that an earlier step added. So "GATH" has c → G, which gives "Gath", and then a `spelling` step.
-- A form that isn't in plain spelling, such as one with a curled apostrophe, gets a `spelling` step before its ending or mutation, even if the written word is spelled the same way. That step keeps the form's capitals, unless changing them saves a step at the end.
-- A mutation or an ending is shown in lower case, between `spelling` steps, if it can't carry the capitals. That takes a capital that isn't one character for one, such as İ, among the letters that it changes, or a word at the limit of 512 bytes.
-- A phrase may be mutated at its start and take an ending at its end. Its punctuation has to match, including an apostrophe at either end ("o'r gora'"), and it doesn't cross a blank line or a page. Phrases may overlap, and their words still get their own readings.
+- A phrase's punctuation has to match, including an apostrophe at either end ("o'r gora'"), and it doesn't cross a blank line or a page. Phrases may overlap, and their words still get their own readings.
 - A word or a phrase of over 512 bytes matches only if it's written exactly as in the tables, and a gap of over 512 bytes counts as a blank line.
-- A form has to begin and end with a word, and mutations and endings may have only letters.
-- Only a grammar.csv that isn't there is done without. One that's empty or can't be read stops the server. `always` is in lower case, so `Yes` is a bad row.
-- A row of grammar.csv gets one warning for each unknown kind, however often it has that kind, in the order `after`, `through`, `kind`.
-- Tables that stop the server get no warnings. In a warning, a kind that isn't one short word of ASCII is put in quotes, and one of over 1,000 bytes is cut short.
-- A tap goes ahead of its own connection's pages, and connections take turns, a few dozen words at a time. While pages keep the server fully busy, a new connection waits in line to be let in, which can take seconds.
-- Pages are answered in the order that they came. An app whose server is shutting down still gets them, for up to about 3 seconds.
-- A blank line is a `bad_request` that closes the connection. So is a line that isn't UTF-8, which includes half of a surrogate pair that's sent as bytes and not as an escape.
-- An `id` is read the same way in a bad request as in a good one. It has no point or exponent, and may be in quotes only if it's 2^53 or more away from zero.
-- A connection is closed after 30 minutes with no request, or a minute of being stalled partway through a request or a reply.
 
 ### Where an apostrophe goes
 A spelling is *listed* if it's an entry's form or a trigger's word. The tables *know* it if it's listed or has a reading. The first of these rules that applies decides.
@@ -49,3 +30,19 @@ A spelling is *listed* if it's an entry's form or a trigger's word. The tables *
 - **A2.** A word takes a spelling that's listed ("f'", "'ma"), or else one that has a reading ("gynta'", from "cynta'"). Where they tie, it takes the one with the fewest apostrophes, and then the one that ends with an apostrophe. So a trigger's word that has no entry can be chosen over a spelling that has readings, which is then another spelling.
 - **A3.** An apostrophe that's left between two words goes with the second ("i'w"), unless the tables know that word without it ("enw" in "d'enw").
 - **A4.** Any other is a quotation mark, even between two words.
+
+### Fits
+- The word before counts across spaces, one line break and quotation marks. It doesn't across other punctuation, a blank line or the start of a page. LF, CR, CR LF and Unicode's next line and line separator each end a line, and its paragraph separator is a blank line.
+- A word has the triggers of its spellings with a quotation mark on either side, but not with an apostrophe that's part of the next word.
+- A listed phrase that has the word before also excuses this word's other spellings, and any other phrase that begins with it.
+- The phrases that count for a trigger or a row of grammar.csv are those that the replies show. Punctuation inside one, as in "wel, wel", doesn't stop it being a source, and nor does an unknown last word. A phrase never counts as a single word between.
+- Endings that differ only in `kind` or `becomes` look the same to a learner. Their readings are shown as one if the triggers give them the same fit, whatever grammar.csv says. That one has the best of their fits, and the reasons of all that have that fit.
+
+### Steps
+- A form that isn't in plain spelling, such as one with a curled apostrophe, gets a `spelling` step before its ending or mutation, even if the written word is spelled the same way. That step keeps the form's capitals, unless changing them saves a step at the end.
+- A mutation or an ending is shown in lower case, between `spelling` steps, if it can't carry the capitals. That takes a capital that isn't one character for one, such as İ, among the letters that it changes, or a word at the limit of 512 bytes.
+
+### The server
+- A row of grammar.csv gets one warning for each unknown kind, however often it has that kind, in the order `after`, `through`, `kind`.
+- Tables that stop the server get no warnings. In a warning, a kind that isn't one short word of ASCII is put in quotes, and one of over 1,000 bytes is cut short.
+- Connections take turns, a few dozen words at a time. While pages keep the server fully busy, a new connection waits in line to be let in, which can take seconds.
