@@ -63,12 +63,6 @@ pub fn other_spellings(
   spans = passage.stretches(at, at)
   var list = List<OtherSpelling>()
   for i, span in spans {
-    invariant every shown in list {
-      any each in spans {
-        each != chosen and shows_spelling(shown, lexicon, passage, context, each)
-      }
-    }
-
     invariant every each: Span {
       if spans[..i].has(each)
           and each != chosen

@@ -110,14 +110,17 @@ pub fn bare_words(text: Str) -> List<Span> {
   var at = 0
   while at < text.size {
     invariant 0 <= at <= text.size and next_letter_at <= at
+
+    // The words so far have every letter before `at`, and none touches the next.
     invariant covers_letters(words, text, at)
+    invariant every i in 1..words.size { words[i - 1].end < words[i].start }
+
     invariant every word in words {
       0 <= word.start < word.end <= at
         and has_letter_at(text, word.start)
         and every i in word.start..word.end { not has_separator_at(text, i) }
     }
 
-    invariant every i in 1..words.size { words[i - 1].end < words[i].start }
     invariant if words.last() is some(last) {
       last.end <= next_letter_at
         and every i in last.end..next_letter_at { not has_separator_at(text, i) }
@@ -127,7 +130,6 @@ pub fn bare_words(text: Str) -> List<Span> {
 
     (c, size) = text.bytes.decode_char(at) else panic("a text is valid UTF-8")
     end = at + size
-    prove every i in at + 1..end { text.bytes.decode_char(i) is none }
     touches_word = words.last()?.end == at
     if at == next_letter_at and is_letter_or_digit(c) or touches_word and clings(c) {
       words[words.size - 1].end = end
